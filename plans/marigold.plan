@@ -1,0 +1,20 @@
+title The Vanishing of the Marigold
+
+map
+#######################
+#.......#.....#.......#
+#.......#.....#.......#
+#.......+.....+.......#
+#.......#.....#.......#
+#.......#.....#.......#
+##+###+###########+####
+#...#.......#.........#
+#...#.......#.........#
+#...#.......#.........#
+#...#########.........#
+#...#.......#.........#
+#...+.......+.........#
+#...#.......#.........#
+#...#.......#.........#
+##*#####=##############
+end

@@ -1,0 +1,4 @@
+// A planned exhibition.
+import ./floor { Floor }
+
+pub data Exhibition { title: Text, floor: Floor }

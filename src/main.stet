@@ -1,0 +1,57 @@
+// story PLAN
+//
+// Walks through a planned exhibition as a visitor.
+import cli
+import io
+import screen_io { ScreenIo }
+import system
+import terminal
+import extra/term_ui as ui
+import ./app { App }
+import ./plan_file { PlanError }
+import ./view
+
+// Walks through the exhibition in PLAN, and finds the routes that tell its story out of order.
+data Options { plan: cli.File }
+
+Options is cli.Cli { plan as "PLAN" }
+
+// How long the program has to finish after a signal such as SIGTERM.
+const time_to_stop = 5s
+
+// Takes over the terminal, runs the view until it ends, and then puts the terminal back.
+fn run_on_screen(edit app: App) -> ui.Ending {
+  options = ui.Options { uses_mouse: false, uses_alt: false }
+  (ending, received) = terminal.full_screen(time_to_stop, screen => with ScreenIo = screen.io() {
+    ui.run(edit app, options, (edit draft, edit provider) => with ui.View = edit provider {
+      view.show(edit draft)
+    })
+  })
+
+  // If a signal stopped the program, it exits by that signal once main has returned.
+  if received is some(signal) { Signals.exit_with_signal(signal) }
+  ending
+}
+
+fn describe(file: cli.File, error: PlanError) -> LogLine {
+  place = if error.line is some(line) { "{file.text()}:{line}" } else { "{file.text()}" }
+  system.unquoted_line("{place}: {error.message}")
+}
+
+fn main() -> u8 {
+  options = cli.read<Options>("story") catch e { return cli.report(e) }
+  source = io.read_text(options.plan.path()) catch e { return io.report(1, "story: {e}") }
+  exhibition = plan_file.parse(source) catch e {
+    return io.report(1, "story: {describe(options.plan, e)}")
+  }
+
+  var app = App.new(exhibition)
+  ending = run_on_screen(edit app) catch e {
+    return io.report(1, "story: can't use the terminal: {e}")
+  }
+
+  match ending {
+    :quit => 0
+    :interrupted => 130  // as a shell reports Ctrl-C
+  }
+}

@@ -1,0 +1,57 @@
+// These tests type at the view, with no terminal.
+import ./floor { Cell }
+import ./plan_file
+
+const backspace = "\x7f"
+
+type Screen { app: App, session: ui.Session, text: Text = "" }
+
+fn Screen.new(plan: Str, size: (Int, Int) = (80, 24)) -> Screen {
+  var screen = Screen { app: App.new(plan_file.parse(plan)), session: ui.Session.new(size) }
+  screen.press("")
+  screen
+}
+
+fn Screen.press(edit self, keys: Str) {
+  @session.send_keys(keys, uses_alt: false)
+  frame = @session.render((edit provider) => with ui.View = edit provider { show(edit @app) })
+  @text = frame.text()
+}
+
+const corridor = "title Corridor\nmap\n#######\n*..>..*\n#######\nend"
+
+test "the visitor walks by arrows or letters, and leaves a trail" {
+  var screen = Screen.new(corridor)
+  expect screen.text.contains("Corridor") and screen.text.contains("@ · · ►►· · IN")
+  screen.press("\x1b[Cl")
+  expect screen.text.contains("IN• @ ►►· · IN")
+}
+
+test "walls and one-way doors stop him" {
+  var screen = Screen.new(corridor)
+  screen.press("hjkllllhhh")
+  expect screen.app.position() == Cell { x: 4, y: 1 } and screen.app.walk.size == 5
+}
+
+test "rewinding takes steps back as far as the entrance" {
+  var screen = Screen.new(corridor)
+  screen.press("llll" + backspace.repeat(2))
+  expect screen.app.position() == Cell { x: 2, y: 1 }
+  screen.press(backspace.repeat(9))
+  expect screen.app.walk == [Cell { x: 0, y: 1 }]
+}
+
+test "new visitors take the entrances in turn" {
+  var screen = Screen.new(corridor)
+  screen.press("lln")
+  expect screen.app.walk == [Cell { x: 6, y: 1 }]
+  screen.press("n")
+  expect screen.app.walk == [Cell { x: 0, y: 1 }]
+}
+
+test "a plan that's wider than the screen scrolls with the visitor" {
+  var screen = Screen.new("map\n*{".".repeat(99)}=\nend")
+  expect not screen.text.contains("EX")
+  screen.press("l".repeat(99))
+  expect screen.text.contains("@ EX") and not screen.text.contains("IN")
+}
