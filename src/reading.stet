@@ -1,0 +1,78 @@
+// Where a panel can be read from.
+import ./floor { Cell, Direction, Floor }
+
+// The limit is far beyond any building, and only keeps the squares of distances within an Int.
+pub type ReadingRange = Int where 1 <= it <= 1_000_000
+
+// A panel hangs on one side of a wall cell, and can be read from `range` cells away.
+pub data Mount { cell: Cell, facing: Direction, range: ReadingRange }
+
+// Returns the cell that's `ahead` cells in front of the panel, and `aside` cells to its right.
+fn Mount.cell_at(self, ahead: Int, aside: Int) -> Cell {
+  Cell {
+    x: @cell.x + ahead * @facing.dx - aside * @facing.dy,
+    y: @cell.y + ahead * @facing.dy + aside * @facing.dx,
+  }
+}
+
+// Whether a visitor who stands in `cell` reads the panel. Distance and sight are both taken along
+// the line from the middle of the panel's face to the middle of his cell.
+pub fn can_read(floor: Floor, mount: Mount, cell: Cell) -> Bool {
+  claim never panics
+  claim terminates
+  claim if result { is_in_front(mount, cell) and is_within_range(mount, cell) }
+
+  if floor.tile(mount.cell) is not :wall or not floor.is_open(cell) { return false }
+
+  (dx, dy) = (cell.x - mount.cell.x, cell.y - mount.cell.y)
+  (ahead, aside) = match mount.facing {
+    :north => (-dy, dx)
+    :east => (dx, dy)
+    :south => (dy, -dx)
+    :west => (-dx, -dy)
+  }
+
+  if not (1 <= ahead <= mount.range and aside.abs() <= mount.range) { return false }
+
+  // The face is half a cell from the middle of its wall, so this is in half cells.
+  (forward, sideways) = (2 * ahead - 1, 2 * aside)
+  forward * forward + sideways * sideways <= 4 * mount.range * mount.range
+    and is_in_sight(floor, mount, ahead, aside)
+}
+
+// Follows the line of sight out from the panel, through every cell that it crosses.
+fn is_in_sight(floor: Floor, mount: Mount, ahead: Int, aside: Int) -> Bool {
+  require floor.tile(mount.cell) is :wall
+  require 1 <= ahead <= mount.range and aside.abs() <= mount.range
+  claim never panics
+  claim terminates
+
+  var row = 1, offset = 0
+  while floor.is_open(mount.cell_at(row, if aside < 0 { -offset } else { offset })) {
+    invariant 1 <= row <= ahead and 0 <= offset <= aside.abs()
+    decreases ahead - row + aside.abs() - offset
+
+    if row == ahead and offset == aside.abs() { return true }
+
+    // One side of this is even and the other odd, so the line never meets a cell's very corner.
+    leaves_by_far_side = 4 * row * aside.abs() < (2 * offset + 1) * (2 * ahead - 1)
+    if leaves_by_far_side { row += 1 } else { offset += 1 }
+  }
+
+  false
+}
+
+pub spec fn is_in_front(mount: Mount, cell: Cell) -> Bool {
+  match mount.facing {
+    :north => cell.y < mount.cell.y
+    :east => cell.x > mount.cell.x
+    :south => cell.y > mount.cell.y
+    :west => cell.x < mount.cell.x
+  }
+}
+
+pub spec fn is_within_range(mount: Mount, cell: Cell) -> Bool {
+  across = 2 * (cell.x - mount.cell.x) - mount.facing.dx
+  down = 2 * (cell.y - mount.cell.y) - mount.facing.dy
+  across * across + down * down <= 4 * mount.range * mount.range
+}
