@@ -1,6 +1,7 @@
 // Draws the floor plan. A cell is two columns wide, which makes it about square.
 import extra/tui { Frame, Style }
 import ./app { App }
+import ./exhibition { Panel }
 import ./floor { Cell, Direction, Floor, Tile }
 
 const cell_columns = 2
@@ -9,6 +10,8 @@ const faint = Style { color: :numbered(240) }
 const wall_style = Style { color: :numbered(244) }
 const door_style = Style { color: :yellow, bold: true }
 const gate_style = Style { color: :green, bold: true }
+const range_style = Style { color: :blue }
+const panel_style = Style { color: :cyan, bold: true, reverse: true }
 const trail_style = Style { color: :white }
 const visitor_style = Style { bold: true, reverse: true }
 
@@ -63,12 +66,25 @@ fn look(tile: Tile) -> (Text, Style) {
   }
 }
 
+// A panel is its mark, with an arrowhead that points the way it faces.
+fn panel_text(panel: Panel) -> Text {
+  arrow = arrowhead(panel.mount.facing)
+  if panel.mount.facing is :west { "{arrow}{panel.mark}" } else { "{panel.mark}{arrow}" }
+}
+
 pub fn draw(edit frame: Frame, app: App) {
-  floor = app.exhibition.floor
+  exhibition = app.exhibition
+  floor = exhibition.floor
   viewport = Viewport.around(app.position(), floor, frame)
   for cell in viewport.cells() {
-    (text, style) = look(floor.tile(cell))
+    tile = floor.tile(cell)
+    is_shaded = tile is :floor and exhibition.panels.any(panel => exhibition.can_read(panel, cell))
+    (text, style) = if is_shaded { ("░░", range_style) } else { look(tile) }
     viewport.put(edit frame, cell, text, style)
+  }
+
+  for panel in exhibition.panels {
+    viewport.put(edit frame, panel.mount.cell, panel_text(panel), panel_style)
   }
 
   for cell in app.walk {

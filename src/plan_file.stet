@@ -1,7 +1,9 @@
 // Reads the text of a plan. README.md describes the format.
 import unicode
-import ./exhibition { Exhibition }
-import ./floor { Floor, Tile }
+import extra/tui
+import ./exhibition { Exhibition, Idea, Panel }
+import ./floor { Cell, Direction, Floor, Tile }
+import ./reading { Mount, ReadingRange }
 
 // `line` counts from 1, and is none for a mistake in the plan as a whole.
 pub data PlanError { line: Size?, message: Text }
@@ -20,21 +22,45 @@ const tile_symbols: List<(Char, Tile)> = [
 ]
 
 const byte_order_mark = "\u{feff}"
+const default_range = 3
+
+// A panel as it's written. Where it hangs isn't known until the map has been read too.
+type PanelEntry {
+  line: Size,
+  mark: Char,
+  title: Text,
+  facing: Direction,
+  range: ReadingRange? = none,
+  text: List<Text> = [],
+  introduces: List<Idea> = [],
+  assumes: List<Idea> = [],
+  gives_away: List<Idea> = [],
+}
 
 // What has been read so far.
 type Reader {
   line: Size = 0,
   title: Text = "",
+  range: ReadingRange = default_range,
   map_line: Size? = none,
   is_in_map: Bool = false,
-  rows: List<List<Tile>> = [],
+  rows: List<List<Char>> = [],
+  panels: List<PanelEntry> = [],
+  // The first spelling of each idea, by a key that ignores case.
+  spellings: Map<Text, Idea> = Map(),
 }
 
 pub fn parse(source: Str) -> Exhibition {
   var reader = Reader {}
   for index, line in source.trim_prefix(byte_order_mark).lines() {
     reader.line = index + 1
-    if reader.is_in_map { reader.read_map_row(line) } else { reader.read_statement(line) }
+    if not reader.is_in_map {
+      reader.read_statement(line)
+    } else if unicode.trim(line) == "end" {
+      reader.is_in_map = false
+    } else {
+      reader.rows.push(line.char_list())
+    }
   }
 
   reader.finish()
@@ -49,12 +75,30 @@ fn first_word(line: Str) -> (Str, Str) {
   (trimmed[..end], unicode.trim(trimmed[end..]))
 }
 
+fn tile_for(symbol: Char) -> Tile? { tile_symbols.first_where(entry => entry.0 == symbol)?.1 }
+
 fn Reader.read_statement(edit self, line: Str) {
   (keyword, rest) = first_word(line)
   if keyword.is_empty() or keyword.starts_with("//") { return }
   match keyword {
     "title" => @title = rest
     "map" => @start_map(rest)
+    "panel" => @start_panel(rest)
+    "range" => @read_range(rest)
+    "text" => @last_panel().text.push(rest)
+    "introduces" => {
+      idea = @read_idea(rest)
+      @last_panel().introduces.push(idea)
+    }
+    "assumes" => {
+      idea = @read_idea(rest)
+      @last_panel().assumes.push(idea)
+    }
+    "gives" => {
+      ("away", name) = first_word(rest) else fail @error("expected 'gives away' and an idea")
+      idea = @read_idea(name)
+      @last_panel().gives_away.push(idea)
+    }
     else => fail @error("a line can't begin with '{keyword}'")
   }
 }
@@ -65,32 +109,118 @@ fn Reader.start_map(edit self, rest: Str) {
   (@map_line, @is_in_map) = (@line, true)
 }
 
-fn Reader.read_map_row(edit self, line: Str) {
-  if unicode.trim(line) == "end" {
-    @is_in_map = false
-    return
-  }
-
-  var row = List<Tile>()
-  for symbol in line.chars {
-    known = tile_symbols.first_where(entry => entry.0 == symbol)
-      else fail @error("'{symbol}' means nothing on a map")
-    row.push(known.1)
-  }
-
-  @rows.push(row)
+// Reads what follows the keyword in "panel A faces south: Title".
+fn Reader.start_panel(edit self, rest: Str) {
+  (heading, title) = rest.cut(':')
+  [mark_word, "faces", facing_word] = heading.words().list()
+    else fail @error("expected something like 'panel A faces south: Its title'")
+  facing =
+    Direction.from_name(facing_word) else fail @error("a panel faces north, east, south or west")
+  mark = @read_mark(mark_word)
+  @panels.push(PanelEntry { line: @line, mark, facing, title: unicode.trim(title else "") })
 }
 
-fn Reader.finish(take self) -> Exhibition {
+fn Reader.read_mark(self, word: Str) -> Char {
+  [mark] = word.char_list() else fail @error("a mark is a single character, unlike '{word}'")
+  if tui.display_width(word) != 1 or mark.is_unsafe_to_print() or mark.is_space() {
+    fail @error("'{mark}' wouldn't fit in a cell of the map")
+  }
+
+  if tile_for(mark) is not none { fail @error("'{mark}' already means something on a map") }
+  if @panels.any(panel => panel.mark == mark) { fail @error("'{mark}' is already taken") }
+  mark
+}
+
+fn Reader.last_panel(self) -> edit PanelEntry fails PlanError {
+  if @panels.is_empty() { fail @error("this line belongs below a 'panel' line") }
+  @panels[@panels.size - 1]
+}
+
+// A range above the first panel is for all of them, and any other is for the panel above it.
+fn Reader.read_range(edit self, digits: Str) {
+  complaint = @error("a range is a whole number of cells, from 1 to a million")
+  range = ReadingRange.of(digits.to_int() else fail complaint) else fail complaint
+  if @panels.is_empty() { @range = range } else { @last_panel().range = range }
+}
+
+// Reads an idea that the last panel is about to be tagged with.
+fn Reader.read_idea(edit self, name: Str) -> Idea {
+  if name.is_empty() { fail @error("the idea's name is missing") }
+  spaced = name.words().list().join(" ")
+  idea = copy @spellings.get_or_insert(unicode.name_key(spaced), spaced)
+  panel = @last_panel()
+  if panel.introduces.has(idea) or panel.assumes.has(idea) or panel.gives_away.has(idea) {
+    fail @error("panel {panel.mark} is already tagged with '{idea}'")
+  }
+
+  idea
+}
+
+fn Reader.finish(self) -> Exhibition {
   map_line = @map_line else fail PlanError { line: none, message: "there's no map" }
   if @is_in_map {
     fail PlanError { line: map_line, message: "this map has no 'end'" }
   }
 
-  floor = Floor.new(@rows)
+  (floor, marked) = @build_floor(map_line)
   if floor.entrances().is_empty() {
     fail PlanError { line: map_line, message: "this map has no entrance, which is drawn as *" }
   }
 
-  Exhibition { title: @title, floor }
+  panels = @panels.map(entry => entry.hang(floor, marked, @range))
+  Exhibition { title: @title, floor, panels }
+}
+
+// Also returns the cell that each mark was found in.
+fn Reader.build_floor(self, map_line: Size) -> (Floor, Map<Char, Cell>) {
+  var rows = List<List<Tile>>(), marked = Map<Char, Cell>()
+  for y, symbols in @rows {
+    line = map_line + 1 + y
+    var row = List<Tile>()
+    for x, symbol in symbols {
+      if tile_for(symbol) is some(tile) {
+        row.push(tile)
+        continue
+      }
+
+      if marked.has(symbol) {
+        fail PlanError { line, message: "'{symbol}' is on the map twice" }
+      }
+
+      marked[symbol] = Cell { x, y }
+      row.push(@tile_under(symbol)
+        else fail PlanError { line, message: "'{symbol}' isn't a map symbol, or any panel's mark" })
+    }
+
+    rows.push(row)
+  }
+
+  (Floor.new(rows), marked)
+}
+
+fn Reader.tile_under(self, mark: Char) -> Tile? {
+  if @panels.any(panel => panel.mark == mark) { :wall } else { none }
+}
+
+fn PanelEntry.hang(
+  self,
+  floor: Floor,
+  marked: Map<Char, Cell>,
+  usual_range: ReadingRange,
+) -> Panel {
+  cell = marked.get(@mark)
+    else fail PlanError { line: @line, message: "panel {@mark} isn't on the map" }
+  if not floor.is_open(cell.next(@facing)) {
+    fail PlanError { line: @line, message: "there's no floor {@facing.name} of panel {@mark}" }
+  }
+
+  Panel {
+    mark: @mark,
+    title: @title,
+    mount: Mount { cell, facing: @facing, range: @range else usual_range },
+    text: @text.join(" "),
+    introduces: @introduces,
+    assumes: @assumes,
+    gives_away: @gives_away,
+  }
 }

@@ -1,5 +1,3 @@
-import ./floor { Cell, Direction }
-
 fn complaint(source: Str) -> Text {
   _ = parse(source) catch e { return "{e.line else 0}: {e.message}" }
   "accepted"
@@ -20,10 +18,68 @@ test "a mistake in the map is reported with its line" {
   expect complaint("") == "0: there's no map"
   expect complaint("\nmap\n*.") == "2: this map has no 'end'"
   expect complaint("map\n..\nend") == "1: this map has no entrance, which is drawn as *"
-  expect complaint("map\n*?\nend") == "2: '?' means nothing on a map"
+  expect complaint("map\n*?\nend") == "2: '?' isn't a map symbol, or any panel's mark"
   expect complaint("map *\nend") == "1: the map begins on the line after 'map'"
   expect complaint("map\n*\nend\nmap") == "4: a plan has only one map"
   expect complaint("####") == "1: a line can't begin with '####'"
+}
+
+const two_panels = "map\nA#B\n*..\nend\n"
+
+test "a panel hangs where its mark is, with its tags and text" {
+  plan = parse(
+    two_panels + """
+      range 2
+      panel A faces south: Wreck: the facts
+        introduces The  Wreck
+        text It sank.
+        text Nobody knows why.
+      panel B faces south
+        range 5
+        assumes the wreck
+        gives away the motive
+      """
+  )
+  expect plan.floor.rows[0] == [:wall, :wall, :wall]
+  expect plan.panels[0] == Panel {
+    mark: 'A',
+    title: "Wreck: the facts",
+    mount: Mount { cell: Cell { x: 0, y: 0 }, facing: :south, range: 2 },
+    text: "It sank. Nobody knows why.",
+    introduces: ["The Wreck"],
+  }
+
+  expect plan.panels[1] == Panel {
+    mark: 'B',
+    title: "",
+    mount: Mount { cell: Cell { x: 2, y: 0 }, facing: :south, range: 5 },
+    assumes: ["The Wreck"],
+    gives_away: ["the motive"],
+  }
+}
+
+test "a mistake in a panel is reported with its line" {
+  (lines, expected) = each(
+    ("panel B", "6: expected something like 'panel A faces south: Its title'"),
+    ("panel B faces up", "6: a panel faces north, east, south or west"),
+    ("panel B faces west", "6: there's no floor west of panel B"),
+    ("panel BB faces south", "6: a mark is a single character, unlike 'BB'"),
+    ("panel 字 faces south", "6: '字' wouldn't fit in a cell of the map"),
+    ("panel v faces south", "6: 'v' already means something on a map"),
+    ("panel A faces south", "6: 'A' is already taken"),
+    ("panel B faces south\npanel C faces south", "7: panel C isn't on the map"),
+    ("range 0", "6: a range is a whole number of cells, from 1 to a million"),
+    ("range far", "6: a range is a whole number of cells, from 1 to a million"),
+    ("assumes", "6: the idea's name is missing"),
+    ("gives up", "6: expected 'gives away' and an idea"),
+    ("introduces x\nassumes X", "7: panel A is already tagged with 'x'"),
+  )
+  expect complaint("{two_panels}panel A faces south\n{lines}") == expected
+}
+
+test "a tag needs a panel, and a panel hangs in one place" {
+  expect complaint("assumes x") == "1: this line belongs below a 'panel' line"
+  expect complaint("panel A faces south\nmap\nA\n*A\nend") == "4: 'A' is on the map twice"
 }
 
 test "no text makes the reader panic" (source: Text) { _ = complaint("map\n*\nend\n{source}") }

@@ -55,3 +55,8 @@ test "a plan that's wider than the screen scrolls with the visitor" {
   screen.press("l".repeat(99))
   expect screen.text.contains("@ EX") and not screen.text.contains("IN")
 }
+
+test "a panel shows which way it faces, and where it can be read from" {
+  screen = Screen.new("range 2\npanel A faces south\nmap\n###A###\n*......\nend")
+  expect screen.text.contains("██████A▼██████") and screen.text.contains("@ · ░░░░░░· ·")
+}
