@@ -26,3 +26,7 @@ pub fn Exhibition.panel_at(self, cell: Cell) -> Size? {
 pub fn Exhibition.can_read(self, panel: Panel, cell: Cell) -> Bool {
   reading.can_read(@floor, panel.mount, cell)
 }
+
+pub fn Exhibition.panels_in_range(self, cell: Cell) -> List<Panel> {
+  @panels.filter(panel => @can_read(panel, cell))
+}

@@ -40,6 +40,10 @@ pub fn can_read(floor: Floor, mount: Mount, cell: Cell) -> Bool {
     and is_in_sight(floor, mount, ahead, aside)
 }
 
+pub fn can_read_any(floor: Floor, mounts: [Mount], cell: Cell) -> Bool {
+  mounts.any(mount => can_read(floor, mount, cell))
+}
+
 // Follows the line of sight out from the panel, through every cell that it crosses.
 fn is_in_sight(floor: Floor, mount: Mount, ahead: Int, aside: Int) -> Bool {
   require floor.tile(mount.cell) is :wall

@@ -60,3 +60,41 @@ test "a panel shows which way it faces, and where it can be read from" {
   screen = Screen.new("range 2\npanel A faces south\nmap\n###A###\n*......\nend")
   expect screen.text.contains("██████A▼██████") and screen.text.contains("@ · ░░░░░░· ·")
 }
+
+const mystery = """
+  range 1
+  panel A faces south: Who did it?
+    assumes the murder
+    text Nobody saw a thing.
+  panel B faces south
+    introduces the murder
+  panel C faces south
+    gives away the butler
+  map
+  #A#B#C#
+  *......
+  end
+  """
+
+test "the sidebar follows what he reads, knows and trips over" {
+  var screen = Screen.new(mystery)
+  expect screen.text.contains("Nothing yet.") and screen.text.contains("Nothing has gone wrong.")
+  screen.press("l")
+  expect screen.text.contains("A: Who did it?") and screen.text.contains("Nobody saw a thing.")
+  expect screen.text.contains("Baffled: A assumes the murder")
+  screen.press("llll")
+  expect screen.text.contains("✓ the murder") and screen.text.contains("! the butler (given away)")
+  expect screen.text.contains("Spoiled: C gives away the") and screen.text.contains("Baffled")
+  screen.press(backspace)
+  expect not screen.text.contains("butler")
+}
+
+test "arrows still walk when the sidebar is long, and Page Down scrolls it" {
+  var tags = ""
+  for number in 1..=30 { tags.add("introduces idea {number}\n") }
+  var screen = Screen.new("panel A faces south\n{tags}map\nA\n*\n.\nend")
+  screen.press("\x1b[B")
+  expect screen.app.walk.size == 2 and not screen.text.contains("idea 30")
+  screen.press("\x1b[6~")
+  expect screen.text.contains("idea 30")
+}

@@ -1,0 +1,85 @@
+// What panels ask of a visitor, and what it means for a walk to tell the story out of order.
+import ./exhibition { Exhibition, Idea }
+import ./floor { Cell }
+import ./reading { Mount, can_read }
+
+// A panel that assumes an idea may baffle a visitor, and one that gives it away may spoil it.
+pub type Risk = baffles | spoils
+
+// A panel, by its index, needs the visitor to have met this idea already.
+pub data Need { panel: Size, idea: Idea, risk: Risk }
+
+pub fn needs(exhibition: Exhibition) -> List<Need> {
+  claim every need: Need { result.has(need) == is_need(exhibition, need) }
+
+  var found = List<Need>()
+  for index, panel in exhibition.panels {
+    invariant every need: Need {
+      found.has(need) == (need.panel < index and is_need(exhibition, need))
+    }
+
+    found.extend(needs_for(index, panel.assumes, :baffles))
+    found.extend(needs_for(index, panel.gives_away, :spoils))
+  }
+
+  found
+}
+
+fn needs_for(panel: Size, ideas: [Idea], risk: Risk) -> List<Need> {
+  claim every need: Need {
+    result.has(need) == (need.panel == panel and need.risk == risk and ideas.has(need.idea))
+  }
+
+  ideas.map(idea => Need { panel, idea, risk })
+}
+
+// Returns the panels that would meet the need, if the visitor read any of them first. A give-away
+// tells him enough not to be baffled, but only an introduction makes another give-away harmless.
+pub fn preparations(exhibition: Exhibition, need: Need) -> List<Mount> {
+  claim every cell: Cell {
+    reading.can_read_any(exhibition.floor, result, cell) == prepares_at(exhibition, need, cell)
+  }
+
+  exhibition.panels
+    .filter(panel => {
+      panel.introduces.has(need.idea) or need.risk is :baffles and panel.gives_away.has(need.idea)
+    })
+    .map(panel => panel.mount)
+}
+
+// The rest of this file is the vocabulary of the claims.
+
+pub spec fn is_need(exhibition: Exhibition, need: Need) -> Bool {
+  need.panel < exhibition.panels.size and match need.risk {
+    :baffles => exhibition.panels[need.panel].assumes.has(need.idea)
+    :spoils => exhibition.panels[need.panel].gives_away.has(need.idea)
+  }
+}
+
+pub spec fn is_introduced_at(exhibition: Exhibition, idea: Idea, cell: Cell) -> Bool {
+  any panel in exhibition.panels {
+    panel.introduces.has(idea) and can_read(exhibition.floor, panel.mount, cell)
+  }
+}
+
+pub spec fn is_given_away_at(exhibition: Exhibition, idea: Idea, cell: Cell) -> Bool {
+  any panel in exhibition.panels {
+    panel.gives_away.has(idea) and can_read(exhibition.floor, panel.mount, cell)
+  }
+}
+
+pub spec fn prepares_at(exhibition: Exhibition, need: Need, cell: Cell) -> Bool {
+  match need.risk {
+    :baffles =>
+      is_introduced_at(exhibition, need.idea, cell) or is_given_away_at(exhibition, need.idea, cell)
+    :spoils => is_introduced_at(exhibition, need.idea, cell)
+  }
+}
+
+// At this step the visitor reads the needy panel, and no earlier step has prepared him for it.
+pub spec fn goes_wrong(exhibition: Exhibition, need: Need, walk: [Cell], step: Int) -> Bool {
+  is_need(exhibition, need)
+    and 0 <= step < walk.size
+    and can_read(exhibition.floor, exhibition.panels[need.panel].mount, walk[step])
+    and every earlier in 0..step { not prepares_at(exhibition, need, walk[earlier]) }
+}

@@ -1,0 +1,32 @@
+// The words and colors that several parts of the screen share.
+import extra/tui { Style }
+import ./exhibition { Exhibition, Panel }
+import ./story { Need, Risk }
+
+pub const heading = Style { bold: true }
+pub const muted = Style { dim: true }
+pub const good = Style { color: :green }
+
+pub table risk_style(risk: Risk) -> Style {
+  :baffles => Style { color: :yellow }
+  :spoils  => Style { color: :red }
+}
+
+pub table risk_name(risk: Risk) -> Str {
+  :baffles => "Baffled"
+  :spoils  => "Spoiled"
+}
+
+table risk_verb(risk: Risk) -> Str {
+  :baffles => "assumes"
+  :spoils  => "gives away"
+}
+
+// As in "H gives away the ending".
+pub fn need(exhibition: Exhibition, unmet: Need) -> Text {
+  "{exhibition.panels[unmet.panel].mark} {risk_verb(unmet.risk)} {unmet.idea}"
+}
+
+pub fn panel_name(panel: Panel) -> Text {
+  if panel.title.is_empty() { "Panel {panel.mark}" } else { "{panel.mark}: {panel.title}" }
+}
