@@ -33,6 +33,14 @@ fn needs_for(panel: Size, ideas: [Idea], risk: Risk) -> List<Need> {
   ideas.map(idea => Need { panel, idea, risk })
 }
 
+pub fn introductions(exhibition: Exhibition, idea: Idea) -> List<Mount> {
+  claim every cell: Cell {
+    reading.can_read_any(exhibition.floor, result, cell) == is_introduced_at(exhibition, idea, cell)
+  }
+
+  exhibition.panels.filter(panel => panel.introduces.has(idea)).map(panel => panel.mount)
+}
+
 // Returns the panels that would meet the need, if the visitor read any of them first. A give-away
 // tells him enough not to be baffled, but only an introduction makes another give-away harmless.
 pub fn preparations(exhibition: Exhibition, need: Need) -> List<Mount> {
@@ -82,4 +90,22 @@ pub spec fn goes_wrong(exhibition: Exhibition, need: Need, walk: [Cell], step: I
     and 0 <= step < walk.size
     and can_read(exhibition.floor, exhibition.panels[need.panel].mount, walk[step])
     and every earlier in 0..step { not prepares_at(exhibition, need, walk[earlier]) }
+}
+
+// The walk is legal, and ends at the step where the need goes unmet.
+pub spec fn shows_problem(exhibition: Exhibition, need: Need, walk: [Cell]) -> Bool {
+  exhibition.floor.is_legal(walk) and goes_wrong(exhibition, need, walk, walk.size - 1)
+}
+
+// The walk is legal, and ends in range of the needy panel.
+pub spec fn reaches_panel(exhibition: Exhibition, need: Need, walk: [Cell]) -> Bool {
+  is_need(exhibition, need)
+    and exhibition.floor.is_legal(walk)
+    and can_read(exhibition.floor, exhibition.panels[need.panel].mount, walk[walk.size - 1])
+}
+
+pub spec fn bypasses_introduction(exhibition: Exhibition, need: Need, walk: [Cell]) -> Bool {
+  reaches_panel(exhibition, need, walk) and every earlier in 0..walk.size - 1 {
+    not is_introduced_at(exhibition, need.idea, walk[earlier])
+  }
 }

@@ -1,0 +1,54 @@
+// Small exhibitions for generated tests. They're crowded, so that ranges and routes often meet.
+import random
+import ./exhibition { Exhibition, Panel }
+import ./floor { Cell, Direction, Floor, Tile }
+import ./reading { Mount }
+
+const width = 7
+const height = 6
+const ideas: List<Text> = ["crime", "motive", "culprit"]
+
+fn any_direction(edit dice: random.Rng) -> Direction { Direction.all[dice.below(4)] }
+
+fn any_tile(edit dice: random.Rng) -> Tile {
+  match dice.below(40) {
+    0..=10 => :wall
+    11..=14 => :one_way(any_direction(edit dice))
+    15..=17 => :door
+    18 => :exit
+    19 => :entrance
+    else => :floor
+  }
+}
+
+// Returns an exhibition that a plan file could hold.
+pub fn sketch(seed: u64) -> Exhibition {
+  var dice = random.new(seed)
+  var rows = List.filled_by(height, _ => List.filled_by(width, _ => any_tile(edit dice)))
+  rows[dice.below(height)][0] = :entrance
+  floor = Floor.new(rows)
+
+  var panels = List<Panel>()
+  for mark in "ABCDEFGHIJKLMNOPQRST".chars {
+    cell = Cell { x: dice.below(width), y: dice.below(height) }
+    facing = any_direction(edit dice)
+    is_taken = panels.any(panel => panel.mount.cell == cell)
+    if floor.tile(cell) is not :wall or is_taken or not floor.is_open(cell.next(facing)) {
+      continue
+    }
+
+    var panel = Panel { mark, title: "", mount: Mount { cell, facing, range: 1 + dice.below(3) } }
+    for idea in ideas {
+      match dice.below(6) {
+        0 | 1 => panel.introduces.push(idea)
+        2 => panel.assumes.push(idea)
+        3 => panel.gives_away.push(idea)
+        else => {}
+      }
+    }
+
+    panels.push(panel)
+  }
+
+  Exhibition { title: "", floor, panels }
+}
