@@ -1,7 +1,6 @@
 // Draws the floor plan. A cell is two columns wide, which makes it about square.
-import extra/tui { Frame, Style }
-import ./app { App }
-import ./exhibition { Panel }
+import extra/tui { Color, Frame, Style }
+import ./exhibition { Exhibition, Panel }
 import ./floor { Cell, Direction, Floor, Tile }
 
 const cell_columns = 2
@@ -10,9 +9,7 @@ const faint = Style { color: :numbered(240) }
 const wall_style = Style { color: :numbered(244) }
 const door_style = Style { color: :yellow, bold: true }
 const gate_style = Style { color: :green, bold: true }
-const range_style = Style { color: :blue }
-const panel_style = Style { color: :cyan, bold: true, reverse: true }
-const trail_style = Style { color: :white }
+const trail_style = Style { bold: true }
 const visitor_style = Style { bold: true, reverse: true }
 
 table arrowhead(direction: Direction) -> Str {
@@ -21,6 +18,18 @@ table arrowhead(direction: Direction) -> Str {
   :south => "▼"
   :west  => "◄"
 }
+
+// What to show on the plan.
+pub data Scene {
+  // The cell to keep in view.
+  focus: Cell,
+  // The visitor stands at the end of this, unless it's empty.
+  walk: List<Cell> = [],
+  // If any panels are picked out, only their ranges are shaded. The first to cover a cell wins.
+  highlights: List<Highlight> = [],
+}
+
+pub data Highlight { panel: Panel, color: Color }
 
 // The part of the plan that's on the screen. `left` and `top` are the cell in its corner.
 type Viewport { left: Int, top: Int, width: Size, height: Size }
@@ -72,24 +81,45 @@ fn panel_text(panel: Panel) -> Text {
   if panel.mount.facing is :west { "{arrow}{panel.mark}" } else { "{panel.mark}{arrow}" }
 }
 
-pub fn draw(edit frame: Frame, app: App) {
-  exhibition = app.exhibition
+pub fn draw(edit frame: Frame, exhibition: Exhibition, scene: Scene) {
   floor = exhibition.floor
-  viewport = Viewport.around(app.position(), floor, frame)
+  viewport = Viewport.around(scene.focus, floor, frame)
+  shaded = if scene.highlights.is_empty() {
+    exhibition.panels.map(panel => Highlight { panel, color: :blue })
+  } else {
+    scene.highlights
+  }
+
   for cell in viewport.cells() {
     tile = floor.tile(cell)
-    is_shaded = tile is :floor and exhibition.panels.any(panel => exhibition.can_read(panel, cell))
-    (text, style) = if is_shaded { ("░░", range_style) } else { look(tile) }
+    shade = shaded.first_where(highlight => exhibition.can_read(highlight.panel, cell))
+    (text, style) = if tile is :floor and shade is some(highlight) {
+      ("░░", Style { color: highlight.color })
+    } else {
+      look(tile)
+    }
+
     viewport.put(edit frame, cell, text, style)
   }
 
-  for panel in exhibition.panels {
-    viewport.put(edit frame, panel.mount.cell, panel_text(panel), panel_style)
+  for panel in exhibition.panels { draw_panel(edit frame, viewport, panel, :cyan) }
+  for highlight in scene.highlights {
+    draw_panel(edit frame, viewport, highlight.panel, highlight.color)
   }
 
-  for cell in app.walk {
+  draw_walk(edit frame, viewport, floor, scene.walk)
+}
+
+fn draw_panel(edit frame: Frame, viewport: Viewport, panel: Panel, color: Color) {
+  style = Style { color, bold: true, reverse: true }
+  viewport.put(edit frame, panel.mount.cell, panel_text(panel), style)
+}
+
+// A footprint takes half of a cell, so that any shading still shows.
+fn draw_walk(edit frame: Frame, viewport: Viewport, floor: Floor, walk: [Cell]) {
+  for cell in walk {
     if floor.tile(cell) is :floor { viewport.put(edit frame, cell, "•", trail_style) }
   }
 
-  viewport.put(edit frame, app.position(), "@ ", visitor_style)
+  if walk.last() is some(position) { viewport.put(edit frame, position, "@ ", visitor_style) }
 }

@@ -17,7 +17,34 @@ pub type Verdict =
 
 pub data Finding { need: Need, verdict: Verdict }
 
-pub data Report { findings: List<Finding> }
+// A report keeps the exhibition that it's about, so it can't be mistaken for one about another.
+pub type Report {
+  pub readonly exhibition: Exhibition,
+  // The problems come first, with the spoilers at the top.
+  pub readonly findings: List<Finding>,
+}
+  claim every finding in @findings { is_right(@exhibition, finding) }
+  claim every need: Need {
+    if is_need(@exhibition, need) {
+      any finding in @findings { finding.need == need }
+    }
+  }
+
+// Returns the walk that shows it, if it's a problem.
+pub fn Finding.walk(self) -> [Cell]? {
+  if @verdict is :problem(walk) { walk[..] } else { none }
+}
+
+pub fn Report.problem_count(self) -> Size { @findings.count(finding => finding.walk() is not none) }
+
+fn Finding.rank(self) -> Int {
+  match @verdict {
+    :problem(_) => if @need.risk is :spoils { 0 } else { 1 }
+    :out_of_reach => 2
+    :given_away_first => 3
+    :unavoidable => 4
+  }
+}
 
 pub spec fn is_right(exhibition: Exhibition, finding: Finding) -> Bool {
   match finding.verdict {
@@ -35,15 +62,11 @@ pub spec fn is_right(exhibition: Exhibition, finding: Finding) -> Bool {
 }
 
 pub fn of(exhibition: Exhibition) -> Report {
-  claim every finding in result.findings { is_right(exhibition, finding) }
-  claim every need: Need {
-    if is_need(exhibition, need) {
-      any finding in result.findings { finding.need == need }
-    }
-  }
+  claim result.exhibition == exhibition
 
   everywhere = routes.explore(exhibition.floor, [])
-  Report { findings: story.needs(exhibition).map(need => judge(exhibition, everywhere, need)) }
+  findings = story.needs(exhibition).map(need => judge(exhibition, everywhere, need))
+  Report { exhibition, findings: findings.sorted_by(finding => finding.rank()) }
 }
 
 fn judge(exhibition: Exhibition, everywhere: Routes, need: Need) -> Finding {
@@ -67,21 +90,23 @@ fn judge(exhibition: Exhibition, everywhere: Routes, need: Need) -> Finding {
 }
 
 // A visitor who takes a problem's walk has that very problem flagged in the sidebar.
-pub proof fn a_problem_can_be_walked(exhibition: Exhibition, finding: Finding) {
-  require of(exhibition).findings.has(finding)
+pub proof fn a_problem_can_be_walked(report: Report, finding: Finding) {
+  require report.findings.has(finding)
   claim if finding.verdict is :problem(walk) {
-    any flag in visit.flags(exhibition, walk) { flag.need == finding.need }
+    any flag in visit.flags(report.exhibition, walk) { flag.need == finding.need }
   }
 }
 
 // Whatever any visitor has flagged in the sidebar is listed as a problem. So if none is listed,
 // nobody can be baffled or have a surprise spoiled.
-pub proof fn every_flag_is_foreseen(exhibition: Exhibition, walk: List<Cell>, flag: visit.Flag) {
-  require exhibition.floor.is_legal(walk) and visit.flags(exhibition, walk).has(flag)
-  claim if of(exhibition) returns report {
-    any finding in report.findings { finding.need == flag.need and finding.verdict is :problem(_) }
+pub proof fn every_flag_is_foreseen(report: Report, walk: List<Cell>, flag: visit.Flag) {
+  require report.exhibition.floor.is_legal(walk) and visit.flags(report.exhibition, walk).has(flag)
+  claim any finding in report.findings {
+    finding.need == flag.need and finding.verdict is :problem(_)
   }
 
-  prove shows_problem(exhibition, flag.need, walk[..flag.step + 1])
-  prove bypasses_introduction(exhibition, flag.need, walk[..flag.step + 1])
+  claim report.problem_count() > 0
+
+  prove shows_problem(report.exhibition, flag.need, walk[..flag.step + 1])
+  prove bypasses_introduction(report.exhibition, flag.need, walk[..flag.step + 1])
 }

@@ -50,7 +50,7 @@ test "an idea that nobody introduces is a problem, even on the doorstep" {
 }
 
 test "a give-away never makes an introduction count as unavoidable" {
-  expect summary(plan_with(["#G#A#I", "*....."])) == ["A x: given away first", "G x: spoils in 1"]
+  expect summary(plan_with(["#G#A#I", "*....."])) == ["G x: spoils in 1", "A x: given away first"]
 }
 
 test "a panel that nobody can get to is neither a problem nor safe" {

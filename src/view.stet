@@ -1,13 +1,16 @@
 // The layout of the screen, and what each key does.
 import extra/term_ui as ui
 import extra/tui { Key, Style }
-import ./app { App }
+import ./app { App, Mode }
 import ./floor { Direction }
-import ./map_view
+import ./map_view { Scene }
+import ./problems_view
 import ./visit_view
+import ./wording
 
 const sidebar_columns = 33
 const caption_rows = 6
+const demonstration_pace = 120ms
 
 table direction_keys(direction: Direction) -> (Key, Key) {
   :north => (:up, :char('k'))
@@ -18,21 +21,68 @@ table direction_keys(direction: Direction) -> (Key, Key) {
 
 // This runs again after every key or timer, so it changes the state only inside a handler.
 pub fn show(edit app: App) {
-  ui.label(" {app.exhibition.title}", style: Style { bold: true })
+  title_bar(app)
 
-  // These come before the sidebar, which would otherwise scroll at an arrow key.
-  walking_keys(edit app)
-  ui.row(gap: 1, () => {
+  // A mode's keys come before its sidebar, which would otherwise scroll at an arrow key.
+  match app.mode {
+    :walk => walking_keys(edit app)
+    :problems => problem_keys(edit app)
+  }
+
+  ui.row(height: :fill, gap: 1, () => {
     ui.column(width: :fill, () => {
-      ui.canvas((edit frame) => map_view.draw(edit frame, app))
-      ui.panel("Reading", height: :fixed(caption_rows), () => visit_view.panels_in_range(app))
+      ui.canvas((edit frame) => map_view.draw(edit frame, app.exhibition(), scene(app)))
+      ui.column(height: :fixed(caption_rows), () => caption(app))
     })
 
-    ui.panel("This visitor", width: :fixed(sidebar_columns), () => visit_view.sidebar(app))
+    ui.column(width: :fixed(sidebar_columns), () => sidebar(edit app))
   })
+
+  for mode in Mode.all {
+    if ui.is_pressed(:char(mode_key(mode))) { app.switch_to(mode) }
+  }
 
   if ui.is_pressed(:char('q'), help: "quit") { ui.quit() }
   ui.key_help()
+}
+
+table mode_key(mode: Mode) -> Char {
+  :walk     => 'w'
+  :problems => 'p'
+}
+
+fn title_bar(app: App) {
+  ui.row(() => {
+    ui.label(" {app.exhibition().title}", style: wording.heading, width: :fill)
+    for mode in Mode.all {
+      ui.label(" [{mode_key(mode)}]{mode.name[1..]} ", style: Style { reverse: mode == app.mode })
+    }
+
+    count = app.report.problem_count()
+    style = if count == 0 { wording.good } else { wording.risk_style(:spoils) }
+    ui.label(" {count.with_noun("problem", "problems")} ", style: Style { ..style, bold: true })
+  })
+}
+
+fn scene(app: App) -> Scene {
+  match app.mode {
+    :walk => Scene { focus: app.position(), walk: app.walk }
+    :problems => problems_view.scene(app)
+  }
+}
+
+fn caption(app: App) {
+  match app.mode {
+    :walk => visit_view.caption(app)
+    :problems => problems_view.caption(app)
+  }
+}
+
+fn sidebar(edit app: App) {
+  match app.mode {
+    :walk => visit_view.sidebar(app)
+    :problems => problems_view.sidebar(edit app)
+  }
 }
 
 fn pressed_direction() -> Direction? {
@@ -49,4 +99,17 @@ fn walking_keys(edit app: App) {
   if pressed_direction() is some(direction) { app.step(direction) }
   if ui.is_pressed(:backspace, help: "rewind") { app.rewind() }
   if ui.is_pressed(:char('n'), help: "new visitor") { app.new_visitor() }
+  if app.demonstration is not none {
+    if ui.every("demonstration", demonstration_pace) { app.continue_demonstration() }
+    if ui.is_pressed(:enter, help: "skip to the end") { app.skip_to_end() }
+  }
+}
+
+fn problem_keys(edit app: App) {
+  if app.selected_finding()?.walk() is not none and ui.is_pressed(:enter, help: "watch this walk") {
+    app.demonstrate()
+  }
+
+  if app.selected > 0 and ui.is_pressed(:char('k')) { app.selected -= 1 }
+  if app.selected + 1 < app.report.findings.size and ui.is_pressed(:char('j')) { app.selected += 1 }
 }

@@ -18,6 +18,19 @@ fn Screen.press(edit self, keys: Str) {
   @text = frame.text()
 }
 
+// Whether a box on the screen has these words in it, however they're wrapped.
+fn Screen.says(self, words: Str) -> Bool {
+  var left = "", right = ""
+  for line in @text.lines() {
+    boxed = line.split_text("│").list()
+    if boxed.size >= 3 {
+      (left, right) = ("{left} {boxed[1]}", "{right} {boxed[boxed.size - 2]}")
+    }
+  }
+
+  "{left} {right}".words().list().join(" ").contains(words)
+}
+
 const corridor = "title Corridor\nmap\n#######\n*..>..*\n#######\nend"
 
 test "the visitor walks by arrows or letters, and leaves a trail" {
@@ -81,10 +94,10 @@ test "the sidebar follows what he reads, knows and trips over" {
   expect screen.text.contains("Nothing yet.") and screen.text.contains("Nothing has gone wrong.")
   screen.press("l")
   expect screen.text.contains("A: Who did it?") and screen.text.contains("Nobody saw a thing.")
-  expect screen.text.contains("Baffled: A assumes the murder")
+  expect screen.says("Baffled: A assumes the murder")
   screen.press("llll")
   expect screen.text.contains("✓ the murder") and screen.text.contains("! the butler (given away)")
-  expect screen.text.contains("Spoiled: C gives away the") and screen.text.contains("Baffled")
+  expect screen.says("Spoiled: C gives away the butler") and screen.text.contains("Baffled")
   screen.press(backspace)
   expect not screen.text.contains("butler")
 }
@@ -97,4 +110,50 @@ test "arrows still walk when the sidebar is long, and Page Down scrolls it" {
   expect screen.app.walk.size == 2 and not screen.text.contains("idea 30")
   screen.press("\x1b[6~")
   expect screen.text.contains("idea 30")
+}
+
+test "the list explains each problem, and draws its walk" {
+  var screen = Screen.new(mystery)
+  expect screen.text.contains("2 problems")
+  screen.press("p")
+  expect screen.says("the butler, which no panel introduces.")
+    and screen.text.contains("IN• • • • @")
+  screen.press(each("j", "\x1b[B"))
+  expect screen.says("He gets there in 1 step, without first reading B.")
+  expect screen.text.contains("IN@ · ░░· · ·")
+}
+
+test "a problem's walk plays by itself, and ends on its flag" {
+  var screen = Screen.new(mystery)
+  screen.press("llllllp\r")
+  expect screen.app.walk.size == 1 and screen.text.contains("Nothing yet.")
+  for _ in 0..9 {
+    screen.session.advance(demonstration_pace)
+    screen.press("")
+  }
+
+  expect screen.app.position() == Cell { x: 5, y: 1 } and screen.app.demonstration is none
+  expect screen.says("Spoiled: C gives away the butler")
+}
+
+test "she can skip to the end of a demonstration, or take it over" {
+  (key, column) = each(("\r", 5), ("l", 1))
+  var screen = Screen.new(mystery)
+  screen.press("p\r{key}")
+  screen.session.advance(1s)
+  screen.press("")
+  expect screen.app.position().x == column
+}
+
+test "an unavoidable introduction is listed as safe, with no walk to watch" {
+  var screen = Screen.new(mystery.replace("#A#B#C#", "#B#A#C#").replace("gives away", "introduces"))
+  screen.press("p\r")
+  expect screen.text.contains("0 problems") and screen.says("Safe: A assumes the murder")
+  expect screen.text.contains("unavoidable") and screen.app.mode is :problems
+}
+
+test "the list can be empty" {
+  var screen = Screen.new(corridor)
+  screen.press("pjk\r")
+  expect screen.text.contains("The story holds in any order.")
 }

@@ -5,48 +5,51 @@ import ./app { App }
 import ./visit
 import ./wording { good, heading, muted, risk_name, risk_style }
 
-pub fn panels_in_range(app: App) {
-  in_range = app.exhibition.panels_in_range(app.position())
-  if in_range.is_empty() { ui.text("No panel is in range.", style: muted) }
-  for panel in in_range {
-    ui.label(wording.panel_name(panel), style: heading)
+pub fn caption(app: App) {
+  in_range = app.exhibition().panels_in_range(app.position())
+  ui.panel("Reading", height: :fill, () => {
+    if in_range.is_empty() { ui.text("No panel is in range.", style: muted) }
+    for panel in in_range {
+      ui.label(wording.panel_name(panel), style: heading)
 
-    // There's only room for one panel's text.
-    if in_range.size == 1 { ui.text(panel.text) }
-  }
+      // There's only room for one panel's text.
+      if in_range.size == 1 { ui.text(panel.text) }
+    }
+  })
 }
 
 pub fn sidebar(app: App) {
-  ui.scroll("visitor", takes_focus: false, () => {
+  ui.panel("This visitor", () => ui.scroll("visitor", takes_focus: false, () => {
     flags(app)
     ui.label("")
     ideas_known(app)
-  })
+  }))
 }
 
 // The latest flag is at the top, and stands out while he's still where it was raised.
 fn flags(app: App) {
-  raised = visit.flags(app.exhibition.value, app.walk)
+  raised = visit.flags(app.exhibition(), app.walk)
   ui.label("Flags", style: heading)
   if raised.is_empty() { ui.text("Nothing has gone wrong.", style: muted) }
   for flag in raised.reversed() {
     style = Style { ..risk_style(flag.need.risk), reverse: flag.step == app.walk.size - 1 }
-    ui.text(
-      "{risk_name(flag.need.risk)}: {wording.need(app.exhibition.value, flag.need)}",
-      style: style,
+    wording.item(
+      "•",
+      "{risk_name(flag.need.risk)}: {wording.need(app.exhibition(), flag.need)}",
+      style,
     )
   }
 }
 
 fn ideas_known(app: App) {
-  known = visit.knowledge(app.exhibition.value, app.walk)
+  known = visit.knowledge(app.exhibition(), app.walk)
   ui.label("Knows", style: heading)
   if known.introduced.is_empty() and known.given_away.is_empty() {
     ui.text("Nothing yet.", style: muted)
   }
 
-  for idea in known.introduced { ui.text("✓ {idea}", style: good) }
+  for idea in known.introduced { wording.item("✓", idea, good) }
   for idea in known.given_away.difference(known.introduced) {
-    ui.text("! {idea} (given away)", style: risk_style(:spoils))
+    wording.item("!", "{idea} (given away)", risk_style(:spoils))
   }
 }

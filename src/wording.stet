@@ -1,4 +1,5 @@
 // The words and colors that several parts of the screen share.
+import extra/term_ui as ui
 import extra/tui { Style }
 import ./exhibition { Exhibition, Panel }
 import ./story { Need, Risk }
@@ -29,4 +30,12 @@ pub fn need(exhibition: Exhibition, unmet: Need) -> Text {
 
 pub fn panel_name(panel: Panel) -> Text {
   if panel.title.is_empty() { "Panel {panel.mark}" } else { "{panel.mark}: {panel.title}" }
+}
+
+// Draws an item of a list, whose text wraps clear of its bullet.
+pub fn item(bullet: Str, text: Str, style: Style) {
+  ui.row(gap: 1, () => {
+    ui.label(bullet, style: style)
+    ui.text(text, style: style, width: :fill)
+  })
 }
