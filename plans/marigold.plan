@@ -4,22 +4,30 @@ range 3
 
 map
 ####B######D###########
-#.......#.....#.......#
+#.......#.....#...5...#
 #.......#.....#.......#
 #.......+.....+.......E
 #.......#.....#.......#
-#.......#.....#.......#
+#...2...#..4..#.......#
 ##+###+##########F#+###
 #...#.......#.........#
-#...#.......C.........#
+#.1.#..3....C.........#
 #...#.......#.........#
-#...#########.........G
-#...#.......#.........#
+#...#########..6......G
+#...#...7...#.........#
 #...+.......+.........#
 A...#.......#.........#
 #...#.......#.........#
 ##*####=#H#############
 end
+
+room 1: Foyer
+room 2: Harbor
+room 3: Cabin
+room 4: Storm
+room 5: Inquiry
+room 6: Island
+room 7: Shop
 
 panel A faces east: A ship leaves port
   introduces the Marigold

@@ -1,6 +1,7 @@
 // A planned exhibition: a building, and the panels that hang in it.
 import ./floor { Cell, Floor }
 import ./reading { Mount }
+import ./rooms { Rooms }
 
 // An idea is known by its name, which is spelled the same way on every panel.
 pub type Idea = Text
@@ -16,7 +17,7 @@ pub data Panel {
   gives_away: List<Idea> = [],
 }
 
-pub data Exhibition { title: Text, floor: Floor, panels: List<Panel> }
+pub data Exhibition { title: Text, floor: Floor, rooms: Rooms, panels: List<Panel> }
 
 // Returns the index of the panel that hangs on this cell.
 pub fn Exhibition.panel_at(self, cell: Cell) -> Size? {

@@ -2,6 +2,7 @@
 import extra/tui { Color, Frame, Style }
 import ./exhibition { Exhibition, Panel }
 import ./floor { Cell, Direction, Floor, Tile }
+import ./rooms { Room }
 
 const cell_columns = 2
 
@@ -9,6 +10,7 @@ const faint = Style { color: :numbered(240) }
 const wall_style = Style { color: :numbered(244) }
 const door_style = Style { color: :yellow, bold: true }
 const gate_style = Style { color: :green, bold: true }
+const room_style = Style { italic: true }
 const trail_style = Style { bold: true }
 const visitor_style = Style { bold: true, reverse: true }
 
@@ -102,12 +104,25 @@ pub fn draw(edit frame: Frame, exhibition: Exhibition, scene: Scene) {
     viewport.put(edit frame, cell, text, style)
   }
 
+  for room in exhibition.rooms.named { draw_name(edit frame, viewport, floor, room) }
   for panel in exhibition.panels { draw_panel(edit frame, viewport, panel, :cyan) }
   for highlight in scene.highlights {
     draw_panel(edit frame, viewport, highlight.panel, highlight.color)
   }
 
   draw_walk(edit frame, viewport, floor, scene.walk)
+}
+
+// Centers the name on its label, and shortens it if it would cover a wall or a door.
+fn draw_name(edit frame: Frame, viewport: Viewport, floor: Floor, room: Room) {
+  var west = room.label, east = room.label
+  while floor.tile(west.next(:west)) is :floor { west = west.next(:west) }
+  while floor.tile(east.next(:east)) is :floor { east = east.next(:east) }
+
+  name = tui.truncate(room.name, (east.x - west.x + 1) * cell_columns)
+  cells = tui.display_width(name).ceil_div(cell_columns)
+  x = (room.label.x - cells / 2).clamp(west.x, east.x + 1 - cells)
+  viewport.put(edit frame, Cell { ..room.label, x }, name, room_style)
 }
 
 fn draw_panel(edit frame: Frame, viewport: Viewport, panel: Panel, color: Color) {

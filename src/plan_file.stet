@@ -4,6 +4,7 @@ import extra/tui
 import ./exhibition { Exhibition, Idea, Panel }
 import ./floor { Cell, Direction, Floor, Tile }
 import ./reading { Mount, ReadingRange }
+import ./rooms { Room, Rooms }
 
 // `line` counts from 1, and is none for a mistake in the plan as a whole.
 pub data PlanError { line: Size?, message: Text }
@@ -37,6 +38,8 @@ type PanelEntry {
   gives_away: List<Idea> = [],
 }
 
+type RoomEntry { line: Size, mark: Char, name: Text }
+
 // What has been read so far.
 type Reader {
   line: Size = 0,
@@ -45,6 +48,7 @@ type Reader {
   map_line: Size? = none,
   is_in_map: Bool = false,
   rows: List<List<Char>> = [],
+  rooms: List<RoomEntry> = [],
   panels: List<PanelEntry> = [],
   // The first spelling of each idea, by a key that ignores case.
   spellings: Map<Text, Idea> = Map(),
@@ -83,6 +87,7 @@ fn Reader.read_statement(edit self, line: Str) {
   match keyword {
     "title" => @title = rest
     "map" => @start_map(rest)
+    "room" => @read_room(rest)
     "panel" => @start_panel(rest)
     "range" => @read_range(rest)
     "text" => @last_panel().text.push(rest)
@@ -109,6 +114,14 @@ fn Reader.start_map(edit self, rest: Str) {
   (@map_line, @is_in_map) = (@line, true)
 }
 
+// Reads what follows the keyword in "room 1: Name".
+fn Reader.read_room(edit self, rest: Str) {
+  (mark_word, some(name)) =
+    rest.cut(':') else fail @error("expected something like 'room 1: Foyer'")
+  mark = @read_mark(unicode.trim(mark_word))
+  @rooms.push(RoomEntry { line: @line, mark, name: unicode.trim(name) })
+}
+
 // Reads what follows the keyword in "panel A faces south: Title".
 fn Reader.start_panel(edit self, rest: Str) {
   (heading, title) = rest.cut(':')
@@ -127,7 +140,7 @@ fn Reader.read_mark(self, word: Str) -> Char {
   }
 
   if tile_for(mark) is not none { fail @error("'{mark}' already means something on a map") }
-  if @panels.any(panel => panel.mark == mark) { fail @error("'{mark}' is already taken") }
+  if @tile_under(mark) is not none { fail @error("'{mark}' is already taken") }
   mark
 }
 
@@ -168,7 +181,8 @@ fn Reader.finish(self) -> Exhibition {
   }
 
   panels = @panels.map(entry => entry.hang(floor, marked, @range))
-  Exhibition { title: @title, floor, panels }
+  rooms = Rooms.new(floor, @rooms.map(entry => entry.place(marked)))
+  Exhibition { title: @title, floor, rooms, panels }
 }
 
 // Also returns the cell that each mark was found in.
@@ -188,8 +202,10 @@ fn Reader.build_floor(self, map_line: Size) -> (Floor, Map<Char, Cell>) {
       }
 
       marked[symbol] = Cell { x, y }
-      row.push(@tile_under(symbol)
-        else fail PlanError { line, message: "'{symbol}' isn't a map symbol, or any panel's mark" })
+      row.push(@tile_under(symbol) else fail PlanError {
+        line,
+        message: "'{symbol}' isn't a map symbol, or the mark of a panel or room",
+      })
     }
 
     rows.push(row)
@@ -199,7 +215,14 @@ fn Reader.build_floor(self, map_line: Size) -> (Floor, Map<Char, Cell>) {
 }
 
 fn Reader.tile_under(self, mark: Char) -> Tile? {
-  if @panels.any(panel => panel.mark == mark) { :wall } else { none }
+  if @panels.any(panel => panel.mark == mark) { return :wall }
+  if @rooms.any(room => room.mark == mark) { :floor } else { none }
+}
+
+fn RoomEntry.place(self, marked: Map<Char, Cell>) -> Room {
+  label = marked.get(@mark)
+    else fail PlanError { line: @line, message: "room {@mark} isn't on the map" }
+  Room { mark: @mark, name: @name, label }
 }
 
 fn PanelEntry.hang(

@@ -18,7 +18,7 @@ test "a mistake in the map is reported with its line" {
   expect complaint("") == "0: there's no map"
   expect complaint("\nmap\n*.") == "2: this map has no 'end'"
   expect complaint("map\n..\nend") == "1: this map has no entrance, which is drawn as *"
-  expect complaint("map\n*?\nend") == "2: '?' isn't a map symbol, or any panel's mark"
+  expect complaint("map\n*?\nend") == "2: '?' isn't a map symbol, or the mark of a panel or room"
   expect complaint("map *\nend") == "1: the map begins on the line after 'map'"
   expect complaint("map\n*\nend\nmap") == "4: a plan has only one map"
   expect complaint("####") == "1: a line can't begin with '####'"
@@ -80,6 +80,13 @@ test "a mistake in a panel is reported with its line" {
 test "a tag needs a panel, and a panel hangs in one place" {
   expect complaint("assumes x") == "1: this line belongs below a 'panel' line"
   expect complaint("panel A faces south\nmap\nA\n*A\nend") == "4: 'A' is on the map twice"
+}
+
+test "a room's mark stands on floor, and is checked like a panel's" {
+  expect parse("room 1: Foyer\nmap\n*1\nend").floor.rows[0] == [:entrance, :floor]
+  expect complaint("room Foyer") == "1: expected something like 'room 1: Foyer'"
+  expect complaint("room 1: Foyer\npanel 1 faces east") == "2: '1' is already taken"
+  expect complaint("room 1: Foyer\nmap\n*\nend") == "1: room 1 isn't on the map"
 }
 
 test "no text makes the reader panic" (source: Text) { _ = complaint("map\n*\nend\n{source}") }

@@ -28,6 +28,9 @@ pub fn caption(app: App) {
   finding = app.selected_finding() else return
   ui.panel(verdict_name(finding).0, height: :fill, () => {
     ui.text(explanation(app.exhibition(), finding))
+    if finding.walk() is some(walk) {
+      ui.text(app.exhibition().rooms.along(walk).join(" › "), style: wording.heading)
+    }
   })
 }
 

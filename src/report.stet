@@ -62,7 +62,7 @@ pub spec fn is_right(exhibition: Exhibition, finding: Finding) -> Bool {
 }
 
 pub fn of(exhibition: Exhibition) -> Report {
-  claim result.exhibition == exhibition
+  claim identical(result.exhibition, exhibition)
 
   everywhere = routes.explore(exhibition.floor, [])
   findings = story.needs(exhibition).map(need => judge(exhibition, everywhere, need))

@@ -3,6 +3,7 @@ import random
 import ./exhibition { Exhibition, Panel }
 import ./floor { Cell, Direction, Floor, Tile }
 import ./reading { Mount }
+import ./rooms { Rooms }
 
 const width = 7
 const height = 6
@@ -50,5 +51,5 @@ pub fn sketch(seed: u64) -> Exhibition {
     panels.push(panel)
   }
 
-  Exhibition { title: "", floor, panels }
+  Exhibition { title: "", floor, rooms: Rooms.new(floor, []), panels }
 }

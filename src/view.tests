@@ -157,3 +157,19 @@ test "the list can be empty" {
   screen.press("pjk\r")
   expect screen.text.contains("The story holds in any order.")
 }
+
+test "rooms are named on the plan and along a problem's walk" {
+  var screen = Screen.new("""
+    room 1: Entrance hall
+    room 2: Shop
+    panel A faces west
+      range 1
+      assumes x
+    map
+    *1..+..2..A
+    end
+    """)
+  expect screen.text.contains("@ Entra…::· Shop· ░░◄A")
+  screen.press("p")
+  expect screen.says("Entrance hall › Shop")
+}
