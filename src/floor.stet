@@ -15,6 +15,8 @@ pub type Tile = outside | wall | floor | entrance | exit | door | one_way(Direct
 // Rows may differ in length. Whatever lies beyond them is outside.
 pub type Floor { pub readonly rows: List<List<Tile>> }
 
+pub fn Direction.opposite(self) -> Direction { Direction.all[(Int(self) + 2) % 4] }
+
 pub fn Cell.next(self, direction: Direction) -> Cell {
   Cell { x: @x + direction.dx, y: @y + direction.dy }
 }

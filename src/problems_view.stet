@@ -2,31 +2,39 @@
 import extra/term_ui as ui
 import extra/tui { Style }
 import ./app { App }
-import ./exhibition { Exhibition }
+import ./exhibition { Exhibition, Idea, Panel }
 import ./map_view { Highlight, Scene }
 import ./report { Finding }
-import ./wording { good, muted, risk_name, risk_style }
+import ./story { Need }
+import ./wording { good, muted, risk_name, risk_style, warning }
 
-// Picks out the needy panel, and in green the ones that introduce its idea.
 pub fn scene(app: App) -> Scene {
   finding = app.selected_finding() else return Scene { focus: app.position() }
-  needy = app.exhibition().panels[finding.need.panel]
-  var highlights: List<Highlight> = [
-    Highlight { panel: needy, color: risk_style(finding.need.risk).color },
-  ]
-  for panel in app.exhibition().panels {
-    if panel.introduces.has(finding.need.idea) {
-      highlights.push(Highlight { panel, color: good.color })
-    }
-  }
-
-  walk = finding.walk() else return Scene { focus: needy.mount.cell, highlights }
+  highlights = highlights_for(app.exhibition(), finding)
+  walk = finding.walk() else return Scene { focus: highlights[0].panel.mount.cell, highlights }
   Scene { focus: walk[walk.size - 1], walk: copy walk, highlights }
+}
+
+// Picks out the panel that the finding is about, and then the ones that introduce its idea.
+fn highlights_for(exhibition: Exhibition, finding: Finding) -> List<Highlight> {
+  match finding {
+    :unmet(need, _) | :given_away_first(need) | :unavoidable(need) => {
+      needy = Highlight { panel: exhibition.panels[need.panel], color: risk_style(need.risk).color }
+      [needy]
+        + introducers(exhibition, need.idea).map(panel => Highlight { panel, color: good.color })
+    }
+    :out_of_reach(index) => [Highlight { panel: exhibition.panels[index], color: warning.color }]
+    :trap(_) => []
+  }
+}
+
+fn introducers(exhibition: Exhibition, idea: Idea) -> List<Panel> {
+  exhibition.panels.filter(panel => panel.introduces.has(idea))
 }
 
 pub fn caption(app: App) {
   finding = app.selected_finding() else return
-  ui.panel(verdict_name(finding).0, height: :fill, () => {
+  ui.panel(label(finding).0, height: :fill, () => {
     ui.text(explanation(app.exhibition(), finding))
     if finding.walk() is some(walk) {
       ui.text(app.exhibition().rooms.along(walk).join(" › "), style: wording.heading)
@@ -37,41 +45,63 @@ pub fn caption(app: App) {
 pub fn sidebar(edit app: App) {
   ui.panel("Every route, checked", height: :fill, () => {
     findings = app.report.findings
-    if app.report.problem_count() == 0 { ui.text("The story holds in any order.\n", style: good) }
+    if app.report.problem_count() == 0 and app.report.out_of_reach_count() == 0 {
+      ui.text("The story holds in any order.\n", style: good)
+    }
+
     app.selected = ui.list("findings", findings.size, app.selected, index => {
       finding = findings[index]
-      (name, style) = verdict_name(finding)
-      wording.item("•", "{name}: {wording.need(app.exhibition(), finding.need)}", style)
+      (name, style) = label(finding)
+      wording.item("•", "{name}: {subject(app.exhibition(), finding)}", style)
     })
   })
 }
 
-fn verdict_name(finding: Finding) -> (Text, Style) {
-  match finding.verdict {
-    :problem(_) => (risk_name(finding.need.risk), risk_style(finding.need.risk))
-    :unavoidable => ("Safe", good)
-    :given_away_first => ("Already spoiled", muted)
-    :out_of_reach => ("Out of reach", muted)
+fn label(finding: Finding) -> (Text, Style) {
+  match finding {
+    :unmet(need, _) => (risk_name(need.risk), risk_style(need.risk))
+    :trap(_) => ("Trapped", warning)
+    :out_of_reach(_) => ("Out of reach", warning)
+    :given_away_first(_) => ("Already spoiled", muted)
+    :unavoidable(_) => ("Safe", good)
+  }
+}
+
+fn subject(exhibition: Exhibition, finding: Finding) -> Text {
+  match finding {
+    :unmet(need, _) | :given_away_first(need) | :unavoidable(need) => wording.need(exhibition, need)
+    :trap(walk) => {
+      room = exhibition.rooms.along(walk).last() else return "a one-way door"
+      "a one-way door out of {room}"
+    }
+    :out_of_reach(index) => "panel {exhibition.panels[index].mark}"
   }
 }
 
 fn explanation(exhibition: Exhibition, finding: Finding) -> Text {
-  need = wording.need(exhibition, finding.need)
-  introducers = exhibition.panels.filter(panel => panel.introduces.has(finding.need.idea))
-  marks = introducers.map(panel => "{panel.mark}").join(" or ")
-  match finding.verdict {
-    :problem(walk) if introducers.is_empty() => {
-      "{need}, which no panel introduces. He gets there in {steps(walk.size - 1)}."
+  about = subject(exhibition, finding)
+  match finding {
+    :unmet(need, walk) => {
+      steps = (walk.size - 1).with_noun("step", "steps")
+      marks = introducing_marks(exhibition, need)
+      if marks.is_empty() {
+        "{about}, which no panel introduces. He gets there in {steps}."
+      } else {
+        "{about}. He gets there in {steps}, without first reading {marks}."
+      }
     }
-    :problem(walk) =>
-      "{need}. He gets there in {steps(walk.size - 1)}, without first reading {marks}."
-    :unavoidable =>
-      "{need}, and its introduction is unavoidable: every route there passes {marks} first."
-    :given_away_first => {
-      "{need}. He can get there without an introduction, but only after another panel gives it away."
+    :trap(_) => "Once he's in this door, he can't get to any exit or entrance."
+    :out_of_reach(_) => "No route comes within reading range of {about}, so nobody ever reads it."
+    :given_away_first(_) => {
+      "{about}. He can get there with no introduction, but only after another panel gives it away."
     }
-    :out_of_reach => "{need}, but no route comes within reading range of it."
+    :unavoidable(need) => {
+      marks = introducing_marks(exhibition, need)
+      "{about}. Its introduction is unavoidable: every route there passes {marks} first."
+    }
   }
 }
 
-fn steps(count: Int) -> Text { count.with_noun("step", "steps") }
+fn introducing_marks(exhibition: Exhibition, need: Need) -> Text {
+  introducers(exhibition, need.idea).map(panel => "{panel.mark}").join(" or ")
+}

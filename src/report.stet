@@ -2,20 +2,21 @@
 import ./exhibition { Exhibition }
 import ./floor { Cell }
 import ./routes { Routes }
-import ./story { Need, bypasses_introduction, is_need, shows_problem }
+import ./story { Need, bypasses_introduction, is_need, reaches_panel, shows_problem }
+import ./traps
 import ./visit
 
-pub type Verdict =
-  // A shortest walk on which the need goes unmet.
-  | problem(List<Cell>)
-  // Every walk to the panel passes an introduction first.
-  | unavoidable
+pub type Finding =
+  // It comes with a shortest walk on which the need goes unmet.
+  | unmet(Need, List<Cell>)
+  // The walk ends in a one-way door, and there's no way out from there.
+  | trap(List<Cell>)
+  // No walk comes within range of the panel that has this index.
+  | out_of_reach(Size)
   // The introductions can be bypassed, but only by a visitor who has had the idea given away.
-  | given_away_first
-  // No walk comes within range of the panel.
-  | out_of_reach
-
-pub data Finding { need: Need, verdict: Verdict }
+  | given_away_first(Need)
+  // Every walk to the panel passes an introduction first.
+  | unavoidable(Need)
 
 // A report keeps the exhibition that it's about, so it can't be mistaken for one about another.
 pub type Report {
@@ -26,38 +27,48 @@ pub type Report {
   claim every finding in @findings { is_right(@exhibition, finding) }
   claim every need: Need {
     if is_need(@exhibition, need) {
-      any finding in @findings { finding.need == need }
+      any finding in @findings { covers(finding, need) }
     }
   }
 
+pub spec fn is_right(exhibition: Exhibition, finding: Finding) -> Bool {
+  match finding {
+    :unmet(need, walk) => shows_problem(exhibition, need, walk)
+    :trap(walk) => exhibition.floor.is_legal(walk)
+    :out_of_reach(panel) => every walk: List<Cell> { not reaches_panel(exhibition, panel, walk) }
+    :given_away_first(need) => every walk: List<Cell> { not shows_problem(exhibition, need, walk) }
+    :unavoidable(need) => every walk: List<Cell> {
+      not bypasses_introduction(exhibition, need, walk)
+    }
+  }
+}
+
+pub spec fn covers(finding: Finding, need: Need) -> Bool {
+  match finding {
+    :unmet(judged, _) | :given_away_first(judged) | :unavoidable(judged) => judged == need
+    :out_of_reach(panel) => panel == need.panel
+    :trap(_) => false
+  }
+}
+
 // Returns the walk that shows it, if it's a problem.
 pub fn Finding.walk(self) -> [Cell]? {
-  if @verdict is :problem(walk) { walk[..] } else { none }
+  if self is :unmet(_, walk) | :trap(walk) { walk[..] } else { none }
 }
 
 pub fn Report.problem_count(self) -> Size { @findings.count(finding => finding.walk() is not none) }
 
-fn Finding.rank(self) -> Int {
-  match @verdict {
-    :problem(_) => if @need.risk is :spoils { 0 } else { 1 }
-    :out_of_reach => 2
-    :given_away_first => 3
-    :unavoidable => 4
-  }
+pub fn Report.out_of_reach_count(self) -> Size {
+  @findings.count(finding => finding is :out_of_reach(_))
 }
 
-pub spec fn is_right(exhibition: Exhibition, finding: Finding) -> Bool {
-  match finding.verdict {
-    :problem(walk) => shows_problem(exhibition, finding.need, walk)
-    :unavoidable => every walk: List<Cell> {
-      not bypasses_introduction(exhibition, finding.need, walk)
-    }
-    :given_away_first => every walk: List<Cell> {
-      not shows_problem(exhibition, finding.need, walk)
-    }
-    :out_of_reach => every walk: List<Cell> {
-      not story.reaches_panel(exhibition, finding.need, walk)
-    }
+fn Finding.rank(self) -> Int {
+  match self {
+    :unmet(need, _) => if need.risk is :spoils { 0 } else { 1 }
+    :trap(_) => 2
+    :out_of_reach(_) => 3
+    :given_away_first(_) => 4
+    :unavoidable(_) => 5
   }
 }
 
@@ -65,35 +76,74 @@ pub fn of(exhibition: Exhibition) -> Report {
   claim identical(result.exhibition, exhibition)
 
   everywhere = routes.explore(exhibition.floor, [])
-  findings = story.needs(exhibition).map(need => judge(exhibition, everywhere, need))
+  findings =
+    judge_panels(exhibition, everywhere) + traps.find(everywhere).map(walk => Finding.trap(walk))
   Report { exhibition, findings: findings.sorted_by(finding => finding.rank()) }
 }
 
-fn judge(exhibition: Exhibition, everywhere: Routes, need: Need) -> Finding {
-  proved require is_need(exhibition, need)
+fn judge_panels(exhibition: Exhibition, everywhere: Routes) -> List<Finding> {
   proved require everywhere.floor == exhibition.floor and everywhere.avoided.is_empty()
-  claim result.need == need and is_right(exhibition, result)
+  claim every finding in result { is_right(exhibition, finding) }
+  claim every need: Need {
+    if is_need(exhibition, need) {
+      any finding in result { covers(finding, need) }
+    }
+  }
+
+  var findings = List<Finding>()
+  for index in 0..exhibition.panels.size {
+    invariant every finding in findings { is_right(exhibition, finding) }
+    invariant every need: Need {
+      if need.panel < index and is_need(exhibition, need) {
+        any finding in findings { covers(finding, need) }
+      }
+    }
+
+    findings.extend(judge_panel(exhibition, everywhere, index))
+  }
+
+  findings
+}
+
+fn judge_panel(exhibition: Exhibition, everywhere: Routes, index: Size) -> List<Finding> {
+  proved require index < exhibition.panels.size
+  proved require everywhere.floor == exhibition.floor and everywhere.avoided.is_empty()
+  claim every finding in result { is_right(exhibition, finding) }
+  claim every need: Need {
+    if need.panel == index and is_need(exhibition, need) {
+      any finding in result { covers(finding, need) }
+    }
+  }
+
+  if everywhere.walk_to_read(exhibition.panels[index].mount) is none {
+    return [:out_of_reach(index)]
+  }
+
+  story.needs(exhibition).filter(need => need.panel == index).map(need => judge(exhibition, need))
+}
+
+fn judge(exhibition: Exhibition, need: Need) -> Finding {
+  proved require is_need(exhibition, need)
+  claim covers(result, need) and is_right(exhibition, result)
 
   target = exhibition.panels[need.panel].mount
-  if everywhere.walk_to_read(target) is none { return Finding { need, verdict: :out_of_reach } }
-
   introductions = story.introductions(exhibition, need.idea)
   bypass = routes.explore(exhibition.floor, introductions).walk_to_read(target)
-    else return Finding { need, verdict: :unavoidable }
+    else return :unavoidable(need)
 
   // That walk will do, unless it might pass a give-away that saves him from being baffled.
   preparations = story.preparations(exhibition, need)
-  if preparations == introductions { return Finding { need, verdict: :problem(bypass) } }
+  if preparations == introductions { return :unmet(need, bypass) }
   walk = routes.explore(exhibition.floor, preparations).walk_to_read(target)
-    else return Finding { need, verdict: :given_away_first }
-  Finding { need, verdict: :problem(walk) }
+    else return :given_away_first(need)
+  :unmet(need, walk)
 }
 
 // A visitor who takes a problem's walk has that very problem flagged in the sidebar.
 pub proof fn a_problem_can_be_walked(report: Report, finding: Finding) {
   require report.findings.has(finding)
-  claim if finding.verdict is :problem(walk) {
-    any flag in visit.flags(report.exhibition, walk) { flag.need == finding.need }
+  claim if finding is :unmet(need, walk) {
+    any flag in visit.flags(report.exhibition, walk) { flag.need == need }
   }
 }
 
@@ -101,12 +151,10 @@ pub proof fn a_problem_can_be_walked(report: Report, finding: Finding) {
 // nobody can be baffled or have a surprise spoiled.
 pub proof fn every_flag_is_foreseen(report: Report, walk: List<Cell>, flag: visit.Flag) {
   require report.exhibition.floor.is_legal(walk) and visit.flags(report.exhibition, walk).has(flag)
-  claim any finding in report.findings {
-    finding.need == flag.need and finding.verdict is :problem(_)
-  }
-
+  claim any finding in report.findings { finding is :unmet(need, _) and need == flag.need }
   claim report.problem_count() > 0
 
   prove shows_problem(report.exhibition, flag.need, walk[..flag.step + 1])
   prove bypasses_introduction(report.exhibition, flag.need, walk[..flag.step + 1])
+  prove reaches_panel(report.exhibition, flag.need.panel, walk[..flag.step + 1])
 }

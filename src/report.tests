@@ -1,3 +1,4 @@
+import ./exhibition { Panel }
 import ./floor { Direction }
 import ./plan_file
 import ./sketches { sketch }
@@ -5,16 +6,17 @@ import ./sketches { sketch }
 // Returns a line for each finding, with the number of steps in a problem's walk.
 fn summary(plan: Str) -> List<Text> {
   exhibition = plan_file.parse(plan)
-  of(exhibition).findings.map(finding => {
-    verdict = match finding.verdict {
-      :problem(walk) => "{finding.need.risk.name} in {walk.size - 1}"
-      :unavoidable => "unavoidable"
-      :given_away_first => "given away first"
-      :out_of_reach => "out of reach"
-    }
-
-    "{exhibition.panels[finding.need.panel].mark} {finding.need.idea}: {verdict}"
+  of(exhibition).findings.map(finding => match finding {
+    :unmet(need, walk) => "{name(exhibition, need)}: {need.risk.name} in {walk.size - 1}"
+    :trap(walk) => "trapped in {walk.size - 1}"
+    :out_of_reach(panel) => "{exhibition.panels[panel].mark}: out of reach"
+    :given_away_first(need) => "{name(exhibition, need)}: given away first"
+    :unavoidable(need) => "{name(exhibition, need)}: unavoidable"
   })
+}
+
+fn name(exhibition: Exhibition, need: Need) -> Text {
+  "{exhibition.panels[need.panel].mark} {need.idea}"
 }
 
 // I and J introduce x, A assumes it and G gives it away. Each is read from one cell, to its south.
@@ -54,7 +56,12 @@ test "a give-away never makes an introduction count as unavoidable" {
 }
 
 test "a panel that nobody can get to is neither a problem nor safe" {
-  expect summary(plan_with(["#I#A", "*.<."])) == ["A x: out of reach"]
+  expect summary(plan_with(["#I#A", "*.<."])) == ["A: out of reach"]
+  expect summary(plan_with(["#A#I", "*.<."])) == ["A x: baffles in 1", "I: out of reach"]
+}
+
+test "a trap is listed among the problems" {
+  expect summary(plan_with(["#I#A", "*.>."])) == ["trapped in 2", "A x: unavoidable"]
 }
 
 // The model follows visitors, each with all that he has read, where the code searches cells for one
@@ -83,43 +90,76 @@ fn arrivals(exhibition: Exhibition) -> List<(Visitor, Int)> {
   found
 }
 
-test "every verdict agrees with following all possible visitors" (seed: u64) {
-  exhibition = sketch(seed)
-  states = arrivals(exhibition)
-  findings = of(exhibition).findings
-  expect findings.size == exhibition.panels.sum(panel => panel.assumes.size + panel.gives_away.size)
-  for finding in findings {
-    need = finding.need
-    var is_reached = false, is_bypassed = false, fewest_steps: Int? = none
-    for (visitor, steps) in states {
-      if not exhibition.can_read(exhibition.panels[need.panel], visitor.cell) { continue }
-      var is_introduced = false, is_told = false
-      for index, panel in exhibition.panels {
-        if visitor.has_read[index] and panel.introduces.has(need.idea) { is_introduced = true }
-        if visitor.has_read[index] and panel.gives_away.has(need.idea) { is_told = true }
-      }
-
-      is_reached = true
-      if is_introduced { continue }
-      is_bypassed = true
-      if fewest_steps is none and (need.risk is :spoils or not is_told) { fewest_steps = steps }
+// Returns the fewest steps to the panel for a visitor who has read none that `counts`.
+fn fewest_steps(
+  exhibition: Exhibition,
+  states: [(Visitor, Int)],
+  target: Panel,
+  counts: fn(Panel) -> Bool,
+) -> Int? {
+  for (visitor, steps) in states {
+    if not exhibition.can_read(target, visitor.cell) { continue }
+    var is_prepared = false
+    for index, panel in exhibition.panels {
+      if visitor.has_read[index] and counts(panel) { is_prepared = true }
     }
 
-    match finding.verdict {
-      :problem(walk) => expect fewest_steps == walk.size - 1
-      :unavoidable => expect is_reached and not is_bypassed
-      :given_away_first => expect is_bypassed and fewest_steps is none
-      :out_of_reach => expect not is_reached
-    }
+    if not is_prepared { return steps }
+  }
+
+  none
+}
+
+fn expect_finding(report: Report, states: [(Visitor, Int)], need: Need) {
+  exhibition = report.exhibition
+  target = exhibition.panels[need.panel]
+  unintroduced = fewest_steps(exhibition, states, target, panel => panel.introduces.has(need.idea))
+  ignorant = fewest_steps(exhibition, states, target, panel => {
+    panel.introduces.has(need.idea) or panel.gives_away.has(need.idea)
+  })
+
+  if (if need.risk is :spoils { unintroduced } else { ignorant }) is some(steps) {
+    expect report.findings.any(
+      found => found is :unmet(unmet, walk) and unmet == need and walk.size == steps + 1
+    )
+  } else {
+    expect report.findings.has(
+      if unintroduced is none { :unavoidable(need) } else { :given_away_first(need) }
+    )
   }
 }
 
-test "the sketches lead to every kind of verdict" {
-  var verdicts = List<Verdict>()
-  for seed in 0..50 {
-    verdicts.extend(of(sketch(u64(seed))).findings.map(found => found.verdict))
+test "every finding agrees with following all possible visitors" (seed: u64) {
+  exhibition = sketch(seed)
+  states = arrivals(exhibition)
+  report = of(exhibition)
+  var expected_count = 0
+  for index, panel in exhibition.panels {
+    if fewest_steps(exhibition, states, panel, _ => false) is none {
+      expect report.findings.has(:out_of_reach(index))
+      expected_count += 1
+      continue
+    }
+
+    for idea in panel.assumes {
+      expect_finding(report, states, Need { panel: index, idea, risk: :baffles })
+    }
+
+    for idea in panel.gives_away {
+      expect_finding(report, states, Need { panel: index, idea, risk: :spoils })
+    }
+
+    expected_count += panel.assumes.size + panel.gives_away.size
   }
 
-  expect verdicts.any(verdict => verdict is :problem(_))
-  expect verdicts.has(each(Verdict.unavoidable, Verdict.given_away_first, Verdict.out_of_reach))
+  expect report.findings.count(finding => finding is not :trap(_)) == expected_count
+}
+
+test "the sketches lead to every kind of finding" {
+  var ranks = Set<Int>()
+  for seed in 0..50 {
+    ranks.extend(of(sketch(u64(seed))).findings.map(found => found.rank()))
+  }
+
+  expect ranks == Set.of([0, 1, 2, 3, 4, 5])
 }

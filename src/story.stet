@@ -97,15 +97,15 @@ pub spec fn shows_problem(exhibition: Exhibition, need: Need, walk: [Cell]) -> B
   exhibition.floor.is_legal(walk) and goes_wrong(exhibition, need, walk, walk.size - 1)
 }
 
-// The walk is legal, and ends in range of the needy panel.
-pub spec fn reaches_panel(exhibition: Exhibition, need: Need, walk: [Cell]) -> Bool {
-  is_need(exhibition, need)
+// The walk is legal, and ends in range of the panel that has this index.
+pub spec fn reaches_panel(exhibition: Exhibition, panel: Size, walk: [Cell]) -> Bool {
+  panel < exhibition.panels.size
     and exhibition.floor.is_legal(walk)
-    and can_read(exhibition.floor, exhibition.panels[need.panel].mount, walk[walk.size - 1])
+    and can_read(exhibition.floor, exhibition.panels[panel].mount, walk[walk.size - 1])
 }
 
 pub spec fn bypasses_introduction(exhibition: Exhibition, need: Need, walk: [Cell]) -> Bool {
-  reaches_panel(exhibition, need, walk) and every earlier in 0..walk.size - 1 {
+  reaches_panel(exhibition, need.panel, walk) and every earlier in 0..walk.size - 1 {
     not is_introduced_at(exhibition, need.idea, walk[earlier])
   }
 }

@@ -61,6 +61,10 @@ fn title_bar(app: App) {
     count = app.report.problem_count()
     style = if count == 0 { wording.good } else { wording.risk_style(:spoils) }
     ui.label(" {count.with_noun("problem", "problems")} ", style: Style { ..style, bold: true })
+
+    // Shutting a panel away removes its problems, which mustn't look like success.
+    unread = app.report.out_of_reach_count()
+    if unread > 0 { ui.label("{unread} out of reach ", style: wording.warning) }
   })
 }
 

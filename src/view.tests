@@ -173,3 +173,12 @@ test "rooms are named on the plan and along a problem's walk" {
   screen.press("p")
   expect screen.says("Entrance hall › Shop")
 }
+
+test "a trap and a panel that's shut away both stop the plan from looking finished" {
+  var screen = Screen.new("range 1\nroom 1: Hall\npanel A faces east\nmap\nA.>*1>.\nend")
+  screen.press("p")
+  expect screen.text.contains("1 problem 1 out of reach") and not screen.text.contains("holds")
+  expect screen.says("Trapped: a one-way door out of Hall") and screen.says("can't get to any exit")
+  screen.press("j")
+  expect screen.says("No route comes within reading range of panel A")
+}

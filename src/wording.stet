@@ -7,6 +7,7 @@ import ./story { Need, Risk }
 pub const heading = Style { bold: true }
 pub const muted = Style { dim: true }
 pub const good = Style { color: :green }
+pub const warning = Style { color: :magenta }
 
 pub table risk_style(risk: Risk) -> Style {
   :baffles => Style { color: :yellow }

@@ -1,0 +1,44 @@
+import ./plan_file
+import ./sketches { sketch }
+
+// Returns the column of each door that's a trap, from west to east.
+fn trap_columns(row: Str) -> List<Int> {
+  find(routes.explore(plan_file.parse("map\n{row}\nend").floor, []))
+    .map(walk => walk[walk.size - 1].x)
+    .sorted()
+}
+
+test "a one-way door is a trap unless there's a way out beyond it" {
+  expect trap_columns("*.>.") == [2] and trap_columns(".<.*.>#") == [1, 5]
+  expect trap_columns(each("*.+.", "*.<.", "*.>.=", "*.>.*")).is_empty()
+}
+
+test "only the door that he can't recover from is reported" {
+  expect trap_columns("*.>.>.") == [2] and trap_columns("*.>.=.>.") == [6]
+}
+
+// Floods forward from the cell, where the code floods backward from the ways out.
+fn can_leave_from(floor: Floor, start: Cell) -> Bool {
+  var found: List<Cell> = [start], next = 0
+  while next < found.size {
+    for direction in Direction.all {
+      if floor.step(found[next], direction) is some(cell) { found.push_unique(cell) }
+    }
+
+    next += 1
+  }
+
+  found.any(cell => floor.tile(cell) is :entrance | :exit)
+}
+
+test "traps are found just when somebody can get stuck" (seed: u64) {
+  floor = sketch(seed).floor
+  everywhere = routes.explore(floor, [])
+  walks = find(everywhere)
+  expect walks.is_empty() == everywhere.came_from.keys().all(cell => can_leave_from(floor, cell))
+  for walk in walks {
+    door = walk[walk.size - 1]
+    expect floor.tile(door) is :one_way(_) and not can_leave_from(floor, door)
+    expect can_leave_from(floor, walk[walk.size - 2])
+  }
+}
