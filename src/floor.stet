@@ -15,7 +15,9 @@ pub type Tile = outside | wall | floor | entrance | exit | door | one_way(Direct
 // Rows may differ in length. Whatever lies beyond them is outside.
 pub type Floor { pub readonly rows: List<List<Tile>> }
 
-pub fn Direction.opposite(self) -> Direction { Direction.all[(Int(self) + 2) % 4] }
+pub fn Direction.opposite(self) -> Direction { @clockwise().clockwise() }
+
+pub fn Direction.clockwise(self) -> Direction { Direction.all[(Int(self) + 1) % 4] }
 
 pub fn Cell.next(self, direction: Direction) -> Cell {
   Cell { x: @x + direction.dx, y: @y + direction.dy }
@@ -76,6 +78,76 @@ pub fn Floor.step(self, from: Cell, direction: Direction) -> Cell? {
   if not @tile(from).lets_through(direction) { return none }
   to = from.next(direction)
   if @tile(to).lets_through(direction) { to } else { none }
+}
+
+// Returns as much of the walk, from its start, as is legal on this floor.
+pub fn Floor.retrace(self, walk: [Cell]) -> List<Cell> {
+  require walk.size > 0 and @tile(walk[0]) is :entrance
+  claim @is_legal(result) and result.is_prefix_of(walk)
+
+  var size = 1
+  while size < walk.size and Direction.all.any(way => @step(walk[size - 1], way) == walk[size]) {
+    invariant 1 <= size <= walk.size and every at in 1..size { @is_step(walk[at - 1], walk[at]) }
+
+    size += 1
+  }
+
+  copy walk[..size]
+}
+
+pub fn Floor.is_door(self, cell: Cell) -> Bool { @tile(cell) is :door | :one_way(_) }
+
+// Makes a door one-way, then one-way in the other direction, and then two-way again.
+pub fn Floor.cycle_door(edit self, door: Cell) {
+  require @is_door(door)
+  claim every cell: Cell {
+    if (old self).is_door(cell) { @is_door(cell) } else { @tile(cell) == (old self).tile(cell) }
+  }
+
+  (cells, arrows) = @doorway(door)
+  next = if @tile(door) is :one_way(arrow) and arrows.find(arrow) is some(at) { at + 1 } else { 0 }
+  tile = if arrows.get(next) is some(arrow) { Tile.one_way(arrow) } else { Tile.door }
+  for cell in cells {
+    invariant every other: Cell {
+      if (old self).is_door(other) {
+        @is_door(other)
+      } else {
+        @tile(other) == (old self).tile(other)
+      }
+    }
+
+    @rows[cell.y][cell.x] = tile
+  }
+}
+
+// Returns the cells of a door, which may be several wide, and the ways through it. A door that
+// doesn't span a gap in a wall could point any way.
+fn Floor.doorway(self, door: Cell) -> (List<Cell>, List<Direction>) {
+  require @is_door(door)
+  claim every cell in result.0 { @is_door(cell) }
+
+  if @span(door, :east) is some(cells) { return (cells, [:north, :south]) }
+  if @span(door, :south) is some(cells) { return (cells, [:east, :west]) }
+  ([door], copy Direction.all[..])
+}
+
+// Returns the line of door cells through this one, if it ends at a wall on both sides.
+fn Floor.span(self, door: Cell, along: Direction) -> List<Cell>? {
+  claim if result is some(cells) {
+    every cell in cells { @is_door(cell) }
+  }
+
+  var end = door, cells = List<Cell>()
+  while @is_door(end) { end = end.next(along.opposite()) }
+  if @is_open(end) { return none }
+
+  end = end.next(along)
+  while @is_door(end) {
+    cells.push(end)
+    end = end.next(along)
+  }
+
+  if @is_open(end) { none } else { cells }
 }
 
 pub spec fn lies_toward(from: Cell, to: Cell, direction: Direction) -> Bool {
