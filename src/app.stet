@@ -1,9 +1,10 @@
 // The state of the program, and what the writer can do to it. It knows nothing about the screen.
-import ./exhibition { Exhibition }
+import ./cursor { Carried, Cursor }
+import ./exhibition { Exhibition, Refusal }
 import ./floor { Cell, Direction }
 import ./report { Finding, Report }
 
-pub type Mode = walk | problems
+pub type Mode = walk | problems | arrange
 
 pub type App {
   // This holds the exhibition too, so there's no way to change that without checking it again.
@@ -15,18 +16,41 @@ pub type App {
   pub readonly mode: Mode = :walk,
   // The position in the report's findings, or 0 if it has none.
   pub selected: Size = 0,
+  pub cursor: Cursor,
+  // What the report was before each edit.
+  history: List<Frozen<Report>> = [],
 }
   claim @report.exhibition.floor.is_legal(@walk)
   claim if @demonstration is some(whole) { @report.exhibition.floor.is_legal(whole) }
 
 pub fn App.new(exhibition: Exhibition) -> App {
   entrance = exhibition.floor.entrances().first() else panic("a plan has an entrance")
-  App { report: Frozen.of(report.of(exhibition)), walk: [entrance] }
+  App {
+    report: Frozen.of(report.of(exhibition)),
+    walk: [entrance],
+    cursor: Cursor { cell: entrance },
+  }
 }
 
 pub fn App.exhibition(self) -> read Exhibition { @report.exhibition }
 
-pub fn App.switch_to(edit self, mode: Mode) { (@mode, @demonstration) = (mode, none) }
+pub fn App.switch_to(edit self, mode: Mode) {
+  if mode == @mode { return }
+  @cursor = Cursor { cell: @point_of_interest() }
+  (@mode, @demonstration) = (mode, none)
+}
+
+// Where the cursor should start: on whatever she was just looking at.
+fn App.point_of_interest(self) -> Cell {
+  if @mode is not :problems { return @position() }
+  finding = @selected_finding() else return @position()
+  match finding {
+    :unmet(need, _) | :given_away_first(need) | :unavoidable(need) =>
+      @exhibition().panels[need.panel].mount.cell
+    :out_of_reach(panel) => @exhibition().panels[panel].mount.cell
+    :trap(walk) => walk[walk.size - 1]
+  }
+}
 
 pub fn App.position(self) -> Cell { @walk[@walk.size - 1] }
 
@@ -63,4 +87,51 @@ pub fn App.continue_demonstration(edit self) {
 
 pub fn App.skip_to_end(edit self) {
   if @demonstration.take() is some(whole) { @walk = whole }
+}
+
+pub fn App.pick_up(edit self) {
+  panel = @exhibition().panel_at(@cursor.cell) else return
+  @cursor.carried = Carried { panel, facing: @exhibition().panels[panel].mount.facing }
+}
+
+// Returns why the carried panel can't be put down here, if it can't.
+pub fn App.refusal(self) -> Refusal? {
+  carried = try @cursor.carried
+  @exhibition().refusal(carried.panel, @cursor.cell, carried.facing)
+}
+
+pub fn App.put_down(edit self) {
+  carried = @cursor.carried else return
+  var changed = copy @exhibition()
+
+  // She goes on carrying it, and the screen is already saying why.
+  changed.move_panel(carried.panel, @cursor.cell, carried.facing) catch _ { return }
+  @cursor.carried = none
+  @apply(changed)
+}
+
+pub fn App.cycle_door(edit self) {
+  if not @exhibition().floor.is_door(@cursor.cell) { return }
+  var changed = copy @exhibition()
+  changed.floor.cycle_door(@cursor.cell)
+  @apply(changed)
+}
+
+fn App.apply(edit self, changed: Exhibition) {
+  if changed == @exhibition() { return }
+  @history.push(@report)
+  @adopt(Frozen.of(report.of(changed)))
+}
+
+pub fn App.can_undo(self) -> Bool { not @history.is_empty() }
+
+pub fn App.undo(edit self) {
+  if @history.pop() is some(earlier) { @adopt(earlier) }
+}
+
+// The visitor takes the same walk again, as far as he still can, so she can see if the edit helped.
+fn App.adopt(edit self, take latest: Frozen<Report>) {
+  walk = latest.exhibition.floor.retrace(@walk)
+  if @selected >= latest.problem_count() { @selected = 0 }
+  (@report, @walk, @demonstration) = (latest, walk, none)
 }

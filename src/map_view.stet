@@ -12,6 +12,7 @@ const door_style = Style { color: :yellow, bold: true }
 const gate_style = Style { color: :green, bold: true }
 const room_style = Style { italic: true }
 const trail_style = Style { bold: true }
+const cursor_style = Style { color: :white, bold: true, reverse: true }
 const visitor_style = Style { bold: true, reverse: true }
 
 table arrowhead(direction: Direction) -> Str {
@@ -25,6 +26,8 @@ table arrowhead(direction: Direction) -> Str {
 pub data Scene {
   // The cell to keep in view.
   focus: Cell,
+  // Whether to draw the cursor there.
+  has_cursor: Bool = false,
   // The visitor stands at the end of this, unless it's empty.
   walk: List<Cell> = [],
   // If any panels are picked out, only their ranges are shaded. The first to cover a cell wins.
@@ -61,8 +64,14 @@ fn Viewport.cells(self) -> List<Cell> {
   cells
 }
 
+// Returns the cell's column and row on the screen.
+fn Viewport.position(self, cell: Cell) -> (Int, Int) {
+  ((cell.x - @left) * cell_columns, cell.y - @top)
+}
+
 fn Viewport.put(self, edit frame: Frame, cell: Cell, text: Str, style: Style) {
-  frame.put((cell.x - @left) * cell_columns, cell.y - @top, text, style)
+  (column, row) = @position(cell)
+  frame.put(column, row, text, style)
 }
 
 fn look(tile: Tile) -> (Text, Style) {
@@ -104,13 +113,27 @@ pub fn draw(edit frame: Frame, exhibition: Exhibition, scene: Scene) {
     viewport.put(edit frame, cell, text, style)
   }
 
+  // A footprint takes half of a cell, so that any shading still shows.
+  for cell in scene.walk {
+    if floor.tile(cell) is :floor { viewport.put(edit frame, cell, "•", trail_style) }
+  }
+
   for room in exhibition.rooms.named { draw_name(edit frame, viewport, floor, room) }
   for panel in exhibition.panels { draw_panel(edit frame, viewport, panel, :cyan) }
-  for highlight in scene.highlights {
+  for highlight in scene.highlights.reversed() {
     draw_panel(edit frame, viewport, highlight.panel, highlight.color)
   }
 
-  draw_walk(edit frame, viewport, floor, scene.walk)
+  if scene.walk.last() is some(position) { viewport.put(edit frame, position, "@ ", visitor_style) }
+  if scene.has_cursor { draw_cursor(edit frame, viewport, floor, scene) }
+}
+
+// The terminal's own cursor goes there too, which shows even without colors.
+fn draw_cursor(edit frame: Frame, viewport: Viewport, floor: Floor, scene: Scene) {
+  frame.cursor = viewport.position(scene.focus)
+  if scene.highlights.any(highlight => highlight.panel.mount.cell == scene.focus) { return }
+  text = if floor.is_door(scene.focus) { look(floor.tile(scene.focus)).0 } else { "[]" }
+  viewport.put(edit frame, scene.focus, text, cursor_style)
 }
 
 // Centers the name on its label, and shortens it if it would cover a wall or a door.
@@ -128,13 +151,4 @@ fn draw_name(edit frame: Frame, viewport: Viewport, floor: Floor, room: Room) {
 fn draw_panel(edit frame: Frame, viewport: Viewport, panel: Panel, color: Color) {
   style = Style { color, bold: true, reverse: true }
   viewport.put(edit frame, panel.mount.cell, panel_text(panel), style)
-}
-
-// A footprint takes half of a cell, so that any shading still shows.
-fn draw_walk(edit frame: Frame, viewport: Viewport, floor: Floor, walk: [Cell]) {
-  for cell in walk {
-    if floor.tile(cell) is :floor { viewport.put(edit frame, cell, "•", trail_style) }
-  }
-
-  if walk.last() is some(position) { viewport.put(edit frame, position, "@ ", visitor_style) }
 }

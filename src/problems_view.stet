@@ -49,11 +49,17 @@ pub fn sidebar(edit app: App) {
       ui.text("The story holds in any order.\n", style: good)
     }
 
-    app.selected = ui.list("findings", findings.size, app.selected, index => {
-      finding = findings[index]
-      (name, style) = label(finding)
-      wording.item("•", "{name}: {subject(app.exhibition(), finding)}", style)
-    })
+    app.selected = ui.list(
+      "findings",
+      findings.size,
+      app.selected,
+      takes_focus: app.mode is :problems,
+      index => {
+        finding = findings[index]
+        (name, style) = label(finding)
+        wording.item("•", "{name}: {subject(app.exhibition(), finding)}", style)
+      },
+    )
   })
 }
 

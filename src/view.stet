@@ -2,6 +2,7 @@
 import extra/term_ui as ui
 import extra/tui { Key, Style }
 import ./app { App, Mode }
+import ./arrange_view
 import ./floor { Direction }
 import ./map_view { Scene }
 import ./problems_view
@@ -27,6 +28,7 @@ pub fn show(edit app: App) {
   match app.mode {
     :walk => walking_keys(edit app)
     :problems => problem_keys(edit app)
+    :arrange => arranging_keys(edit app)
   }
 
   ui.row(height: :fill, gap: 1, () => {
@@ -49,6 +51,7 @@ pub fn show(edit app: App) {
 table mode_key(mode: Mode) -> Char {
   :walk     => 'w'
   :problems => 'p'
+  :arrange  => 'a'
 }
 
 fn title_bar(app: App) {
@@ -72,6 +75,7 @@ fn scene(app: App) -> Scene {
   match app.mode {
     :walk => Scene { focus: app.position(), walk: app.walk }
     :problems => problems_view.scene(app)
+    :arrange => arrange_view.scene(app)
   }
 }
 
@@ -79,13 +83,14 @@ fn caption(app: App) {
   match app.mode {
     :walk => visit_view.caption(app)
     :problems => problems_view.caption(app)
+    :arrange => arrange_view.caption(app)
   }
 }
 
 fn sidebar(edit app: App) {
   match app.mode {
     :walk => visit_view.sidebar(app)
-    :problems => problems_view.sidebar(edit app)
+    :problems | :arrange => problems_view.sidebar(edit app)
   }
 }
 
@@ -116,4 +121,27 @@ fn problem_keys(edit app: App) {
 
   if app.selected > 0 and ui.is_pressed(:char('k')) { app.selected -= 1 }
   if app.selected + 1 < app.report.findings.size and ui.is_pressed(:char('j')) { app.selected += 1 }
+}
+
+fn arranging_keys(edit app: App) {
+  // Holding the report keeps its exhibition at hand, without a copy, while the cursor is edited.
+  report = copy app.report
+  exhibition = report.exhibition
+  if pressed_direction() is some(direction) { app.cursor.move(exhibition, direction) }
+  if app.cursor.carried is not none {
+    if ui.is_pressed(:enter, help: "hang") { app.put_down() }
+    if ui.is_pressed(:char('r'), help: "turn") { app.cursor.turn(exhibition) }
+    if ui.is_pressed(:escape, help: "put back") { app.cursor.carried = none }
+    return
+  }
+
+  if exhibition.panel_at(app.cursor.cell) is not none {
+    if ui.is_pressed(:enter, help: "pick up") { app.pick_up() }
+  } else if exhibition.floor.is_door(app.cursor.cell) {
+    if ui.is_pressed(:enter, help: "change door") { app.cycle_door() }
+  }
+
+  if ui.is_pressed(:tab, help: "jump") { app.cursor.jump(exhibition, is_forward: true) }
+  if ui.is_pressed(:tab, mods: :shift) { app.cursor.jump(exhibition, is_forward: false) }
+  if app.can_undo() and ui.is_pressed(:char('u'), help: "undo") { app.undo() }
 }

@@ -182,3 +182,72 @@ test "a trap and a panel that's shut away both stop the plan from looking finish
   screen.press("j")
   expect screen.says("No route comes within reading range of panel A")
 }
+
+// A visitor who comes in at the east end reads B too early.
+const two_ended = """
+  range 1
+  panel A faces south
+    introduces the murder
+  panel B faces south
+    assumes the murder
+  map
+  ##A#B####
+  *.....+.*
+  #########
+  end
+  """
+
+test "making a door one-way clears a problem, and undo brings it back" {
+  var screen = Screen.new(two_ended)
+  screen.press("a\t")
+  expect screen.text.contains("1 problem") and screen.says("A two-way door.")
+  screen.press("\r")
+  expect screen.text.contains("0 problems") and screen.says("A one-way door, which leads east.")
+  screen.press("u")
+  expect screen.text.contains("1 problem") and not screen.text.contains("undo")
+}
+
+test "a panel is carried to another wall, and turns to face the room" {
+  var screen = Screen.new(two_ended)
+  screen.press("pa\rhhj\r")
+  expect screen.says("A panel has to hang on a wall.") and screen.text.contains("1 problem")
+  screen.press("k\r")
+  expect screen.says("Another panel hangs there.")
+  screen.press("jjl\r")
+  expect screen.text.contains("B▲") and not screen.text.contains("B▼")
+  expect screen.app.exhibition().panels[1].mount.cell == Cell { x: 3, y: 2 }
+}
+
+test "a panel that's put back, or hung where it was, is no edit" {
+  var screen = Screen.new(two_ended)
+  screen.press("pa\r" + each("l\x1b", "lh\r", "lwa"))
+  screen.session.advance(1s)
+  screen.press("")
+  expect screen.app.cursor.carried is none and not screen.app.can_undo()
+}
+
+test "r turns a panel to the other side of its wall" {
+  var screen = Screen.new("panel A faces south\nmap\n*..\n#A+\n...\nend")
+  screen.press("a\t\rr\r")
+  expect screen.app.exhibition().panels[0].mount.facing == :north
+  screen.press("\rrr\r")
+  expect screen.app.exhibition().panels[0].mount.facing == :south
+}
+
+test "Tab goes around the panels and doors, and the cursor stays on the plan" {
+  var screen = Screen.new(two_ended)
+  screen.press("a\t\t")
+  expect screen.app.cursor.cell == Cell { x: 2, y: 0 } and screen.says("introduces the murder")
+  screen.press("\x1b[Z")
+  expect screen.app.cursor.cell == Cell { x: 6, y: 1 }
+  screen.press("llll\x1b[B\x1b[B")
+  expect screen.app.cursor.cell == Cell { x: 8, y: 2 }
+}
+
+test "after an edit the visitor retraces his walk, as far as he still can" {
+  var screen = Screen.new(two_ended)
+  screen.press("p\r\r")
+  expect screen.says("Baffled: B assumes the murder")
+  screen.press("a\t\rw")
+  expect screen.app.position() == Cell { x: 7, y: 1 } and screen.says("Nothing has gone wrong.")
+}
