@@ -8,6 +8,7 @@ import system
 import terminal
 import extra/term_ui as ui
 import ./app { App }
+import ./document { Document }
 import ./plan_file { PlanError }
 import ./view
 
@@ -16,15 +17,18 @@ data Options { plan: cli.File }
 
 Options is cli.Cli { plan as "PLAN" }
 
+type State { app: App, document: Document }
+
 // How long the program has to finish after a signal such as SIGTERM.
 const time_to_stop = 5s
 
 // Takes over the terminal, runs the view until it ends, and then puts the terminal back.
-fn run_on_screen(edit app: App) -> ui.Ending {
+fn run_on_screen(edit state: State) -> ui.Ending {
   options = ui.Options { uses_mouse: false, uses_alt: false }
   (ending, received) = terminal.full_screen(time_to_stop, screen => with ScreenIo = screen.io() {
-    ui.run(edit app, options, (edit draft, edit provider) => with ui.View = edit provider {
-      view.show(edit draft)
+    ui.run(edit state, options, (edit draft, edit provider) => with ui.View = edit provider {
+      view.show(edit draft.app)
+      draft.document.show(draft.app.exhibition())
     })
   })
 
@@ -45,8 +49,12 @@ fn main() -> u8 {
     return io.report(1, "story: {describe(options.plan, e)}")
   }
 
-  var app = App.new(exhibition)
-  ending = run_on_screen(edit app) catch e {
+  var state = State {
+    app: App.new(exhibition),
+    document: Document.new(options.plan.path(), source, exhibition),
+  }
+
+  ending = run_on_screen(edit state) catch e {
     return io.report(1, "story: can't use the terminal: {e}")
   }
 

@@ -1,7 +1,8 @@
 // These tests run the real main on a simulated machine.
 import extra/tui
 import server/scenarios {
-  CommandResult, HostProcess, becomes_true, run_command, start_command, write_file,
+  CommandResult, HostProcess, becomes_true, run_command, start_command, read_file, set_disk_fault,
+  write_file,
 }
 
 const sample: Str = embed "../plans/marigold.plan"
@@ -48,5 +49,89 @@ test "it says why it can't start" with scenarios {
     write_file("show.plan", sample)
     piped = run_command("show.plan")
     expect piped.exit_code == 1 and piped.stderr.contains("can't use the terminal")
+  })
+}
+
+// These keys make the door between the foyer and the shop one-way, out of the shop.
+const edit_keys = "akkkll\r\r"
+
+fn edited_sample() -> Text { sample.replace("#...+.......+", "#...<.......+") }
+
+fn open_and_edit() -> HostProcess {
+  story = open_sample()
+  press(story, edit_keys, "leads west")
+  story
+}
+
+test "s saves the edits into the plan, again and again" with scenarios {
+  scenarios.run(main, autostart: false, () => {
+    story = open_and_edit()
+    expect read_file("show.plan") == sample
+    press(story, "s", "Saved.")
+    expect read_file("show.plan") == edited_sample()
+    story.type_text("uusq")
+    expect story.wait_for_exit(1s) == 0 and read_file("show.plan") == sample
+  })
+}
+
+test "quitting with unsaved edits asks first" with scenarios {
+  quit_key = each("q", "\x03")
+  (answer, expected) = each(("s", edited_sample()), ("d", Text(sample)))
+  scenarios.run(main, autostart: false, () => {
+    story = open_and_edit()
+    press(story, quit_key, "aren't saved")
+    press(story, "\x1b", "s save  q quit")
+    story.type_text(quit_key + answer)
+    expect story.wait_for_exit(1s) == 0 and read_file("show.plan") == expected
+  })
+}
+
+test "what was written to the file meanwhile isn't overwritten without asking" with scenarios {
+  scenarios.run(main, autostart: false, () => {
+    story = open_and_edit()
+    write_file("show.plan", "{sample}// A thought.\n")
+    press(story, each("s", "qs"), "The file has changed")
+    expect read_file("show.plan") == "{sample}// A thought.\n"
+    press(story, "o", "Saved.")
+    expect read_file("show.plan") == edited_sample()
+  })
+}
+
+test "of two copies that save at once, one is told" with scenarios {
+  scenarios.run(main, autostart: false, () => {
+    (first, second) = (open_and_edit(), open_and_edit())
+    press(second, "\r\r", "leads east")
+    first.type_text("s")
+    second.type_text("s")
+    expect becomes_true(
+      1s,
+      () => [first, second].any(story => screen(story).contains("has changed")),
+    )
+    arrow = if screen(first).contains("has changed") { ">" } else { "<" }
+    expect read_file("show.plan") == sample.replace("#...+.......+", "#...{arrow}.......+")
+  })
+}
+
+test "a full disk leaves the file whole and the edits in hand" with scenarios {
+  scenarios.run(main, autostart: false, () => {
+    story = open_and_edit()
+    set_disk_fault(:full)
+    press(story, "qs", "Not saved")
+    expect read_file("show.plan") == sample
+    set_disk_fault(:ok)
+    press(story, "\x1bs", "Saved.")
+    expect read_file("show.plan") == edited_sample()
+  })
+}
+
+test "a power cut during a save leaves the old plan or the new one" with scenarios {
+  scenarios.run(main, autostart: false, () => {
+    story = open_and_edit()
+    simulate(() => {
+      story.type_text("s")
+      scenarios.wait(1s)
+    })
+
+    expect read_file("show.plan") == sample or read_file("show.plan") == edited_sample()
   })
 }

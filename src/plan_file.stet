@@ -1,4 +1,4 @@
-// Reads the text of a plan. README.md describes the format.
+// Reads and rewrites the text of a plan. README.md describes the format.
 import unicode
 import extra/tui
 import ./exhibition { Exhibition, Idea, Panel }
@@ -54,7 +54,9 @@ type Reader {
   spellings: Map<Text, Idea> = Map(),
 }
 
-pub fn parse(source: Str) -> Exhibition {
+pub fn parse(source: Str) -> Exhibition { read_lines(source).finish() }
+
+fn read_lines(source: Str) -> Reader {
   var reader = Reader {}
   for index, line in source.trim_prefix(byte_order_mark).lines() {
     reader.line = index + 1
@@ -67,7 +69,7 @@ pub fn parse(source: Str) -> Exhibition {
     }
   }
 
-  reader.finish()
+  reader
 }
 
 fn Reader.error(self, message: Str) -> PlanError { PlanError { line: @line, message } }
@@ -246,4 +248,44 @@ fn PanelEntry.hang(
     assumes: @assumes,
     gives_away: @gives_away,
   }
+}
+
+// Returns `source` with the panels and doors as they are in `arranged`, which began as that plan.
+// Only the map and the ways that panels face are touched, so her comments and layout survive.
+pub fn rewrite(source: Str, arranged: Exhibition) -> Text {
+  claim if succeeds { parse(result) == arranged }
+
+  reader = read_lines(source)
+  map_line = reader.map_line else panic("the source is a plan")
+  var lines = source.split('\n').map(line => Text(line))
+  for y, row in map_rows(arranged) {
+    line_ending = if lines[map_line + y].ends_with("\r") { "\r" } else { "" }
+    lines[map_line + y] = row + line_ending
+  }
+
+  for index, entry in reader.panels {
+    (start, some(rest)) = lines[entry.line - 1].cut_text("faces") else panic("it's a panel line")
+    (gap, some(end)) = rest.cut_text(entry.facing.name) else panic("it's a panel line")
+    lines[entry.line - 1] = "{start}faces{gap}{arranged.panels[index].mount.facing.name}{end}"
+  }
+
+  // Panels e, n and d could spell the line that ends the map.
+  text = lines.join("\n")
+  is_faithful = (parse(text) == arranged) catch _ { false }
+  if not is_faithful {
+    fail PlanError { line: none, message: "it wouldn't read back the same" }
+  }
+
+  text
+}
+
+fn map_rows(exhibition: Exhibition) -> List<Text> {
+  var rows = exhibition.floor.rows.map(row => row.map(tile => symbol_for(tile)))
+  for room in exhibition.rooms.named { rows[room.label.y][room.label.x] = room.mark }
+  for panel in exhibition.panels { rows[panel.mount.cell.y][panel.mount.cell.x] = panel.mark }
+  rows.map(row => row.map(symbol => "{symbol}").join(""))
+}
+
+fn symbol_for(tile: Tile) -> Char {
+  tile_symbols.first_where(entry => entry.1 == tile)?.0 else panic("every tile has a symbol")
 }

@@ -90,3 +90,50 @@ test "a room's mark stands on floor, and is checked like a panel's" {
 }
 
 test "no text makes the reader panic" (source: Text) { _ = complaint("map\n*\nend\n{source}") }
+
+test "rewriting changes only the map and the way that a panel faces" {
+  before = """
+    \u{feff}panel  A  faces  south :It faces south
+    // faces south
+    room 1: Hall
+    map
+     #A#
+    *1.+.
+     ###
+    end
+    """
+  after = before.replace("  south", "  north").replace("#A#", "###").replace("+.\n ###", ">.\n A##")
+  var arranged = parse(before)
+  arranged.move_panel(0, Cell { x: 1, y: 2 }, :north)
+  arranged.floor.cycle_door(Cell { x: 3, y: 1 })
+
+  ending = each("\n", "\r\n")
+  expect rewrite(before.replace("\n", ending), arranged) == after.replace("\n", ending)
+}
+
+const sample: Str = embed "../plans/marigold.plan"
+
+type Column = Int where 0 <= it < 23
+type Row = Int where 0 <= it < 16
+
+test "any edits can be written, and undoing them gives the first text back" (
+  edits: List<(u8, Column, Row, Direction)>,
+) {
+  original = parse(sample)
+  var arranged = copy original
+  for (choice, x, y, facing) in edits {
+    cell = Cell { x, y }
+    if arranged.floor.is_door(cell) { arranged.floor.cycle_door(cell) }
+    arranged.move_panel(choice % arranged.panels.size, cell, facing) catch _ {}
+  }
+
+  expect rewrite(rewrite(sample, arranged), original) == sample
+}
+
+test "an arrangement that would spell 'end' is refused" {
+  source =
+    "panel e faces south\npanel n faces south\npanel d faces south\nmap\nen#\n*..\n..d\n...\nend"
+  var arranged = parse(source)
+  arranged.move_panel(2, Cell { x: 2, y: 0 }, :south)
+  expect rewrite(source, arranged) fails PlanError { .. }
+}

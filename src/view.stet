@@ -44,7 +44,6 @@ pub fn show(edit app: App) {
     if ui.is_pressed(:char(mode_key(mode))) { app.switch_to(mode) }
   }
 
-  if ui.is_pressed(:char('q'), help: "quit") { ui.quit() }
   ui.key_help()
 }
 

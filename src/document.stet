@@ -1,0 +1,100 @@
+// The plan's file: saving to it, and not quitting with edits that it doesn't have.
+import io
+import extra/term_ui as ui
+import ./exhibition { Exhibition }
+import ./plan_file
+import ./wording
+
+const notice_time = 2s
+
+type Prompt = saved | confirm_quit | confirm_overwrite | failed(Text)
+
+type ChangedElsewhere {}
+
+pub type Document {
+  path: Path,
+  // What the file held when it was last read or written, and the exhibition that this describes.
+  source: Frozen<Text>,
+  saved: Frozen<Exhibition>,
+  prompt: Prompt? = none,
+}
+
+pub fn Document.new(path: Path, source: Str, exhibition: Exhibition) -> Document {
+  Document { path, source: Frozen.of(Text(source)), saved: Frozen.of(exhibition) }
+}
+
+fn Document.differs_from(self, current: Exhibition) -> Bool {
+  current.floor != @saved.floor or current.panels != @saved.panels
+}
+
+// Handles the keys that save and quit, and draws any question that they lead to.
+pub fn Document.show(edit self, current: Exhibition) {
+  has_edits = @differs_from(current)
+  if has_edits and ui.is_pressed(:char('s'), help: "save") { @save(current, overwrites: false) }
+  if has_edits and ui.is_pressed(:char('c'), mods: :ctrl) { @prompt = :confirm_quit }
+  if ui.is_pressed(:char('q'), help: "quit") {
+    if has_edits { @prompt = :confirm_quit } else { ui.quit() }
+  }
+
+  match copy @prompt {
+    none => {}
+    some(:saved) => {
+      ui.overlay(:bottom_right, () => ui.label("Saved. ", style: wording.good))
+      if @differs_from(current) or ui.after("saved", notice_time) { @prompt = none }
+    }
+    some(:confirm_quit) => ui.dialog("quit", "Your changes aren't saved", () => {
+      if ui.is_pressed(:char('s'), help: "save and quit") {
+        @save(current, overwrites: false)
+        if @prompt is some(:saved) { ui.quit() }
+      }
+
+      if ui.is_pressed(:char('d'), help: "discard") { ui.quit() }
+      @offer_to_go_back()
+    })
+    some(:confirm_overwrite) => ui.dialog("overwrite", "The file has changed", () => {
+      ui.text("It was changed elsewhere after it was opened here. Saving would undo that.\n")
+      if ui.is_pressed(:char('o'), help: "overwrite it") { @save(current, overwrites: true) }
+      @offer_to_go_back()
+    })
+    some(:failed(reason)) => ui.dialog("failed", "Not saved", () => {
+      ui.text("{reason}\n")
+      @offer_to_go_back()
+    })
+  }
+}
+
+fn Document.offer_to_go_back(edit self) {
+  if ui.is_pressed(:escape, help: "go back") { @prompt = none }
+  ui.key_help()
+}
+
+fn Document.save(edit self, current: Exhibition, overwrites: Bool) {
+  @write(current, overwrites) catch e {
+    @prompt = match e {
+      ChangedElsewhere(_) => :confirm_overwrite
+      plan_file.PlanError(error) => :failed("This arrangement can't be written: {error.message}.")
+      io.Error(error) => :failed("{error}")
+    }
+
+    return
+  }
+
+  @prompt = :saved
+}
+
+fn Document.write(edit self, current: Exhibition, overwrites: Bool) {
+  text = plan_file.rewrite(@source.value, current)
+  io.update(@path, wait: 5s, on_disk => {
+    // A save that reported a failure may still have left this very text there.
+    if not overwrites
+        and on_disk is some(bytes)
+        and bytes != @source.bytes
+        and bytes != text.bytes {
+      fail ChangedElsewhere {}
+    }
+
+    copy text.bytes
+  })
+
+  (@source, @saved) = (Frozen.of(text), Frozen.of(current))
+}
