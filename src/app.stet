@@ -17,6 +17,7 @@ pub type App {
   // The position in the report's findings, or 0 if it has none.
   pub selected: Size = 0,
   pub cursor: Cursor,
+  pub is_showing_help: Bool = false,
   // What the report was before each edit.
   history: List<Frozen<Report>> = [],
 }

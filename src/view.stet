@@ -4,6 +4,7 @@ import extra/tui { Key, Style }
 import ./app { App, Mode }
 import ./arrange_view
 import ./floor { Direction }
+import ./help_view
 import ./map_view { Scene }
 import ./problems_view
 import ./visit_view
@@ -44,7 +45,9 @@ pub fn show(edit app: App) {
     if ui.is_pressed(:char(mode_key(mode))) { app.switch_to(mode) }
   }
 
+  if ui.is_pressed(:char('?'), help: "help") { app.is_showing_help = true }
   ui.key_help()
+  if app.is_showing_help { app.is_showing_help = help_view.show() }
 }
 
 table mode_key(mode: Mode) -> Char {

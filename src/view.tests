@@ -251,3 +251,11 @@ test "after an edit the visitor retraces his walk, as far as he still can" {
   screen.press("a\t\rw")
   expect screen.app.position() == Cell { x: 7, y: 1 } and screen.says("Nothing has gone wrong.")
 }
+
+test "? opens the help, which takes the keys until it's closed" {
+  var screen = Screen.new(corridor)
+  screen.press("?l")
+  expect screen.text.contains("panel A, facing south") and screen.app.walk.size == 1
+  screen.press("?l")
+  expect not screen.text.contains("facing south") and screen.app.walk.size == 2
+}

@@ -8,7 +8,10 @@ import ./wording { good, heading, muted, risk_name, risk_style }
 pub fn caption(app: App) {
   in_range = app.exhibition().panels_in_range(app.position())
   ui.panel("Reading", height: :fill, () => {
-    if in_range.is_empty() { ui.text("No panel is in range.", style: muted) }
+    if in_range.is_empty() {
+      ui.text("No panel is in range. Use the arrow keys to walk into a shaded area.", style: muted)
+    }
+
     for panel in in_range {
       ui.label(wording.panel_name(panel), style: heading)
 
