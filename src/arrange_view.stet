@@ -11,7 +11,7 @@ import ./wording { good, heading, muted, risk_style, warning }
 pub fn scene(app: App) -> Scene {
   var shown = Scene { ..problems_view.scene(app), focus: app.cursor.cell, has_cursor: true }
   if app.cursor.panel(app.exhibition()) is some(panel) {
-    shown.highlights.insert(0, Highlight { panel, color: :white })
+    shown.highlights.insert(0, Highlight { panel, color: :usual })
   }
 
   shown

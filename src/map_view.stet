@@ -12,7 +12,7 @@ const door_style = Style { color: :yellow, bold: true }
 const gate_style = Style { color: :green, bold: true }
 const room_style = Style { italic: true }
 const trail_style = Style { bold: true }
-const cursor_style = Style { color: :white, bold: true, reverse: true }
+const cursor_style = Style { bold: true, reverse: true }
 const visitor_style = Style { bold: true, reverse: true }
 
 table arrowhead(direction: Direction) -> Str {

@@ -1,6 +1,9 @@
 // These tests type at the view, with no terminal.
+import ./exhibition { Panel }
 import ./floor { Cell }
 import ./plan_file
+import ./sketches { sketch }
+import ./visit
 
 const backspace = "\x7f"
 
@@ -258,4 +261,49 @@ test "? opens the help, which takes the keys until it's closed" {
   expect screen.text.contains("panel A, facing south") and screen.app.walk.size == 1
   screen.press("?l")
   expect not screen.text.contains("facing south") and screen.app.walk.size == 2
+}
+
+const sample: Str = embed "../plans/marigold.plan"
+
+test "the sample's seven problems can all be mended" {
+  var screen = Screen.new(sample)
+  expect screen.text.contains("7 problems")
+  screen.press("akkkll\r\r")                           // The shop can't be entered from the foyer.
+  screen.press("{"k".repeat(12)}\r{"j".repeat(6)}\r")  // B hangs by the way into the harbor.
+  screen.press("{"l".repeat(8)}jj\rhhhhkkkk\r")        // C hangs by the way out of it.
+  screen.press("kkkklll\rjjhhh\r")                     // D hangs just inside the storm.
+  expect screen.text.contains("0 problems") and screen.says("The story holds in any order.")
+}
+
+const every_key = [
+  "h", "j", "k", "l", "\r", "\r", "\t", "\t", "r", "u", "n", "w", "p", "a", "a", "\x7f",
+]
+
+test "whatever she types, the list foresees her visitor's flags, and no tag is lost" (
+  seed: u64,
+  choices: List<u8>,
+) {
+  original = sketch(seed)
+  var screen = Screen { app: App.new(original), session: ui.Session.new((80, 24)) }
+  for choice in choices {
+    screen.press(every_key[choice % every_key.size])
+    exhibition = screen.app.exhibition()
+    for flag in visit.flags(exhibition, screen.app.walk) {
+      expect screen.app.report.findings.any(found => found is :unmet(need, _) and need == flag.need)
+    }
+
+    for index, panel in exhibition.panels {
+      expect exhibition.refusal(index, panel.mount.cell, panel.mount.facing) is none
+      expect Panel { ..panel, mount: original.panels[index].mount } == original.panels[index]
+    }
+  }
+
+  while screen.app.can_undo() { screen.app.undo() }
+  expect screen.app.exhibition() == original
+}
+
+test "every mode can be drawn on a screen of any size" (columns: u8, rows: u8) {
+  var screen = Screen.new(sample, (Int(columns), Int(rows)))
+  screen.press("pa\r?")
+  expect screen.app.cursor.carried is not none and screen.app.is_showing_help
 }

@@ -44,6 +44,58 @@ fn play(plan: Str, turns: [Turn]) {
   if not exec.wait_for_end(child) is :exited(0) { panic("it didn't end cleanly") }
 }
 
+// Returns a square of 400 rooms, with doors between all of them. Each has a panel that assumes the
+// idea from the room before, and that can be read from anywhere in it.
+fn huge_plan() -> Text {
+  (rooms_across, room_size) = (20, 10)
+  var plan = "range 15\n"
+  var rows = List<Text>()
+  for y in 0..=rooms_across * room_size {
+    var row = ""
+    for x in 0..=rooms_across * room_size {
+      (across, down) = (x % room_size, y % room_size)
+      is_inside = 0 < x < rooms_across * room_size and 0 < y < rooms_across * room_size
+      if across == 2 and down == 0 and y < rooms_across * room_size {
+        number = y / room_size * rooms_across + x / room_size
+        mark = Char.of(u32(0x1400 + number)) else panic("these are Canadian syllabics")
+        plan.add("panel {mark} faces south\nintroduces {number + 1}\nassumes {number}\n")
+        row.push_char(mark)
+      } else if (x, y) == (0, 5) {
+        row.push('*')
+      } else if across != 0 and down != 0 {
+        row.push('.')
+      } else {
+        row.push(if is_inside and (across == 5 or down == 5) { '+' } else { '#' })
+      }
+    }
+
+    rows.push(row)
+  }
+
+  "{plan}map\n{rows.join("\n")}\nend\n"
+}
+
 fn main() {
-  play("map\n*..\nend\n", [Turn { keys: "ll", expected: "IN• @" }])
+  plan = """
+    range 1
+    panel A faces south
+      gives away the ending
+    map
+    ##A#
+    *+..
+    end
+    """
+  play(plan, [
+    Turn { keys: "ll", expected: "Spoiled: A gives away" },
+    Turn { keys: "ah\r\r", expected: "0 problems" },
+    Turn { keys: "s", expected: "Saved." },
+  ])
+  if io.read_text("show.plan") != plan.replace("+", "<") { panic("the door wasn't saved") }
+
+  play(huge_plan(), [
+    Turn { keys: "l".repeat(199), expected: "✓ 1" },
+    Turn { keys: "a\x1b[Z\r", expected: "A one-way door" },
+    Turn { keys: "s", expected: "Saved." },
+    Turn { keys: "p\r\r", expected: "This visitor" },
+  ])
 }
