@@ -50,10 +50,20 @@ fn is_in_sight(floor: Floor, mount: Mount, ahead: Int, aside: Int) -> Bool {
   require 1 <= ahead <= mount.range and aside.abs() <= mount.range
   claim never panics
   claim terminates
+  claim result == is_unobstructed(floor, mount, ahead, aside)
 
   var row = 1, offset = 0
   while floor.is_open(mount.cell_at(row, if aside < 0 { -offset } else { offset })) {
     invariant 1 <= row <= ahead and 0 <= offset <= aside.abs()
+    invariant crosses(ahead, aside.abs(), row, offset)
+    invariant every r in 1..=ahead {
+      every o in 0..=aside.abs() {
+        if crosses(ahead, aside.abs(), r, o) and r + o < row + offset {
+          is_open_at(floor, mount, r, if aside < 0 { -o } else { o })
+        }
+      }
+    }
+
     decreases ahead - row + aside.abs() - offset
 
     if row == ahead and offset == aside.abs() { return true }
@@ -79,4 +89,58 @@ pub spec fn is_within_range(mount: Mount, cell: Cell) -> Bool {
   across = 2 * (cell.x - mount.cell.x) - mount.facing.dx
   down = 2 * (cell.y - mount.cell.y) - mount.facing.dy
   across * across + down * down <= 4 * mount.range * mount.range
+}
+
+// No wall stands on the line from the panel's face to the cell that's this far ahead and aside.
+pub spec fn is_unobstructed(floor: Floor, mount: Mount, ahead: Int, aside: Int) -> Bool {
+  opaque
+  every row in 1..=ahead {
+    every offset in 0..=aside.abs() {
+      if crosses(ahead, aside.abs(), row, offset) {
+        is_open_at(floor, mount, row, if aside < 0 { -offset } else { offset })
+      }
+    }
+  }
+}
+
+// The line crosses a cell if two of that cell's corners are on opposite sides of it. In half cells
+// from the face, the line leads to (2 * ahead - 1, 2 * aside).
+pub spec fn crosses(ahead: Int, aside: Int, row: Int, offset: Int) -> Bool {
+  (2 * offset - 1) * (2 * ahead - 1) < 4 * row * aside
+    and 4 * (row - 1) * aside < (2 * offset + 1) * (2 * ahead - 1)
+}
+
+// Whether the cell that's this far in front of the panel, and this far to its right, is open.
+pub spec fn is_open_at(floor: Floor, mount: Mount, ahead: Int, aside: Int) -> Bool {
+  (x, y) = match mount.facing {
+    :north => (mount.cell.x + aside, mount.cell.y - ahead)
+    :east => (mount.cell.x + ahead, mount.cell.y + aside)
+    :south => (mount.cell.x - aside, mount.cell.y + ahead)
+    :west => (mount.cell.x - ahead, mount.cell.y - aside)
+  }
+
+  0 <= y < floor.rows.size
+    and 0 <= x < floor.rows[y].size
+    and floor.rows[y][x] is not (:wall | :outside)
+}
+
+pub spec fn has_clear_view(floor: Floor, mount: Mount, cell: Cell) -> Bool {
+  (dx, dy) = (cell.x - mount.cell.x, cell.y - mount.cell.y)
+  match mount.facing {
+    :north => is_unobstructed(floor, mount, -dy, dx)
+    :east => is_unobstructed(floor, mount, dx, dy)
+    :south => is_unobstructed(floor, mount, dy, -dx)
+    :west => is_unobstructed(floor, mount, -dx, -dy)
+  }
+}
+
+// A panel on a wall is read from just those cells that are in front of it, in range and in sight.
+pub proof fn reading_is_exact(floor: Floor, mount: Mount, cell: Cell) {
+  require floor.tile(mount.cell) is :wall and floor.is_open(cell)
+  claim can_read(floor, mount, cell)
+      == (is_in_front(mount, cell)
+        and is_within_range(mount, cell)
+        and has_clear_view(floor, mount, cell)) by {
+    cases mount.facing
+  }
 }
