@@ -31,10 +31,17 @@ fn Document.differs_from(self, current: Exhibition) -> Bool {
 pub fn Document.show(edit self, current: Exhibition) {
   has_edits = @differs_from(current)
   if has_edits and ui.is_pressed(:char('s'), help: "save") { @save(current, overwrites: false) }
-  if has_edits and ui.is_pressed(:char('c'), mods: :ctrl) { @prompt = :confirm_quit }
   if ui.is_pressed(:char('q'), help: "quit") {
     if has_edits { @prompt = :confirm_quit } else { ui.quit() }
   }
+
+  // This sees Ctrl-C even while a dialog is open. A second one gets through, and quits.
+  ui.intercept_keys(event => {
+    asks_first =
+      event is :key(:char('c'), :ctrl) and has_edits and @prompt is not some(:confirm_quit)
+    if asks_first { @prompt = :confirm_quit }
+    asks_first
+  })
 
   match copy @prompt {
     none => {}

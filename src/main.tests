@@ -86,6 +86,15 @@ test "quitting with unsaved edits asks first" with scenarios {
   })
 }
 
+test "Ctrl-C asks even over the help, but not twice" with scenarios {
+  scenarios.run(main, autostart: false, () => {
+    story = open_and_edit()
+    press(story, "?\x03", "aren't saved")
+    story.type_text("\x03")
+    expect story.wait_for_exit(1s) == 130 and read_file("show.plan") == sample
+  })
+}
+
 test "what was written to the file meanwhile isn't overwritten without asking" with scenarios {
   scenarios.run(main, autostart: false, () => {
     story = open_and_edit()
