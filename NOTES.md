@@ -14,3 +14,16 @@
 5. If the list has no problems, no walk can baffle a visitor or spoil a surprise.
 6. The list is always about the plan as it stands now.
 7. Rearranging and saving never lose anything that I wrote.
+
+## Other rules
+- A visitor steps north, east, south or west, and may stop anywhere. He reads whatever is in range, whichever way he's heading, and forgets nothing.
+- Range and sight are measured from the middle of a panel's face to the middle of his cell. Doors don't block the view, even one-way ones, so a panel can be glimpsed from the next room.
+- A one-way door is entered and left only along its arrow. A door that's several cells wide changes as one.
+- He may leave by an entrance as well as an exit, but never comes in by an exit.
+- A wall cell holds one panel, which needs an open cell in front of it. To stand a panel in the middle of a room, draw a wall there.
+- A panel can tag an idea in only one way. An idea is shown as it was first spelled.
+- A panel that's out of reach isn't counted as a problem, since no walk shows it. The title bar counts those separately.
+- After an edit, the visitor keeps as much of his walk as is still legal.
+- Nothing is saved until she asks. Quitting or Ctrl-C asks about unsaved edits, but a second Ctrl-C, a signal or a closed terminal drops them.
+- If the file was changed elsewhere after it was opened, saving asks before it overwrites that.
+- A mistake in the plan stops the program with exit code 1, and names the line. A range can be at most a million.
