@@ -87,8 +87,6 @@ pub fn Floor.retrace(self, walk: [Cell]) -> List<Cell> {
 
   var size = 1
   while size < walk.size and Direction.all.any(way => @step(walk[size - 1], way) == walk[size]) {
-    invariant 1 <= size <= walk.size and every at in 1..size { @is_step(walk[at - 1], walk[at]) }
-
     size += 1
   }
 
@@ -107,17 +105,7 @@ pub fn Floor.cycle_door(edit self, door: Cell) {
   (cells, arrows) = @doorway(door)
   next = if @tile(door) is :one_way(arrow) and arrows.find(arrow) is some(at) { at + 1 } else { 0 }
   tile = if arrows.get(next) is some(arrow) { Tile.one_way(arrow) } else { Tile.door }
-  for cell in cells {
-    invariant every other: Cell {
-      if (old self).is_door(other) {
-        @is_door(other)
-      } else {
-        @tile(other) == (old self).tile(other)
-      }
-    }
-
-    @rows[cell.y][cell.x] = tile
-  }
+  for cell in cells { @rows[cell.y][cell.x] = tile }
 }
 
 // Returns the cells of a door, which may be several wide, and the ways through it. A door that

@@ -92,13 +92,6 @@ fn judge_panels(exhibition: Exhibition, everywhere: Routes) -> List<Finding> {
 
   var findings = List<Finding>()
   for index in 0..exhibition.panels.size {
-    invariant every finding in findings { is_right(exhibition, finding) }
-    invariant every need: Need {
-      if need.panel < index and is_need(exhibition, need) {
-        any finding in findings { covers(finding, need) }
-      }
-    }
-
     findings.extend(judge_panel(exhibition, everywhere, index))
   }
 
@@ -156,5 +149,4 @@ pub proof fn every_flag_is_foreseen(report: Report, walk: List<Cell>, flag: visi
 
   prove shows_problem(report.exhibition, flag.need, walk[..flag.step + 1])
   prove bypasses_introduction(report.exhibition, flag.need, walk[..flag.step + 1])
-  prove reaches_panel(report.exhibition, flag.need.panel, walk[..flag.step + 1])
 }

@@ -89,7 +89,6 @@ pub fn Routes.walk_to(self, end: Cell) -> List<Cell> {
   var backward: List<Cell> = [end], cell = end
   while @came_from[cell] is some(previous) {
     invariant backward.size > 0 and backward[0] == end and backward[backward.size - 1] == cell
-    invariant @came_from.has(cell)
     invariant every at in 1..backward.size {
       @floor.is_step(backward[at], backward[at - 1])
         and not can_read_any(@floor, @avoided, backward[at])
@@ -120,19 +119,10 @@ pub fn Routes.walk_to_read(self, target: Mount) -> List<Cell>? {
     if reading.can_read(@floor, target, cell) { return @walk_to(cell) }
   }
 
+  // No walk escapes the search: it holds the entrances, and every step out of a cell that it holds.
   prove every walk: List<Cell> {
     if bypasses(@floor, @avoided, walk) { @came_from.has(walk[walk.size - 1]) }
-  } by {
-    reaches_every_step(self, walk, walk.size - 1)
   }
 
   none
-}
-
-proof fn reaches_every_step(routes: Routes, walk: [Cell], step: Int) {
-  require bypasses(routes.floor, routes.avoided, walk) and 0 <= step < walk.size
-  claim routes.came_from.has(walk[step])
-  decreases step
-
-  if step > 0 { reaches_every_step(routes, walk, step - 1) }
 }

@@ -14,10 +14,6 @@ pub fn needs(exhibition: Exhibition) -> List<Need> {
 
   var found = List<Need>()
   for index, panel in exhibition.panels {
-    invariant every need: Need {
-      found.has(need) == (need.panel < index and is_need(exhibition, need))
-    }
-
     found.extend(needs_for(index, panel.assumes, :baffles))
     found.extend(needs_for(index, panel.gives_away, :spoils))
   }

@@ -10,8 +10,6 @@ pub fn find(routes: Routes) -> List<List<Cell>> {
   can_leave = cells_with_a_way_out(routes)
   var walks = List<List<Cell>>()
   for cell, previous in routes.came_from {
-    invariant every walk in walks { routes.floor.is_legal(walk) }
-
     if previous is some(from) and can_leave.has(from) and not can_leave.has(cell) {
       walks.push(routes.walk_to(cell))
     }

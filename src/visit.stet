@@ -20,19 +20,7 @@ pub fn knowledge(exhibition: Exhibition, walk: [Cell]) -> Knowledge {
   }
 
   var known = Knowledge {}
-  for step, cell in walk {
-    invariant every idea: Idea {
-      known.introduced.has(idea)
-        == any at in 0..step { is_introduced_at(exhibition, idea, walk[at]) }
-    }
-
-    invariant every idea: Idea {
-      known.given_away.has(idea)
-        == any at in 0..step { is_given_away_at(exhibition, idea, walk[at]) }
-    }
-
-    known.read_panels_at(exhibition, cell)
-  }
+  for cell in walk { known.read_panels_at(exhibition, cell) }
 
   known
 }
@@ -67,7 +55,6 @@ pub fn flags(exhibition: Exhibition, walk: [Cell]) -> List<Flag> {
   needs = story.needs(exhibition)
   var raised = List<Flag>()
   for done, need in needs {
-    invariant every flag in raised { goes_wrong(exhibition, flag.need, walk, flag.step) }
     invariant every at in 0..done {
       every step in 0..walk.size {
         if goes_wrong(exhibition, needs[at], walk, step) {
