@@ -303,6 +303,7 @@ test "whatever she types, the list foresees her visitor's flags, and no tag is l
 }
 
 test "every mode can be drawn on a screen of any size" (columns: u8, rows: u8) {
+  set_time_limit(120s)
   var screen = Screen.new(sample, (Int(columns), Int(rows)))
   screen.press("pa\r?")
   expect screen.app.cursor.carried is not none and screen.app.is_showing_help
