@@ -2,7 +2,10 @@
 import ./exhibition { Exhibition }
 import ./floor { Cell }
 import ./routes { Routes }
-import ./story { Need, bypasses_introduction, is_need, reaches_panel, shows_problem }
+import ./story {
+  Need, bypasses_introduction, can_bypass_introduction, is_in_reach, is_need, reaches_panel,
+  shows_problem,
+}
 import ./traps
 import ./visit
 
@@ -30,16 +33,22 @@ pub type Report {
       any finding in @findings { covers(finding, need) }
     }
   }
+  claim every panel in 0..@exhibition.panels.size {
+    is_in_reach(@exhibition, panel) or @findings.has(:out_of_reach(panel))
+  }
 
+// These rule each other out, so there's only one right verdict on a need.
 pub spec fn is_right(exhibition: Exhibition, finding: Finding) -> Bool {
   match finding {
     :unmet(need, walk) => shows_problem(exhibition, need, walk)
     :trap(walk) => exhibition.floor.is_legal(walk)
-    :out_of_reach(panel) => every walk: List<Cell> { not reaches_panel(exhibition, panel, walk) }
-    :given_away_first(need) => every walk: List<Cell> { not shows_problem(exhibition, need, walk) }
-    :unavoidable(need) => every walk: List<Cell> {
-      not bypasses_introduction(exhibition, need, walk)
-    }
+    :out_of_reach(panel) => panel < exhibition.panels.size and not is_in_reach(exhibition, panel)
+    :given_away_first(need) => is_need(exhibition, need)
+      and can_bypass_introduction(exhibition, need)
+      and every walk: List<Cell> { not shows_problem(exhibition, need, walk) }
+    :unavoidable(need) => is_need(exhibition, need)
+      and is_in_reach(exhibition, need.panel)
+      and not can_bypass_introduction(exhibition, need)
   }
 }
 
@@ -90,6 +99,10 @@ fn judge_panels(exhibition: Exhibition, everywhere: Routes) -> List<Finding> {
     }
   }
 
+  claim every panel in 0..exhibition.panels.size {
+    is_in_reach(exhibition, panel) or result.has(:out_of_reach(panel))
+  }
+
   var findings = List<Finding>()
   for index in 0..exhibition.panels.size {
     findings.extend(judge_panel(exhibition, everywhere, index))
@@ -108,6 +121,8 @@ fn judge_panel(exhibition: Exhibition, everywhere: Routes, index: Size) -> List<
     }
   }
 
+  claim is_in_reach(exhibition, index) or result.has(:out_of_reach(index))
+
   if everywhere.walk_to_read(exhibition.panels[index].mount) is none {
     return [:out_of_reach(index)]
   }
@@ -116,7 +131,7 @@ fn judge_panel(exhibition: Exhibition, everywhere: Routes, index: Size) -> List<
 }
 
 fn judge(exhibition: Exhibition, need: Need) -> Finding {
-  proved require is_need(exhibition, need)
+  proved require is_need(exhibition, need) and is_in_reach(exhibition, need.panel)
   claim covers(result, need) and is_right(exhibition, result)
 
   target = exhibition.panels[need.panel].mount
@@ -149,4 +164,11 @@ pub proof fn every_flag_is_foreseen(report: Report, walk: List<Cell>, flag: visi
 
   prove shows_problem(report.exhibition, flag.need, walk[..flag.step + 1])
   prove bypasses_introduction(report.exhibition, flag.need, walk[..flag.step + 1])
+}
+
+// The list never says two different things about one need.
+pub proof fn verdicts_agree(report: Report, need: Need, first: Finding, second: Finding) {
+  require report.findings.has(first) and report.findings.has(second)
+  require covers(first, need) and covers(second, need)
+  claim first == second or first is :unmet(_, _) and second is :unmet(_, _)
 }

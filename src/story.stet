@@ -105,3 +105,11 @@ pub spec fn bypasses_introduction(exhibition: Exhibition, need: Need, walk: [Cel
     not is_introduced_at(exhibition, need.idea, walk[earlier])
   }
 }
+
+pub spec fn is_in_reach(exhibition: Exhibition, panel: Size) -> Bool {
+  any walk: List<Cell> { reaches_panel(exhibition, panel, walk) }
+}
+
+pub spec fn can_bypass_introduction(exhibition: Exhibition, need: Need) -> Bool {
+  any walk: List<Cell> { bypasses_introduction(exhibition, need, walk) }
+}

@@ -155,6 +155,13 @@ test "an unavoidable introduction is listed as safe, with no walk to watch" {
   expect screen.text.contains("unavoidable") and screen.app.mode is :problems
 }
 
+test "a panel that only a give-away prepares him for is already spoiled, and isn't safe" {
+  var screen = Screen.new(mystery.replace("#A#B#C#", "#C#A#B#").replace("butler", "murder"))
+  screen.press("pj")
+  expect screen.says("Already spoiled: A assumes the murder") and not screen.says("Safe")
+  expect screen.says("only after another panel gives it away")
+}
+
 test "the list can be empty" {
   var screen = Screen.new(corridor)
   screen.press("pjk\r")
