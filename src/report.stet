@@ -6,7 +6,7 @@ import ./story {
   Need, bypasses_introduction, can_bypass_introduction, is_in_reach, is_need, reaches_panel,
   shows_problem,
 }
-import ./traps
+import ./traps { has_way_out, shows_trap }
 import ./visit
 
 pub type Finding =
@@ -36,12 +36,15 @@ pub type Report {
   claim every panel in 0..@exhibition.panels.size {
     is_in_reach(@exhibition, panel) or @findings.has(:out_of_reach(panel))
   }
+  claim every walk: List<Cell> {
+    if shows_trap(@exhibition.floor, walk) { lists_trap(@findings, walk[walk.size - 1]) }
+  }
 
 // These rule each other out, so there's only one right verdict on a need.
 pub spec fn is_right(exhibition: Exhibition, finding: Finding) -> Bool {
   match finding {
     :unmet(need, walk) => shows_problem(exhibition, need, walk)
-    :trap(walk) => exhibition.floor.is_legal(walk)
+    :trap(walk) => shows_trap(exhibition.floor, walk)
     :out_of_reach(panel) => panel < exhibition.panels.size and not is_in_reach(exhibition, panel)
     :given_away_first(need) => is_need(exhibition, need)
       and can_bypass_introduction(exhibition, need)
@@ -58,6 +61,10 @@ pub spec fn covers(finding: Finding, need: Need) -> Bool {
     :out_of_reach(panel) => panel == need.panel
     :trap(_) => false
   }
+}
+
+pub spec fn lists_trap(findings: [Finding], door: Cell) -> Bool {
+  any finding in findings { finding is :trap(walk) and walk.last() == door }
 }
 
 // Returns the walk that shows it, if it's a problem.
@@ -171,4 +178,23 @@ pub proof fn verdicts_agree(report: Report, need: Need, first: Finding, second: 
   require report.findings.has(first) and report.findings.has(second)
   require covers(first, need) and covers(second, need)
   claim first == second or first is :unmet(_, _) and second is :unmet(_, _)
+}
+
+// A visitor who can't get out by this step of his walk has gone into a door that's listed as a
+// trap. So if there are no problems, everyone can leave.
+pub proof fn nobody_is_stuck_unforeseen(report: Report, walk: List<Cell>, step: Int) {
+  require report.exhibition.floor.is_legal(walk) and 0 <= step < walk.size
+  require not has_way_out(report.exhibition.floor, walk[step])
+  claim any at in 0..=step { lists_trap(report.findings, walk[at]) }
+  claim report.problem_count() > 0
+
+  floor = report.exhibition.floor
+  traps.can_leave_by(floor, walk[0])
+  if has_way_out(floor, walk[step - 1]) {
+    traps.only_a_one_way_door_traps(floor, walk[step - 1], walk[step])
+    prove shows_trap(floor, walk[..step + 1])
+    prove lists_trap(report.findings, walk[step])
+  } else {
+    nobody_is_stuck_unforeseen(report, walk, step - 1)
+  }
 }

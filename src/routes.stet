@@ -119,10 +119,19 @@ pub fn Routes.walk_to_read(self, target: Mount) -> List<Cell>? {
     if reading.can_read(@floor, target, cell) { return @walk_to(cell) }
   }
 
-  // No walk escapes the search: it holds the entrances, and every step out of a cell that it holds.
   prove every walk: List<Cell> {
     if bypasses(@floor, @avoided, walk) { @came_from.has(walk[walk.size - 1]) }
+  } by {
+    @misses_no_walk(walk, walk.size - 1)
   }
 
   none
+}
+
+// No walk escapes the search: it holds the entrances, and every step out of a cell that it holds.
+pub proof fn Routes.misses_no_walk(self, walk: [Cell], at: Int) {
+  require bypasses(@floor, @avoided, walk) and 0 <= at < walk.size
+  claim @came_from.has(walk[at])
+
+  if at > 0 { @misses_no_walk(walk, at - 1) }
 }

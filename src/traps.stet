@@ -1,18 +1,51 @@
 // Finds one-way doors that shut a visitor in. Without this, sealing him in would pass for a cure.
-import graph
+part proofs/traps
+
 import ./floor { Cell, Direction, Floor }
 import ./routes { Routes }
 
 // Returns a walk into each door that takes a visitor from where he could leave to where he can't.
 pub fn find(routes: Routes) -> List<List<Cell>> {
-  claim every walk in result { routes.floor.is_legal(walk) }
+  proved require routes.avoided.is_empty()
+  claim every walk in result { shows_trap(routes.floor, walk) }
+  claim every walk: List<Cell> {
+    if shows_trap(routes.floor, walk) {
+      any listed in result { listed.last() == walk.last() }
+    }
+  }
 
   can_leave = cells_with_a_way_out(routes)
   var walks = List<List<Cell>>()
   for cell, previous in routes.came_from {
-    if previous is some(from) and can_leave.has(from) and not can_leave.has(cell) {
-      walks.push(routes.walk_to(cell))
+    invariant every walk in walks { shows_trap(routes.floor, walk) }
+    invariant every door, before in routes.came_from {
+      if not _rest.has(door)
+          and before is some(from)
+          and can_leave.has(from)
+          and not can_leave.has(door) {
+        any listed in walks { listed.last() == door }
+      }
     }
+
+    if previous is some(from) and can_leave.has(from) and not can_leave.has(cell) {
+      proof only_a_one_way_door_traps(routes.floor, from, cell)
+      walk = routes.walk_to(cell)
+      prove walk.size > 1
+      prove routes.floor.is_step(walk[walk.size - 2], cell)
+      prove walk[walk.size - 2] == from
+      walks.push(walk)
+    }
+  }
+
+  prove every walk: List<Cell> {
+    if shows_trap(routes.floor, walk) {
+      any listed in walks { listed.last() == walk.last() }
+    }
+  } by {
+    routes.misses_no_walk(walk, walk.size - 1)
+    routes.misses_no_walk(walk, walk.size - 2)
+    prove routes.floor.is_step(walk[walk.size - 2], walk[walk.size - 1])
+    prove routes.came_from[walk[walk.size - 1]] == walk[walk.size - 2]
   }
 
   walks
@@ -20,14 +53,78 @@ pub fn find(routes: Routes) -> List<List<Cell>> {
 
 // Works backward from the exits and the entrances, since he may leave by either.
 fn cells_with_a_way_out(routes: Routes) -> Set<Cell> {
+  proved require routes.avoided.is_empty()
+  claim every cell, _ in routes.came_from { result.has(cell) == has_way_out(routes.floor, cell) }
+
   floor = routes.floor
-  ways_out = routes.came_from.keys().filter(cell => floor.tile(cell) is :entrance | :exit)
-  graph.reachable(ways_out, cell => cells_leading_to(floor, cell))
+  var queue = routes.came_from.keys().filter(cell => floor.tile(cell) is :entrance | :exit)
+  var flooded = Set.of(queue), next = 0
+  prove every cell in queue { has_way_out(floor, cell) } by { can_leave_by(floor, cell) }
+  while next < queue.size {
+    invariant 0 <= next <= queue.size
+    invariant every cell: Cell { flooded.has(cell) == queue.has(cell) }
+    invariant every cell in queue { has_way_out(floor, cell) }
+    invariant every cell, _ in routes.came_from {
+      if floor.tile(cell) is :entrance | :exit { flooded.has(cell) }
+    }
+
+    invariant every at in 0..next {
+      every from: Cell {
+        if floor.is_step(from, queue[at]) { flooded.has(from) }
+      }
+    }
+
+    cell = queue[next]
+    next += 1
+    for from in cells_leading_to(floor, cell) {
+      proof can_leave_through(floor, from, cell)
+      if flooded.add(from) { queue.push(from) }
+    }
+  }
+
+  prove every trail: Trail {
+    if leads_out(floor, trail) and routes.came_from.has(trail.cells[0]) {
+      flooded.has(trail.cells[0])
+    }
+  } by {
+    flood_is_complete(routes, flooded, trail, 0)
+  }
+
+  flooded
 }
 
 fn cells_leading_to(floor: Floor, cell: Cell) -> List<Cell> {
+  claim every from: Cell { result.has(from) == floor.is_step(from, cell) }
+
   Direction.all.filter_map(direction => {
     from = cell.next(direction.opposite())
     if floor.step(from, direction) is none { none } else { from }
   })
+}
+
+// The rest of this file is the vocabulary of the claims.
+
+// Unlike a List, this has no limit on its length.
+pub spec data Trail { cells: List<Cell> }
+
+// The trail goes by legal steps to an exit or an entrance.
+pub spec fn leads_out(floor: Floor, trail: Trail) -> Bool {
+  trail.cells.size > 0
+    and floor.tile(trail.cells[trail.cells.size - 1]) is :entrance | :exit
+    and every at in 1..trail.cells.size { floor.is_step(trail.cells[at - 1], trail.cells[at]) }
+}
+
+pub spec fn has_way_out(floor: Floor, cell: Cell) -> Bool {
+  opaque
+  any trail: Trail { leads_out(floor, trail) and trail.cells[0] == cell }
+}
+
+// The walk is legal, and its last step is into a one-way door. He could have left until that step,
+// and now he can't.
+pub spec fn shows_trap(floor: Floor, walk: [Cell]) -> Bool {
+  floor.is_legal(walk)
+    and walk.size > 1
+    and floor.tile(walk[walk.size - 1]) is :one_way(_)
+    and has_way_out(floor, walk[walk.size - 2])
+    and not has_way_out(floor, walk[walk.size - 1])
 }

@@ -42,3 +42,12 @@ test "traps are found just when somebody can get stuck" (seed: u64) {
     expect can_leave_from(floor, walk[walk.size - 2])
   }
 }
+
+test "each cell of a wide door is listed, and so is each door into the same dead end" {
+  expect trap_columns("*..\n#vv\n...") == [1, 2] and trap_columns("*.>.<.*") == [2, 4]
+}
+
+test "a trap's walk comes from the nearest entrance" {
+  floor = plan_file.parse("map\n*....>.\n####*\nend").floor
+  expect find(routes.explore(floor, [])).map(walk => walk.size - 1) == [2]
+}
