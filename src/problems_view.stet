@@ -45,9 +45,7 @@ pub fn caption(app: App) {
 pub fn sidebar(edit app: App) {
   ui.panel("Every route, checked", height: :fill, () => {
     findings = app.report.findings
-    if app.report.problem_count() == 0 and app.report.out_of_reach_count() == 0 {
-      ui.text("The story holds in any order.\n", style: good)
-    }
+    if app.report.is_all_clear() { ui.text("The story holds in any order.\n", style: good) }
 
     app.selected = ui.list(
       "findings",

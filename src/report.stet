@@ -67,8 +67,24 @@ pub spec fn lists_trap(findings: [Finding], door: Cell) -> Bool {
   any finding in findings { finding is :trap(walk) and walk.last() == door }
 }
 
+// No walk baffles a visitor, spoils a surprise or shuts him in, and every panel can be read.
+pub spec fn is_sound(exhibition: Exhibition) -> Bool {
+  (every need: Need {
+    every walk: List<Cell> { not shows_problem(exhibition, need, walk) }
+  })
+    and (every walk: List<Cell> {
+      if exhibition.floor.is_legal(walk) { has_way_out(exhibition.floor, walk[walk.size - 1]) }
+    })
+    and every panel in 0..exhibition.panels.size { is_in_reach(exhibition, panel) }
+}
+
 // Returns the walk that shows it, if it's a problem.
 pub fn Finding.walk(self) -> [Cell]? {
+  claim match self {
+    :unmet(_, walk) | :trap(walk) => result == walk
+    :out_of_reach(_) | :given_away_first(_) | :unavoidable(_) => result is none
+  }
+
   if self is :unmet(_, walk) | :trap(walk) { walk[..] } else { none }
 }
 
@@ -76,6 +92,22 @@ pub fn Report.problem_count(self) -> Size { @findings.count(finding => finding.w
 
 pub fn Report.out_of_reach_count(self) -> Size {
   @findings.count(finding => finding is :out_of_reach(_))
+}
+
+// Whether to tell her that the story holds in any order.
+pub fn Report.is_all_clear(self) -> Bool {
+  claim result == is_sound(@exhibition)
+
+  prove every walk: List<Cell> {
+    if @exhibition.floor.is_legal(walk)
+        and not has_way_out(@exhibition.floor, walk[walk.size - 1]) {
+      @problem_count() > 0
+    }
+  } by {
+    nobody_is_stuck_unforeseen(self, walk, walk.size - 1)
+  }
+
+  @problem_count() == 0 and @out_of_reach_count() == 0
 }
 
 fn Finding.rank(self) -> Int {

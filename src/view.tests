@@ -193,6 +193,12 @@ test "a trap and a panel that's shut away both stop the plan from looking finish
   expect screen.says("No route comes within reading range of panel A")
 }
 
+test "the story doesn't hold with just a trap, or just a panel that's shut away" {
+  var screen = Screen.new(each("range 1\npanel A faces east\nmap\nA.>*\nend", "map\n*>.\nend"))
+  screen.press("p")
+  expect screen.text.contains("Every route, checked") and not screen.text.contains("holds")
+}
+
 // A visitor who comes in at the east end reads B too early.
 const two_ended = """
   range 1
