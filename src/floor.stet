@@ -98,6 +98,10 @@ pub fn Floor.is_door(self, cell: Cell) -> Bool { @tile(cell) is :door | :one_way
 // Makes a door one-way, then one-way in the other direction, and then two-way again.
 pub fn Floor.cycle_door(edit self, door: Cell) {
   require @is_door(door)
+  claim is_door_cycled(old self, self, door)
+
+  // She always sees a change, and no wall moves.
+  claim @tile(door) != (old self).tile(door)
   claim every cell: Cell {
     if (old self).is_door(cell) { @is_door(cell) } else { @tile(cell) == (old self).tile(cell) }
   }
@@ -105,7 +109,15 @@ pub fn Floor.cycle_door(edit self, door: Cell) {
   (cells, arrows) = @doorway(door)
   next = if @tile(door) is :one_way(arrow) and arrows.find(arrow) is some(at) { at + 1 } else { 0 }
   tile = if arrows.get(next) is some(arrow) { Tile.one_way(arrow) } else { Tile.door }
-  for cell in cells { @rows[cell.y][cell.x] = tile }
+  prove tile == @next_setting(door)
+  for at, cell in cells {
+    invariant has_same_outline(old self, self)
+    invariant every other: Cell {
+      @tile(other) == if cells[..at].has(other) { tile } else { (old self).tile(other) }
+    }
+
+    @rows[cell.y][cell.x] = tile
+  }
 }
 
 // Returns the cells of a door, which may be several wide, and the ways through it. A door that
@@ -113,6 +125,15 @@ pub fn Floor.cycle_door(edit self, door: Cell) {
 fn Floor.doorway(self, door: Cell) -> (List<Cell>, List<Direction>) {
   require @is_door(door)
   claim every cell in result.0 { @is_door(cell) }
+  claim every cell: Cell { result.0.has(cell) == @is_same_door(door, cell) }
+  claim result.1
+    == if @fills_gap(door, :east) {
+      [Direction.north, :south]
+    } else if @fills_gap(door, :south) {
+      [Direction.east, :west]
+    } else {
+      [Direction.north, :east, :south, :west]
+    }
 
   if @span(door, :east) is some(cells) { return (cells, [:north, :south]) }
   if @span(door, :south) is some(cells) { return (cells, [:east, :west]) }
@@ -121,16 +142,47 @@ fn Floor.doorway(self, door: Cell) -> (List<Cell>, List<Direction>) {
 
 // Returns the line of door cells through this one, if it ends at a wall on both sides.
 fn Floor.span(self, door: Cell, along: Direction) -> List<Cell>? {
+  proved require @is_door(door) and along is :east | :south
   claim if result is some(cells) {
     every cell in cells { @is_door(cell) }
   }
 
+  claim (result is not none) == @fills_gap(door, along)
+  claim if result is some(cells) {
+    every cell: Cell {
+      cells.has(cell) == (@is_door(cell) and @adjoins(door, cell, along))
+    }
+  }
+
   var end = door, cells = List<Cell>()
-  while @is_door(end) { end = end.next(along.opposite()) }
+  while @is_door(end) {
+    invariant line_of(end, along) == line_of(door, along)
+      and place_of(end, along) <= place_of(door, along)
+    invariant every cell: Cell {
+      if line_of(cell, along) == line_of(door, along)
+          and place_of(end, along) < place_of(cell, along) <= place_of(door, along) {
+        @is_door(cell)
+      }
+    }
+
+    end = end.next(along.opposite())
+  }
+
   if @is_open(end) { return none }
 
+  spec start = end
   end = end.next(along)
   while @is_door(end) {
+    invariant line_of(end, along) == line_of(door, along)
+      and place_of(start, along) < place_of(end, along)
+    invariant every cell: Cell {
+      cells.has(cell)
+        == (line_of(cell, along) == line_of(door, along)
+          and place_of(start, along) < place_of(cell, along) < place_of(end, along))
+    }
+
+    invariant every cell in cells { @is_door(cell) }
+
     cells.push(end)
     end = end.next(along)
   }
@@ -156,4 +208,79 @@ pub spec fn Floor.is_legal(self, walk: [Cell]) -> Bool {
   walk.size > 0
     and @tile(walk[0]) is :entrance
     and every at in 1..walk.size { @is_step(walk[at - 1], walk[at]) }
+}
+
+// For a line that runs east, these are a cell's row and column. For one that runs south, they're
+// its column and row.
+pub spec fn line_of(cell: Cell, along: Direction) -> Int {
+  if along is :east { cell.y } else { cell.x }
+}
+
+pub spec fn place_of(cell: Cell, along: Direction) -> Int {
+  if along is :east { cell.x } else { cell.y }
+}
+
+pub spec fn lies_between(cell: Cell, one: Cell, other: Cell, along: Direction) -> Bool {
+  line_of(cell, along) == line_of(one, along)
+    and (place_of(one, along) < place_of(cell, along) < place_of(other, along)
+      or place_of(other, along) < place_of(cell, along) < place_of(one, along))
+}
+
+// The cell is in line with the door, and there's nothing but door between them.
+pub spec fn Floor.adjoins(self, door: Cell, cell: Cell, along: Direction) -> Bool {
+  line_of(cell, along) == line_of(door, along) and every between: Cell {
+    if lies_between(between, door, cell, along) { @is_door(between) }
+  }
+}
+
+// The line of door cells through this one has no open cell at either end.
+pub spec fn Floor.fills_gap(self, door: Cell, along: Direction) -> Bool {
+  every cell: Cell {
+    if @adjoins(door, cell, along) and @is_open(cell) { @is_door(cell) }
+  }
+}
+
+// A door is all the cells that fill one gap in a wall, or else just the one cell.
+pub spec fn Floor.is_same_door(self, door: Cell, cell: Cell) -> Bool {
+  if @fills_gap(door, :east) { return @is_door(cell) and @adjoins(door, cell, :east) }
+  if @fills_gap(door, :south) { return @is_door(cell) and @adjoins(door, cell, :south) }
+  cell == door
+}
+
+// A door in a wall goes through the two ways across it, and any other door through all four.
+pub spec fn Floor.next_setting(self, door: Cell) -> Tile {
+  if @fills_gap(door, :east) {
+    match @tile(door) {
+      :one_way(:north) => :one_way(:south)
+      :one_way(:south) => :door
+      else => :one_way(:north)
+    }
+  } else if @fills_gap(door, :south) {
+    match @tile(door) {
+      :one_way(:east) => :one_way(:west)
+      :one_way(:west) => :door
+      else => :one_way(:east)
+    }
+  } else {
+    match @tile(door) {
+      :one_way(:north) => :one_way(:east)
+      :one_way(:east) => :one_way(:south)
+      :one_way(:south) => :one_way(:west)
+      :one_way(:west) => :door
+      else => :one_way(:north)
+    }
+  }
+}
+
+pub spec fn has_same_outline(before: Floor, after: Floor) -> Bool {
+  after.rows.size == before.rows.size
+    and every y in 0..before.rows.size { after.rows[y].size == before.rows[y].size }
+}
+
+// All of this door has gone on to its next setting, and nothing else has changed.
+pub spec fn is_door_cycled(before: Floor, after: Floor, door: Cell) -> Bool {
+  has_same_outline(before, after) and every cell: Cell {
+    after.tile(cell)
+      == if before.is_same_door(door, cell) { before.next_setting(door) } else { before.tile(cell) }
+  }
 }

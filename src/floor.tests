@@ -44,6 +44,11 @@ test "a wide door changes as one" {
   expect_cycle(["*...\n+++#\n....", "*...\n^^^#\n....", "*...\nvvv#\n...."])
 }
 
+test "other doors are left alone, even in the same wall or right behind it" {
+  expect_cycle(["+", "^", "v"].map(door => "*+...\n#{door}#+#\n..+.."))
+  expect_cycle(["+", ">", "<"].map(door => "####\n*{door}+.\n####"))
+}
+
 test "a door on open floor can point any way" {
   expect_cycle(["+", "^", ">", "v", "<"].map(door => "*..\n.{door}.\n..."))
 }
