@@ -132,6 +132,8 @@ pub fn App.undo(edit self) {
 
 // The visitor takes the same walk again, as far as he still can, so she can see if the edit helped.
 fn App.adopt(edit self, take latest: Frozen<Report>) {
+  claim @report.exhibition.floor.is_retraced(old @walk, @walk)
+
   walk = latest.exhibition.floor.retrace(@walk)
   if @selected >= latest.problem_count() { @selected = 0 }
   (@report, @walk, @demonstration) = (latest, walk, none)

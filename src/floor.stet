@@ -83,7 +83,7 @@ pub fn Floor.step(self, from: Cell, direction: Direction) -> Cell? {
 // Returns as much of the walk, from its start, as is legal on this floor.
 pub fn Floor.retrace(self, walk: [Cell]) -> List<Cell> {
   require walk.size > 0 and @tile(walk[0]) is :entrance
-  claim @is_legal(result) and result.is_prefix_of(walk)
+  claim @is_retraced(walk, result)
 
   var size = 1
   while size < walk.size and Direction.all.any(way => @step(walk[size - 1], way) == walk[size]) {
@@ -208,6 +208,19 @@ pub spec fn Floor.is_legal(self, walk: [Cell]) -> Bool {
   walk.size > 0
     and @tile(walk[0]) is :entrance
     and every at in 1..walk.size { @is_step(walk[at - 1], walk[at]) }
+}
+
+// The kept part of the walk is legal, and stops only at the end or at a step that isn't.
+pub spec fn Floor.is_retraced(self, walk: [Cell], kept: [Cell]) -> Bool {
+  @is_legal(kept)
+    and kept.is_prefix_of(walk)
+    and (kept.size == walk.size or not @is_step(walk[kept.size - 1], walk[kept.size]))
+}
+
+// So no longer part of it is legal, and a walk that's still legal is kept whole.
+pub proof fn retracing_keeps_the_most(floor: Floor, walk: [Cell], kept: [Cell], part: [Cell]) {
+  require floor.is_retraced(walk, kept) and floor.is_legal(part) and part.is_prefix_of(walk)
+  claim part.size <= kept.size
 }
 
 // For a line that runs east, these are a cell's row and column. For one that runs south, they're
