@@ -1,7 +1,7 @@
 // The state of the program, and what the writer can do to it. It knows nothing about the screen.
 import ./cursor { Carried, Cursor }
 import ./exhibition { Exhibition, Refusal }
-import ./floor { Cell, Direction }
+import ./floor { Cell, Direction, lies_toward }
 import ./report { Finding, Report }
 
 pub type Mode = walk | problems | arrange
@@ -22,7 +22,15 @@ pub type App {
   history: List<Frozen<Report>> = [],
 }
   claim @report.exhibition.floor.is_legal(@walk)
-  claim if @demonstration is some(whole) { @report.exhibition.floor.is_legal(whole) }
+  claim if @demonstration is some(whole) {
+    @report.exhibition.floor.is_legal(whole) and @walk.is_prefix_of(whole)
+  }
+  // What's being played is always the walk of a problem that's on the list.
+  claim if @demonstration is some(whole) {
+    any finding in @report.findings {
+      finding is :unmet(_, listed) | :trap(listed) and listed == whole
+    }
+  }
 
 pub fn App.new(exhibition: Exhibition) -> App {
   entrance = exhibition.floor.entrances().first() else panic("a plan has an entrance")
@@ -56,18 +64,33 @@ fn App.point_of_interest(self) -> Cell {
 pub fn App.position(self) -> Cell { @walk[@walk.size - 1] }
 
 pub fn App.step(edit self, direction: Direction) {
+  claim every to: Cell {
+    if lies_toward(old @position(), to, direction) {
+      @walk
+        == if @exhibition().floor.is_step(old @position(), to) {
+          old @walk + [to]
+        } else {
+          old @walk
+        }
+    }
+  }
+
   @demonstration = none
   if @exhibition().floor.step(@position(), direction) is some(next) { @walk.push(next) }
 }
 
 // Takes back the last step, as if it had never been made.
 pub fn App.rewind(edit self) {
+  claim @walk == (old @walk)[..max((old @walk).size - 1, 1)]
+
   @demonstration = none
   if @walk.size > 1 { _ = @walk.pop() }
 }
 
 // Starts a visitor who knows nothing. Each one comes in by the next entrance.
 pub fn App.new_visitor(edit self) {
+  claim @walk.size == 1
+
   entrances = @exhibition().floor.entrances()
   last_used = entrances.find(@walk[0]) else panic("a walk starts at an entrance")
   (@walk, @demonstration) = ([entrances[(last_used + 1) % entrances.size]], none)
@@ -77,16 +100,32 @@ pub fn App.selected_finding(self) -> read Finding? { @report.findings.get(@selec
 
 // Sends a new visitor along the selected problem's walk.
 pub fn App.demonstrate(edit self) {
+  claim if (old @report).findings.get(old @selected) is some(:unmet(_, whole) | :trap(whole)) {
+    @mode is :walk and @demonstration == whole and @walk == whole[..1]
+  } else {
+    identical(self, old self)
+  }
+
   whole = copy (@selected_finding()?.walk() else return)
   (@mode, @walk, @demonstration) = (:walk, [whole[0]], whole)
 }
 
 pub fn App.continue_demonstration(edit self) {
+  // He takes its next step, and it only stops once he has taken them all.
+  claim if old @demonstration is some(whole) {
+    @walk == whole[..min((old @walk).size + 1, whole.size)]
+      and @demonstration == if old @walk == whole { none } else { whole }
+  } else {
+    identical(self, old self)
+  }
+
   whole = @demonstration else return
   if @walk.size < whole.size { @walk = copy whole[..@walk.size + 1] } else { @demonstration = none }
 }
 
 pub fn App.skip_to_end(edit self) {
+  claim @walk == (old @demonstration else old @walk) and @demonstration is none
+
   if @demonstration.take() is some(whole) { @walk = whole }
 }
 

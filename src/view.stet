@@ -117,6 +117,15 @@ fn walking_keys(edit app: App) {
 }
 
 fn problem_keys(edit app: App) {
+  // Enter plays the walk of the problem that was selected when she pressed it.
+  claim if (old app).report.findings.get(old app.selected)
+      is some(:unmet(_, whole) | :trap(whole)) {
+    ui.is_pressed(:enter) called
+      and if ui.is_pressed(:enter) returned true {
+        app.mode is :walk and app.demonstration == whole and app.walk == whole[..1]
+      }
+  }
+
   if app.selected_finding()?.walk() is not none and ui.is_pressed(:enter, help: "watch this walk") {
     app.demonstrate()
   }
