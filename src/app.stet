@@ -1,7 +1,7 @@
 // The state of the program, and what the writer can do to it. It knows nothing about the screen.
 import ./cursor { Carried, Cursor }
-import ./exhibition { Exhibition, Refusal }
-import ./floor { Cell, Direction, lies_toward }
+import ./exhibition { Exhibition, Refusal, is_panel_moved }
+import ./floor { Cell, Direction, is_door_cycled, lies_toward }
 import ./report { Finding, Report }
 
 pub type Mode = walk | problems | arrange
@@ -31,8 +31,14 @@ pub type App {
       finding is :unmet(_, listed) | :trap(listed) and listed == whole
     }
   }
+  // Nothing else changes the plan, or what undo will bring back.
+  claim every method except [put_down, cycle_door, undo, apply, adopt] {
+    identical(@report, old @report) and identical(@history, old @history)
+  }
 
 pub fn App.new(exhibition: Exhibition) -> App {
+  claim identical(result.report.exhibition, exhibition) and not result.can_undo()
+
   entrance = exhibition.floor.entrances().first() else panic("a plan has an entrance")
   App {
     report: Frozen.of(report.of(exhibition)),
@@ -130,17 +136,27 @@ pub fn App.skip_to_end(edit self) {
 }
 
 pub fn App.pick_up(edit self) {
+  claim if @exhibition().panel_at(@cursor.cell) is some(panel) {
+    @cursor.carried == Carried { panel, facing: @exhibition().panels[panel].mount.facing }
+  }
+
   panel = @exhibition().panel_at(@cursor.cell) else return
   @cursor.carried = Carried { panel, facing: @exhibition().panels[panel].mount.facing }
 }
 
 // Returns why the carried panel can't be put down here, if it can't.
 pub fn App.refusal(self) -> Refusal? {
+  claim if @cursor.carried is some(carried) and @exhibition().is_well_hung() {
+    (result is none) == @exhibition().can_hang(carried.panel, @cursor.cell, carried.facing)
+  }
+
   carried = try @cursor.carried
   @exhibition().refusal(carried.panel, @cursor.cell, carried.facing)
 }
 
 pub fn App.put_down(edit self) {
+  claim is_put_down(old self, self)
+
   carried = @cursor.carried else return
   var changed = copy @exhibition()
 
@@ -151,6 +167,8 @@ pub fn App.put_down(edit self) {
 }
 
 pub fn App.cycle_door(edit self) {
+  claim is_door_changed(old self, self)
+
   if not @exhibition().floor.is_door(@cursor.cell) { return }
   var changed = copy @exhibition()
   changed.floor.cycle_door(@cursor.cell)
@@ -166,14 +184,63 @@ fn App.apply(edit self, changed: Exhibition) {
 pub fn App.can_undo(self) -> Bool { not @history.is_empty() }
 
 pub fn App.undo(edit self) {
+  claim is_undone(old self, self)
+
   if @history.pop() is some(earlier) { @adopt(earlier) }
 }
 
 // The visitor takes the same walk again, as far as he still can, so she can see if the edit helped.
 fn App.adopt(edit self, take latest: Frozen<Report>) {
-  claim @report.exhibition.floor.is_retraced(old @walk, @walk)
-
   walk = latest.exhibition.floor.retrace(@walk)
   if @selected >= latest.problem_count() { @selected = 0 }
   (@report, @walk, @demonstration) = (latest, walk, none)
+}
+
+// The rest of this file is the vocabulary of the claims, and what follows from them.
+
+// In the plan that the list is about, the carried panel hangs at the cursor, unless that's refused.
+pub spec fn is_put_down(before: App, after: App) -> Bool {
+  if before.cursor.carried is some(carried) and before.refusal() is none {
+    is_panel_moved(
+      before.report.exhibition, after.report.exhibition, carried.panel, before.cursor.cell,
+      carried.facing,
+    )
+      and after.cursor.carried is none
+      and is_edited(before, after)
+  } else {
+    identical(after, before)
+  }
+}
+
+// In the plan that the list is about, any door at the cursor has changed, and nothing else has.
+pub spec fn is_door_changed(before: App, after: App) -> Bool {
+  (was, now) = (before.report.exhibition, after.report.exhibition)
+  if not was.floor.is_door(before.cursor.cell) { return identical(after, before) }
+  is_door_cycled(was.floor, now.floor, before.cursor.cell)
+    and identical(now, Exhibition { ..was, floor: now.floor })
+    and is_edited(before, after)
+}
+
+// An edit that changes the plan adds the plan before it to the history, and one that doesn't adds
+// nothing. Either way, the visitor keeps as much of his walk as he can.
+spec fn is_edited(before: App, after: App) -> Bool {
+  added = if after.report.exhibition == before.report.exhibition { [] } else { [before.report] }
+  identical(after.history, before.history + added)
+    and after.report.exhibition.floor.is_retraced(before.walk, after.walk)
+}
+
+pub spec fn is_undone(before: App, after: App) -> Bool {
+  earlier = before.history.last() else return identical(after, before)
+  identical(after.report, earlier)
+    and identical(after.history, before.history[..before.history.size - 1])
+    and after.report.exhibition.floor.is_retraced(before.walk, after.walk)
+}
+
+// Undo brings back the plan and the list from before the edit, and leaves earlier edits to be
+// undone.
+pub proof fn undo_reverses_an_edit(before: App, edited: App, undone: App) {
+  require is_put_down(before, edited) or is_door_changed(before, edited)
+  require edited.report.exhibition != before.report.exhibition and is_undone(edited, undone)
+  claim edited.can_undo()
+  claim identical(undone.report, before.report) and identical(undone.history, before.history)
 }

@@ -21,6 +21,11 @@ pub data Exhibition { title: Text, floor: Floor, rooms: Rooms, panels: List<Pane
 
 // Returns the index of the panel that hangs on this cell.
 pub fn Exhibition.panel_at(self, cell: Cell) -> Size? {
+  claim match result {
+    some(index) => index < @panels.size and @panels[index].mount.cell == cell
+    none => every panel in @panels { panel.mount.cell != cell }
+  }
+
   @panels.find_where(panel => panel.mount.cell == cell)
 }
 
@@ -40,6 +45,8 @@ pub table Refusal | reason: Str {
 
 // Returns why the panel with this index can't hang there, if it can't.
 pub fn Exhibition.refusal(self, index: Size, cell: Cell, facing: Direction) -> Refusal? {
+  claim if @is_well_hung() { (result is none) == @can_hang(index, cell, facing) }
+
   if @floor.tile(cell) is not :wall { return :not_a_wall }
   if @panel_at(cell) is some(other) and other != index { return :taken }
   if @floor.is_open(cell.next(facing)) { none } else { :no_floor }
@@ -51,14 +58,37 @@ pub fn Exhibition.move_panel(edit self, index: Size, cell: Cell, facing: Directi
   claim if fails { identical(self, old self) }
 
   // Nothing changes but where that one panel hangs.
-  claim identical(self, Exhibition { ..old self, panels: @panels })
-  claim if succeeds {
-    before = (old @panels)[index]
-    moved = Panel { ..before, mount: Mount { cell, facing, range: before.mount.range } }
-    @panels == (old @panels).with_item_at(index, moved)
-  }
+  claim if succeeds { is_panel_moved(old self, self, index, cell, facing) }
+  claim if (old self).is_well_hung() { @is_well_hung() }
 
   if @refusal(index, cell, facing) is some(refusal) { fail refusal }
   edit mount = @panels[index].mount
   (mount.cell, mount.facing) = (cell, facing)
+}
+
+// The rest of this file is the vocabulary of the claims.
+
+// It's a wall that no other panel hangs on, with an open cell on that side of it.
+pub spec fn Exhibition.can_hang(self, index: Int, cell: Cell, facing: Direction) -> Bool {
+  @floor.tile(cell) is :wall
+    and (every other, panel in @panels { other == index or panel.mount.cell != cell })
+    and @floor.is_open(Cell { x: cell.x + facing.dx, y: cell.y + facing.dy })
+}
+
+pub spec fn Exhibition.is_well_hung(self) -> Bool {
+  every index, panel in @panels { @can_hang(index, panel.mount.cell, panel.mount.facing) }
+}
+
+pub spec fn is_panel_moved(
+  before: Exhibition,
+  after: Exhibition,
+  index: Int,
+  cell: Cell,
+  facing: Direction,
+) -> Bool {
+  if not 0 <= index < before.panels.size { return false }
+  panel = before.panels[index]
+  moved = Panel { ..panel, mount: Mount { cell, facing, range: panel.mount.range } }
+  identical(after, Exhibition { ..before, panels: after.panels })
+    and after.panels == before.panels.with_item_at(index, moved)
 }

@@ -135,6 +135,17 @@ fn problem_keys(edit app: App) {
 }
 
 fn arranging_keys(edit app: App) {
+  // No edit is made without its key, and a key that's taken is acted on.
+  claim before App.put_down(_) { last ui.is_pressed(:enter) returned true }
+  claim before App.cycle_door(_) { last ui.is_pressed(:enter) returned true }
+  claim before App.undo(_) { last ui.is_pressed(:char('u')) returned true }
+  claim after ui.is_pressed(key, _, _) returned true {
+    (if key == :char('u') { App.undo called })
+      and if key == :enter {
+        App.put_down called or App.pick_up called or App.cycle_door called
+      }
+  }
+
   // Holding the report keeps its exhibition at hand, without a copy, while the cursor is edited.
   report = copy app.report
   exhibition = report.exhibition

@@ -2,6 +2,7 @@
 import ./exhibition { Panel }
 import ./floor { Cell }
 import ./plan_file
+import ./report { Report }
 import ./sketches { sketch }
 import ./visit
 
@@ -139,6 +140,15 @@ test "a problem's walk plays by itself, and ends on its flag" {
   expect screen.says("Spoiled: C gives away the butler")
 }
 
+test "Enter plays whichever problem she has moved to" {
+  var screen = Screen.new(sample)
+  selected = each(0..7)
+  screen.press("p{each("j", "\x1b[B").repeat(selected)}\r\r")
+  :unmet(need, walk) = screen.app.report.findings[selected] else panic("the sample has no traps")
+  expect screen.app.mode is :walk and screen.app.walk == walk
+  expect visit.flags(screen.app.exhibition(), walk).has(visit.Flag { need, step: walk.size - 1 })
+}
+
 test "she can skip to the end of a demonstration, or take it over" {
   (key, column) = each(("\r", 5), ("l", 1))
   var screen = Screen.new(mystery)
@@ -221,6 +231,23 @@ test "making a door one-way clears a problem, and undo brings it back" {
   expect screen.text.contains("0 problems") and screen.says("A one-way door, which leads east.")
   screen.press("u")
   expect screen.text.contains("1 problem") and not screen.text.contains("undo")
+}
+
+test "u undoes one edit at a time, latest first, and not while she carries a panel" {
+  var screen = Screen.new(two_ended)
+  var reports: List<Frozen<Report>> = [screen.app.report]
+  for keys in ["a\t\r", "\t\rl\r", "\t\t\r"] {
+    screen.press(keys)
+    expect screen.app.exhibition() != reports[reports.size - 1].exhibition
+    reports.push(screen.app.report)
+  }
+
+  screen.press("\t\ru\r")
+  while reports.pop() is some(report) {
+    expect screen.app.exhibition() == report.exhibition
+    expect screen.app.report.findings == report.findings
+    screen.press("u")
+  }
 }
 
 test "a panel is carried to another wall, and turns to face the room" {
