@@ -1,6 +1,6 @@
 // The state of the program, and what the writer can do to it. It knows nothing about the screen.
 import ./cursor { Carried, Cursor }
-import ./exhibition { Exhibition, Refusal, is_panel_moved }
+import ./exhibition { Exhibition, Refusal, is_panel_moved, is_rearranged }
 import ./floor { Cell, Direction, is_door_cycled, lies_toward }
 import ./report { Finding, Report }
 
@@ -31,6 +31,9 @@ pub type App {
       finding is :unmet(_, listed) | :trap(listed) and listed == whole
     }
   }
+  // Whatever she does, she loses nothing that she wrote.
+  claim every method { is_rearranged(old @report.exhibition, @report.exhibition) }
+  claim every earlier in @history { is_rearranged(earlier.exhibition, @report.exhibition) }
   // Nothing else changes the plan, or what undo will bring back.
   claim every method except [put_down, cycle_door, undo, apply, adopt] {
     identical(@report, old @report) and identical(@history, old @history)
@@ -176,6 +179,8 @@ pub fn App.cycle_door(edit self) {
 }
 
 fn App.apply(edit self, changed: Exhibition) {
+  proved require is_rearranged(@report.exhibition, changed)
+
   if changed == @exhibition() { return }
   @history.push(@report)
   @adopt(Frozen.of(report.of(changed)))
@@ -191,6 +196,8 @@ pub fn App.undo(edit self) {
 
 // The visitor takes the same walk again, as far as he still can, so she can see if the edit helped.
 fn App.adopt(edit self, take latest: Frozen<Report>) {
+  proved require is_rearranged(@report.exhibition, latest.exhibition)
+
   walk = latest.exhibition.floor.retrace(@walk)
   if @selected >= latest.problem_count() { @selected = 0 }
   (@report, @walk, @demonstration) = (latest, walk, none)

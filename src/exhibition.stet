@@ -1,5 +1,5 @@
 // A planned exhibition: a building, and the panels that hang in it.
-import ./floor { Cell, Direction, Floor }
+import ./floor { Cell, Direction, Floor, has_same_outline }
 import ./reading { Mount }
 import ./rooms { Rooms }
 
@@ -91,4 +91,24 @@ pub spec fn is_panel_moved(
   moved = Panel { ..panel, mount: Mount { cell, facing, range: panel.mount.range } }
   identical(after, Exhibition { ..before, panels: after.panels })
     and after.panels == before.panels.with_item_at(index, moved)
+}
+
+// Only where the panels hang and which way the doors lead can differ. All that she wrote is still
+// there.
+pub spec fn is_rearranged(before: Exhibition, after: Exhibition) -> Bool {
+  after.title == before.title
+    and identical(after.rooms, before.rooms)
+    and has_same_outline(before.floor, after.floor)
+    and (every cell: Cell {
+      if before.floor.is_door(cell) {
+        after.floor.is_door(cell)
+      } else {
+        after.floor.tile(cell) == before.floor.tile(cell)
+      }
+    })
+    and after.panels.size == before.panels.size
+    and every index, panel in before.panels {
+      after.panels[index].mount.range == panel.mount.range
+        and Panel { ..after.panels[index], mount: panel.mount } == panel
+    }
 }
