@@ -31,6 +31,8 @@ pub type App {
       finding is :unmet(_, listed) | :trap(listed) and listed == whole
     }
   }
+  claim @report.exhibition.is_well_hung()
+  claim every earlier in @history { earlier.exhibition.is_well_hung() }
   // Whatever she does, she loses nothing that she wrote.
   claim every method { is_rearranged(old @report.exhibition, @report.exhibition) }
   claim every earlier in @history { is_rearranged(earlier.exhibition, @report.exhibition) }
@@ -40,6 +42,7 @@ pub type App {
   }
 
 pub fn App.new(exhibition: Exhibition) -> App {
+  proved require exhibition.is_well_hung()
   claim identical(result.report.exhibition, exhibition) and not result.can_undo()
 
   entrance = exhibition.floor.entrances().first() else panic("a plan has an entrance")
@@ -149,7 +152,7 @@ pub fn App.pick_up(edit self) {
 
 // Returns why the carried panel can't be put down here, if it can't.
 pub fn App.refusal(self) -> Refusal? {
-  claim if @cursor.carried is some(carried) and @exhibition().is_well_hung() {
+  claim if @cursor.carried is some(carried) {
     (result is none) == @exhibition().can_hang(carried.panel, @cursor.cell, carried.facing)
   }
 
@@ -179,7 +182,7 @@ pub fn App.cycle_door(edit self) {
 }
 
 fn App.apply(edit self, changed: Exhibition) {
-  proved require is_rearranged(@report.exhibition, changed)
+  proved require is_rearranged(@report.exhibition, changed) and changed.is_well_hung()
 
   if changed == @exhibition() { return }
   @history.push(@report)
@@ -197,6 +200,7 @@ pub fn App.undo(edit self) {
 // The visitor takes the same walk again, as far as he still can, so she can see if the edit helped.
 fn App.adopt(edit self, take latest: Frozen<Report>) {
   proved require is_rearranged(@report.exhibition, latest.exhibition)
+  proved require latest.exhibition.is_well_hung()
 
   walk = latest.exhibition.floor.retrace(@walk)
   if @selected >= latest.problem_count() { @selected = 0 }

@@ -54,11 +54,25 @@ type Reader {
   spellings: Map<Text, Idea> = Map(),
 }
 
-pub fn parse(source: Str) -> Exhibition { read_lines(source).finish() }
+pub fn parse(source: Str) -> Exhibition {
+  claim if succeeds { result.is_well_hung() }
+
+  read_lines(source).finish()
+}
+
+spec fn has_distinct_marks(panels: [PanelEntry]) -> Bool {
+  every later in 0..panels.size {
+    every earlier in 0..later { panels[earlier].mark != panels[later].mark }
+  }
+}
 
 fn read_lines(source: Str) -> Reader {
+  claim if succeeds { has_distinct_marks(result.panels) }
+
   var reader = Reader {}
   for index, line in source.trim_prefix(byte_order_mark).lines() {
+    invariant has_distinct_marks(reader.panels)
+
     reader.line = index + 1
     if not reader.is_in_map {
       reader.read_statement(line)
@@ -84,6 +98,8 @@ fn first_word(line: Str) -> (Str, Str) {
 fn tile_for(symbol: Char) -> Tile? { tile_symbols.first_where(entry => entry.0 == symbol)?.1 }
 
 fn Reader.read_statement(edit self, line: Str) {
+  claim if has_distinct_marks(old @panels) { has_distinct_marks(@panels) }
+
   (keyword, rest) = first_word(line)
   if keyword.is_empty() or keyword.starts_with("//") { return }
   match keyword {
@@ -136,6 +152,10 @@ fn Reader.start_panel(edit self, rest: Str) {
 }
 
 fn Reader.read_mark(self, word: Str) -> Char {
+  claim if succeeds {
+    every panel in @panels { panel.mark != result }
+  }
+
   [mark] = word.char_list() else fail @error("a mark is a single character, unlike '{word}'")
   if tui.display_width(word) != 1 or mark.is_unsafe_to_print() or mark.is_space() {
     fail @error("'{mark}' wouldn't fit in a cell of the map")
@@ -172,6 +192,9 @@ fn Reader.read_idea(edit self, name: Str) -> Idea {
 }
 
 fn Reader.finish(self) -> Exhibition {
+  proved require has_distinct_marks(@panels)
+  claim if succeeds { result.is_well_hung() }
+
   map_line = @map_line else fail PlanError { line: none, message: "there's no map" }
   if @is_in_map {
     fail PlanError { line: map_line, message: "this map has no 'end'" }
@@ -183,17 +206,55 @@ fn Reader.finish(self) -> Exhibition {
   }
 
   panels = @panels.map(entry => entry.hang(floor, marked, @range))
+  prove panels.size == @panels.size
+  prove every at in 0..panels.size { marked.get(@panels[at].mark) == panels[at].mount.cell }
+  prove every at in 0..panels.size { @tile_under(@panels[at].mark) == :wall }
+  prove every at in 0..panels.size { floor.tile(panels[at].mount.cell) is :wall }
+  prove every at in 0..panels.size {
+    @rows[panels[at].mount.cell.y][panels[at].mount.cell.x] == @panels[at].mark
+  }
+
   rooms = Rooms.new(floor, @rooms.map(entry => entry.place(marked)))
   Exhibition { title: @title, floor, rooms, panels }
 }
 
 // Also returns the cell that each mark was found in.
 fn Reader.build_floor(self, map_line: Size) -> (Floor, Map<Char, Cell>) {
+  claim if succeeds {
+    every mark, cell in result.1 {
+      0 <= cell.y < @rows.size
+        and 0 <= cell.x < @rows[cell.y].size
+        and @rows[cell.y][cell.x] == mark
+        and result.0.tile(cell) == @tile_under(mark)
+    }
+  }
+
   var rows = List<List<Tile>>(), marked = Map<Char, Cell>()
   for y, symbols in @rows {
+    invariant rows.size == y
+    invariant every mark, cell in marked {
+      0 <= cell.y < y
+        and 0 <= cell.x < @rows[cell.y].size
+        and cell.x < rows[cell.y].size
+        and @rows[cell.y][cell.x] == mark
+        and rows[cell.y][cell.x] == @tile_under(mark)
+    }
+
     line = map_line + 1 + y
     var row = List<Tile>()
     for x, symbol in symbols {
+      invariant row.size == x
+      invariant every mark, cell in marked {
+        0 <= cell.y <= y
+          and 0 <= cell.x < @rows[cell.y].size
+          and @rows[cell.y][cell.x] == mark
+          and if cell.y < y {
+            cell.x < rows[cell.y].size and rows[cell.y][cell.x] == @tile_under(mark)
+          } else {
+            cell.x < x and row[cell.x] == @tile_under(mark)
+          }
+      }
+
       if tile_for(symbol) is some(tile) {
         row.push(tile)
         continue
@@ -233,6 +294,13 @@ fn PanelEntry.hang(
   marked: Map<Char, Cell>,
   usual_range: ReadingRange,
 ) -> Panel {
+  claim if succeeds {
+    marked.get(@mark) == result.mount.cell and floor.is_open(Cell {
+      x: result.mount.cell.x + result.mount.facing.dx,
+      y: result.mount.cell.y + result.mount.facing.dy,
+    })
+  }
+
   cell = marked.get(@mark)
     else fail PlanError { line: @line, message: "panel {@mark} isn't on the map" }
   if not floor.is_open(cell.next(@facing)) {
