@@ -29,6 +29,23 @@ fn Document.differs_from(self, current: Exhibition) -> Bool {
 
 // Handles the keys that save and quit, and draws any question that they lead to.
 pub fn Document.show(edit self, current: Exhibition) {
+  // It only saves the plan as it stands, when she asks, and only overwrites when she says to.
+  claim before Document.write(_, written, overwrites) {
+    identical(written, current)
+      and if overwrites {
+        last ui.is_pressed(:char('o')) returned true
+      } else {
+        last ui.is_pressed(:char('s')) returned true
+      }
+  }
+
+  // It only quits with edits if they have been saved, or she has chosen to discard them.
+  claim before ui.quit() {
+    current.floor == (old @saved).floor and current.panels == (old @saved).panels
+      or Document.write returned _
+      or ui.is_pressed(:char('d')) returned true
+  }
+
   has_edits = @differs_from(current)
   if has_edits and ui.is_pressed(:char('s'), help: "save") { @save(current, overwrites: false) }
   if ui.is_pressed(:char('q'), help: "quit") {
@@ -90,6 +107,14 @@ fn Document.save(edit self, current: Exhibition, overwrites: Bool) {
 }
 
 fn Document.write(edit self, current: Exhibition, overwrites: Bool) {
+  // The edits only count as saved once the file has them.
+  claim if succeeds { io.update returned _ and @saved.value == current }
+  claim if fails {
+    identical(@source, old @source) and identical(@saved, old @saved)
+  }
+
+  claim if succeeds { plan_file.parse(@source.value) == current }
+
   text = plan_file.rewrite(@source.value, current)
   io.update(@path, wait: 5s, on_disk => {
     // A save that reported a failure may still have left this very text there.

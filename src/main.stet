@@ -19,6 +19,10 @@ Options is cli.Cli { plan as "PLAN" }
 
 type State { app: App, document: Document }
 
+// The only way to change a file is a save that she asked for.
+claim never uses files except [files.read, Document.write]
+claim never uses Document.write except [Document.show]
+
 // How long the program has to finish after a signal such as SIGTERM.
 const time_to_stop = 5s
 

@@ -46,6 +46,10 @@ test "it says why it can't start" with scenarios {
       stderr: "story: show.plan:2: a line can't begin with 'mop'\n",
     }
 
+    write_file("show.plan", "title Oops\n")
+    expect run_command("show.plan")
+      == CommandResult { exit_code: 1, stderr: "story: show.plan: there's no map\n" }
+
     write_file("show.plan", sample)
     piped = run_command("show.plan")
     expect piped.exit_code == 1 and piped.stderr.contains("can't use the terminal")
@@ -130,6 +134,30 @@ test "a full disk leaves the file whole and the edits in hand" with scenarios {
     set_disk_fault(:ok)
     press(story, "\x1bs", "Saved.")
     expect read_file("show.plan") == edited_sample()
+  })
+}
+
+test "an arrangement that can't be written leaves the file alone, and doesn't quit" with scenarios {
+  plan =
+    "panel e faces south\npanel n faces south\npanel d faces south\nmap\nen#\n*..\n..d\n...\nend"
+  scenarios.run(main, autostart: false, () => {
+    write_file("show.plan", plan)
+    story = start_command("show.plan", has_terminal: true)
+    press(story, "", "0 problems")
+    press(story, "a\t\rkk\rqs", "can't be written")
+    press(story, "\x1b", "s save  q quit")
+    expect read_file("show.plan") == plan
+  })
+}
+
+test "a panel that has only been moved counts as an edit, and is saved" with scenarios {
+  scenarios.run(main, autostart: false, () => {
+    story = open_sample()
+    press(story, "a\x1b[Z\rk\rq", "aren't saved")
+    story.type_text("s")
+    expect story.wait_for_exit(1s) == 0
+    expect read_file("show.plan")
+      == sample.replace("#...+.......+", "A...+.......+").replace("A...#.......#", "#...#.......#")
   })
 }
 
