@@ -1,3 +1,6 @@
+import random
+import ./sketches { sketch }
+
 fn complaint(source: Str) -> Text {
   _ = parse(source) catch e { return "{e.line else 0}: {e.message}" }
   "accepted"
@@ -136,4 +139,101 @@ test "an arrangement that would spell 'end' is refused" {
   var arranged = parse(source)
   arranged.move_panel(2, Cell { x: 2, y: 0 }, :south)
   expect rewrite(source, arranged) fails PlanError { .. }
+}
+
+// Writes a plan by README.md's rules, and shares nothing with `rewrite`. The seed chooses the
+// comments, the spacing, the line endings and where the map goes.
+fn written_by_hand(exhibition: Exhibition, style: u64) -> Text {
+  var dice = random.new(style)
+  var sections = exhibition.panels.map(panel => panel_lines(panel, edit dice))
+  sections.insert(dice.below(sections.size + 1), map_lines(exhibition))
+
+  asides = ["", "  ", "// map", "\t// panel A faces north: end", "// Été, ### *.+"]
+  var lines = List<Text>()
+  for section in sections {
+    for _ in 0..dice.below(3) { lines.push(asides[dice.below(asides.size)]) }
+    lines.extend(section)
+  }
+
+  var text: Text = if dice.below(4) == 0 { "\u{feff}" } else { "" }
+  for line in lines {
+    text.add(line + if dice.below(3) == 0 { "\r\n" } else { "\n" })
+  }
+
+  if dice.below(2) == 0 { text + "// The last word." } else { text }
+}
+
+fn panel_lines(panel: Panel, edit dice: random.Rng) -> List<Text> {
+  gap = [" ", "   ", "\t"][dice.below(3)]
+  var lines: List<Text> = [
+    "{gap}panel{gap}{panel.mark}{gap}faces{gap}{panel.mount.facing.name}{gap}:{panel.title}",
+    "{gap}range{gap}{panel.mount.range}{gap}",
+    "text{gap}{panel.text}",
+  ]
+  for idea in panel.gives_away { lines.push("gives{gap}away{gap}{idea}") }
+  for idea in panel.introduces { lines.push("{gap}introduces {idea}{gap}") }
+  for idea in panel.assumes { lines.push("assumes{gap}{idea}") }
+  lines
+}
+
+fn map_lines(exhibition: Exhibition) -> List<Text> {
+  var lines: List<Text> = ["map"]
+  for y, row in exhibition.floor.rows {
+    var line = ""
+    for x, tile in row {
+      line.push_char(match tile {
+        :wall =>
+          exhibition.panels.first_where(panel => panel.mount.cell == Cell { x, y })?.mark else '#'
+        :outside => ' '
+        :floor => '.'
+        :entrance => '*'
+        :exit => '='
+        :door => '+'
+        :one_way(:north) => '^'
+        :one_way(:east) => '>'
+        :one_way(:south) => 'v'
+        :one_way(:west) => '<'
+      })
+    }
+
+    lines.push(line)
+  }
+
+  lines + ["end"]
+}
+
+// The titles and texts have the very words that saving looks for.
+fn wordy_sketch(seed: u64) -> Exhibition {
+  var exhibition = sketch(seed)
+  for edit panel in exhibition.panels {
+    panel.title = "It faces {panel.mount.facing.name}: north, east, south, west"
+    panel.text = "panel {panel.mark} faces {panel.mount.facing.name} // end"
+  }
+
+  exhibition
+}
+
+test "a plan is read as it was meant, however it's laid out" (seed: u64, style: u64) {
+  exhibition = wordy_sketch(seed)
+  expect parse(written_by_hand(exhibition, style)) == exhibition
+}
+
+test "saving gives just what she would have written for the new arrangement" (
+  seed: u64,
+  style: u64,
+) {
+  original = wordy_sketch(seed)
+  var arranged = copy original, dice = random.new(style)
+  for _ in 0..60 {
+    cell = Cell { x: dice.below(original.floor.width()), y: dice.below(original.floor.rows.size) }
+    if arranged.floor.is_door(cell) { arranged.floor.cycle_door(cell) }
+    if arranged.panels.is_empty() { continue }
+    arranged.move_panel(
+      dice.below(arranged.panels.size),
+      cell,
+      Direction.all[dice.below(4)],
+    ) catch _ {}
+  }
+
+  expect rewrite(written_by_hand(original, style), arranged) == written_by_hand(arranged, style)
 }
