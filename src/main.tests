@@ -110,6 +110,15 @@ test "what was written to the file meanwhile isn't overwritten without asking" w
   })
 }
 
+test "there's nothing to ask if the file already has just what she's saving" with scenarios {
+  scenarios.run(main, autostart: false, () => {
+    story = open_and_edit()
+    write_file("show.plan", edited_sample())
+    press(story, "s", "Saved.")
+    expect read_file("show.plan") == edited_sample()
+  })
+}
+
 test "of two copies that save at once, one is told" with scenarios {
   scenarios.run(main, autostart: false, () => {
     (first, second) = (open_and_edit(), open_and_edit())

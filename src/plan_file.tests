@@ -61,6 +61,10 @@ test "a panel hangs where its mark is, with its tags and text" {
   }
 }
 
+test "the range is 3 if the plan gives none" {
+  expect parse("panel A faces south\nmap\nA\n*\nend").panels[0].mount.range == 3
+}
+
 test "a mistake in a panel is reported with its line" {
   (lines, expected) = each(
     ("panel B", "6: expected something like 'panel A faces south: Its title'"),

@@ -1,9 +1,11 @@
 // These tests type at the view, with no terminal.
-import ./exhibition { Panel }
+import random
+import ./exhibition { Exhibition, Panel }
 import ./floor { Cell }
 import ./plan_file
 import ./report { Report }
 import ./sketches { sketch }
+import ./story { Need }
 import ./visit
 
 const backspace = "\x7f"
@@ -33,6 +35,17 @@ fn Screen.says(self, words: Str) -> Bool {
   }
 
   "{left} {right}".words().list().join(" ").contains(words)
+}
+
+// Returns the words inside the sidebar, however they're wrapped.
+fn Screen.sidebar_words(self) -> Text {
+  var inside = ""
+  for line in @text.lines() {
+    boxed = line.split_text("│").list()
+    if boxed.size >= 3 { inside.add(" {boxed[boxed.size - 2]}") }
+  }
+
+  inside.words().list().join(" ")
 }
 
 const corridor = "title Corridor\nmap\n#######\n*..>..*\n#######\nend"
@@ -106,6 +119,90 @@ test "the sidebar follows what he reads, knows and trips over" {
   expect not screen.text.contains("butler")
 }
 
+// Follows the visitor a step at a time, where the code takes one need at a time. It returns the
+// sidebar's bullets, in no particular order.
+fn notes_after(exhibition: Exhibition, walk: [Cell]) -> Set<Text> {
+  var notes = Set<Text>(), introduced = Set<Text>(), given_away = Set<Text>()
+  for cell in walk {
+    in_range = exhibition.panels.filter(panel => exhibition.can_read(panel, cell))
+    for panel in in_range {
+      for idea in panel.assumes {
+        if not introduced.has(idea) and not given_away.has(idea) {
+          notes.add("• Baffled: {panel.mark} assumes {idea}")
+        }
+      }
+
+      for idea in panel.gives_away {
+        if not introduced.has(idea) { notes.add("• Spoiled: {panel.mark} gives away {idea}") }
+      }
+    }
+
+    for panel in in_range {
+      introduced.extend(panel.introduces)
+      given_away.extend(panel.gives_away)
+    }
+  }
+
+  for idea in introduced { notes.add("✓ {idea}") }
+  for idea in given_away {
+    if not introduced.has(idea) { notes.add("! {idea} (given away)") }
+  }
+
+  notes
+}
+
+// It's tall enough that nothing in the sidebar scrolls.
+fn tall_screen(exhibition: Exhibition) -> Screen {
+  var screen = Screen { app: App.new(exhibition), session: ui.Session.new((80, 80)) }
+  screen.press("")
+  screen
+}
+
+test "the sidebar has all of a wandering visitor's flags and ideas, and no others" {
+  seed = u64(each(0..25))
+  var screen = tall_screen(sketch(seed)), dice = random.new(seed)
+  for _ in 0..80 { screen.app.step(Direction.all[dice.below(4)]) }
+  screen.press("")
+
+  shown = screen.sidebar_words()
+  notes = notes_after(screen.app.exhibition(), screen.app.walk)
+  expect notes.all(note => shown.contains(note))
+  expect shown.char_list().count(symbol => symbol is '•' | '✓' | '!') == notes.size
+}
+
+test "the list has every finding under its own name, and the title bar counts them" {
+  var screen = tall_screen(sketch(u64(each(0..25))))
+  screen.press("p")
+
+  panels = screen.app.exhibition().panels
+  items = screen.app.report.findings.map(finding => match finding {
+    :unmet(need, _) if need.risk is :spoils => "• Spoiled: {about(panels, need)}"
+    :unmet(need, _) => "• Baffled: {about(panels, need)}"
+    :trap(_) => "• Trapped: a one-way door"
+    :out_of_reach(index) => "• Out of reach: panel {panels[index].mark}"
+    :given_away_first(need) => "• Already spoiled: {about(panels, need)}"
+    :unavoidable(need) => "• Safe: {about(panels, need)}"
+  })
+
+  problems =
+    items.count(item => ["• Spoiled", "• Baffled", "• Trapped"].any(name => item.starts_with(name)))
+  unread = items.count(item => item.starts_with("• Out of reach"))
+  verdict = if problems + unread == 0 { "The story holds in any order. " } else { "" }
+  expect screen.sidebar_words() == (verdict + items.join(" ")).trim()
+
+  title_bar = screen.text.lines()[0]
+  expect title_bar.contains(" {problems} problem")
+  expect if unread == 0 {
+    not title_bar.contains("reach")
+  } else {
+    title_bar.contains(" {unread} out of reach")
+  }
+}
+
+fn about(panels: [Panel], need: Need) -> Text {
+  "{panels[need.panel].mark} {if need.risk is :spoils { "gives away" } else { "assumes" }} {need.idea}"
+}
+
 test "arrows still walk when the sidebar is long, and Page Down scrolls it" {
   var tags = ""
   for number in 1..=30 { tags.add("introduces idea {number}\n") }
@@ -163,6 +260,16 @@ test "an unavoidable introduction is listed as safe, with no walk to watch" {
   screen.press("p\r")
   expect screen.text.contains("0 problems") and screen.says("Safe: A assumes the murder")
   expect screen.text.contains("unavoidable") and screen.app.mode is :problems
+}
+
+test "it names every introduction, if it takes two to cover the routes" {
+  var screen = Screen.new(
+    mystery
+      .replace("#A#B#C#\n*......", "#B#A#C#\n*.....*")
+      .replace("gives away the butler", "introduces the murder")
+  )
+  screen.press("p")
+  expect screen.says("every route there passes B or C first.")
 }
 
 test "a panel that only a give-away prepares him for is already spoiled, and isn't safe" {
@@ -248,6 +355,14 @@ test "u undoes one edit at a time, latest first, and not while she carries a pan
     expect screen.app.report.findings == report.findings
     screen.press("u")
   }
+}
+
+test "when an edit shortens the list, the selection goes back to a problem" {
+  var screen = Screen.new("map\n.<*>.\nend")
+  screen.press("pja\r")
+  expect screen.text.contains("1 problem")
+  screen.press("p\r\r")
+  expect screen.app.mode is :walk and screen.app.walk.size == 2
 }
 
 test "a panel is carried to another wall, and turns to face the room" {
