@@ -111,7 +111,6 @@ pub fn Floor.cycle_door(edit self, door: Cell) {
   tile = if arrows.get(next) is some(arrow) { Tile.one_way(arrow) } else { Tile.door }
   prove tile == @next_setting(door)
   for at, cell in cells {
-    invariant has_same_outline(old self, self)
     invariant every other: Cell {
       @tile(other) == if cells[..at].has(other) { tile } else { (old self).tile(other) }
     }

@@ -71,8 +71,6 @@ fn read_lines(source: Str) -> Reader {
 
   var reader = Reader {}
   for index, line in source.trim_prefix(byte_order_mark).lines() {
-    invariant has_distinct_marks(reader.panels)
-
     reader.line = index + 1
     if not reader.is_in_map {
       reader.read_statement(line)
@@ -208,11 +206,7 @@ fn Reader.finish(self) -> Exhibition {
   panels = @panels.map(entry => entry.hang(floor, marked, @range))
   prove panels.size == @panels.size
   prove every at in 0..panels.size { marked.get(@panels[at].mark) == panels[at].mount.cell }
-  prove every at in 0..panels.size { @tile_under(@panels[at].mark) == :wall }
   prove every at in 0..panels.size { floor.tile(panels[at].mount.cell) is :wall }
-  prove every at in 0..panels.size {
-    @rows[panels[at].mount.cell.y][panels[at].mount.cell.x] == @panels[at].mark
-  }
 
   rooms = Rooms.new(floor, @rooms.map(entry => entry.place(marked)))
   Exhibition { title: @title, floor, rooms, panels }

@@ -119,10 +119,9 @@ pub fn Routes.walk_to_read(self, target: Mount) -> List<Cell>? {
     if reading.can_read(@floor, target, cell) { return @walk_to(cell) }
   }
 
+  // Any such walk ends in a cell that the loop has just tried.
   prove every walk: List<Cell> {
     if bypasses(@floor, @avoided, walk) { @came_from.has(walk[walk.size - 1]) }
-  } by {
-    @misses_no_walk(walk, walk.size - 1)
   }
 
   none

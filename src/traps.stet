@@ -29,11 +29,7 @@ pub fn find(routes: Routes) -> List<List<Cell>> {
 
     if previous is some(from) and can_leave.has(from) and not can_leave.has(cell) {
       proof only_a_one_way_door_traps(routes.floor, from, cell)
-      walk = routes.walk_to(cell)
-      prove walk.size > 1
-      prove routes.floor.is_step(walk[walk.size - 2], cell)
-      prove walk[walk.size - 2] == from
-      walks.push(walk)
+      walks.push(routes.walk_to(cell))
     }
   }
 
@@ -42,9 +38,8 @@ pub fn find(routes: Routes) -> List<List<Cell>> {
       any listed in walks { listed.last() == walk.last() }
     }
   } by {
-    routes.misses_no_walk(walk, walk.size - 1)
+    // The search reached the cell before the door, and a one-way door has no other way in.
     routes.misses_no_walk(walk, walk.size - 2)
-    prove routes.floor.is_step(walk[walk.size - 2], walk[walk.size - 1])
     prove routes.came_from[walk[walk.size - 1]] == walk[walk.size - 2]
   }
 

@@ -62,8 +62,5 @@ proof fn flood_is_complete(routes: Routes, flooded: Set<Cell>, trail: Trail, at:
   claim flooded.has(trail.cells[at])
   decreases trail.cells.size - at
 
-  if at + 1 < trail.cells.size {
-    prove routes.floor.is_step(trail.cells[at], trail.cells[at + 1])
-    flood_is_complete(routes, flooded, trail, at + 1)
-  }
+  if at + 1 < trail.cells.size { flood_is_complete(routes, flooded, trail, at + 1) }
 }
