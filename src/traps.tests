@@ -43,6 +43,29 @@ test "traps are found just when somebody can get stuck" (seed: u64) {
   }
 }
 
+// Spreads out from the entrances, one step in each round.
+fn fewest_steps_to(floor: Floor, goal: Cell) -> Int {
+  var reached = Set.of(floor.entrances()), steps = 0
+  while not reached.has(goal) {
+    for cell in reached.keys() {
+      reached.extend(Direction.all.filter_map(direction => floor.step(cell, direction)))
+    }
+
+    steps += 1
+  }
+
+  steps
+}
+
+test "each trap is listed once, with a shortest walk" (seed: u64) {
+  floor = sketch(seed).floor
+  walks = find(routes.explore(floor, []))
+  expect Set.of(walks.map(walk => walk[walk.size - 1])).size == walks.size
+  for walk in walks {
+    expect walk.size - 1 == fewest_steps_to(floor, walk[walk.size - 1])
+  }
+}
+
 test "each cell of a wide door is listed, and so is each door into the same dead end" {
   expect trap_columns("*..\n#vv\n...") == [1, 2] and trap_columns("*.>.<.*") == [2, 4]
 }

@@ -171,7 +171,9 @@ test "the sidebar has all of a wandering visitor's flags and ideas, and no other
 }
 
 test "the list has every finding under its own name, and the title bar counts them" {
-  var screen = tall_screen(sketch(u64(each(0..25))))
+  // The sample's list is longer than any of the sketches'.
+  exhibitions = [plan_file.parse(sample)] + List.filled_by(25, seed => sketch(u64(seed)))
+  var screen = tall_screen(exhibitions[each(0..26)])
   screen.press("p")
 
   panels = screen.app.exhibition().panels
@@ -358,9 +360,9 @@ test "u undoes one edit at a time, latest first, and not while she carries a pan
 }
 
 test "when an edit shortens the list, the selection goes back to a problem" {
-  var screen = Screen.new("map\n.<*>.\nend")
+  var screen = Screen.new("panel A faces east\nmap\n.<*>.A.\nend")
   screen.press("pja\r")
-  expect screen.text.contains("1 problem")
+  expect screen.text.contains("1 problem 1 out of reach")
   screen.press("p\r\r")
   expect screen.app.mode is :walk and screen.app.walk.size == 2
 }
