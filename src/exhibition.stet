@@ -100,8 +100,8 @@ pub spec fn is_rearranged(before: Exhibition, after: Exhibition) -> Bool {
     and identical(after.rooms, before.rooms)
     and has_same_outline(before.floor, after.floor)
     and (every cell: Cell {
-      if before.floor.is_door(cell) {
-        after.floor.is_door(cell)
+      if before.floor.tile(cell) is :door | :one_way(_) {
+        after.floor.tile(cell) is :door | :one_way(_)
       } else {
         after.floor.tile(cell) == before.floor.tile(cell)
       }

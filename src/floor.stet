@@ -209,6 +209,14 @@ pub spec fn Floor.is_legal(self, walk: [Cell]) -> Bool {
     and every at in 1..walk.size { @is_step(walk[at - 1], walk[at]) }
 }
 
+// This reads the rows for itself, so it doesn't rest on `tile` and `is_open` as the code does.
+pub proof fn a_walk_stays_on_the_floor(floor: Floor, walk: [Cell], at: Int) {
+  require floor.is_legal(walk) and 0 <= at < walk.size
+  claim 0 <= walk[at].y < floor.rows.size
+    and 0 <= walk[at].x < floor.rows[walk[at].y].size
+    and floor.rows[walk[at].y][walk[at].x] is not (:wall | :outside)
+}
+
 // The kept part of the walk is legal, and stops only at the end or at a step that isn't.
 pub spec fn Floor.is_retraced(self, walk: [Cell], kept: [Cell]) -> Bool {
   @is_legal(kept)

@@ -21,6 +21,9 @@ pub fn can_read(floor: Floor, mount: Mount, cell: Cell) -> Bool {
   claim never panics
   claim terminates
   claim if result { is_in_front(mount, cell) and is_within_range(mount, cell) }
+  claim if result {
+    floor.tile(mount.cell) is :wall and floor.tile(cell) is not (:wall | :outside)
+  }
 
   if floor.tile(mount.cell) is not :wall or not floor.is_open(cell) { return false }
 

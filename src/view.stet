@@ -146,6 +146,12 @@ fn arranging_keys(edit app: App) {
       }
   }
 
+  // Hanging and undoing are on offer whenever there's something to hang or undo.
+  claim if (old app).cursor.carried is not none { ui.is_pressed(:enter) called }
+  claim if (old app).cursor.carried is none and (old app).can_undo() {
+    ui.is_pressed(:char('u')) called
+  }
+
   // Holding the report keeps its exhibition at hand, without a copy, while the cursor is edited.
   report = copy app.report
   exhibition = report.exhibition
