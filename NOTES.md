@@ -11,17 +11,21 @@
 2. A walk starts at an entrance, and never goes through a wall or the wrong way through a one-way door.
 3. Every reported problem comes with a legal walk that shows it.
 4. An introduction is called unavoidable only if no route from an entrance bypasses it.
-5. If the list has no problems, no walk can baffle a visitor or spoil a surprise.
+5. If the list has no problems, no walk can baffle a visitor, spoil a surprise or shut him in.
 6. The list is always about the plan as it stands now.
 7. Rearranging and saving never lose anything that I wrote.
+8. An edit changes only the panel or door that I chose, and undo brings back the plan before it.
 
 ## Other rules
 - A visitor steps north, east, south or west, and may stop anywhere. He reads whatever is in range, whichever way he's heading, and forgets nothing.
 - Range and sight are measured from the middle of a panel's face to the middle of his cell. Doors don't block the view, even one-way ones, so a panel can be glimpsed from the next room.
 - A one-way door is entered and left only along its arrow. A door that's several cells wide changes as one.
+- A door that fills a gap in a wall can be made to point either way across it. Any other door cell changes alone, and can point all four ways.
+- A trap is the one-way door that takes away his last way out, and not any door beyond it. A wide one is listed once for each cell that he can step into.
 - He may leave by an entrance as well as an exit, but never comes in by an exit.
 - A wall cell holds one panel, which needs an open cell in front of it. To stand a panel in the middle of a room, draw a wall there.
 - A panel can tag an idea in only one way. An idea is shown as it was first spelled.
+- "Safe" is only said of a panel that somebody can reach. "Already spoiled" is for one that he can reach with no introduction, but only after a give-away, and isn't counted as a problem.
 - A panel that's out of reach isn't counted as a problem, since no walk shows it. The title bar counts those separately.
 - After an edit, the visitor keeps as much of his walk as is still legal.
 - Nothing is saved until she asks. Quitting or Ctrl-C asks about unsaved edits, but a second Ctrl-C, a signal or a closed terminal drops them.

@@ -50,19 +50,56 @@ The list also has one-way doors that trap a visitor, and panels that nobody can 
 
 ## What's proved
 
-For every exhibition, once it has been read from its file:
+These hold for every plan that loads.
+
+**The visitor**
 
 - A panel is read from exactly the cells that are in front of it, in range and in clear view.
 - A visitor knows exactly the ideas on the panels that he has read, and is flagged for exactly those that he wasn't prepared for.
-- Your visitor's walk starts at an entrance, and never goes through a wall or against a one-way door, even after an edit.
-- Every problem comes with a legal walk. If it's a baffled visitor or a spoiler, taking that walk raises its flag.
-- An introduction is found unavoidable only if no walk bypasses it, and a panel out of reach only if no walk reads it.
-- Any flag that a legal walk could raise is found as a problem. So if there are no problems, nobody can be baffled or have a surprise spoiled.
-- Moving a panel changes nothing but where it hangs, and changing a door leaves every cell that isn't a door alone.
+- His walk starts at an entrance, and never goes through a wall or against a one-way door. Any other step is allowed.
+- After an edit or an undo, he keeps all of his walk up to the first step that's no longer legal.
+
+**The list**
+
+- Every problem comes with a legal walk that shows it. For **Baffled** and **Spoiled**, taking that walk raises the flag. For **Trapped**, its last step is into a one-way door: he could have left until then, and now he can't.
+- No problem is missed. Any flag that a legal walk could raise is listed, and anyone who can't get out has gone into a door that's listed as a trap.
+- **Safe** means that the panel can be reached, and that no walk to it bypasses the introduction. **Already spoiled** means that some walk does, but never without a give-away that saves him from being baffled.
+- The panels that are **Out of reach** are exactly those that no walk reads. Every idea that any other panel assumes or gives away gets a verdict, and never two that disagree.
+- The story is found to hold in any order exactly when nobody can be baffled, have a surprise spoiled or be trapped, and every panel can be read.
+- Enter on a problem starts that problem's own walk, which is then played a step at a time.
+
+**Arranging**
+
+- The list is always about the plan as it stands.
+- Hanging a panel moves that panel to the cursor, and changes nothing else in the plan. It's refused exactly when that isn't a free wall with an open cell in front. So every panel always has a wall cell of its own.
+- Changing a door takes all the cells of that door to its next setting, and leaves every other cell alone.
+- Undo brings back the plan and the list from before the last edit, one edit at a time.
+- Nothing that you do changes a title, a text, a tag, a range, a room or any cell that isn't a door.
+
+**Saving**
+
+- A file is only written after `s`, or after `o` when you're asked about overwriting.
+- With unsaved edits, `q` only quits once a save has succeeded or you've chosen to discard them.
+
+### Where the proofs stop
+
+- They start from the plan as it was read. That this is what your file meant is only tested.
+- They end at the program's state. Drawing it is only tested, and that includes the words above, the counts, and which row of the list is lit.
+- Of the keys, they cover Enter on a problem, Enter and `u` while arranging, and the keys under Saving. They take the terminal library's word for which key was pressed. The other keys, the cursor's movements, the timer that plays a walk and Ctrl-C are only tested.
+- They don't say that the program never crashes or hangs. Indexes and sums that aren't proved safe are checked as it runs.
+
+### Checked as it runs
 
 Each save is checked to read back as the same exhibition before it's written.
 
-The rest is only tested: reading the file, the screen and its keys, that the walks are the shortest, which doors are traps, and saving, even with a full disk, a power cut or a second copy running. The findings are also compared with a model that follows every possible visitor through small random plans.
+### Only tested
+
+- Reading the file, and that a save keeps your comments and layout. Both are compared with generated plans that are written out independently.
+- That the file gets the checked text, and isn't overwritten unasked if it was changed elsewhere, even with a full disk, a power cut or a second copy running.
+- That the walks are the shortest, and that nothing is listed twice. The findings are compared with a model that follows every possible visitor through small random plans.
+- The screen. The sidebar and the list are compared with models too.
+
+## Speed
 
 Every change checks the whole plan again. That takes about 0.1 s for a map of 100 by 100 cells with 100 panels, and a little over a second for 200 by 200 with 400.
 
@@ -73,6 +110,7 @@ Every change checks the whole plan again. That takes about 0.1 s for a map of 10
 | floor, reading, rooms, exhibition | The building, legal steps, lines of sight, and the two edits |
 | story, visit | What panels need of a visitor, and what one walk makes of them |
 | routes, traps, report | The search of all walks, and its findings |
+| proofs/ | Lemmas for the proof about traps |
 | plan_file, document | The plan's text, and saving it |
 | app, cursor | The state of the interface |
 | view, the other views, wording | The screen and its keys |
