@@ -85,7 +85,7 @@ These hold for every plan that loads.
 
 - They start from the plan as it was read. That this is what your file meant is only tested.
 - They end at the program's state. Drawing it is only tested, and that includes the words above, the counts, and which row of the list is lit.
-- Of the keys, they cover Enter on a problem, Enter and `u` while arranging, and the keys under Saving. They take the terminal library's word for which key was pressed. The other keys, the cursor's movements, the timer that plays a walk and Ctrl-C are only tested.
+- Of the keys, they cover Enter on a problem, `u`, the keys under Saving, and that no edit is made without Enter. They take the terminal library's word for which key was pressed. Which keys each mode listens to, which edit Enter chooses, the cursor's movements, the timer that plays a walk and Ctrl-C are only tested.
 - They don't say that the program never crashes or hangs. Indexes and sums that aren't proved safe are checked as it runs.
 
 ### Checked as it runs
@@ -95,7 +95,7 @@ Each save is checked to read back as the same exhibition before it's written.
 ### Only tested
 
 - Reading the file, and that a save keeps your comments and layout. Both are compared with generated plans that are written out independently.
-- That the file gets the checked text, and isn't overwritten unasked if it was changed elsewhere, even with a full disk, a power cut or a second copy running.
+- That the file gets the checked text of the plan on the screen, and isn't overwritten unasked if it was changed elsewhere, even with a full disk, a power cut or a second copy running.
 - That the walks are the shortest, and that nothing is listed twice. The findings are compared with a model that follows every possible visitor through small random plans.
 - The screen. The sidebar and the list are compared with models too.
 

@@ -20,6 +20,8 @@ pub type Document {
 }
 
 pub fn Document.new(path: Path, source: Str, exhibition: Exhibition) -> Document {
+  claim identical(result.saved.value, exhibition)
+
   Document { path, source: Frozen.of(Text(source)), saved: Frozen.of(exhibition) }
 }
 
@@ -45,6 +47,9 @@ pub fn Document.show(edit self, current: Exhibition) {
       or Document.write returned _
       or ui.is_pressed(:char('d')) returned true
   }
+
+  // Nothing but a save makes them count as saved.
+  claim Document.write returned _ or identical(@saved, old @saved)
 
   has_edits = @differs_from(current)
   if has_edits and ui.is_pressed(:char('s'), help: "save") { @save(current, overwrites: false) }

@@ -225,6 +225,9 @@ pub proof fn nobody_is_stuck_unforeseen(report: Report, walk: List<Cell>, step: 
   if has_way_out(floor, walk[step - 1]) {
     traps.only_a_one_way_door_traps(floor, walk[step - 1], walk[step])
     prove shows_trap(floor, walk[..step + 1])
+
+    // So this very step is into a listed door.
+    prove lists_trap(report.findings, walk[step])
   } else {
     nobody_is_stuck_unforeseen(report, walk, step - 1)
   }
