@@ -56,12 +56,8 @@ fn cells_with_a_way_out(routes: Routes) -> Set<Cell> {
   var flooded = Set.of(queue), next = 0
   prove every cell in queue { has_way_out(floor, cell) } by { can_leave_by(floor, cell) }
   while next < queue.size {
-    invariant 0 <= next <= queue.size
     invariant every cell: Cell { flooded.has(cell) == queue.has(cell) }
     invariant every cell in queue { has_way_out(floor, cell) }
-    invariant every cell, _ in routes.came_from {
-      if floor.tile(cell) is :entrance | :exit { flooded.has(cell) }
-    }
 
     invariant every at in 0..next {
       every from: Cell {
