@@ -181,3 +181,31 @@ test "a power cut during a save leaves the old plan or the new one" with scenari
     expect read_file("show.plan") == sample or read_file("show.plan") == edited_sample()
   })
 }
+
+// The new text takes the old one's place, and then its folder can't be synced.
+fn save_with_a_late_failure(story: HostProcess) {
+  set_disk_fault(:error_after(1))
+  press(story, "s", "Not saved")
+  expect read_file("show.plan") == edited_sample()
+  set_disk_fault(:ok)
+  press(story, "\x1b", "s save  q quit")
+}
+
+test "undoing an edit that a failed save left in the file is an edit too" with scenarios {
+  scenarios.run(main, autostart: false, () => {
+    story = open_and_edit()
+    save_with_a_late_failure(story)
+    press(story, "uuq", "aren't saved")
+    story.type_text("s")
+    expect story.wait_for_exit(1s) == 0 and read_file("show.plan") == sample
+  })
+}
+
+test "what a failed save left in the file isn't taken for a change made elsewhere" with scenarios {
+  scenarios.run(main, autostart: false, () => {
+    story = open_and_edit()
+    save_with_a_late_failure(story)
+    press(story, "us", "Saved.")
+    expect read_file("show.plan") == sample.replace("#...+.......+", "#...>.......+")
+  })
+}
