@@ -43,13 +43,18 @@ pub fn Document.show(edit self, current: Exhibition) {
 
   // It only quits with edits if they have been saved, or she has chosen to discard them.
   claim before ui.quit() {
-    current.floor == (old @saved).floor and current.panels == (old @saved).panels
+    not (old self).differs_from(current)
+        and current.floor == (old @saved).floor
+        and current.panels == (old @saved).panels
       or Document.write returned _
       or ui.is_pressed(:char('d')) returned true
   }
 
   // Nothing but a save makes them count as saved.
   claim Document.write returned _ or identical(@saved, old @saved)
+  claim Document.write returned _ or every plan: Exhibition {
+    if (old self).differs_from(plan) { @differs_from(plan) }
+  }
 
   has_edits = @differs_from(current)
   if has_edits and ui.is_pressed(:char('s'), help: "save") { @save(current, overwrites: false) }
@@ -116,6 +121,11 @@ fn Document.write(edit self, current: Exhibition, overwrites: Bool) {
   claim if succeeds { io.update returned _ and @saved.value == current }
   claim if fails {
     identical(@source, old @source) and identical(@saved, old @saved)
+  }
+
+  // If the disk fails, there's no telling what the file holds, so no plan counts as saved.
+  claim if fails io.Error(_) {
+    every plan: Exhibition { @differs_from(plan) }
   }
 
   claim if succeeds { plan_file.parse(@source.value) == current }

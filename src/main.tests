@@ -1,8 +1,8 @@
 // These tests run the real main on a simulated machine.
 import extra/tui
 import server/scenarios {
-  CommandResult, HostProcess, becomes_true, run_command, start_command, read_file, set_disk_fault,
-  write_file,
+  CommandResult, DiskFault, HostProcess, becomes_true, run_command, start_command, read_file,
+  set_disk_fault, write_file,
 }
 
 const sample: Str = embed "../plans/marigold.plan"
@@ -207,5 +207,49 @@ test "what a failed save left in the file isn't taken for a change made elsewher
     save_with_a_late_failure(story)
     press(story, "us", "Saved.")
     expect read_file("show.plan") == sample.replace("#...+.......+", "#...>.......+")
+  })
+}
+
+// A failing save goes wrong at its first write, at the file's sync or at the folder's.
+type Action = change_door | undo | save | save_on_full_disk | save_unsynced | save_half_synced
+
+table fault_during(action: Action) -> DiskFault {
+  :save_on_full_disk => :full
+  :save_unsynced     => :error
+  :save_half_synced  => :error_after(1)
+  else               => :ok
+}
+
+test "whichever saves fail, leaving without discarding puts the plan on the screen in the file" (
+  actions: [Action; 8],
+) with scenarios {
+  scenarios.run(main, autostart: false, () => {
+    story = open_sample()
+    press(story, "akkkll", "A two-way door")
+    var changes = 0
+    for action in actions {
+      set_disk_fault(fault_during(action), optional: true)
+      match action {
+        :change_door => {
+          story.type_text("\r")
+          changes += 1
+        }
+        :undo => {
+          story.type_text("u")
+          changes = max(changes - 1, 0)
+        }
+        else => story.type_text("s")
+      }
+
+      scenarios.wait(1s)
+      expect not screen(story).contains("has changed")
+      press(story, "\x1b", "q quit")
+    }
+
+    set_disk_fault(:ok, optional: true)
+    story.type_text("qs")
+    expect story.wait_for_exit(1s) == 0
+    door = ["+", ">", "<"][changes % 3]
+    expect read_file("show.plan") == sample.replace("#...+.......+", "#...{door}.......+")
   })
 }
