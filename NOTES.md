@@ -29,5 +29,6 @@
 - A panel that's out of reach isn't counted as a problem, since no walk shows it. The title bar counts those separately.
 - After an edit, the visitor keeps as much of his walk as is still legal.
 - Nothing is saved until she asks. Quitting or Ctrl-C asks about unsaved edits, but a second Ctrl-C, a signal or a closed terminal drops them.
-- If the file was changed elsewhere after it was opened, saving asks before it overwrites that.
+- If the file was changed elsewhere after it was opened, saving asks before it overwrites that. If it was removed, saving makes it again.
+- A save that the disk fails may still have replaced the file. So until another succeeds, the plan counts as unsaved even if she undoes everything.
 - A mistake in the plan stops the program with exit code 1, and names the line. A range can be at most a million.

@@ -79,7 +79,7 @@ These hold for every plan that loads.
 **Saving**
 
 - A file is only written after `s`, or after `o` when you're asked about overwriting.
-- With unsaved edits, `q` only quits once a save has succeeded or you've chosen to discard them.
+- With unsaved edits, `q` only quits once a save has succeeded or you've chosen to discard them. After a save that the disk fails, every plan counts as unsaved until another save succeeds.
 
 ### Where the proofs stop
 

@@ -16,6 +16,9 @@ pub type Document {
   // What the file held when it was last read or written, and the exhibition that this describes.
   source: Frozen<Text>,
   saved: Frozen<Exhibition>,
+  // The texts of the saves that have failed since. The file may hold any of these instead, because
+  // a disk can fail after the file has been replaced.
+  unconfirmed: List<Frozen<Text>> = [],
   prompt: Prompt? = none,
 }
 
@@ -25,8 +28,13 @@ pub fn Document.new(path: Path, source: Str, exhibition: Exhibition) -> Document
   Document { path, source: Frozen.of(Text(source)), saved: Frozen.of(exhibition) }
 }
 
-fn Document.differs_from(self, current: Exhibition) -> Bool {
-  current.floor != @saved.floor or current.panels != @saved.panels
+fn Document.may_differ_from(self, current: Exhibition) -> Bool {
+  current.floor != @saved.floor or current.panels != @saved.panels or not @unconfirmed.is_empty()
+}
+
+// Whether the file could have come to hold this without anybody else's help.
+fn Document.is_own_text(self, bytes: [u8]) -> Bool {
+  bytes == @source.bytes or @unconfirmed.any(text => bytes == text.bytes)
 }
 
 // Handles the keys that save and quit, and draws any question that they lead to.
@@ -43,7 +51,7 @@ pub fn Document.show(edit self, current: Exhibition) {
 
   // It only quits with edits if they have been saved, or she has chosen to discard them.
   claim before ui.quit() {
-    not (old self).differs_from(current)
+    not (old self).may_differ_from(current)
         and current.floor == (old @saved).floor
         and current.panels == (old @saved).panels
       or Document.write returned _
@@ -53,10 +61,10 @@ pub fn Document.show(edit self, current: Exhibition) {
   // Nothing but a save makes them count as saved.
   claim Document.write returned _ or identical(@saved, old @saved)
   claim Document.write returned _ or every plan: Exhibition {
-    if (old self).differs_from(plan) { @differs_from(plan) }
+    if (old self).may_differ_from(plan) { @may_differ_from(plan) }
   }
 
-  has_edits = @differs_from(current)
+  has_edits = @may_differ_from(current)
   if has_edits and ui.is_pressed(:char('s'), help: "save") { @save(current, overwrites: false) }
   if ui.is_pressed(:char('q'), help: "quit") {
     if has_edits { @prompt = :confirm_quit } else { ui.quit() }
@@ -74,9 +82,15 @@ pub fn Document.show(edit self, current: Exhibition) {
     none => {}
     some(:saved) => {
       ui.overlay(:bottom_right, () => ui.label("Saved. ", style: wording.good))
-      if @differs_from(current) or ui.after("saved", notice_time) { @prompt = none }
+      if @may_differ_from(current) or ui.after("saved", notice_time) { @prompt = none }
     }
     some(:confirm_quit) => ui.dialog("quit", "Your changes aren't saved", () => {
+      if not @unconfirmed.is_empty() {
+        ui.text(
+          "A save failed, so the file may hold what you tried to save, or what it held before.\n"
+        )
+      }
+
       if ui.is_pressed(:char('s'), help: "save and quit") {
         @save(current, overwrites: false)
         if @prompt is some(:saved) { ui.quit() }
@@ -125,23 +139,25 @@ fn Document.write(edit self, current: Exhibition, overwrites: Bool) {
 
   // If the disk fails, there's no telling what the file holds, so no plan counts as saved.
   claim if fails io.Error(_) {
-    every plan: Exhibition { @differs_from(plan) }
+    every plan: Exhibition { @may_differ_from(plan) }
   }
 
   claim if succeeds { plan_file.parse(@source.value) == current }
 
   text = plan_file.rewrite(@source.value, current)
   io.update(@path, wait: 5s, on_disk => {
-    // A save that reported a failure may still have left this very text there.
     if not overwrites
         and on_disk is some(bytes)
-        and bytes != @source.bytes
+        and not @is_own_text(bytes)
         and bytes != text.bytes {
       fail ChangedElsewhere {}
     }
 
     copy text.bytes
-  })
+  }) catch io.Error(error) {
+    @unconfirmed.push(Frozen.of(text))
+    fail error
+  }
 
-  (@source, @saved) = (Frozen.of(text), Frozen.of(current))
+  (@source, @saved, @unconfirmed) = (Frozen.of(text), Frozen.of(current), [])
 }

@@ -196,6 +196,7 @@ test "undoing an edit that a failed save left in the file is an edit too" with s
     story = open_and_edit()
     save_with_a_late_failure(story)
     press(story, "uuq", "aren't saved")
+    expect screen(story).contains("A save failed")
     story.type_text("s")
     expect story.wait_for_exit(1s) == 0 and read_file("show.plan") == sample
   })
@@ -207,6 +208,16 @@ test "what a failed save left in the file isn't taken for a change made elsewher
     save_with_a_late_failure(story)
     press(story, "us", "Saved.")
     expect read_file("show.plan") == sample.replace("#...+.......+", "#...>.......+")
+  })
+}
+
+test "a real change made elsewhere is still noticed after a failed save" with scenarios {
+  scenarios.run(main, autostart: false, () => {
+    story = open_and_edit()
+    save_with_a_late_failure(story)
+    write_file("show.plan", "{edited_sample()}// A thought.\n")
+    press(story, "s", "The file has changed")
+    expect read_file("show.plan") == "{edited_sample()}// A thought.\n"
   })
 }
 
