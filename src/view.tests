@@ -312,6 +312,12 @@ test "a trap and a panel that's shut away both stop the plan from looking finish
   expect screen.says("No route comes within reading range of panel A")
 }
 
+test "a trap in a room with no name isn't put down to an earlier room, or to a blank" {
+  var screen = Screen.new(each("room 1: Hall\nmap\n*1.+..>.\nend", "room 1:\nmap\n*1>.\nend"))
+  screen.press("p")
+  expect screen.sidebar_words() == "• Trapped: a one-way door"
+}
+
 test "the story doesn't hold with just a trap, or just a panel that's shut away" {
   var screen = Screen.new(each("range 1\npanel A faces east\nmap\nA.>*\nend", "map\n*>.\nend"))
   screen.press("p")
