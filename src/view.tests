@@ -318,6 +318,33 @@ test "a trap in a room with no name isn't put down to an earlier room, or to a b
   expect screen.sidebar_words() == "• Trapped: a one-way door"
 }
 
+type Naming = named | blank | unmarked
+
+// The rooms are in a row, with a trap after the last. A thick wall has two doors in a row.
+test "a trap is named after the room that it leads out of, and its walk after the rooms on the way" (
+  suite: [(Naming, Bool); 4],
+) {
+  var plan = "", row = "*", names = List<Text>()
+  for number, (naming, has_thick_wall) in suite {
+    if naming is :named { names.push("R{number}") }
+    match naming {
+      :named => plan.add("room {number}: R{number}\n")
+      :blank => plan.add("room {number}:\n")
+      :unmarked => {}
+    }
+
+    row.add(if naming is :unmarked { "..." } else { ".{number}." })
+    if has_thick_wall { row.add("+") }
+    row.add(if number < 3 { "+" } else { ">" })
+  }
+
+  var screen = Screen.new("{plan}map\n{row}.\nend")
+  screen.press("p")
+  place = if suite[3].0 is :named { " out of R3" } else { "" }
+  expect screen.sidebar_words() == "• Trapped: a one-way door{place}"
+  expect screen.text.contains("│{names.join(" › ")}   ")
+}
+
 test "the story doesn't hold with just a trap, or just a panel that's shut away" {
   var screen = Screen.new(each("range 1\npanel A faces east\nmap\nA.>*\nend", "map\n*>.\nend"))
   screen.press("p")
