@@ -75,7 +75,7 @@ fn subject(exhibition: Exhibition, finding: Finding) -> Text {
   match finding {
     :unmet(need, _) | :given_away_first(need) | :unavoidable(need) => wording.need(exhibition, need)
     :trap(walk) => {
-      room = exhibition.rooms.along(walk).last() else return "a one-way door"
+      room = exhibition.rooms.last_on(exhibition.floor, walk) else return "a one-way door"
       "a one-way door out of {room}"
     }
     :out_of_reach(index) => "panel {exhibition.panels[index].mark}"

@@ -35,5 +35,11 @@ pub fn Rooms.along(self, walk: [Cell]) -> List<Text> {
     if @index_at.get(cell) is some(index) and indexes.last() != index { indexes.push(index) }
   }
 
-  indexes.map(index => @named[index].name)
+  indexes.map(index => @named[index].name).filter(name => not name.is_empty())
+}
+
+// Returns the name of the room that a walk was last in, if that room has one. A doorway is no room.
+pub fn Rooms.last_on(self, floor: Floor, walk: [Cell]) -> Text? {
+  cell = try walk.last_where(step => floor.tile(step) is :floor)
+  @along([cell]).first()
 }
