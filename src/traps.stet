@@ -14,6 +14,8 @@ pub fn find(routes: Routes) -> List<List<Cell>> {
     }
   }
 
+  claim has_no_door_twice(routes.floor, result)
+
   can_leave = cells_with_a_way_out(routes)
   var walks = List<List<Cell>>()
   for cell, previous in routes.came_from {
@@ -118,4 +120,16 @@ pub spec fn shows_trap(floor: Floor, walk: [Cell]) -> Bool {
     and floor.tile(walk[walk.size - 1]) is :one_way(_)
     and has_way_out(floor, walk[walk.size - 2])
     and not has_way_out(floor, walk[walk.size - 1])
+}
+
+// The walk ends in this cell, or in another cell of the same wide door.
+pub spec fn ends_in_door(floor: Floor, walk: [Cell], door: Cell) -> Bool {
+  walk.size > 0 and floor.is_same_door(walk[walk.size - 1], door)
+}
+
+spec fn has_no_door_twice(floor: Floor, walks: [List<Cell>]) -> Bool {
+  every later, walk in walks {
+    walk.size > 0
+      and every earlier in 0..later { not ends_in_door(floor, walks[earlier], walk[walk.size - 1]) }
+  }
 }

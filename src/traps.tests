@@ -74,3 +74,9 @@ test "a trap's walk comes from the nearest entrance" {
   floor = plan_file.parse("map\n*....>.\n####*\nend").floor
   expect find(routes.explore(floor, [])).map(walk => walk.size - 1) == [2]
 }
+
+test "each gap in a wall is listed once, however wide, by its nearest cell" (is_gap: [Bool; 9]) {
+  wall = is_gap.map(gap => if gap { "v" } else { "#" }).join("")
+  starts = List.filled_by(9, x => x).filter(x => is_gap[x] and (x == 0 or not is_gap[x - 1]))
+  expect trap_columns("*........\n{wall}\n.........") == starts
+}
