@@ -21,7 +21,7 @@
 - Range and sight are measured from the middle of a panel's face to the middle of his cell. Doors don't block the view, even one-way ones, so a panel can be glimpsed from the next room.
 - A one-way door is entered and left only along its arrow. A door that's several cells wide changes as one.
 - A door that fills a gap in a wall can be made to point either way across it. Any other door cell changes alone, and can point all four ways.
-- A trap is the one-way door that takes away his last way out, and not any door beyond it. A wide one is listed once for each cell that he can step into.
+- A trap is the one-way door that takes away his last way out, and not any door beyond it. A wide one is listed once, with a walk into the nearest of its cells that traps him.
 - He may leave by an entrance as well as an exit, but never comes in by an exit.
 - A wall cell holds one panel, which needs an open cell in front of it. To stand a panel in the middle of a room, draw a wall there.
 - A panel can tag an idea in only one way. An idea is shown as it was first spelled.

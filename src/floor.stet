@@ -121,7 +121,7 @@ pub fn Floor.cycle_door(edit self, door: Cell) {
 
 // Returns the cells of a door, which may be several wide, and the ways through it. A door that
 // doesn't span a gap in a wall could point any way.
-fn Floor.doorway(self, door: Cell) -> (List<Cell>, List<Direction>) {
+pub fn Floor.doorway(self, door: Cell) -> (List<Cell>, List<Direction>) {
   require @is_door(door)
   claim every cell in result.0 { @is_door(cell) }
   claim every cell: Cell { result.0.has(cell) == @is_same_door(door, cell) }

@@ -1,12 +1,12 @@
 // Judges every need in an exhibition against every walk that a visitor could take.
 import ./exhibition { Exhibition }
-import ./floor { Cell }
+import ./floor { Cell, Floor }
 import ./routes { Routes }
 import ./story {
   Need, bypasses_introduction, can_bypass_introduction, is_in_reach, is_need, reaches_panel,
   shows_problem,
 }
-import ./traps { has_way_out, shows_trap }
+import ./traps { ends_in_door, has_way_out, shows_trap }
 import ./visit
 
 pub type Finding =
@@ -37,7 +37,9 @@ pub type Report {
     is_in_reach(@exhibition, panel) or @findings.has(:out_of_reach(panel))
   }
   claim every walk: List<Cell> {
-    if shows_trap(@exhibition.floor, walk) { lists_trap(@findings, walk[walk.size - 1]) }
+    if shows_trap(@exhibition.floor, walk) {
+      lists_trap(@exhibition.floor, @findings, walk[walk.size - 1])
+    }
   }
 
 // These rule each other out, so there's only one right verdict on a need.
@@ -63,8 +65,8 @@ pub spec fn covers(finding: Finding, need: Need) -> Bool {
   }
 }
 
-pub spec fn lists_trap(findings: [Finding], door: Cell) -> Bool {
-  any finding in findings { finding is :trap(walk) and walk.last() == door }
+pub spec fn lists_trap(floor: Floor, findings: [Finding], door: Cell) -> Bool {
+  any finding in findings { finding is :trap(walk) and ends_in_door(floor, walk, door) }
 }
 
 // No walk baffles a visitor, spoils a surprise or shuts him in, and every panel can be read.
@@ -217,7 +219,10 @@ pub proof fn verdicts_agree(report: Report, need: Need, first: Finding, second: 
 pub proof fn nobody_is_stuck_unforeseen(report: Report, walk: List<Cell>, step: Int) {
   require report.exhibition.floor.is_legal(walk) and 0 <= step < walk.size
   require not has_way_out(report.exhibition.floor, walk[step])
-  claim any at in 0..=step { lists_trap(report.findings, walk[at]) }
+  claim any at in 0..=step {
+    lists_trap(report.exhibition.floor, report.findings, walk[at])
+  }
+
   claim report.problem_count() > 0
 
   floor = report.exhibition.floor
@@ -227,7 +232,7 @@ pub proof fn nobody_is_stuck_unforeseen(report: Report, walk: List<Cell>, step: 
     prove shows_trap(floor, walk[..step + 1])
 
     // So this very step is into a listed door.
-    prove lists_trap(report.findings, walk[step])
+    prove lists_trap(report.exhibition.floor, report.findings, walk[step])
   } else {
     nobody_is_stuck_unforeseen(report, walk, step - 1)
   }

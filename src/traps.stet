@@ -5,39 +5,47 @@ import ./floor { Cell, Direction, Floor }
 import ./routes { Routes }
 
 // Returns a walk into each door that takes a visitor from where he could leave to where he can't.
+// A wide door gets one, into the nearest of its cells that does so.
 pub fn find(routes: Routes) -> List<List<Cell>> {
   proved require routes.avoided.is_empty()
   claim every walk in result { shows_trap(routes.floor, walk) }
   claim every walk: List<Cell> {
     if shows_trap(routes.floor, walk) {
-      any listed in result { listed.last() == walk.last() }
+      any listed in result { ends_in_door(routes.floor, listed, walk[walk.size - 1]) }
     }
   }
 
   claim has_no_door_twice(routes.floor, result)
 
   can_leave = cells_with_a_way_out(routes)
-  var walks = List<List<Cell>>()
+  var walks = List<List<Cell>>(), listed_cells = Set<Cell>()
   for cell, previous in routes.came_from {
     invariant every walk in walks { shows_trap(routes.floor, walk) }
+    invariant has_no_door_twice(routes.floor, walks)
+    invariant every door: Cell {
+      listed_cells.has(door) == any listed in walks { ends_in_door(routes.floor, listed, door) }
+    }
+
     invariant every door, before in routes.came_from {
       if not _rest.has(door)
           and before is some(from)
           and can_leave.has(from)
           and not can_leave.has(door) {
-        any listed in walks { listed.last() == door }
+        listed_cells.has(door)
       }
     }
 
+    if listed_cells.has(cell) { continue }
     if previous is some(from) and can_leave.has(from) and not can_leave.has(cell) {
       proof only_a_one_way_door_traps(routes.floor, from, cell)
       walks.push(routes.walk_to(cell))
+      listed_cells.extend(routes.floor.doorway(cell).0)
     }
   }
 
   prove every walk: List<Cell> {
     if shows_trap(routes.floor, walk) {
-      any listed in walks { listed.last() == walk.last() }
+      any listed in walks { ends_in_door(routes.floor, listed, walk[walk.size - 1]) }
     }
   } by {
     // The search reached the cell before the door, and a one-way door has no other way in.

@@ -66,8 +66,12 @@ test "each trap is listed once, with a shortest walk" (seed: u64) {
   }
 }
 
-test "each cell of a wide door is listed, and so is each door into the same dead end" {
-  expect trap_columns("*..\n#vv\n...") == [1, 2] and trap_columns("*.>.<.*") == [2, 4]
+test "a wide door is listed once, but each door into the same dead end is listed" {
+  expect trap_columns("*..\n#vv\n...") == [1] and trap_columns("*.>.<.*") == [2, 4]
+}
+
+test "a wide door is listed by a cell that traps, even if a nearer one doesn't" {
+  expect trap_columns("*...\n#vvv\n#=#.") == [2]
 }
 
 test "a trap's walk comes from the nearest entrance" {

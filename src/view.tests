@@ -321,7 +321,7 @@ test "a trap in a room with no name isn't put down to an earlier room, or to a b
 test "a wide door that traps is one problem, as it's one door to change" {
   var screen = Screen.new("map\n*...#\n#vvv#\n#...#\nend")
   screen.press("p")
-  expect screen.text.contains("1 problem ")
+  expect screen.text.contains(" 1 problem\n")
     and screen.sidebar_words() == "• Trapped: a one-way door"
   screen.press("a\r")
   expect screen.text.contains("0 problems")
