@@ -163,3 +163,18 @@ test "the sketches lead to every kind of finding" {
 
   expect ranks == Set.of([0, 1, 2, 3, 4, 5])
 }
+
+// A search for each panel would take minutes here, where one for the idea takes a moment.
+test "a long hall whose 600 panels are all about one idea is checked quickly" {
+  marks =
+    List.filled_by(600, x => Char.of(u32(0x1401 + x)) else panic("these are Canadian syllabics"))
+  var plan = "range 1\n"
+  for x, mark in marks {
+    plan.add("panel {mark} faces south\n{["introduces", "assumes", "gives away"][x % 3]} x\n")
+  }
+
+  wall = marks.map(mark => "{mark}").join("")
+  hall = "{".".repeat(600)}\n".repeat(50)
+  report = of(plan_file.parse("{plan}map\n{wall}\n{hall}*\nend"))
+  expect report.problem_count() == 400 and report.findings.size == 400
+}
