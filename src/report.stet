@@ -125,6 +125,9 @@ fn Finding.rank(self) -> Int {
 pub fn of(exhibition: Exhibition) -> Report {
   claim identical(result.exhibition, exhibition)
 
+  // However many panels are about an idea, it costs at most two searches of the building.
+  claim routes.explore.calls.size <= 1 + 2 * story.needed_ideas(exhibition).size
+
   everywhere = routes.explore(exhibition.floor, [])
   findings =
     judge_panels(exhibition, everywhere) + traps.find(everywhere).map(walk => Finding.trap(walk))

@@ -29,6 +29,15 @@ fn needs_for(panel: Size, ideas: [Idea], risk: Risk) -> List<Need> {
   ideas.map(idea => Need { panel, idea, risk })
 }
 
+// Returns each idea that some panel assumes or gives away.
+pub fn needed_ideas(exhibition: Exhibition) -> Set<Idea> {
+  claim every idea: Idea {
+    result.has(idea) == any need in needs(exhibition) { need.idea == idea }
+  }
+
+  Set.of(needs(exhibition).map(need => need.idea))
+}
+
 pub fn introductions(exhibition: Exhibition, idea: Idea) -> List<Mount> {
   claim every cell: Cell {
     reading.can_read_any(exhibition.floor, result, cell) == is_introduced_at(exhibition, idea, cell)
