@@ -101,7 +101,7 @@ Each save is checked to read back as the same exhibition before it's written.
 
 ## Speed
 
-Every change checks the whole plan again. That takes about 0.1 s for a map of 100 by 100 cells with 100 panels, and a little over a second for 200 by 200 with 400.
+Every change checks the whole plan again, with at most two searches of the building for each idea. That takes under 0.1 s for a map of 100 by 100 cells with 100 panels and 100 ideas, and about 0.7 s for 200 by 200 with 400 of each.
 
 ## The code
 

@@ -1,10 +1,11 @@
 // Judges every need in an exhibition against every walk that a visitor could take.
-import ./exhibition { Exhibition }
+import ./exhibition { Exhibition, Idea }
 import ./floor { Cell, Floor }
+import ./reading { can_read_any }
 import ./routes { Routes }
 import ./story {
-  Need, bypasses_introduction, can_bypass_introduction, is_in_reach, is_need, reaches_panel,
-  shows_problem,
+  Need, bypasses_introduction, can_bypass_introduction, is_in_reach, is_introduced_at, is_need,
+  prepares_at, reaches_panel, shows_problem,
 }
 import ./traps { ends_in_door, has_way_out, shows_trap }
 import ./visit
@@ -147,48 +148,97 @@ fn judge_panels(exhibition: Exhibition, everywhere: Routes) -> List<Finding> {
     is_in_reach(exhibition, panel) or result.has(:out_of_reach(panel))
   }
 
-  var findings = List<Finding>()
-  for index in 0..exhibition.panels.size {
-    findings.extend(judge_panel(exhibition, everywhere, index))
+  claim routes.explore.calls.size <= 2 * story.needed_ideas(exhibition).size
+
+  unread = unread_panels(exhibition, everywhere)
+  needs = story.needs(exhibition).filter(need => not unread.has(need.panel))
+  var verdicts = Map<Need, Finding>()
+  for done, idea in story.needed_ideas(exhibition).keys() {
+    invariant routes.explore.calls.size <= 2 * done
+
+    judge_idea(exhibition, idea, needs.filter(need => need.idea == idea), edit verdicts)
   }
 
-  findings
+  unread.map(panel => Finding.out_of_reach(panel)) + needs.map(need => verdicts[need])
 }
 
-fn judge_panel(exhibition: Exhibition, everywhere: Routes, index: Size) -> List<Finding> {
-  proved require index < exhibition.panels.size
+fn unread_panels(exhibition: Exhibition, everywhere: Routes) -> List<Size> {
   proved require everywhere.floor == exhibition.floor and everywhere.avoided.is_empty()
-  claim every finding in result { is_right(exhibition, finding) }
+  claim every panel: Size {
+    result.has(panel) == (panel < exhibition.panels.size and not is_in_reach(exhibition, panel))
+  }
+
+  var unread = List<Size>()
+  for index, panel in exhibition.panels {
+    if everywhere.walk_to_read(panel.mount) is none { unread.push(index) }
+  }
+
+  unread
+}
+
+// Adds a verdict on each of the needs for one idea, which all share its searches.
+fn judge_idea(
+  exhibition: Exhibition,
+  idea: Idea,
+  needs: [Need],
+  edit verdicts: Map<Need, Finding>,
+) {
+  proved require every need in needs {
+    need.idea == idea and is_need(exhibition, need) and is_in_reach(exhibition, need.panel)
+  }
+
+  proved require are_right(exhibition, verdicts)
+  claim are_right(exhibition, verdicts)
   claim every need: Need {
-    if need.panel == index and is_need(exhibition, need) {
-      any finding in result { covers(finding, need) }
+    verdicts.has(need) == ((old verdicts).has(need) or needs.has(need))
+  }
+
+  claim routes.explore.calls.size <= 2
+
+  (introductions, tellings) =
+    (story.introductions(exhibition, idea), story.tellings(exhibition, idea))
+  unintroduced = routes.explore(exhibition.floor, introductions)
+
+  // A give-away only matters to a panel that it could save from baffling him.
+  untold = if tellings != introductions and needs.any(need => need.risk is :baffles) {
+    some(routes.explore(exhibition.floor, tellings))
+  } else {
+    none
+  }
+
+  for need in needs {
+    verdicts[need] = if need.risk is :baffles and untold is some(unprepared) {
+      judge(exhibition, need, unintroduced, unprepared)
+    } else {
+      judge(exhibition, need, unintroduced, unintroduced)
     }
   }
-
-  claim is_in_reach(exhibition, index) or result.has(:out_of_reach(index))
-
-  if everywhere.walk_to_read(exhibition.panels[index].mount) is none {
-    return [:out_of_reach(index)]
-  }
-
-  story.needs(exhibition).filter(need => need.panel == index).map(need => judge(exhibition, need))
 }
 
-fn judge(exhibition: Exhibition, need: Need) -> Finding {
+spec fn are_right(exhibition: Exhibition, verdicts: Map<Need, Finding>) -> Bool {
+  every need, verdict in verdicts { covers(verdict, need) and is_right(exhibition, verdict) }
+}
+
+// One search avoids the idea's introductions, and the other all that would meet the need.
+fn judge(exhibition: Exhibition, need: Need, unintroduced: Routes, unprepared: Routes) -> Finding {
   proved require is_need(exhibition, need) and is_in_reach(exhibition, need.panel)
+  proved require unintroduced.floor == exhibition.floor and unprepared.floor == exhibition.floor
+  proved require every cell: Cell {
+    can_read_any(exhibition.floor, unintroduced.avoided, cell)
+        == is_introduced_at(exhibition, need.idea, cell)
+      and can_read_any(exhibition.floor, unprepared.avoided, cell)
+        == prepares_at(exhibition, need, cell)
+  }
+
   claim covers(result, need) and is_right(exhibition, result)
 
   target = exhibition.panels[need.panel].mount
-  introductions = story.introductions(exhibition, need.idea)
-  bypass = routes.explore(exhibition.floor, introductions).walk_to_read(target)
-    else return :unavoidable(need)
-
-  // That walk will do, unless it might pass a give-away that saves him from being baffled.
-  preparations = story.preparations(exhibition, need)
-  if preparations == introductions { return :unmet(need, bypass) }
-  walk = routes.explore(exhibition.floor, preparations).walk_to_read(target)
-    else return :given_away_first(need)
-  :unmet(need, walk)
+  if unprepared.walk_to_read(target) is some(walk) { return :unmet(need, walk) }
+  if unintroduced.walk_to_read(target) is none {
+    :unavoidable(need)
+  } else {
+    :given_away_first(need)
+  }
 }
 
 // A visitor who takes a problem's walk has that very problem flagged in the sidebar.

@@ -46,6 +46,18 @@ pub fn introductions(exhibition: Exhibition, idea: Idea) -> List<Mount> {
   exhibition.panels.filter(panel => panel.introduces.has(idea)).map(panel => panel.mount)
 }
 
+// Returns the panels that a visitor can learn the idea from, as an introduction or as a give-away.
+pub fn tellings(exhibition: Exhibition, idea: Idea) -> List<Mount> {
+  claim every cell: Cell {
+    reading.can_read_any(exhibition.floor, result, cell)
+      == (is_introduced_at(exhibition, idea, cell) or is_given_away_at(exhibition, idea, cell))
+  }
+
+  exhibition.panels
+    .filter(panel => panel.introduces.has(idea) or panel.gives_away.has(idea))
+    .map(panel => panel.mount)
+}
+
 // Returns the panels that would meet the need, if the visitor read any of them first. A give-away
 // tells him enough not to be baffled, but only an introduction makes another give-away harmless.
 pub fn preparations(exhibition: Exhibition, need: Need) -> List<Mount> {
@@ -53,11 +65,10 @@ pub fn preparations(exhibition: Exhibition, need: Need) -> List<Mount> {
     reading.can_read_any(exhibition.floor, result, cell) == prepares_at(exhibition, need, cell)
   }
 
-  exhibition.panels
-    .filter(panel => {
-      panel.introduces.has(need.idea) or need.risk is :baffles and panel.gives_away.has(need.idea)
-    })
-    .map(panel => panel.mount)
+  match need.risk {
+    :baffles => tellings(exhibition, need.idea)
+    :spoils => introductions(exhibition, need.idea)
+  }
 }
 
 // The rest of this file is the vocabulary of the claims.
