@@ -40,10 +40,10 @@ fn Document.is_own_text(self, bytes: [u8]) -> Bool {
 // Handles the keys that save and quit, and draws any question that they lead to.
 pub fn Document.show(edit self, current: Exhibition) {
   // It only saves the plan as it stands, when she asks, and only overwrites when she says to.
-  claim before Document.write(_, written, overwrites) {
+  claim before Document.write(document, written, overwrites) {
     identical(written, current)
       and if overwrites {
-        last ui.is_pressed(:char('o')) returned true
+        document.prompt is some(:confirm_overwrite) and last ui.is_pressed(:char('o')) returned true
       } else {
         last ui.is_pressed(:char('s')) returned true
       }
@@ -55,7 +55,7 @@ pub fn Document.show(edit self, current: Exhibition) {
         and current.floor == (old @saved).floor
         and current.panels == (old @saved).panels
       or Document.write returned _
-      or ui.is_pressed(:char('d')) returned true
+      or Document.ask_to_quit returned true and ui.is_pressed(:char('d')) returned true
   }
 
   // Nothing but a save makes them count as saved.
@@ -84,21 +84,7 @@ pub fn Document.show(edit self, current: Exhibition) {
       ui.overlay(:bottom_right, () => ui.label("Saved. ", style: wording.good))
       if @may_differ_from(current) or ui.after("saved", notice_time) { @prompt = none }
     }
-    some(:confirm_quit) => ui.dialog("quit", "Your changes aren't saved", () => {
-      if not @unconfirmed.is_empty() {
-        ui.text(
-          "A save failed, so the file may hold what you tried to save, or what it held before.\n"
-        )
-      }
-
-      if ui.is_pressed(:char('s'), help: "save and quit") {
-        @save(current, overwrites: false)
-        if @prompt is some(:saved) { ui.quit() }
-      }
-
-      if ui.is_pressed(:char('d'), help: "discard") { ui.quit() }
-      @offer_to_go_back()
-    })
+    some(:confirm_quit) => if @ask_to_quit(current) { ui.quit() }
     some(:confirm_overwrite) => ui.dialog("overwrite", "The file has changed", () => {
       ui.text("It was changed elsewhere after it was opened here. Saving would undo that.\n")
       if ui.is_pressed(:char('o'), help: "overwrite it") { @save(current, overwrites: true) }
@@ -109,6 +95,30 @@ pub fn Document.show(edit self, current: Exhibition) {
       @offer_to_go_back()
     })
   }
+}
+
+// Returns true once she has saved her edits, or chosen to discard them.
+fn Document.ask_to_quit(edit self, current: Exhibition) -> Bool {
+  proved require @prompt is some(:confirm_quit)
+
+  var may_quit = false
+  ui.dialog("quit", "Your changes aren't saved", () => {
+    if not @unconfirmed.is_empty() {
+      ui.text(
+        "A save failed, so the file may hold what you tried to save, or what it held before.\n"
+      )
+    }
+
+    if ui.is_pressed(:char('s'), help: "save and quit") {
+      @save(current, overwrites: false)
+      may_quit = @prompt is some(:saved)
+    }
+
+    if ui.is_pressed(:char('d'), help: "discard") { may_quit = true }
+    @offer_to_go_back()
+  })
+
+  may_quit
 }
 
 fn Document.offer_to_go_back(edit self) {

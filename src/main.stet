@@ -23,6 +23,12 @@ type State { app: App, document: Document }
 claim never uses files except [files.read, Document.write]
 claim never uses Document.write except [Document.show]
 
+// There's no way to quit or to edit that goes around the claims about their keys.
+claim never uses ui.quit except [Document.show]
+claim never uses App.put_down except [view.arranging_keys]
+claim never uses App.cycle_door except [view.arranging_keys]
+claim never uses App.undo except [view.arranging_keys]
+
 // How long the program has to finish after a signal such as SIGTERM.
 const time_to_stop = 5s
 
