@@ -507,3 +507,29 @@ test "every mode can be drawn on a screen of any size" (columns: u8, rows: u8) {
   screen.press("pa\r?")
   expect screen.app.cursor.carried is not none and screen.app.is_showing_help
 }
+
+// Tabs, wide letters and marks that take no room all upset a name's width.
+const awkward_letters: List<Text> = [
+  "a",
+  " ",
+  "\t",
+  "字",
+  "\u{301}",
+  "\u{200d}",
+  "\u{200f}",
+  "\u{fe0f}",
+  "❤",
+  "🇫",
+  "\x1b",
+  "\u{600}",
+]
+
+type RoomWidth = Int where 1 <= it <= 6
+
+test "no room's name covers its walls" (letters: List<u8>, width: RoomWidth, place: u8) {
+  name = letters.map(letter => awkward_letters[letter % awkward_letters.size]).join("")
+  west = place % width
+  screen =
+    Screen.new("room 1: {name}\nmap\n*#{".".repeat(west)}1{".".repeat(width - west - 1)}#=\nend")
+  expect screen.text.contains("@ ██") and screen.text.contains("██EX")
+}
