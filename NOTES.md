@@ -5,6 +5,9 @@
 - **Does a give-away teach?** We say that it does. A visitor who has had an idea spoiled knows it, so a panel that assumes it doesn't baffle him. It never counts as an introduction, though.
 - **Unavoidable on the way to what?** A visitor can stop anywhere, so we judge it for each panel that assumes the idea or gives it away: no walk from an entrance gets within range of that panel without first getting within range of an introduction. Several panels that introduce one idea can cover the routes between them.
 - **Which panel is read first, if one step brings two into range?** It could be either, so neither prepares him for the other. That can report too much, but never too little.
+- **Can he see across the outside?** We say that he can't: a space on the map blocks the view as a wall does. So a give-away that's in range across a courtyard or a stairwell isn't reported. The alternative is that only walls block it.
+- **Can he come back in by an exit?** No walk starts at one, but we treat it as an open cell. So if floor is drawn on both sides, as for a forecourt, he can cross it either way. The alternative is that a walk ends there.
+- **Should the sidebar say that he's trapped?** It only flags what baffles him or is spoiled. So at the end of a trap's walk it can say "Nothing has gone wrong", and only the list shows the trap.
 
 ## Rules that always hold
 1. A visitor learns an idea only by coming within reading range of a panel's front, and never from behind it or through a wall.
@@ -21,8 +24,8 @@
 - Range and sight are measured from the middle of a panel's face to the middle of his cell. Doors don't block the view, even one-way ones, so a panel can be glimpsed from the next room.
 - A one-way door is entered and left only along its arrow. A door that's several cells wide changes as one.
 - A door that fills a gap in a wall can be made to point either way across it. Any other door cell changes alone, and can point all four ways.
-- A trap is the one-way door that takes away his last way out, and not any door beyond it. A wide one is listed once, with a walk into the nearest of its cells that traps him.
-- He may leave by an entrance as well as an exit, but never comes in by an exit.
+- A trap is the one-way door that takes away his last way out, and not any door beyond it. A wide one is listed once, with a walk into the nearest of its cells that traps him. It's named after the room that it leads out of, if that has a name.
+- He may leave by an entrance as well as an exit.
 - A wall cell holds one panel, which needs an open cell in front of it. To stand a panel in the middle of a room, draw a wall there.
 - A panel can tag an idea in only one way. An idea is shown as it was first spelled.
 - "Safe" is only said of a panel that somebody can reach. "Already spoiled" is for one that he can reach with no introduction, but only after a give-away, and isn't counted as a problem.
@@ -31,4 +34,6 @@
 - Nothing is saved until she asks. Quitting or Ctrl-C asks about unsaved edits, but a second Ctrl-C, a signal or a closed terminal drops them.
 - If the file was changed elsewhere after it was opened, saving asks before it overwrites that. If it was removed, saving makes it again.
 - A save that the disk fails may still have replaced the file. So until another succeeds, the plan counts as unsaved even if she undoes everything.
+- If a `title` or a `range` is given twice, the later one counts. A `title` is always the exhibition's, even below a panel.
+- A panel's text is only shown while no other panel is in range, and only as much as fits in three lines.
 - A mistake in the plan stops the program with exit code 1, and names the line. A range can be at most a million.

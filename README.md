@@ -46,7 +46,7 @@ The list also has one-way doors that trap a visitor, and panels that nobody can 
 - On the map, `#` is a wall, `.` is floor and a space is outside. `*` is an entrance, `=` an exit, `+` a door, and `^ > v <` are one-way doors.
 - Any other character is the mark of a panel, which hangs on the wall there, or of a room, whose name goes there. Naming rooms is optional.
 - A panel can have any number of `introduces`, `assumes`, `gives away` and `text` lines. Each tag names one idea, in any case.
-- A visitor reads a panel whenever he's in front of it and within `range` cells, with no wall between them. A `range` above the first panel is for all of them, and is 3 if you leave it out.
+- A visitor reads a panel whenever he's in front of it and within `range` cells, with no wall or outside between them. A `range` above the first panel is for all of them, and is 3 if you leave it out.
 
 ## What's proved
 
@@ -55,7 +55,7 @@ These hold for every plan that loads.
 **The visitor**
 
 - A panel is read from exactly the cells that are in front of it, in range and in clear view.
-- A visitor knows exactly the ideas on the panels that he has read, and is flagged for exactly those that he wasn't prepared for.
+- A visitor knows exactly the ideas that were introduced or given away by the panels that he has read. He's flagged exactly when a panel assumes or gives away one that he wasn't prepared for.
 - His walk starts at an entrance, and never goes through a wall or against a one-way door. Any other step is allowed.
 - After an edit or an undo, he keeps all of his walk up to the first step that's no longer legal.
 
@@ -79,13 +79,13 @@ These hold for every plan that loads.
 **Saving**
 
 - A file is only written after `s`, or after `o` when you're asked about overwriting.
-- With unsaved edits, `q` only quits once a save has succeeded or you've chosen to discard them. After a save that the disk fails, every plan counts as unsaved until another save succeeds.
+- With unsaved edits, `q` only quits once a save has succeeded or you've been asked, and have chosen to discard them. After a save that the disk fails, every plan counts as unsaved until another save succeeds.
 
 ### Where the proofs stop
 
 - They start from the plan as it was read. That this is what your file meant is only tested.
 - They end at the program's state. Drawing it is only tested, and that includes the words above, the counts, and which row of the list is lit.
-- Of the keys, they cover Enter on a problem, `u`, the keys under Saving, and that no edit is made without Enter. They take the terminal library's word for which key was pressed. Which keys each mode listens to, which edit Enter chooses, the cursor's movements, the timer that plays a walk and Ctrl-C are only tested.
+- Of the keys, they cover Enter on a problem, `u`, the keys under Saving, and that no edit is made without Enter. They take the terminal library's word for which key was pressed. That `q` and `s` do anything at all, which keys each mode listens to, which edit Enter chooses, the cursor's movements, the timer that plays a walk and Ctrl-C are only tested.
 - They don't say that the program never crashes or hangs. Indexes and sums that aren't proved safe are checked as it runs.
 
 ### Checked as it runs
@@ -95,8 +95,9 @@ Each save is checked to read back as the same exhibition before it's written.
 ### Only tested
 
 - Reading the file, and that a save keeps your comments and layout. Both are compared with generated plans that are written out independently.
-- That the file gets the checked text of the plan on the screen, and isn't overwritten unasked if it was changed elsewhere, even with a full disk, a power cut or a second copy running.
+- That the file gets the checked text of the plan on the screen, and isn't overwritten unasked if it was changed elsewhere, even with a full or failing disk, a power cut or a second copy running.
 - That the walks are the shortest, and that nothing is listed twice. The findings are compared with a model that follows every possible visitor through small random plans.
+- The names of rooms along a walk and at a trap.
 - The screen. The sidebar and the list are compared with models too.
 
 ## Speed

@@ -60,6 +60,17 @@ test "a panel that nobody can get to is neither a problem nor safe" {
   expect summary(plan_with(["#A#I", "*.<."])) == ["A x: baffles in 1", "I: out of reach"]
 }
 
+test "a gap of outside hides a panel, as a wall does" {
+  plan = "range 5\npanel G faces east\ngives away x\nmap\nG. .*\nend"
+  expect summary(plan) == ["G: out of reach"]
+  expect summary(plan.replace("G. .*", "G...*")) == ["G x: spoils in 0"]
+}
+
+test "nobody starts at an exit, but one with floor beyond it can be crossed" {
+  expect summary(plan_with(["#I#A#", "*...="])) == ["A x: unavoidable"]
+  expect summary(plan_with(["###A", "*.=."])) == ["A x: baffles in 3"]
+}
+
 test "a trap is listed among the problems" {
   expect summary(plan_with(["#I#A", "*.>."])) == ["trapped in 2", "A x: unavoidable"]
 }
