@@ -102,7 +102,7 @@ Each save is checked to read back as the same exhibition before it's written.
 
 ## Speed
 
-Every change checks the whole plan again, with at most two searches of the building for each idea. That takes under 0.1 s for a map of 100 by 100 cells with 100 panels and 100 ideas, and about 0.7 s for 200 by 200 with 400 of each.
+Every change checks the whole plan again, with one search of the building and at most two more for each idea. That takes under 0.1 s for a map of 100 by 100 cells with 100 panels and 100 ideas, and about 0.7 s for 200 by 200 with 400 of each.
 
 ## The code
 

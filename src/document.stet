@@ -61,7 +61,9 @@ pub fn Document.show(edit self, current: Exhibition) {
   // Nothing but a save makes them count as saved.
   claim Document.write returned _ or identical(@saved, old @saved)
   claim Document.write returned _ or every plan: Exhibition {
-    if (old self).may_differ_from(plan) { @may_differ_from(plan) }
+    if (old self).may_differ_from(plan) or Document.write failed io.Error(_) {
+      @may_differ_from(plan)
+    }
   }
 
   has_edits = @may_differ_from(current)
