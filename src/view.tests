@@ -230,11 +230,7 @@ test "a problem's walk plays by itself, and ends on its flag" {
   var screen = Screen.new(mystery)
   screen.press("llllllp\r")
   expect screen.app.walk.size == 1 and screen.text.contains("Nothing yet.")
-  for _ in 0..9 {
-    screen.session.advance(demonstration_pace)
-    screen.press("")
-  }
-
+  screen.wait(9)
   expect screen.app.position() == Cell { x: 5, y: 1 } and screen.app.demonstration is none
   expect screen.says("Spoiled: C gives away the butler")
 }
@@ -325,6 +321,66 @@ test "a wide door that traps is one problem, as it's one door to change" {
     and screen.sidebar_words() == "• Trapped: a one-way door"
   screen.press("a\r")
   expect screen.text.contains("0 problems")
+}
+
+// Lets this many beats of a demonstration go by.
+fn Screen.wait(edit self, beats: Int) {
+  for _ in 0..beats {
+    @session.advance(demonstration_pace)
+    @press("")
+  }
+}
+
+// Returns the words that the sidebar has under "Flags".
+fn Screen.flags(self) -> Text { @sidebar_words().cut_text(" Knows").0.trim_prefix("Flags ") }
+
+const no_flags = "Nothing has gone wrong."
+const trapped_out_of_hall = "• Trapped: a one-way door out of Hall"
+const two_traps_deep = "room 1: Hall\nmap\n##########\n*1..>..>.#\n##########\nend"
+
+test "the step that takes away his last way out raises a flag, until it's taken back" {
+  var screen = Screen.new(two_traps_deep)
+  screen.press("lll")
+  expect screen.flags() == no_flags
+  screen.press("l")
+  expect screen.flags() == trapped_out_of_hall
+  screen.press("llll")
+  expect screen.app.position().x == 8 and screen.flags() == trapped_out_of_hall
+  screen.press(backspace.repeat(5))
+  expect screen.flags() == no_flags
+}
+
+test "a trap's walk ends on its flag" {
+  var screen = Screen.new(two_traps_deep)
+  screen.press("p\r")
+  screen.wait(9)
+  expect screen.app.demonstration is none and screen.flags() == trapped_out_of_hall
+}
+
+test "an edit that gives him a way out clears the flag, and undo brings it back" {
+  var screen =
+    Screen.new("room 1: Hall\nmap\n#########\n*1..>...#\n#...#...#\n#...>...#\n#########\nend")
+  screen.press("lllll")
+  expect screen.flags() == trapped_out_of_hall
+  screen.press("ajjh\rw")
+  expect screen.app.position() == Cell { x: 5, y: 1 } and screen.flags() == no_flags
+  screen.press("auw")
+  expect screen.flags() == trapped_out_of_hall
+}
+
+test "a trap takes its place among his other flags, latest first" {
+  var screen = Screen.new(mystery.replace("*......", "*.>...."))
+  screen.press("lllll")
+  expect screen.flags()
+    == "• Spoiled: C gives away the butler • Trapped: a one-way door • Baffled: A assumes the murder"
+}
+
+test "a wide door out of two rooms is flagged by the name that it has in the list" {
+  var screen = Screen.new("room 1: Hall\nroom 2: Shop\nmap\n*1..2#\n#vvvv#\n#....#\nend")
+  screen.press("p")
+  expect screen.sidebar_words() == trapped_out_of_hall
+  screen.press("wllllj")
+  expect screen.flags() == trapped_out_of_hall
 }
 
 type Naming = named | blank | unmarked
