@@ -53,3 +53,17 @@ pub fn sketch(seed: u64) -> Exhibition {
 
   Exhibition { title: "", floor, rooms: Rooms.new(floor, []), panels }
 }
+
+// Floods forward from the cell, where the code floods backward from the ways out.
+pub fn can_leave_from(floor: Floor, start: Cell) -> Bool {
+  var found: List<Cell> = [start], next = 0
+  while next < found.size {
+    for direction in Direction.all {
+      if floor.step(found[next], direction) is some(cell) { found.push_unique(cell) }
+    }
+
+    next += 1
+  }
+
+  found.any(cell => floor.tile(cell) is :entrance | :exit)
+}

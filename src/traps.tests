@@ -1,5 +1,5 @@
 import ./plan_file
-import ./sketches { sketch }
+import ./sketches { can_leave_from, sketch }
 
 // Returns the column of each door that's a trap, from west to east.
 fn trap_columns(row: Str) -> List<Int> {
@@ -15,20 +15,6 @@ test "a one-way door is a trap unless there's a way out beyond it" {
 
 test "only the door that he can't recover from is reported" {
   expect trap_columns("*.>.>.") == [2] and trap_columns("*.>.=.>.") == [6]
-}
-
-// Floods forward from the cell, where the code floods backward from the ways out.
-fn can_leave_from(floor: Floor, start: Cell) -> Bool {
-  var found: List<Cell> = [start], next = 0
-  while next < found.size {
-    for direction in Direction.all {
-      if floor.step(found[next], direction) is some(cell) { found.push_unique(cell) }
-    }
-
-    next += 1
-  }
-
-  found.any(cell => floor.tile(cell) is :entrance | :exit)
 }
 
 test "traps are found just when somebody can get stuck" (seed: u64) {

@@ -4,7 +4,7 @@ import ./exhibition { Exhibition, Panel }
 import ./floor { Cell }
 import ./plan_file
 import ./report { Report }
-import ./sketches { sketch }
+import ./sketches { can_leave_from, sketch }
 import ./story { Need }
 import ./visit
 
@@ -555,6 +555,23 @@ test "whatever she types, the list foresees her visitor's flags, and no tag is l
 
   while screen.app.can_undo() { screen.app.undo() }
   expect screen.app.exhibition() == original
+}
+
+// He starts at the end of a trap's walk, since few who wander at random would find one.
+test "through any steps and edits, he's flagged once just while he can't get out" {
+  set_time_limit(120s)
+  seed = u64(each(0..40))
+  var screen = tall_screen(sketch(seed)), dice = random.new(seed)
+  if screen.app.report.findings.find_where(finding => finding is :trap(_)) is some(row) {
+    screen.press("p{"j".repeat(row)}\r\r")
+  }
+
+  moves: List<Text> = ["h", "j", "k", "l", backspace, "a\rw", "a\t\rw", "auw"]
+  for _ in 0..25 {
+    is_stuck = not can_leave_from(screen.app.exhibition().floor, screen.app.position())
+    expect screen.flags().count("Trapped") == if is_stuck { 1 } else { 0 }
+    screen.press(moves[dice.below(moves.size)])
+  }
 }
 
 test "every mode can be drawn on a screen of any size" (columns: u8, rows: u8) {

@@ -3,6 +3,7 @@ import ./exhibition { Exhibition, Idea }
 import ./floor { Cell }
 import ./reading { can_read, can_read_any }
 import ./story { Need, goes_wrong, is_given_away_at, is_introduced_at }
+import ./traps { has_way_out }
 
 // Both are in the order that he met them, and an idea can be in both.
 pub data Knowledge { introduced: Set<Idea> = Set(), given_away: Set<Idea> = Set() }
@@ -50,6 +51,11 @@ pub fn flags(exhibition: Exhibition, walk: [Cell]) -> List<Flag> {
         any flag in result { flag.need == need }
       }
     }
+  }
+
+  // Nobody who can't get out is told that nothing has gone wrong.
+  claim if exhibition.floor.is_legal(walk) and result.is_empty() {
+    has_way_out(exhibition.floor, walk[walk.size - 1])
   }
 
   needs = story.needs(exhibition)
