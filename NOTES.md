@@ -7,7 +7,6 @@
 - **Which panel is read first, if one step brings two into range?** It could be either, so neither prepares him for the other. That can report too much, but never too little.
 - **Can he see across the outside?** We say that he can't: a space on the map blocks the view as a wall does. So a give-away that's in range across a courtyard or a stairwell isn't reported. The alternative is that only walls block it.
 - **Can he come back in by an exit?** No walk starts at one, but we treat it as an open cell. So if floor is drawn on both sides, as for a forecourt, he can cross it either way. The alternative is that a walk ends there.
-- **Should the sidebar say that he's trapped?** It only flags what baffles him or is spoiled. So at the end of a trap's walk it can say "Nothing has gone wrong", and only the list shows the trap.
 
 ## Rules that always hold
 1. A visitor learns an idea only by coming within reading range of a panel's front, and never from behind it or through a wall.
@@ -18,6 +17,7 @@
 6. The list is always about the plan as it stands now.
 7. Rearranging and saving never lose anything that I wrote.
 8. An edit changes only the panel or door that I chose, and undo brings back the plan before it.
+9. The sidebar says that he's trapped exactly when he can't get to any exit or entrance from where he stands.
 
 ## Other rules
 - A visitor steps north, east, south or west, and may stop anywhere. He reads whatever is in range, whichever way he's heading, and forgets nothing.
@@ -25,6 +25,7 @@
 - A one-way door is entered and left only along its arrow. A door that's several cells wide changes as one.
 - A door that fills a gap in a wall can be made to point either way across it. Any other door cell changes alone, and can point all four ways.
 - A trap is the one-way door that takes away his last way out, and not any door beyond it. A wide one is listed once, with a walk into the nearest of its cells that traps him. It's named after the room that it leads out of, if that has a name.
+- The step into a trap raises one flag, which stays until that step is taken back or an edit gives him a way out. It names the door as the list does, whichever way he came to it.
 - He may leave by an entrance as well as an exit.
 - A wall cell holds one panel, which needs an open cell in front of it. To stand a panel in the middle of a room, draw a wall there.
 - A panel can tag an idea in only one way. An idea is shown as it was first spelled.

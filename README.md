@@ -55,13 +55,14 @@ These hold for every plan that loads.
 **The visitor**
 
 - A panel is read from exactly the cells that are in front of it, in range and in clear view.
-- A visitor knows exactly the ideas that were introduced or given away by the panels that he has read. He's flagged exactly when a panel assumes or gives away one that he wasn't prepared for.
+- A visitor knows exactly the ideas that were introduced or given away by the panels that he has read. He's flagged as baffled or spoiled exactly when a panel assumes or gives away one that he wasn't prepared for.
+- He's flagged as trapped exactly when he can't get to any exit or entrance from where he stands. The flag belongs to the step that took away his last way out, and to the list's row for that door.
 - His walk starts at an entrance, and never goes through a wall or against a one-way door. Any other step is allowed.
 - After an edit or an undo, he keeps all of his walk up to the first step that's no longer legal.
 
 **The list**
 
-- Every problem comes with a legal walk that shows it. For **Baffled** and **Spoiled**, taking that walk raises the flag. For **Trapped**, its last step is into a one-way door: he could have left until then, and now he can't.
+- Every problem comes with a legal walk that shows it, and taking that walk raises the flag. For **Trapped**, its last step is into a one-way door: he could have left until then, and now he can't.
 - No problem is missed. Any flag that a legal walk could raise is listed, and anyone who can't get out has gone into a door that's listed as a trap.
 - **Safe** means that the panel can be reached, and that no walk to it bypasses the introduction. **Already spoiled** means that some walk does, but never without a give-away that saves him from being baffled.
 - The panels that are **Out of reach** are exactly those that no walk reads. Every idea that any other panel assumes or gives away gets a verdict, and never two that disagree.

@@ -64,7 +64,7 @@ pub fn sidebar(edit app: App) {
 fn label(finding: Finding) -> (Text, Style) {
   match finding {
     :unmet(need, _) => (risk_name(need.risk), risk_style(need.risk))
-    :trap(_) => ("Trapped", warning)
+    :trap(_) => (wording.trapped, warning)
     :out_of_reach(_) => ("Out of reach", warning)
     :given_away_first(_) => ("Already spoiled", muted)
     :unavoidable(_) => ("Safe", good)
@@ -74,10 +74,7 @@ fn label(finding: Finding) -> (Text, Style) {
 fn subject(exhibition: Exhibition, finding: Finding) -> Text {
   match finding {
     :unmet(need, _) | :given_away_first(need) | :unavoidable(need) => wording.need(exhibition, need)
-    :trap(walk) => {
-      room = exhibition.rooms.last_on(exhibition.floor, walk) else return "a one-way door"
-      "a one-way door out of {room}"
-    }
+    :trap(walk) => wording.trap(exhibition, walk)
     :out_of_reach(index) => "panel {exhibition.panels[index].mark}"
   }
 }

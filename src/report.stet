@@ -27,6 +27,8 @@ pub type Report {
   pub readonly exhibition: Exhibition,
   // The problems come first, with the spoilers at the top.
   pub readonly findings: List<Finding>,
+  // The cells that a visitor can get to, but can't get out from.
+  pub readonly dead_ends: Set<Cell>,
 }
   claim every finding in @findings { is_right(@exhibition, finding) }
   claim every need: Need {
@@ -40,6 +42,13 @@ pub type Report {
   claim every walk: List<Cell> {
     if shows_trap(@exhibition.floor, walk) {
       lists_trap(@exhibition.floor, @findings, walk[walk.size - 1])
+    }
+  }
+  claim every walk: List<Cell> {
+    if @exhibition.floor.is_legal(walk) {
+      every step in 0..walk.size {
+        @dead_ends.has(walk[step]) == not has_way_out(@exhibition.floor, walk[step])
+      }
     }
   }
 
@@ -97,6 +106,20 @@ pub fn Report.out_of_reach_count(self) -> Size {
   @findings.count(finding => finding is :out_of_reach(_))
 }
 
+// Returns the walk that the list has for the trap that this cell is a part of.
+pub fn Report.trap_at(self, door: Cell) -> List<Cell> {
+  proved require lists_trap(@exhibition.floor, @findings, door)
+  claim @findings.has(:trap(result)) and ends_in_door(@exhibition.floor, result, door)
+
+  for finding in @findings {
+    if finding is :trap(walk) and @exhibition.floor.doorway(walk[walk.size - 1]).0.has(door) {
+      return walk
+    }
+  }
+
+  panic("every trap is listed")
+}
+
 // Whether to tell her that the story holds in any order.
 pub fn Report.is_all_clear(self) -> Bool {
   claim result == is_sound(@exhibition)
@@ -130,9 +153,18 @@ pub fn of(exhibition: Exhibition) -> Report {
   claim routes.explore.calls.size <= 1 + 2 * story.needed_ideas(exhibition).size
 
   everywhere = routes.explore(exhibition.floor, [])
-  findings =
-    judge_panels(exhibition, everywhere) + traps.find(everywhere).map(walk => Finding.trap(walk))
-  Report { exhibition, findings: findings.sorted_by(finding => finding.rank()) }
+  dead_ends = traps.dead_ends(everywhere)
+  prove every walk: List<Cell> {
+    every step in 0..walk.size {
+      if exhibition.floor.is_legal(walk) { everywhere.came_from.has(walk[step]) }
+    }
+  } by {
+    if exhibition.floor.is_legal(walk) { everywhere.misses_no_walk(walk, step) }
+  }
+
+  findings = judge_panels(exhibition, everywhere)
+    + traps.find(everywhere, dead_ends).map(walk => Finding.trap(walk))
+  Report { exhibition, findings: findings.sorted_by(finding => finding.rank()), dead_ends }
 }
 
 fn judge_panels(exhibition: Exhibition, everywhere: Routes) -> List<Finding> {
@@ -245,19 +277,31 @@ fn judge(exhibition: Exhibition, need: Need, unintroduced: Routes, unprepared: R
 pub proof fn a_problem_can_be_walked(report: Report, finding: Finding) {
   require report.findings.has(finding)
   claim if finding is :unmet(need, walk) {
-    any flag in visit.flags(report.exhibition, walk) { flag.need == need }
+    any flag in visit.flags(report, walk) { flag.trouble == :unmet(need) }
+  }
+
+  claim if finding is :trap(walk) {
+    any flag in visit.flags(report, walk) { flag.trouble is :trapped(_) }
   }
 }
 
 // Whatever any visitor has flagged in the sidebar is listed as a problem. So if none is listed,
-// nobody can be baffled or have a surprise spoiled.
+// nobody can be baffled, have a surprise spoiled or be trapped.
 pub proof fn every_flag_is_foreseen(report: Report, walk: List<Cell>, flag: visit.Flag) {
-  require report.exhibition.floor.is_legal(walk) and visit.flags(report.exhibition, walk).has(flag)
-  claim any finding in report.findings { finding is :unmet(need, _) and need == flag.need }
+  require report.exhibition.floor.is_legal(walk) and visit.flags(report, walk).has(flag)
+  claim match flag.trouble {
+    :unmet(need) => any finding in report.findings {
+      finding is :unmet(listed, _) and listed == need
+    }
+    :trapped(listed) => report.findings.has(:trap(listed))
+  }
+
   claim report.problem_count() > 0
 
-  prove shows_problem(report.exhibition, flag.need, walk[..flag.step + 1])
-  prove bypasses_introduction(report.exhibition, flag.need, walk[..flag.step + 1])
+  if flag.trouble is :unmet(need) {
+    prove shows_problem(report.exhibition, need, walk[..flag.step + 1])
+    prove bypasses_introduction(report.exhibition, need, walk[..flag.step + 1])
+  }
 }
 
 // The list never says two different things about one need.

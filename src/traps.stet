@@ -5,9 +5,9 @@ import ./floor { Cell, Direction, Floor }
 import ./routes { Routes }
 
 // Returns a walk into each door that takes a visitor from where he could leave to where he can't.
-// A wide door gets one, into the nearest of its cells that does so.
-pub fn find(routes: Routes) -> List<List<Cell>> {
-  proved require routes.avoided.is_empty()
+// A wide door gets one, into the nearest of its cells that does so. `stuck` is from `dead_ends`.
+pub fn find(routes: Routes, stuck: Set<Cell>) -> List<List<Cell>> {
+  proved require routes.avoided.is_empty() and are_dead_ends(routes, stuck)
   claim every walk in result { shows_trap(routes.floor, walk) }
   claim every walk: List<Cell> {
     if shows_trap(routes.floor, walk) {
@@ -17,7 +17,6 @@ pub fn find(routes: Routes) -> List<List<Cell>> {
 
   claim has_no_door_twice(routes.floor, result)
 
-  can_leave = cells_with_a_way_out(routes)
   var walks = List<List<Cell>>(), listed_cells = Set<Cell>()
   for cell, previous in routes.came_from {
     invariant every walk in walks { shows_trap(routes.floor, walk) }
@@ -27,16 +26,13 @@ pub fn find(routes: Routes) -> List<List<Cell>> {
     }
 
     invariant every door, before in routes.came_from {
-      if not _rest.has(door)
-          and before is some(from)
-          and can_leave.has(from)
-          and not can_leave.has(door) {
+      if not _rest.has(door) and before is some(from) and not stuck.has(from) and stuck.has(door) {
         listed_cells.has(door)
       }
     }
 
     if listed_cells.has(cell) { continue }
-    if previous is some(from) and can_leave.has(from) and not can_leave.has(cell) {
+    if previous is some(from) and not stuck.has(from) and stuck.has(cell) {
       proof only_a_one_way_door_traps(routes.floor, from, cell)
       walks.push(routes.walk_to(cell))
       listed_cells.extend(routes.floor.doorway(cell).0)
@@ -54,6 +50,15 @@ pub fn find(routes: Routes) -> List<List<Cell>> {
   }
 
   walks
+}
+
+// Returns the cells that a visitor can get to, but can't get out from.
+pub fn dead_ends(routes: Routes) -> Set<Cell> {
+  proved require routes.avoided.is_empty()
+  claim are_dead_ends(routes, result)
+
+  can_leave = cells_with_a_way_out(routes)
+  Set.of(routes.came_from.keys().filter(cell => not can_leave.has(cell)))
 }
 
 // Works backward from the exits and the entrances, since he may leave by either.
@@ -118,6 +123,10 @@ pub spec fn leads_out(floor: Floor, trail: Trail) -> Bool {
 pub spec fn has_way_out(floor: Floor, cell: Cell) -> Bool {
   opaque
   any trail: Trail { leads_out(floor, trail) and trail.cells[0] == cell }
+}
+
+pub spec fn are_dead_ends(routes: Routes, cells: Set<Cell>) -> Bool {
+  every cell, _ in routes.came_from { cells.has(cell) == not has_way_out(routes.floor, cell) }
 }
 
 // The walk is legal, and its last step is into a one-way door. He could have left until that step,

@@ -1,11 +1,14 @@
 import ./plan_file
 import ./sketches { can_leave_from, sketch }
 
+fn traps_on(floor: Floor) -> List<List<Cell>> {
+  everywhere = routes.explore(floor, [])
+  find(everywhere, dead_ends(everywhere))
+}
+
 // Returns the column of each door that's a trap, from west to east.
 fn trap_columns(row: Str) -> List<Int> {
-  find(routes.explore(plan_file.parse("map\n{row}\nend").floor, []))
-    .map(walk => walk[walk.size - 1].x)
-    .sorted()
+  traps_on(plan_file.parse("map\n{row}\nend").floor).map(walk => walk[walk.size - 1].x).sorted()
 }
 
 test "a one-way door is a trap unless there's a way out beyond it" {
@@ -20,7 +23,7 @@ test "only the door that he can't recover from is reported" {
 test "traps are found just when somebody can get stuck" (seed: u64) {
   floor = sketch(seed).floor
   everywhere = routes.explore(floor, [])
-  walks = find(everywhere)
+  walks = traps_on(floor)
   expect walks.is_empty() == everywhere.came_from.keys().all(cell => can_leave_from(floor, cell))
   for walk in walks {
     door = walk[walk.size - 1]
@@ -45,7 +48,7 @@ fn fewest_steps_to(floor: Floor, goal: Cell) -> Int {
 
 test "each trap is listed once, with a shortest walk" (seed: u64) {
   floor = sketch(seed).floor
-  walks = find(routes.explore(floor, []))
+  walks = traps_on(floor)
   expect Set.of(walks.map(walk => walk[walk.size - 1])).size == walks.size
   for walk in walks {
     expect walk.size - 1 == fewest_steps_to(floor, walk[walk.size - 1])
@@ -62,7 +65,7 @@ test "a wide door is listed by a cell that traps, even if a nearer one doesn't" 
 
 test "a trap's walk comes from the nearest entrance" {
   floor = plan_file.parse("map\n*....>.\n####*\nend").floor
-  expect find(routes.explore(floor, [])).map(walk => walk.size - 1) == [2]
+  expect traps_on(floor).map(walk => walk.size - 1) == [2]
 }
 
 test "each gap in a wall is listed once, however wide, by its nearest cell" (is_gap: [Bool; 9]) {

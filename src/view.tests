@@ -143,6 +143,10 @@ fn notes_after(exhibition: Exhibition, walk: [Cell]) -> Set<Text> {
     }
   }
 
+  if not can_leave_from(exhibition.floor, walk[walk.size - 1]) {
+    notes.add("• Trapped: a one-way door")
+  }
+
   for idea in introduced { notes.add("✓ {idea}") }
   for idea in given_away {
     if not introduced.has(idea) { notes.add("! {idea} (given away)") }
@@ -241,7 +245,8 @@ test "Enter plays whichever problem she has moved to" {
   screen.press("p{each("j", "\x1b[B").repeat(selected)}\r\r")
   :unmet(need, walk) = screen.app.report.findings[selected] else panic("the sample has no traps")
   expect screen.app.mode is :walk and screen.app.walk == walk
-  expect visit.flags(screen.app.exhibition(), walk).has(visit.Flag { need, step: walk.size - 1 })
+  expect visit.flags(screen.app.report, walk)
+    .has(visit.Flag { trouble: :unmet(need), step: walk.size - 1 })
 }
 
 test "she can skip to the end of a demonstration, or take it over" {
@@ -543,8 +548,11 @@ test "whatever she types, the list foresees her visitor's flags, and no tag is l
   for choice in choices {
     screen.press(every_key[choice % every_key.size])
     exhibition = screen.app.exhibition()
-    for flag in visit.flags(exhibition, screen.app.walk) {
-      expect screen.app.report.findings.any(found => found is :unmet(need, _) and need == flag.need)
+    for flag in visit.flags(screen.app.report, screen.app.walk) {
+      expect screen.app.report.findings.any(found => match flag.trouble {
+        :unmet(need) => found is :unmet(listed, _) and listed == need
+        :trapped(listed) => found == :trap(listed)
+      })
     }
 
     for index, panel in exhibition.panels {

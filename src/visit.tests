@@ -22,8 +22,9 @@ fn standing_at(columns: [Int]) -> List<Cell> { columns.map(x => Cell { x, y: 1 }
 
 fn flagged(plan: Str, columns: [Int]) -> List<Text> {
   exhibition = plan_file.parse(plan)
-  flags(exhibition, standing_at(columns)).map(flag => {
-    "{exhibition.panels[flag.need.panel].mark} {flag.need.risk.name} at {flag.step}"
+  need_flags(exhibition, standing_at(columns)).sorted_by(flag => flag.step).map(flag => {
+    :unmet(need) = flag.trouble else panic("these flags are about needs")
+    "{exhibition.panels[need.panel].mark} {need.risk.name} at {flag.step}"
   })
 }
 

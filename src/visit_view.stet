@@ -3,7 +3,7 @@ import extra/term_ui as ui
 import extra/tui { Style }
 import ./app { App }
 import ./visit
-import ./wording { good, heading, muted, risk_name, risk_style }
+import ./wording { good, heading, muted, risk_name, risk_style, trapped, warning }
 
 pub fn caption(app: App) {
   in_range = app.exhibition().panels_in_range(app.position())
@@ -31,16 +31,17 @@ pub fn sidebar(app: App) {
 
 // The latest flag is at the top, and stands out while he's still where it was raised.
 fn flags(app: App) {
-  raised = visit.flags(app.exhibition(), app.walk)
+  raised = visit.flags(app.report, app.walk)
   ui.label("Flags", style: heading)
   if raised.is_empty() { ui.text("Nothing has gone wrong.", style: muted) }
   for flag in raised.reversed() {
-    style = Style { ..risk_style(flag.need.risk), reverse: flag.step == app.walk.size - 1 }
-    wording.item(
-      "•",
-      "{risk_name(flag.need.risk)}: {wording.need(app.exhibition(), flag.need)}",
-      style,
-    )
+    (text, style) = match flag.trouble {
+      :unmet(need) =>
+        ("{risk_name(need.risk)}: {wording.need(app.exhibition(), need)}", risk_style(need.risk))
+      :trapped(listed) => ("{trapped}: {wording.trap(app.exhibition(), listed)}", warning)
+    }
+
+    wording.item("•", text, Style { ..style, reverse: flag.step == app.walk.size - 1 })
   }
 }
 

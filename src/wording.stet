@@ -2,6 +2,7 @@
 import extra/term_ui as ui
 import extra/tui { Style }
 import ./exhibition { Exhibition, Panel }
+import ./floor { Cell }
 import ./story { Need, Risk }
 
 pub const heading = Style { bold: true }
@@ -19,6 +20,8 @@ pub table risk_name(risk: Risk) -> Str {
   :spoils  => "Spoiled"
 }
 
+pub const trapped = "Trapped"
+
 table risk_verb(risk: Risk) -> Str {
   :baffles => "assumes"
   :spoils  => "gives away"
@@ -27,6 +30,12 @@ table risk_verb(risk: Risk) -> Str {
 // As in "H gives away the ending".
 pub fn need(exhibition: Exhibition, unmet: Need) -> Text {
   "{exhibition.panels[unmet.panel].mark} {risk_verb(unmet.risk)} {unmet.idea}"
+}
+
+// Names the door that the walk ends in.
+pub fn trap(exhibition: Exhibition, walk: [Cell]) -> Text {
+  room = exhibition.rooms.last_on(exhibition.floor, walk) else return "a one-way door"
+  "a one-way door out of {room}"
 }
 
 pub fn panel_name(panel: Panel) -> Text {

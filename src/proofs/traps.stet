@@ -1,4 +1,5 @@
-// Why the flood from the ways out finds exactly the cells that a visitor can leave from.
+// Why the flood from the ways out finds exactly the cells that a visitor can leave from,
+// and what follows for a walk.
 part of traps
 
 proof fn trail_is_way_out(floor: Floor, trail: Trail) {
@@ -21,6 +22,19 @@ proof fn can_leave_through(floor: Floor, from: Cell, to: Cell) {
     if leads_out(floor, trail) and trail.cells[0] == to { has_way_out(floor, from) }
   } by {
     trail_is_way_out(floor, Trail { cells: [from] + trail.cells })
+  }
+}
+
+// A visitor who can leave now could have left at any earlier step.
+pub proof fn could_leave_earlier(floor: Floor, walk: [Cell], step: Int) {
+  require floor.is_legal(walk) and 0 <= step < walk.size
+  require has_way_out(floor, walk[walk.size - 1])
+  claim has_way_out(floor, walk[step])
+  decreases walk.size - step
+
+  if step + 1 < walk.size {
+    could_leave_earlier(floor, walk, step + 1)
+    can_leave_through(floor, walk[step], walk[step + 1])
   }
 }
 
