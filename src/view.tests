@@ -614,3 +614,138 @@ test "no room's name covers its walls" (letters: List<u8>, width: RoomWidth, pla
     Screen.new("room 1: {name}\nmap\n*#{".".repeat(west)}1{".".repeat(width - west - 1)}#=\nend")
   expect screen.text.contains("@ ██") and screen.text.contains("██EX")
 }
+
+const page_up = "\x1b[5~"
+const page_down = "\x1b[6~"
+
+// Returns the words in the window that t opens, or none of them if it's closed.
+fn Screen.window_words(self) -> List<Text> {
+  rows = @text.lines().filter(line => line.starts_with("│") and not line.contains("│ │"))
+  rows.flat_map(row => row.replace("│", " ").replace("┃", " ").words().map(word => Text(word)))
+}
+
+fn Screen.window_says(self, words: Str) -> Bool { @window_words().join(" ").contains(words) }
+
+fn Screen.offers_t(self) -> Bool { @text.contains("t read all") }
+
+fn numbered_words(count: Size) -> List<Text> { List.filled_by(count, at => "word{at + 1}") }
+
+fn two_panels_in_range() -> Text {
+  """
+    panel A faces south: Body
+      text {numbered_words(400).join(" ")}
+    panel B faces south: Verdict
+      text The butler did it.
+    map
+    ###AB####
+    *.......=
+    #########
+    end
+    """
+}
+
+test "t shows the whole of every panel in range, and he stays where he is" {
+  var screen = Screen.new(two_panels_in_range())
+  screen.press("lll")
+  expect screen.offers_t()
+  screen.press("t")
+  expect screen.window_says("A: Body word1 word2") and not screen.window_says("butler")
+  var seen = Set.of(screen.window_words())
+  for _ in 0..3 {
+    screen.press(page_down)
+    seen.extend(screen.window_words())
+  }
+
+  expect seen.keys().join(" ")
+    == "A: Body {numbered_words(400).join(" ")} B: Verdict The butler did it."
+  screen.press("l{each("\x1b", "t")}")
+  expect screen.text.contains("This visitor") and screen.app.walk.size == 4
+}
+
+test "the window scrolls both ways, and opens at the top each time" {
+  (down, up) = each(("j", "k"), ("\x1b[B", "\x1b[A"), (page_down, page_up))
+  var screen = Screen.new(two_panels_in_range())
+  screen.press("lllt")
+  top = screen.text
+  screen.press(down)
+  expect not screen.window_says("A: Body")
+  screen.press(up)
+  expect screen.text == top
+  screen.press("{down}tt")
+  expect screen.text == top
+}
+
+test "t shows a problem's explanation and its whole route" {
+  names: List<Text> = [
+    "Entrance Hall", "Early Settlers", "The Fishing Fleet", "Trade and Empire", "The Great Storm",
+    "Lifeboat Station", "Board of Inquiry", "Memorial Room",
+  ]
+  var plan = "panel A faces south\nrange 1\nassumes the wreck\n"
+  for at, name in names { plan.add("room {at + 1}: {name}\n") }
+  var screen =
+    Screen.new("{plan}map\n{"#".repeat(17)}A#\n*1+2+3+4+5+6+7+8..=\n{"#".repeat(19)}\nend")
+  screen.press("p")
+  expect screen.offers_t()
+  screen.press("t")
+  expect screen.window_says("He gets there in 17 steps. {names.join(" › ")}")
+}
+
+const three_clues = """
+  panel A faces south: Clues
+    introduces the murder weapon
+    introduces the missing will
+    introduces the second footman
+  map
+  #A#
+  *..
+  end
+  """
+
+test "t shows every tag of the panel at the cursor, and Enter doesn't pick it up meanwhile" {
+  var screen = Screen.new(three_clues)
+  screen.press("a\t")
+  expect screen.offers_t()
+  screen.press("t\r")
+  expect screen.window_says("introduces the murder weapon, the missing will, the second footman")
+  expect screen.app.cursor.carried is none
+}
+
+test "t shows the tags of a panel that can't hang here, and closing it doesn't put the panel back" {
+  var screen = Screen.new(three_clues)
+  screen.press("a\t\rjt")
+  expect screen.window_says("A: Clues A panel has to hang on a wall. introduces the murder weapon")
+  screen.press("\x1b")
+  expect screen.says("has to hang") and screen.app.cursor.carried is not none
+}
+
+test "a walk that's being played waits for the window to close" {
+  var screen = Screen.new(mystery)
+  screen.press("p\r")
+  screen.wait(1)
+  screen.press("t")
+  screen.wait(9)
+  expect screen.app.walk.size == 2
+  screen.press("t")
+  screen.wait(1)
+  expect screen.app.walk.size == 3
+}
+
+test "the list has the arrow keys again once the window has closed" {
+  var screen = Screen.new(mystery)
+  screen.press("pt\x1b[Bjt")
+  expect screen.app.selected == 0
+  screen.press("\x1b[B")
+  expect screen.app.selected == 1
+}
+
+test "t opens the window even if the list is empty" {
+  var screen = Screen.new(corridor)
+  screen.press("pt")
+  expect screen.window_says("The list is empty.")
+}
+
+test "the legend lists t" {
+  var screen = Screen.new(corridor)
+  screen.press("?")
+  expect screen.text.contains("│ t   ")
+}
