@@ -618,10 +618,17 @@ test "no room's name covers its walls" (letters: List<u8>, width: RoomWidth, pla
 const page_up = "\x1b[5~"
 const page_down = "\x1b[6~"
 
-// Returns the words in the window that t opens, or none of them if it's closed.
+// Returns the rows of the window that t opens, without its border, its scroll bar and its keys.
+fn Screen.window_lines(self) -> List<Text> {
+  @text.lines()
+    .filter(
+      line => line.starts_with("│ ") and line.count("│") == 2 and not line.contains("escape close")
+    )
+    .map(line => line.replace("│", "").replace("┃", ""))
+}
+
 fn Screen.window_words(self) -> List<Text> {
-  rows = @text.lines().filter(line => line.starts_with("│") and not line.contains("│ │"))
-  rows.flat_map(row => row.replace("│", " ").replace("┃", " ").words().map(word => Text(word)))
+  @window_lines().join(" ").words().map(word => Text(word))
 }
 
 fn Screen.window_says(self, words: Str) -> Bool { @window_words().join(" ").contains(words) }
@@ -748,4 +755,82 @@ test "the legend lists t" {
   var screen = Screen.new(corridor)
   screen.press("?")
   expect screen.text.contains("│ t   ")
+}
+
+// Opens the window, and returns all that she sees as she scrolls down it, without the spaces.
+fn Screen.read_through(edit self) -> Text {
+  @press("t")
+  var seen = @window_lines().join("")
+  loop {
+    before = copy @text
+    @press("j")
+    if @text == before { return without_spaces(seen) }
+    seen.add(@window_lines().last() else panic("the window is open"))
+  }
+}
+
+// Some of the words are wider than the screen, and some have wide letters or combining marks.
+fn any_words(edit dice: random.Rng, most: Size) -> Text {
+  letters: List<Text> = ["a", "W", "7", "-", ",", "字", "e\u{301}"]
+  words = List.filled_by(1 + dice.below(most), _ => {
+    size = if dice.below(20) == 0 { 90 } else { 1 + dice.below(9) }
+    List.filled_by(size, _ => letters[dice.below(letters.size)]).join("")
+  })
+
+  words.join([" ", "  ", "\t"][dice.below(3)])
+}
+
+fn without_spaces(text: Str) -> Text { text.words().list().join("") }
+
+// Up to three panels are in range of the entrance, and are written from east to west. Z never is.
+test "every letter of every panel in range can be read, in the file's order" {
+  set_time_limit(120s)
+  var dice = random.new(u64(each(0..12))), plan = "", expected = "", wall = ""
+  for mark in "CBA".first_bytes(1 + dice.below(3)).chars {
+    (title, text) = (any_words(edit dice, 20), any_words(edit dice, 150))
+    plan.add("panel {mark} faces south: {title}\nrange 5\ntext {text}\n")
+    expected.add("{mark}: {title} {text}")
+    wall.insert(0, "{mark}")
+  }
+
+  var screen =
+    Screen.new("{plan}panel Z faces north\ntext Unseen\nmap\n{wall}\n...\n*..\n###\n...\nZ\nend")
+  expect screen.offers_t() and screen.read_through() == without_spaces(expected)
+}
+
+test "every letter of a long route and of a long list of tags can be read" {
+  set_time_limit(120s)
+  var dice = random.new(u64(each(0..4))), plan = "", names = List<Text>(), ideas = List<Text>()
+  for number in 1..=8 {
+    names.push(any_words(edit dice, 30))
+    ideas.push("{number} {any_words(edit dice, 30)}")
+    plan.add("room {number}: {names[number - 1]}\nassumes {ideas[number - 1]}\n")
+  }
+
+  var screen = Screen.new("panel A faces west\nrange 1\n{plan}map\n*1+2+3+4+5+6+7+8A\nend")
+  screen.press("p")
+  expect screen.offers_t()
+  expect screen.read_through() == without_spaces(
+    "A assumes {ideas[0]}, which no panel introduces. He gets there in 15 steps. {names.join("›")}"
+  )
+  screen.press("ta")
+  expect screen.offers_t()
+  expect screen.read_through() == without_spaces("Panel A assumes {ideas.join(",")}")
+}
+
+test "whatever she was doing, nothing moves or is edited while the window is open" (
+  seed: u64,
+  before: [u8; 8],
+  during: [u8; 8],
+) {
+  set_time_limit(120s)
+  var screen = Screen { app: App.new(sketch(seed)), session: ui.Session.new((80, 24)) }
+  screen.press(before.map(choice => every_key[choice % every_key.size]).join(""))
+  (app, text) = (copy screen.app, copy screen.text)
+  screen.press("t{during.map(choice => every_key[choice % every_key.size]).join("")}\x1b[C\x1b[B")
+  screen.wait(2)
+  screen.press("t")
+  expect screen.app.walk == app.walk and screen.app.demonstration == app.demonstration
+  expect screen.app.exhibition() == app.exhibition() and screen.app.cursor == app.cursor
+  expect screen.text == text
 }
