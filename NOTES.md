@@ -18,6 +18,7 @@
 7. Rearranging and saving never lose anything that I wrote.
 8. An edit changes only the panel or door that I chose, and undo brings back the plan before it.
 9. The sidebar says that he's trapped exactly when he can't get to any exit or entrance from where he stands.
+10. Every word of a panel in range can be read at 80 by 24, and reading changes neither his walk nor the plan.
 
 ## Other rules
 - A visitor steps north, east, south or west, and may stop anywhere. He reads whatever is in range, whichever way he's heading, and forgets nothing.
@@ -36,5 +37,6 @@
 - If the file was changed elsewhere after it was opened, saving asks before it overwrites that. If it was removed, saving makes it again.
 - A save that the disk fails may still have replaced the file. So until another succeeds, the plan counts as unsaved even if she undoes everything.
 - If a `title` or a `range` is given twice, the later one counts. A `title` is always the exhibition's, even below a panel.
-- A panel's text is only shown while no other panel is in range, and only as much as fits in three lines.
+- The box below the plan shows what fits in four lines, and only the titles if several panels are in range. `t` is always on offer, and its window has the rest, including the tags of a carried panel that can't hang at the cursor.
+- The window fills the screen, and opens at the top. Until it's closed, no key but its own and Ctrl-C does anything.
 - A mistake in the plan stops the program with exit code 1, and names the line. A range can be at most a million.

@@ -13,6 +13,7 @@ The sample has seven problems, and four changes can mend them all. Press `p` and
 | `w` | **Walk.** The arrows or `hjkl` move the visitor. The sidebar shows what he knows, and flags what goes wrong. Backspace takes back a step, and `n` starts a new visitor at the next entrance. |
 | `p` | **Problems.** Each has a shortest walk that shows it, drawn on the plan, which Enter plays. Below them are the panels that are safe, because their introduction is unavoidable. |
 | `a` | **Arrange.** Tab jumps between panels and doors. Enter picks a panel up and hangs it again, and `r` turns it. On a door, Enter goes through one-way, the other way and two-way. `u` undoes. The list keeps up with every change. |
+| `t` | Opens a window with all that the box below the plan has to say: the whole of every panel in range, a problem's explanation and route, or every tag at the cursor. Up, Down, `j`, `k`, PgUp and PgDn scroll it, and Escape or `t` closes it. |
 | `s` | Saves the arrangement into the plan's file, and leaves your comments and layout alone. |
 | `?`, `q` | Shows the legend, and quits. |
 
@@ -77,6 +78,10 @@ These hold for every plan that loads.
 - Undo brings back the plan and the list from before the last edit, one edit at a time.
 - Nothing that you do changes a title, a text, a tag, a range, a room or any cell that isn't a door.
 
+**Reading**
+
+- While the window that `t` opens is up, the plan, the visitor and the cursor stay as they are, and a walk that's being played waits.
+
 **Saving**
 
 - A file is only written after `s`, or after `o` when you're asked about overwriting.
@@ -86,7 +91,7 @@ These hold for every plan that loads.
 
 - They start from the plan as it was read. That this is what your file meant is only tested.
 - They end at the program's state. Drawing it is only tested, and that includes the words above, the counts, and which row of the list is lit.
-- Of the keys, they cover Enter on a problem, `u`, the keys under Saving, and that no edit is made without Enter. They take the terminal library's word for which key was pressed. That `q` and `s` do anything at all, which keys each mode listens to, which edit Enter chooses, the cursor's movements, the timer that plays a walk and Ctrl-C are only tested.
+- Of the keys, they cover Enter on a problem, `u`, the keys under Saving, and that no edit is made without Enter. They take the terminal library's word for which key was pressed. That `q`, `s` and `t` do anything at all, which keys each mode listens to, which edit Enter chooses, the cursor's movements, the timer that plays a walk and Ctrl-C are only tested.
 - They don't say that the program never crashes or hangs. Indexes and sums that aren't proved safe are checked as it runs.
 
 ### Checked as it runs
@@ -99,7 +104,7 @@ Each save is checked to read back as the same exhibition before it's written.
 - That the file gets the checked text of the plan on the screen, and isn't overwritten unasked if it was changed elsewhere, even with a full or failing disk, a power cut or a second copy running.
 - That the walks are the shortest, and that nothing is listed twice. The findings are compared with a model that follows every possible visitor through small random plans.
 - The names of rooms along a walk and at a trap.
-- The screen. The sidebar and the list are compared with models too.
+- The screen. The sidebar and the list are compared with models too, and the window with generated texts, letter for letter.
 
 ## Speed
 
@@ -115,4 +120,4 @@ Every change checks the whole plan again, with one search of the building and at
 | proofs/ | Lemmas for the proof about traps |
 | plan_file, document | The plan's text, and saving it |
 | app, cursor | The state of the interface |
-| view, the other views, wording | The screen and its keys |
+| view, the other views, caption, wording | The screen and its keys |

@@ -18,6 +18,8 @@ pub type App {
   pub selected: Size = 0,
   pub cursor: Cursor,
   pub is_showing_help: Bool = false,
+  // Whether the window with the whole caption is open.
+  pub is_reading: Bool = false,
   // What the report was before each edit.
   history: List<Frozen<Report>> = [],
 }

@@ -1,8 +1,7 @@
 // Shows what's under the cursor while the writer arranges the plan.
-import extra/term_ui as ui
-import extra/tui { Style }
 import ./app { App }
-import ./exhibition { Idea, Panel }
+import ./caption { Caption, Fit, Passage }
+import ./exhibition { Panel, Refusal }
 import ./map_view { Highlight, Scene }
 import ./problems_view
 import ./wording { good, heading, muted, risk_style, warning }
@@ -17,32 +16,40 @@ pub fn scene(app: App) -> Scene {
   shown
 }
 
-pub fn caption(app: App) {
+pub fn caption(app: App) -> Caption {
   exhibition = app.exhibition()
-  ui.panel(if app.cursor.carried is none { "Arranging" } else { "Carrying" }, height: :fill, () => {
-    if app.cursor.panel(exhibition) is some(panel) {
-      ui.label(wording.panel_name(panel), style: heading)
-      if app.refusal() is some(refusal) {
-        ui.text(refusal.reason, style: warning)
-      } else {
-        tags(panel)
-      }
-    } else if exhibition.floor.tile(app.cursor.cell) is :one_way(arrow) {
-      ui.text("A one-way door, which leads {arrow.name}.")
-    } else if exhibition.floor.is_door(app.cursor.cell) {
-      ui.text("A two-way door.")
-    } else {
-      ui.text("Put the cursor on a panel or a door.", style: muted)
+  passages: List<Passage> = if app.cursor.panel(exhibition) is some(panel) {
+    describe(panel, app.refusal())
+  } else if exhibition.floor.tile(app.cursor.cell) is :one_way(arrow) {
+    [Passage { text: "A one-way door, which leads {arrow.name}." }]
+  } else if exhibition.floor.is_door(app.cursor.cell) {
+    [Passage { text: "A two-way door." }]
+  } else {
+    [Passage { text: "Put the cursor on a panel or a door.", style: muted }]
+  }
+
+  Caption { title: if app.cursor.carried is none { "Arranging" } else { "Carrying" }, passages }
+}
+
+// In the box, a refusal takes the place of the tags.
+fn describe(panel: Panel, refusal: Refusal?) -> List<Passage> {
+  var passages: List<Passage> = [
+    Passage { text: wording.panel_name(panel), style: heading, in_box: :one_row },
+  ]
+  if refusal is some(refused) {
+    passages.push(Passage { text: refused.reason, style: warning })
+  }
+
+  in_box = if refusal is none { Fit.wrapped } else { Fit.left_out }
+  for (verb, ideas, style) in [
+    ("introduces", panel.introduces, good),
+    ("assumes", panel.assumes, risk_style(:baffles)),
+    ("gives away", panel.gives_away, risk_style(:spoils)),
+  ] {
+    if not ideas.is_empty() {
+      passages.push(Passage { text: "{verb} {ideas.join(", ")}", style, in_box })
     }
-  })
-}
+  }
 
-fn tags(panel: Panel) {
-  tag_line("introduces", panel.introduces, good)
-  tag_line("assumes", panel.assumes, risk_style(:baffles))
-  tag_line("gives away", panel.gives_away, risk_style(:spoils))
-}
-
-fn tag_line(verb: Str, ideas: [Idea], style: Style) {
-  if not ideas.is_empty() { ui.text("{verb} {ideas.join(", ")}", style: style) }
+  passages
 }

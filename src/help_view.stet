@@ -15,6 +15,7 @@ const keys: List<(Text, Text)> = [
   ("w", "walk, and see what this visitor knows"),
   ("p", "list the problems; Enter plays one's walk"),
   ("a", "arrange; Enter picks up a panel or changes a door"),
+  ("t", "read all that the box below the plan has to say"),
   ("PgUp, PgDn", "scroll the sidebar"),
   ("s, q", "save the arrangement, and quit"),
 ]

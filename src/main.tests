@@ -90,12 +90,24 @@ test "quitting with unsaved edits asks first" with scenarios {
   })
 }
 
-test "Ctrl-C asks even over the help, but not twice" with scenarios {
+test "Ctrl-C asks even over the help or the window, but not twice" with scenarios {
+  opening_key = each("?", "t")
   scenarios.run(main, autostart: false, () => {
     story = open_and_edit()
-    press(story, "?\x03", "aren't saved")
+    press(story, "{opening_key}\x03", "aren't saved")
     story.type_text("\x03")
     expect story.wait_for_exit(1s) == 130 and read_file("show.plan") == sample
+  })
+}
+
+test "the bottom line has room for t beside s and q, which wait while the window is open"
+    with scenarios {
+  scenarios.run(main, autostart: false, () => {
+    story = open_and_edit()
+    press(story, "p\r", "rewind  enter skip to the end  t read all  ? help  s save  q quit")
+    press(story, "tsq", "escape close")
+    press(story, "t", "s save  q quit")
+    expect read_file("show.plan") == sample
   })
 }
 

@@ -2,6 +2,7 @@
 import extra/term_ui as ui
 import extra/tui { Style }
 import ./app { App }
+import ./caption { Caption, Passage }
 import ./exhibition { Exhibition, Idea, Panel }
 import ./map_view { Highlight, Scene }
 import ./report { Finding }
@@ -32,14 +33,15 @@ fn introducers(exhibition: Exhibition, idea: Idea) -> List<Panel> {
   exhibition.panels.filter(panel => panel.introduces.has(idea))
 }
 
-pub fn caption(app: App) {
-  finding = app.selected_finding() else return
-  ui.panel(label(finding).0, height: :fill, () => {
-    ui.text(explanation(app.exhibition(), finding))
-    if finding.walk() is some(walk) {
-      ui.text(app.exhibition().rooms.along(walk).join(" › "), style: wording.heading)
-    }
-  })
+pub fn caption(app: App) -> Caption? {
+  finding = try app.selected_finding()
+  var passages: List<Passage> = [Passage { text: explanation(app.exhibition(), finding) }]
+  if finding.walk() is some(walk) {
+    route = app.exhibition().rooms.along(walk).join(" › ")
+    passages.push(Passage { text: route, style: wording.heading })
+  }
+
+  Caption { title: label(finding).0, passages }
 }
 
 pub fn sidebar(edit app: App) {

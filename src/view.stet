@@ -3,6 +3,7 @@ import extra/term_ui as ui
 import extra/tui { Key, Style }
 import ./app { App, Mode }
 import ./arrange_view
+import ./caption { Caption, Passage }
 import ./floor { Direction }
 import ./help_view
 import ./map_view { Scene }
@@ -13,6 +14,7 @@ import ./wording
 const sidebar_columns = 33
 const caption_rows = 6
 const demonstration_pace = 120ms
+const empty_list = Caption { title: "Problems", passages: [Passage { text: "The list is empty." }] }
 
 table direction_keys(direction: Direction) -> (Key, Key) {
   :north => (:up, :char('k'))
@@ -23,31 +25,50 @@ table direction_keys(direction: Direction) -> (Key, Key) {
 
 // This runs again after every key or timer, so it changes the state only inside a handler.
 pub fn show(edit app: App) {
+  // While she reads, nothing moves or is edited, and a walk that's being played waits.
+  claim if old app.is_reading {
+    identical(app.report, old app.report)
+      and app.walk == old app.walk
+      and app.demonstration == old app.demonstration
+      and app.cursor == old app.cursor
+      and app.mode == old app.mode
+  }
+
   title_bar(app)
 
   // A mode's keys come before its sidebar, which would otherwise scroll at an arrow key.
+  if not app.is_reading { mode_keys(edit app) }
+
+  ui.row(height: :fill, gap: 1, () => {
+    ui.column(width: :fill, () => {
+      ui.canvas((edit frame) => map_view.draw(edit frame, app.exhibition(), scene(app)))
+      ui.column(height: :fixed(caption_rows), () => {
+        if caption(app) is some(shown) { shown.show_box() }
+      })
+    })
+
+    ui.column(width: :fixed(sidebar_columns), () => sidebar(edit app))
+  })
+
+  if ui.is_pressed(:char('t'), help: "read all") { app.is_reading = true }
+  if ui.is_pressed(:char('?'), help: "help") { app.is_showing_help = true }
+  ui.key_help()
+  if app.is_showing_help { app.is_showing_help = help_view.show() }
+  if app.is_reading {
+    app.is_reading = (caption(app) else empty_list).show_window()
+  }
+}
+
+fn mode_keys(edit app: App) {
   match app.mode {
     :walk => walking_keys(edit app)
     :problems => problem_keys(edit app)
     :arrange => arranging_keys(edit app)
   }
 
-  ui.row(height: :fill, gap: 1, () => {
-    ui.column(width: :fill, () => {
-      ui.canvas((edit frame) => map_view.draw(edit frame, app.exhibition(), scene(app)))
-      ui.column(height: :fixed(caption_rows), () => caption(app))
-    })
-
-    ui.column(width: :fixed(sidebar_columns), () => sidebar(edit app))
-  })
-
   for mode in Mode.all {
     if ui.is_pressed(:char(mode_key(mode))) { app.switch_to(mode) }
   }
-
-  if ui.is_pressed(:char('?'), help: "help") { app.is_showing_help = true }
-  ui.key_help()
-  if app.is_showing_help { app.is_showing_help = help_view.show() }
 }
 
 table mode_key(mode: Mode) -> Char {
@@ -81,7 +102,8 @@ fn scene(app: App) -> Scene {
   }
 }
 
-fn caption(app: App) {
+// There's no box while the list has no row to explain.
+fn caption(app: App) -> Caption? {
   match app.mode {
     :walk => visit_view.caption(app)
     :problems => problems_view.caption(app)
@@ -109,7 +131,10 @@ fn pressed_direction() -> Direction? {
 fn walking_keys(edit app: App) {
   if pressed_direction() is some(direction) { app.step(direction) }
   if ui.is_pressed(:backspace, help: "rewind") { app.rewind() }
-  if ui.is_pressed(:char('n'), help: "new visitor") { app.new_visitor() }
+
+  // While a walk is played, the bottom line has no room for this key at 80 columns.
+  hint = if app.demonstration is none { "new visitor" } else { "" }
+  if ui.is_pressed(:char('n'), help: hint) { app.new_visitor() }
   if app.demonstration is not none {
     if ui.every("demonstration", demonstration_pace) { app.continue_demonstration() }
     if ui.is_pressed(:enter, help: "skip to the end") { app.skip_to_end() }

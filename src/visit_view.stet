@@ -2,23 +2,29 @@
 import extra/term_ui as ui
 import extra/tui { Style }
 import ./app { App }
+import ./caption { Caption, Passage }
 import ./visit
 import ./wording { good, heading, muted, risk_name, risk_style, trapped, warning }
 
-pub fn caption(app: App) {
+pub fn caption(app: App) -> Caption {
   in_range = app.exhibition().panels_in_range(app.position())
-  ui.panel("Reading", height: :fill, () => {
-    if in_range.is_empty() {
-      ui.text("No panel is in range. Use the arrow keys to walk into a shaded area.", style: muted)
-    }
+  if in_range.is_empty() {
+    hint = "No panel is in range. Use the arrow keys to walk into a shaded area."
+    return Caption { title: "Reading", passages: [Passage { text: hint, style: muted }] }
+  }
 
-    for panel in in_range {
-      ui.label(wording.panel_name(panel), style: heading)
+  var passages = List<Passage>()
+  for panel in in_range {
+    passages.push(Passage { text: wording.panel_name(panel), style: heading, in_box: :one_row })
 
-      // There's only room for one panel's text.
-      if in_range.size == 1 { ui.text(panel.text) }
-    }
-  })
+    // The box only has room for one panel's text.
+    passages.push(Passage {
+      text: panel.text,
+      in_box: if in_range.size == 1 { :wrapped } else { :left_out },
+    })
+  }
+
+  Caption { title: "Reading", passages }
 }
 
 pub fn sidebar(app: App) {
