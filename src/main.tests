@@ -50,6 +50,10 @@ test "it says why it can't start" with scenarios {
     expect run_command("show.plan")
       == CommandResult { exit_code: 1, stderr: "story: show.plan: there's no map\n" }
 
+    write_file("show.plan", "panel A faces south\n  range 6\n  range 1\nmap\nA\n*\nend\n")
+    expect run_command("show.plan")
+      == CommandResult { exit_code: 1, stderr: "story: show.plan:3: panel A already has a range\n" }
+
     write_file("show.plan", sample)
     piped = run_command("show.plan")
     expect piped.exit_code == 1 and piped.stderr.contains("can't use the terminal")

@@ -84,6 +84,30 @@ test "a mistake in a panel is reported with its line" {
   expect complaint("{two_panels}panel A faces south\n{lines}") == expected
 }
 
+const manor_map = "map\n###A#####\n*.......=\n#########\nend\npanel A faces south: Body"
+const misplaced_title = "the exhibition's title belongs above the first panel"
+
+test "a panel's second range is refused, even if the two agree" {
+  expect complaint("title Murder at the Manor\n{manor_map}\n  range 6\n  range {each(1, 6)}")
+    == "9: panel A already has a range"
+}
+
+test "a title below a panel is refused, even if it's the only one" {
+  first_line = each("title Murder at the Manor", "")
+  expect complaint("{first_line}\n{manor_map}\ntitle A body is found") == "8: {misplaced_title}"
+}
+
+test "a second title, or a second range for all the panels, is refused" {
+  expect complaint("{each("title One", "title")}\ntitle Two\n{manor_map}")
+    == "2: the exhibition already has a title"
+  expect complaint("range {each(2, 3)}\nrange 2\n{manor_map}")
+    == "2: there's already a range for all the panels"
+}
+
+test "a panel's own range doesn't repeat the one for all the panels" {
+  expect parse("range 2\n{manor_map}\n  range 6").panels[0].mount.range == 6
+}
+
 test "a tag needs a panel, and a panel hangs in one place" {
   expect complaint("assumes x") == "1: this line belongs below a 'panel' line"
   expect complaint("panel A faces south\nmap\nA\n*A\nend") == "4: 'A' is on the map twice"
