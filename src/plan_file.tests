@@ -108,6 +108,56 @@ test "a panel's own range doesn't repeat the one for all the panels" {
   expect parse("range 2\n{manor_map}\n  range 6").panels[0].mount.range == 6
 }
 
+type Statement = title | range | panel | text | tag | room | comment
+
+// Each line has its own number for a value. Panel Z comes last, and takes the range for all panels.
+test "no line replaces another: a plan has all that she wrote, or is refused at the first repeat" (
+  statements: [Statement; 7],
+) {
+  var source = "", wall = "", floor = "", owner: Size? = none, first_mistake: Size? = none
+  var written = List<(Statement, Size?, Size)>()
+  for at, statement in statements {
+    (number, mark) = (at + 11, "ABCDEFG"[at..at + 1])
+    if statement is :panel { owner = wall.size }
+    is_repeat =
+      statement is :title | :range and written.any(line => line.0 == statement and line.1 == owner)
+    is_misplaced = if owner is none { statement is :text | :tag } else { statement is :title }
+    if first_mistake is none and (is_repeat or is_misplaced) { first_mistake = at + 1 }
+    written.push((statement, owner, number))
+    if statement is :panel { wall.add(mark) }
+    if statement is :room { floor.add(mark) }
+    source.add(match statement {
+      :title => "title {number}\n"
+      :range => "range {number}\n"
+      :panel => "panel {mark} faces south: {number}\n"
+      :text => "text {number}\n"
+      :tag => "assumes {number}\n"
+      :room => "room {mark}: {number}\n"
+      :comment => "// range {number}\n"
+    })
+  }
+
+  source.add("panel Z faces south\nmap\n{wall}Z\n*.......{floor}\nend")
+  if first_mistake is some(line) {
+    expect complaint(source).starts_with("{line}: ")
+    return
+  }
+
+  plan = parse(source)
+  for (statement, index, number) in written {
+    panel = plan.panels[index else wall.size]
+    expect match statement {
+      :title => plan.title == "{number}"
+      :range => panel.mount.range == number
+      :panel => panel.title == "{number}"
+      :text => panel.text.contains("{number}")
+      :tag => panel.assumes.has("{number}")
+      :room => plan.rooms.named.any(room => room.name == "{number}")
+      :comment => true
+    }
+  }
+}
+
 test "a tag needs a panel, and a panel hangs in one place" {
   expect complaint("assumes x") == "1: this line belongs below a 'panel' line"
   expect complaint("panel A faces south\nmap\nA\n*A\nend") == "4: 'A' is on the map twice"
