@@ -36,7 +36,6 @@
 - Nothing is saved until she asks. Quitting or Ctrl-C asks about unsaved edits, but a second Ctrl-C, a signal or a closed terminal drops them.
 - If the file was changed elsewhere after it was opened, saving asks before it overwrites that. If it was removed, saving makes it again.
 - A save that the disk fails may still have replaced the file. So until another succeeds, the plan counts as unsaved even if she undoes everything.
-- If a `title` or a `range` is given twice, the later one counts. A `title` is always the exhibition's, even below a panel.
 - The box below the plan shows what fits in four lines, and only the titles if several panels are in range. `t` is always on offer, and its window has the rest, including the tags of a carried panel that can't hang at the cursor.
 - The window fills the screen, and opens at the top. Until it's closed, no key but its own and Ctrl-C does anything.
 - A mistake in the plan stops the program with exit code 1, and names the line. A range can be at most a million.

@@ -48,6 +48,7 @@ The list also has one-way doors that trap a visitor, and panels that nobody can 
 - Any other character is the mark of a panel, which hangs on the wall there, or of a room, whose name goes there. Naming rooms is optional.
 - A panel can have any number of `introduces`, `assumes`, `gives away` and `text` lines. Each tag names one idea, in any case.
 - A visitor reads a panel whenever he's in front of it and within `range` cells, with no wall or outside between them. A `range` above the first panel is for all of them, and is 3 if you leave it out.
+- A plan has at most one `title`, which goes above the first panel. It has at most one `range` there, and one for each panel. Any other is refused as a mistake, even if it agrees.
 
 ## What's proved
 

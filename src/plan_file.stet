@@ -43,8 +43,8 @@ type RoomEntry { line: Size, mark: Char, name: Text }
 // What has been read so far.
 type Reader {
   line: Size = 0,
-  title: Text = "",
-  range: ReadingRange = default_range,
+  title: Text? = none,
+  range: ReadingRange? = none,
   map_line: Size? = none,
   is_in_map: Bool = false,
   rows: List<List<Char>> = [],
@@ -101,7 +101,7 @@ fn Reader.read_statement(edit self, line: Str) {
   (keyword, rest) = first_word(line)
   if keyword.is_empty() or keyword.starts_with("//") { return }
   match keyword {
-    "title" => @title = rest
+    "title" => @read_title(rest)
     "map" => @start_map(rest)
     "room" => @read_room(rest)
     "panel" => @start_panel(rest)
@@ -122,6 +122,15 @@ fn Reader.read_statement(edit self, line: Str) {
     }
     else => fail @error("a line can't begin with '{keyword}'")
   }
+}
+
+fn Reader.read_title(edit self, title: Str) {
+  if not @panels.is_empty() {
+    fail @error("the exhibition's title belongs above the first panel")
+  }
+
+  if @title is not none { fail @error("the exhibition already has a title") }
+  @title = title
 }
 
 fn Reader.start_map(edit self, rest: Str) {
@@ -173,7 +182,14 @@ fn Reader.last_panel(self) -> edit PanelEntry fails PlanError {
 fn Reader.read_range(edit self, digits: Str) {
   complaint = @error("a range is a whole number of cells, from 1 to a million")
   range = ReadingRange.of(digits.to_int() else fail complaint) else fail complaint
-  if @panels.is_empty() { @range = range } else { @last_panel().range = range }
+  if @panels.is_empty() {
+    if @range is not none { fail @error("there's already a range for all the panels") }
+    @range = range
+  } else {
+    panel = @last_panel()
+    if panel.range is not none { fail @error("panel {panel.mark} already has a range") }
+    @last_panel().range = range
+  }
 }
 
 // Reads an idea that the last panel is about to be tagged with.
@@ -203,13 +219,13 @@ fn Reader.finish(self) -> Exhibition {
     fail PlanError { line: map_line, message: "this map has no entrance, which is drawn as *" }
   }
 
-  panels = @panels.map(entry => entry.hang(floor, marked, @range))
+  panels = @panels.map(entry => entry.hang(floor, marked, @range else default_range))
   prove panels.size == @panels.size
   prove every at in 0..panels.size { marked.get(@panels[at].mark) == panels[at].mount.cell }
   prove every at in 0..panels.size { floor.tile(panels[at].mount.cell) is :wall }
 
   rooms = Rooms.new(floor, @rooms.map(entry => entry.place(marked)))
-  Exhibition { title: @title, floor, rooms, panels }
+  Exhibition { title: @title else "", floor, rooms, panels }
 }
 
 // Also returns the cell that each mark was found in.
