@@ -10,7 +10,7 @@ import ./visit
 
 const backspace = "\x7f"
 
-type Screen { app: App, session: ui.Session, text: Text = "" }
+type Screen { app: App, session: ui.Session, text: Text = "", runs: List<List<tui.Run>> = [] }
 
 fn Screen.new(plan: Str, size: (Int, Int) = (80, 24)) -> Screen {
   var screen = Screen { app: App.new(plan_file.parse(plan)), session: ui.Session.new(size) }
@@ -21,7 +21,7 @@ fn Screen.new(plan: Str, size: (Int, Int) = (80, 24)) -> Screen {
 fn Screen.press(edit self, keys: Str) {
   @session.send_keys(keys, uses_alt: false)
   frame = @session.render((edit provider) => with ui.View = edit provider { show(edit @app) })
-  @text = frame.text()
+  (@text, @runs) = (frame.text(), frame.runs())
 }
 
 // Whether a box on the screen has these words in it, however they're wrapped.
@@ -302,6 +302,40 @@ test "rooms are named on the plan and along a problem's walk" {
   expect screen.text.contains("@ Entra…::· Shop· ░░◄A")
   screen.press("p")
   expect screen.says("Entrance hall › Shop")
+}
+
+fn gallery(range: Int) -> Screen {
+  Screen.new(
+    "room 1: Gallery\npanel A faces south\nrange {range}\nassumes x\nmap\n#########A#\n*...1.....=\n###########\nend"
+  )
+}
+
+// Returns the parts of the rooms' names that have this color.
+fn Screen.names_in(self, color: tui.Color) -> Text {
+  @runs.join([])
+    .filter(run => run.style.italic and run.style.color == color)
+    .map(run => run.text)
+    .join("")
+}
+
+test "a room's name gives way to his footprints, and comes back when they're gone" {
+  var screen = gallery(range: 2)
+  expect screen.text.contains("Gallery")
+  screen.press("l".repeat(9))
+  expect screen.text.contains("IN• • • • • • • •░@ EX")
+  screen.press("n")
+  expect screen.text.contains("Gallery")
+}
+
+test "a room's name gives way to a problem's walk" {
+  var screen = gallery(range: 2)
+  screen.press(each("p", "pa"))
+  expect screen.text.contains("IN• • • • • • • @ ")
+}
+
+test "the part of a name that covers the shading has its color" {
+  var screen = gallery(range: 6)
+  expect screen.names_in(:usual) == "Gall" and screen.names_in(:blue) == "ery"
 }
 
 test "a trap and a panel that's shut away both stop the plan from looking finished" {
