@@ -38,4 +38,5 @@
 - A save that the disk fails may still have replaced the file. So until another succeeds, the plan counts as unsaved even if she undoes everything.
 - The box below the plan shows what fits in four lines, and only the titles if several panels are in range. `t` is always on offer, and its window has the rest, including the tags of a carried panel that can't hang at the cursor.
 - The window fills the screen, and opens at the top. Until it's closed, no key but its own and Ctrl-C does anything.
+- Every floor cell that he has left shows its footprint, so a room's name is left out while the walk on the plan touches it. The part of a name that covers shading takes its color, and is underlined.
 - A mistake in the plan stops the program with exit code 1, and names the line. A range can be at most a million.

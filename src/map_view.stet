@@ -1,5 +1,6 @@
 // Draws the floor plan. A cell is two columns wide, which makes it about square.
-import extra/tui { Color, Frame, Style }
+import unicode
+import extra/tui { Color, Frame, Run, Style }
 import ./exhibition { Exhibition, Panel }
 import ./floor { Cell, Direction, Floor, Tile }
 import ./rooms { Room }
@@ -103,9 +104,8 @@ pub fn draw(edit frame: Frame, exhibition: Exhibition, scene: Scene) {
 
   for cell in viewport.cells() {
     tile = floor.tile(cell)
-    shade = shaded.first_where(highlight => exhibition.can_read(highlight.panel, cell))
-    (text, style) = if tile is :floor and shade is some(highlight) {
-      ("░░", Style { color: highlight.color })
+    (text, style) = if tile is :floor and shade_at(exhibition, shaded, cell) is some(color) {
+      ("░░", Style { color })
     } else {
       look(tile)
     }
@@ -118,7 +118,15 @@ pub fn draw(edit frame: Frame, exhibition: Exhibition, scene: Scene) {
     if floor.tile(cell) is :floor { viewport.put(edit frame, cell, "•", trail_style) }
   }
 
-  for room in exhibition.rooms.named { draw_name(edit frame, viewport, floor, room) }
+  // A name is left out while it would hide any of his walk.
+  walked = Set.of(scene.walk)
+  for room in exhibition.rooms.named {
+    name = Name.of(floor, room)
+    if not name.cells.any(cell => walked.has(cell)) {
+      name.draw(edit frame, viewport, exhibition, shaded)
+    }
+  }
+
   for panel in exhibition.panels { draw_panel(edit frame, viewport, panel, :cyan) }
   for highlight in scene.highlights.reversed() {
     draw_panel(edit frame, viewport, highlight.panel, highlight.color)
@@ -126,6 +134,10 @@ pub fn draw(edit frame: Frame, exhibition: Exhibition, scene: Scene) {
 
   if scene.walk.last() is some(position) { viewport.put(edit frame, position, "@ ", visitor_style) }
   if scene.has_cursor { draw_cursor(edit frame, viewport, floor, scene) }
+}
+
+fn shade_at(exhibition: Exhibition, shaded: [Highlight], cell: Cell) -> Color? {
+  shaded.first_where(highlight => exhibition.can_read(highlight.panel, cell))?.color
 }
 
 // The terminal's own cursor goes there too, which shows even without colors.
@@ -136,16 +148,51 @@ fn draw_cursor(edit frame: Frame, viewport: Viewport, floor: Floor, scene: Scene
   viewport.put(edit frame, scene.focus, text, cursor_style)
 }
 
+// A room's name as it goes on the plan, and the cells that it covers, from west to east.
+type Name { text: Text, cells: List<Cell> }
+
 // Centers the name on its label, and shortens it if it would cover a wall or a door.
-fn draw_name(edit frame: Frame, viewport: Viewport, floor: Floor, room: Room) {
+fn Name.of(floor: Floor, room: Room) -> Name {
   var west = room.label, east = room.label
   while floor.tile(west.next(:west)) is :floor { west = west.next(:west) }
   while floor.tile(east.next(:east)) is :floor { east = east.next(:east) }
 
-  name = tui.truncate(room.name, (east.x - west.x + 1) * cell_columns)
-  cells = tui.display_width(name).ceil_div(cell_columns)
-  x = (room.label.x - cells / 2).clamp(west.x, east.x + 1 - cells)
-  viewport.put(edit frame, Cell { ..room.label, x }, name, room_style)
+  text = tui.truncate(room.name, (east.x - west.x + 1) * cell_columns)
+  count = tui.display_width(text).ceil_div(cell_columns)
+  x = (room.label.x - count / 2).clamp(west.x, east.x + 1 - count)
+  Name { text, cells: List.filled_by(count, at => Cell { ..room.label, x: x + at }) }
+}
+
+// Each letter takes the color of any shading that it covers. It's underlined too, since the panel
+// at the cursor is shaded in the usual color.
+fn Name.draw(
+  self,
+  edit frame: Frame,
+  viewport: Viewport,
+  exhibition: Exhibition,
+  shaded: [Highlight],
+) {
+  (column, row) = viewport.position(@cells.first() else return)
+
+  // Working out the shading of every name in a large plan would slow each key down.
+  if not (0 <= row < frame.rows and -@cells.size * cell_columns < column < frame.columns) { return }
+
+  var runs = List<Run>(), written = ""
+  for letter in unicode.graphemes(@text) {
+    first = tui.display_width(written) / cell_columns
+    written.add(letter)
+    covered = @cells[first..tui.display_width(written).ceil_div(cell_columns)]
+    shade = covered.filter_map(cell => shade_at(exhibition, shaded, cell)).first()
+    style = if shade is some(color) {
+      Style { ..room_style, color, underline: true }
+    } else {
+      room_style
+    }
+
+    runs.push(Run { text: letter, style })
+  }
+
+  frame.put_row(column, row, runs)
 }
 
 fn draw_panel(edit frame: Frame, viewport: Viewport, panel: Panel, color: Color) {

@@ -304,9 +304,9 @@ test "rooms are named on the plan and along a problem's walk" {
   expect screen.says("Entrance hall › Shop")
 }
 
-fn gallery(range: Int) -> Screen {
+fn gallery(range: Int, tag: Str = "") -> Screen {
   Screen.new(
-    "room 1: Gallery\npanel A faces south\nrange {range}\nassumes x\nmap\n#########A#\n*...1.....=\n###########\nend"
+    "room 1: Gallery\npanel A faces south\nrange {range}\n{tag}\nmap\n#########A#\n*...1.....=\n###########\nend"
   )
 }
 
@@ -328,7 +328,7 @@ test "a room's name gives way to his footprints, and comes back when they're gon
 }
 
 test "a room's name gives way to a problem's walk" {
-  var screen = gallery(range: 2)
+  var screen = gallery(range: 2, tag: "assumes x")
   screen.press(each("p", "pa"))
   expect screen.text.contains("IN• • • • • • • @ ")
 }
@@ -336,6 +336,10 @@ test "a room's name gives way to a problem's walk" {
 test "the part of a name that covers the shading has its color" {
   var screen = gallery(range: 6)
   expect screen.names_in(:usual) == "Gall" and screen.names_in(:blue) == "ery"
+
+  // The shading of the panel at the cursor has no color to give.
+  screen.press("a{"l".repeat(9)}k")
+  expect screen.runs.join([]).filter(run => run.style.underline).map(run => run.text) == ["ery"]
 }
 
 test "a trap and a panel that's shut away both stop the plan from looking finished" {
