@@ -1,12 +1,7 @@
 # Notes
 
 ## Open questions about the spec
-- **What does a panel spoil by giving an idea away?** We take the panel that introduces an idea to be where the writer means it to be found out. So a panel spoils the idea if it gives it away before the visitor has read an introduction.
-- **Does a give-away teach?** We say that it does. A visitor who has had an idea spoiled knows it, so a panel that assumes it doesn't baffle him. It never counts as an introduction, though.
-- **Unavoidable on the way to what?** A visitor can stop anywhere, so we judge it for each panel that assumes the idea or gives it away: no walk from an entrance gets within range of that panel without first getting within range of an introduction. Several panels that introduce one idea can cover the routes between them.
-- **Which panel is read first, if one step brings two into range?** It could be either, so neither prepares him for the other. That can report too much, but never too little.
-- **Can he see across the outside?** We say that he can't: a space on the map blocks the view as a wall does. So a give-away that's in range across a courtyard or a stairwell isn't reported. The alternative is that only walls block it.
-- **Can he come back in by an exit?** No walk starts at one, but we treat it as an open cell. So if floor is drawn on both sides, as for a forecourt, he can cross it either way. The alternative is that a walk ends there.
+None.
 
 ## Rules that always hold
 1. A visitor learns an idea only by coming within reading range of a panel's front, and never from behind it or through a wall.
@@ -21,6 +16,12 @@
 10. Every word of a panel in range can be read at 80 by 24, and reading changes neither his walk nor the plan.
 
 ## Other rules
+- A panel spoils an idea if it gives it away before the visitor has read an introduction, which is where the writer means it to be found out.
+- A give-away teaches. A visitor who has had an idea spoiled knows it, so a panel that assumes it doesn't baffle him. It never counts as an introduction, though.
+- "Unavoidable" is judged for each panel that assumes the idea or gives it away: no walk from an entrance gets within range of that panel without first getting within range of an introduction. Several panels that introduce one idea can cover the routes between them.
+- Panels that one step brings into range don't prepare him for each other, since he could read either first.
+- The outside blocks the view as a wall does. So a give-away that's in range across a courtyard or a stairwell isn't reported.
+- No walk starts at an exit, but one can be crossed either way if it has floor on both sides, as for a forecourt.
 - A visitor steps north, east, south or west, and may stop anywhere. He reads whatever is in range, whichever way he's heading, and forgets nothing.
 - Range and sight are measured from the middle of a panel's face to the middle of his cell. Doors don't block the view, even one-way ones, so a panel can be glimpsed from the next room.
 - A one-way door is entered and left only along its arrow. A door that's several cells wide changes as one.
