@@ -98,4 +98,13 @@ fn main() {
     Turn { keys: "s", expected: "Saved." },
     Turn { keys: "p\r\r", expected: "This visitor" },
   ])
+
+  // He's shut into the whole of it, next to a panel of 100,000 words.
+  shut_in = huge_plan().replace("\n*.", "\n*>")
+  play(shut_in.replace("assumes 0\n", "text {"word ".repeat(100_000)}Finis\n"), [
+    Turn { keys: "ll", expected: "Trapped: a one-way door" },
+    Turn { keys: "t", expected: "escape close" },
+    Turn { keys: "\x1b[F", expected: "word Finis" },
+    Turn { keys: "t{"l".repeat(197)}", expected: "✓ 1" },
+  ])
 }
