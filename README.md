@@ -105,7 +105,8 @@ Each save is checked to read back as the same exhibition before it's written.
 - That the file gets the checked text of the plan on the screen, and isn't overwritten unasked if it was changed elsewhere, even with a full or failing disk, a power cut or a second copy running.
 - That the walks are the shortest, and that nothing is listed twice. The findings are compared with a model that follows every possible visitor through small random plans.
 - The names of rooms along a walk and at a trap.
-- The screen. The sidebar and the list are compared with models too, and the window with generated texts, letter for letter.
+- That a visitor's flags come latest first, and that none comes twice.
+- The screen. The sidebar and the list are compared with models too, and the window with generated texts, letter for letter. The footprints, and the tint of rooms' names, are read back from random plans.
 
 ## Speed
 

@@ -623,7 +623,7 @@ test "through any steps and edits, he's flagged once just while he can't get out
 test "every mode can be drawn on a screen of any size" (columns: u8, rows: u8) {
   set_time_limit(120s)
   var screen = Screen.new(sample, (Int(columns), Int(rows)))
-  screen.press("pa\r?")
+  screen.press("tjtptjta\rtjt?")
   expect screen.app.cursor.carried is not none and screen.app.is_showing_help
 }
 
