@@ -14,6 +14,9 @@ None.
 8. An edit changes only the panel or door that I chose, and undo brings back the plan before it.
 9. The sidebar says that he's trapped exactly when he can't get to any exit or entrance from where he stands.
 10. Every word of a panel in range can be read at 80 by 24, and reading changes neither his walk nor the plan.
+11. Every cure that's offered is one, and Enter leaves exactly the plan that was previewed, with the number of problems that was promised.
+12. No single edit that would cure the row is left out.
+13. Until Enter, looking at cures changes nothing: not the plan, the visitor, what undo brings back or what gets saved.
 
 ## Other rules
 - A panel spoils an idea if it gives it away before the visitor has read an introduction, which is where the writer means it to be found out.
@@ -34,6 +37,12 @@ None.
 - "Safe" is only said of a panel that somebody can reach. "Already spoiled" is for one that he can reach with no introduction, but only after a give-away, and isn't counted as a problem.
 - A panel that's out of reach isn't counted as a problem, since no walk shows it. The title bar counts those separately.
 - After an edit, the visitor keeps as much of his walk as is still legal.
+- A cure is one panel moved or turned, or one door in another setting. It mends the row, adds no problem and puts no panel out of reach. Only "Safe" mends a Baffled or Spoiled row. A problem is known by its kind, panel and idea, or by its door, and never by its walk.
+- A cure may turn another row from "Safe" to "Already spoiled", since that isn't a problem. A problem that becomes "Already spoiled" isn't among those left, but the box doesn't name it as mended.
+- There's a row for each door setting that cures, and for each panel with a place that does. Those that leave the fewest problems come first, a panel counting by its best place. Then doors come before panels: doors in reading order, with two-way before north, east, south and west, and panels in the file's order.
+- A panel's places go by fewest left, shortest move (across plus down), reading order, and north, east, south, west. Its row goes back to the best place when another row is chosen.
+- A cure gives its cell as (across, down), from (0, 0), and a wide door's is its first. It names the room that the panel would face into, or the rooms beside the door.
+- While cures are shown or sought, `u` does nothing, and `s` saves the plan without the preview. A search goes on behind the help and the window, and shows no rows until it has them all.
 - Nothing is saved until she asks. Quitting or Ctrl-C asks about unsaved edits, but a second Ctrl-C, a signal or a closed terminal drops them.
 - If the file was changed elsewhere after it was opened, saving asks before it overwrites that. If it was removed, saving makes it again.
 - A save that the disk fails may still have replaced the file. So until another succeeds, the plan counts as unsaved even if she undoes everything.
