@@ -153,10 +153,12 @@ fn problem_keys(edit app: App) {
 
   if app.selected_finding()?.walk() is not none and ui.is_pressed(:enter, help: "watch this walk") {
     app.demonstrate()
+    return
   }
 
   if app.selected > 0 and ui.is_pressed(:char('k')) { app.selected -= 1 }
   if app.selected + 1 < app.report.findings.size and ui.is_pressed(:char('j')) { app.selected += 1 }
+  undo_key(edit app)
 }
 
 fn arranging_keys(edit app: App) {
@@ -196,5 +198,13 @@ fn arranging_keys(edit app: App) {
 
   if ui.is_pressed(:tab, help: "jump") { app.cursor.jump(exhibition, is_forward: true) }
   if ui.is_pressed(:tab, mods: :shift) { app.cursor.jump(exhibition, is_forward: false) }
+  undo_key(edit app)
+}
+
+fn undo_key(edit app: App) {
+  claim before App.undo(_) { last ui.is_pressed(:char('u')) returned true }
+  claim after ui.is_pressed(_, _, _) returned true { App.undo called }
+  claim if (old app).can_undo() { ui.is_pressed(:char('u')) called }
+
   if app.can_undo() and ui.is_pressed(:char('u'), help: "undo") { app.undo() }
 }

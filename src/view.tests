@@ -500,6 +500,15 @@ test "u undoes one edit at a time, latest first, and not while she carries a pan
   }
 }
 
+test "u undoes in the list of problems too, and stays there" {
+  var screen = Screen.new(two_ended)
+  screen.press("a\t\rp")
+  expect screen.text.contains("0 problems") and screen.text.contains("u undo")
+  screen.press("u")
+  expect screen.text.contains("1 problem") and not screen.text.contains("undo")
+  expect screen.app.mode is :problems
+}
+
 test "when an edit shortens the list, the selection goes back to a problem" {
   var screen = Screen.new("panel A faces east\nmap\n.<*>.A.\nend")
   screen.press("pja\r")
