@@ -58,6 +58,18 @@ pub fn Floor.entrances(self) -> List<Cell> {
   found
 }
 
+// Returns the cells that a visitor could stand in, in reading order.
+pub fn Floor.open_cells(self) -> List<Cell> {
+  var found = List<Cell>()
+  for y, row in @rows {
+    for x in 0..row.size {
+      if @is_open(Cell { x, y }) { found.push(Cell { x, y }) }
+    }
+  }
+
+  found
+}
+
 fn Tile.lets_through(self, direction: Direction) -> Bool {
   match self {
     :outside | :wall => false
@@ -106,16 +118,23 @@ pub fn Floor.cycle_door(edit self, door: Cell) {
     if (old self).is_door(cell) { @is_door(cell) } else { @tile(cell) == (old self).tile(cell) }
   }
 
-  (cells, arrows) = @doorway(door)
+  (_, arrows) = @doorway(door)
   next = if @tile(door) is :one_way(arrow) and arrows.find(arrow) is some(at) { at + 1 } else { 0 }
   tile = if arrows.get(next) is some(arrow) { Tile.one_way(arrow) } else { Tile.door }
   prove tile == @next_setting(door)
+  @set_door(door, tile)
+}
+
+pub fn Floor.set_door(edit self, door: Cell, setting: Tile) {
+  require @is_door(door)
+
+  (cells, _) = @doorway(door)
   for at, cell in cells {
     invariant every other: Cell {
-      @tile(other) == if cells[..at].has(other) { tile } else { (old self).tile(other) }
+      @tile(other) == if cells[..at].has(other) { setting } else { (old self).tile(other) }
     }
 
-    @rows[cell.y][cell.x] = tile
+    @rows[cell.y][cell.x] = setting
   }
 }
 

@@ -1,5 +1,6 @@
 // Small exhibitions for generated tests. They're crowded, so that ranges and routes often meet.
 import random
+import ./changes { Change, Place }
 import ./exhibition { Exhibition, Panel }
 import ./floor { Cell, Direction, Floor, Tile }
 import ./reading { Mount }
@@ -66,4 +67,41 @@ pub fn can_leave_from(floor: Floor, start: Cell) -> Bool {
   }
 
   found.any(cell => floor.tile(cell) is :entrance | :exit)
+}
+
+// Makes each single edit as Arrange would, and returns the plan after it. The doors come first, and
+// then each panel's places, in the order that settles a tie between cures.
+pub fn every_edit(exhibition: Exhibition) -> List<(Change, Exhibition)> {
+  var edits = List<(Change, Exhibition)>(), cells = List<Cell>(), doors = List<List<Cell>>()
+  for y, row in exhibition.floor.rows {
+    for x in 0..row.size { cells.push(Cell { x, y }) }
+  }
+
+  for door in cells.filter(cell => exhibition.floor.is_door(cell)) {
+    if doors.has(exhibition.floor.doorway(door).0) { continue }
+    doors.push(exhibition.floor.doorway(door).0)
+    for setting in [Tile.door] + Direction.all.map(arrow => Tile.one_way(arrow)) {
+      var edited = copy exhibition
+      for _ in 0..5 {
+        edited.floor.cycle_door(door)
+        if edited.floor.tile(door) != setting { continue }
+        if edited != exhibition { edits.push((:set_door(door, setting), edited)) }
+        break
+      }
+    }
+  }
+
+  for index, panel in exhibition.panels {
+    home = panel.mount.cell
+    for cell in cells.sorted_by(to => (to.x - home.x).abs() + (to.y - home.y).abs()) {
+      for facing in Direction.all {
+        if exhibition.refusal(index, cell, facing) is not none { continue }
+        var edited = copy exhibition
+        edited.move_panel(index, cell, facing)
+        if edited != exhibition { edits.push((:hang(index, Place { cell, facing }), edited)) }
+      }
+    }
+  }
+
+  edits
 }
