@@ -1,5 +1,4 @@
 import random
-import ./changes
 import ./exhibition { Exhibition }
 import ./routes
 import ./sketches { every_edit, sketch }

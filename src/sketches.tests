@@ -3,8 +3,11 @@ import random
 import ./changes { Change, Place }
 import ./exhibition { Exhibition, Panel }
 import ./floor { Cell, Direction, Floor, Tile }
+import ./forecast { Outcome }
 import ./reading { Mount }
+import ./report { Finding, Report }
 import ./rooms { Rooms }
+import ./routes
 
 const width = 7
 const height = 6
@@ -104,4 +107,52 @@ pub fn every_edit(exhibition: Exhibition) -> List<(Change, Exhibition)> {
   }
 
   edits
+}
+
+// Checks the whole of the edited plan, and compares the two lists. It's none if the edit does harm.
+pub fn model_outcome(before: Report, edited: Exhibition) -> Outcome? {
+  after = report.of(edited)
+  for finding in after.findings {
+    is_new = match finding {
+      :unmet(need, _) =>
+        not before.findings.any(earlier => earlier is :unmet(listed, _) and listed == need)
+      :trap(_) => trapping_part(after, door_in(after, finding))
+        .any(cell => not before.findings.any(earlier => door_in(before, earlier).has(cell)))
+      :out_of_reach(_) => not before.findings.has(finding)
+      :given_away_first(_) | :unavoidable(_) => false
+    }
+
+    if is_new { return none }
+  }
+
+  var mended = List<Size>()
+  for position, row in before.findings {
+    is_mended = match row {
+      :unmet(need, _) => after.findings.has(:unavoidable(need))
+      :trap(_) => trapping_part(after, door_in(before, row)).is_empty()
+      :out_of_reach(_) => not after.findings.has(row)
+      :given_away_first(_) | :unavoidable(_) => false
+    }
+
+    if is_mended { mended.push(position) }
+  }
+
+  Outcome { left: after.problem_count(), mended }
+}
+
+fn door_in(listed: Report, finding: Finding) -> List<Cell> {
+  :trap(walk) = finding else return []
+  listed.exhibition.floor.doorway(walk[walk.size - 1]).0
+}
+
+// Returns the cells of the door that he could step into while he can leave, and then not get out.
+fn trapping_part(checked: Report, door: [Cell]) -> List<Cell> {
+  floor = checked.exhibition.floor
+  reached = routes.explore(floor, []).came_from
+  door.filter(
+    cell => not can_leave_from(floor, cell) and Direction.all.any(way => {
+      from = cell.next(way.opposite())
+      reached.has(from) and floor.step(from, way) == cell and can_leave_from(floor, from)
+    })
+  )
 }

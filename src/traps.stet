@@ -52,6 +52,16 @@ pub fn find(routes: Routes, stuck: Set<Cell>) -> List<List<Cell>> {
   walks
 }
 
+// Returns every cell that a walk into a trap could end in. `stuck` is from `dead_ends`.
+pub fn trapping_cells(routes: Routes, stuck: Set<Cell>) -> Set<Cell> {
+  var found = Set<Cell>()
+  for cell, previous in routes.came_from {
+    if previous is some(from) and not stuck.has(from) and stuck.has(cell) { _ = found.add(cell) }
+  }
+
+  found
+}
+
 // Returns the cells that a visitor can get to, but can't get out from.
 pub fn dead_ends(routes: Routes) -> Set<Cell> {
   proved require routes.avoided.is_empty()
