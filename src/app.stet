@@ -3,8 +3,12 @@ import ./cursor { Carried, Cursor }
 import ./exhibition { Exhibition, Refusal, is_panel_moved, is_rearranged }
 import ./floor { Cell, Direction, is_door_cycled, lies_toward }
 import ./report { Finding, Report }
+import ./search { Cure, Search }
 
 pub type Mode = walk | problems | arrange
+
+// A position in the rows of cures, and in that row's places.
+pub data Choice { row: Size = 0, place: Size = 0 }
 
 pub type App {
   // This holds the exhibition too, so there's no way to change that without checking it again.
@@ -16,6 +20,9 @@ pub type App {
   pub readonly mode: Mode = :walk,
   // The position in the report's findings, or 0 if it has none.
   pub selected: Size = 0,
+  // The cures for the selected finding, from when she asks until she takes one or leaves.
+  pub readonly search: Search? = none,
+  pub choice: Choice = Choice {},
   pub cursor: Cursor,
   pub is_showing_help: Bool = false,
   // Whether the window with the whole caption is open.
@@ -58,6 +65,7 @@ pub fn App.new(exhibition: Exhibition) -> App {
 pub fn App.exhibition(self) -> read Exhibition { @report.exhibition }
 
 pub fn App.switch_to(edit self, mode: Mode) {
+  @search = none
   if mode == @mode { return }
   @cursor = Cursor { cell: @point_of_interest() }
   (@mode, @demonstration) = (mode, none)
@@ -143,6 +151,19 @@ pub fn App.skip_to_end(edit self) {
   if @demonstration.take() is some(whole) { @walk = whole }
 }
 
+pub fn App.ask_for_cures(edit self) {
+  problem = @selected_finding() else return
+  if problem.needs_cure() {
+    (@search, @choice) = (Search.new(@report, problem), Choice {})
+  }
+}
+
+pub fn App.is_searching(self) -> Bool { @search is some(search) and not search.is_done }
+
+pub fn App.continue_search(edit self) {
+  if edit @search is some(search) { search.advance() }
+}
+
 pub fn App.pick_up(edit self) {
   claim if @exhibition().panel_at(@cursor.cell) is some(panel) {
     @cursor.carried == Carried { panel, facing: @exhibition().panels[panel].mount.facing }
@@ -206,7 +227,7 @@ fn App.adopt(edit self, take latest: Frozen<Report>) {
 
   walk = latest.exhibition.floor.retrace(@walk)
   if @selected >= latest.problem_count() { @selected = 0 }
-  (@report, @walk, @demonstration) = (latest, walk, none)
+  (@report, @walk, @demonstration, @search) = (latest, walk, none, none)
 }
 
 // The rest of this file is the vocabulary of the claims, and what follows from them.

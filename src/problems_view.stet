@@ -55,12 +55,16 @@ pub fn sidebar(edit app: App) {
       app.selected,
       takes_focus: app.mode is :problems,
       index => {
-        finding = findings[index]
-        (name, style) = label(finding)
-        wording.item("•", "{name}: {subject(app.exhibition(), finding)}", style)
+        (text, style) = row(app.exhibition(), findings[index])
+        wording.item("•", text, style)
       },
     )
   })
+}
+
+pub fn row(exhibition: Exhibition, finding: Finding) -> (Text, Style) {
+  (name, style) = label(finding)
+  ("{name}: {subject(exhibition, finding)}", style)
 }
 
 fn label(finding: Finding) -> (Text, Style) {

@@ -100,6 +100,8 @@ pub fn Finding.walk(self) -> [Cell]? {
   if self is :unmet(_, walk) | :trap(walk) { walk[..] } else { none }
 }
 
+pub fn Finding.needs_cure(self) -> Bool { self is :unmet(_, _) | :trap(_) | :out_of_reach(_) }
+
 pub fn Report.problem_count(self) -> Size { @findings.count(finding => finding.walk() is not none) }
 
 pub fn Report.out_of_reach_count(self) -> Size {

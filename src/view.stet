@@ -1,19 +1,24 @@
 // The layout of the screen, and what each key does.
 import extra/term_ui as ui
 import extra/tui { Key, Style }
-import ./app { App, Mode }
+import ./app { App, Choice, Mode }
 import ./arrange_view
 import ./caption { Caption, Passage }
+import ./cures_view
 import ./floor { Direction }
 import ./help_view
 import ./map_view { Scene }
 import ./problems_view
+import ./search { Row }
 import ./visit_view
 import ./wording
 
 const sidebar_columns = 33
 const caption_rows = 6
 const demonstration_pace = 120ms
+
+// A search for cures takes turns with the keys, and this is the longest that one of those waits.
+const search_turn = 200ms
 const empty_list = Caption { title: "Problems", passages: [Passage { text: "The list is empty." }] }
 
 table direction_keys(direction: Direction) -> (Key, Key) {
@@ -38,6 +43,7 @@ pub fn show(edit app: App) {
 
   // A mode's keys come before its sidebar, which would otherwise scroll at an arrow key.
   if not app.is_reading { mode_keys(edit app) }
+  if app.is_searching() and ui.every("search", 1ms) { search_for_a_turn(edit app) }
 
   ui.row(height: :fill, gap: 1, () => {
     ui.column(width: :fill, () => {
@@ -62,6 +68,7 @@ pub fn show(edit app: App) {
 fn mode_keys(edit app: App) {
   match app.mode {
     :walk => walking_keys(edit app)
+    :problems if app.search is not none => cure_keys(edit app)
     :problems => problem_keys(edit app)
     :arrange => arranging_keys(edit app)
   }
@@ -112,6 +119,11 @@ fn caption(app: App) -> Caption? {
 }
 
 fn sidebar(edit app: App) {
+  if app.search is some(search) {
+    app.choice = cures_view.sidebar(search, app.choice)
+    return
+  }
+
   match app.mode {
     :walk => visit_view.sidebar(app)
     :problems | :arrange => problems_view.sidebar(edit app)
@@ -158,7 +170,46 @@ fn problem_keys(edit app: App) {
 
   if app.selected > 0 and ui.is_pressed(:char('k')) { app.selected -= 1 }
   if app.selected + 1 < app.report.findings.size and ui.is_pressed(:char('j')) { app.selected += 1 }
+  if app.selected_finding()?.needs_cure() == true and ui.is_pressed(:char('c'), help: "cures") {
+    app.ask_for_cures()
+
+    // Most searches end within this, so keys that she has typed ahead find the cures there.
+    search_for_a_turn(edit app)
+  }
+
   undo_key(edit app)
+}
+
+fn search_for_a_turn(edit app: App) {
+  end = Clock.monotonic() + search_turn
+  while app.is_searching() and Clock.monotonic() < end { app.continue_search() }
+}
+
+fn cure_keys(edit app: App) {
+  if app.search is some(search) and search.is_done and not search.rows.is_empty() {
+    app.choice = choosing_keys(search.rows, app.choice)
+  }
+
+  if ui.is_pressed(:escape, help: "back") { app.switch_to(:problems) }
+}
+
+// The list itself takes Up and Down.
+fn choosing_keys(rows: [Row], choice: Choice) -> Choice {
+  Choice { row, place } = choice
+  if row > 0 and ui.is_pressed(:char('k')) { return Choice { row: row - 1 } }
+  if row + 1 < rows.size and ui.is_pressed(:char('j')) { return Choice { row: row + 1 } }
+
+  places = rows[row].size
+  if places == 1 { return choice }
+  if ui.is_pressed(:char('h'), help: "prev") or ui.is_pressed(:left) {
+    return Choice { row, place: (place + places - 1) % places }
+  }
+
+  if ui.is_pressed(:char('l'), help: "next") or ui.is_pressed(:right) {
+    return Choice { row, place: (place + 1) % places }
+  }
+
+  choice
 }
 
 fn arranging_keys(edit app: App) {

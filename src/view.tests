@@ -881,3 +881,191 @@ test "whatever she was doing, nothing moves or is edited while the window is ope
   expect screen.app.exhibition() == app.exhibition() and screen.app.cursor == app.cursor
   expect screen.text == text
 }
+
+const escape = "\x1b"
+const no_cures = "No single edit cures this without doing harm."
+
+// Returns the rows that the sidebar has below the problem that she asked about.
+fn Screen.cures(self) -> List<Text> {
+  @sidebar_words().split_text(" • ").map(row => Text(row))[1..]
+}
+
+// Goes once around the places of the row that's chosen, and returns what it says for each.
+fn Screen.places(edit self) -> List<Text> {
+  var seen = Set<Text>()
+  while seen.add(@cures()[@app.choice.row]) { @press("l") }
+  seen.keys()
+}
+
+// Selects the row that begins with these words, and asks for its cures.
+fn Screen.ask_about(edit self, words: Str) {
+  exhibition = @app.exhibition()
+  row = @app.report.findings.find_where(
+    finding => problems_view.row(exhibition, finding).0.starts_with(words)
+  ) else panic("there's no such row")
+  @press("p{"j".repeat(row)}c")
+}
+
+test "the sample's spoiler is cured by a door, or by moving G" {
+  var screen = Screen.new(sample)
+  screen.press("pc")
+  expect screen.says("Spoiled: H gives away the faked sinking")
+  expect screen.cures() == [
+    "Make the door between Foyer and Shop one-way west, at (4, 12) Leaves 6 problems",
+    "Move G to Shop, at (8, 10) facing south Place 1 of 18 Leaves 6 problems",
+  ]
+  screen.press(each("jl", "\x1b[B\x1b[C"))
+  expect screen.cures()[1]
+    == "Move G to Foyer, at (4, 10) facing west Place 2 of 18 Leaves 6 problems"
+
+  // A key that leads nowhere keeps the place, and another row forgets it.
+  screen.press(each("j", "\x1b[B"))
+  expect screen.says("2 of 18")
+  screen.press(each("kj", "\x1b[A\x1b[B"))
+  expect screen.says("1 of 18") and screen.app.choice.row == 1
+}
+
+test "a panel's places go round, and leave out one that would add a problem" {
+  var screen = Screen.new(sample)
+  screen.ask_about("Baffled: E assumes the wreck")
+  places = screen.places()
+  expect screen.cures().size == 1 and places.size == 8
+  for at, y in [10, 11, 14] {
+    expect places[at]
+      == "Move D to Foyer, at (4, {y}) facing west Place {at + 1} of 8 Leaves 4 problems"
+  }
+
+  expect not places.any(place => place.contains("(4, 13) facing west"))
+  screen.press(each("h", "\x1b[D"))
+  expect screen.says("8 of 8")
+}
+
+test "Escape and p return to the row that she asked about, whose list has the arrows again" {
+  var screen = Screen.new(sample)
+  screen.press("pjj")
+  before = copy screen.text
+  screen.press("cl{each(escape, "p")}")
+  expect screen.text == before and screen.app.selected == 2
+  screen.press("\x1b[B")
+  expect screen.app.selected == 3
+}
+
+test "c does nothing on a row that's safe or already spoiled, or with no row" {
+  (plan, keys, row) = each(
+    (Text(sample), "p{"j".repeat(7)}", "Safe: B assumes the Marigold"),
+    (mystery.replace("#A#B#C#", "#C#A#B#").replace("butler", "murder"), "pj", "Already spoiled"),
+    (Text(corridor), "p", ""),
+  )
+  var screen = Screen.new(plan)
+  screen.press(keys)
+  if screen.app.selected_finding() is some(finding) {
+    expect problems_view.row(screen.app.exhibition(), finding).0.starts_with(row)
+  }
+
+  before = copy screen.text
+  screen.press("c")
+  expect screen.text == before and not before.contains("c cures")
+}
+
+test "either of two doors cures either trap, in two ways" {
+  var screen = Screen.new("map\n#########\n*...>...#\n#...#...#\n#...>...#\n#########\nend")
+  screen.press(each("pc", "pjc"))
+  expect screen.cures() == [
+    "Make the door two-way, at (4, 1) Leaves 0 problems",
+    "Make the door one-way west, at (4, 1) Leaves 0 problems",
+    "Make the door two-way, at (4, 3) Leaves 0 problems",
+    "Make the door one-way west, at (4, 3) Leaves 0 problems",
+  ]
+}
+
+test "opening a trap is no cure if the next door would become one" {
+  var screen = Screen.new(two_traps_deep)
+  screen.press("pc")
+  expect screen.cures() == ["Make the door in Hall one-way west, at (4, 1) Leaves 0 problems"]
+}
+
+fn small_plan(panels: Str, map: Str) -> Screen { Screen.new("range 1\n{panels}\nmap\n{map}\nend") }
+
+const a_assumes = "panel A faces south\nassumes the murder"
+const a_introduces = "panel A faces south\nintroduces the murder"
+
+test "shutting a panel away is no cure" {
+  var screen = small_plan(a_assumes, "######A##\n*..+....#\n#########")
+  screen.press("pc")
+  before = copy screen.text
+  expect screen.says(no_cures)
+  screen.press("jkhl\r")
+  expect screen.text == before and not screen.app.can_undo()
+}
+
+test "nor is having the idea given away first" {
+  var screen = small_plan(
+    "{a_assumes}\npanel B faces south\ngives away the murder\npanel C faces south\nintroduces the murder",
+    "###A#B#C#\n*.......=\n#########",
+  )
+  screen.ask_about("Baffled: A assumes the murder")
+  expect screen.cures().size == 2
+  expect screen.cures()[0] == "Move C to (2, 0) facing south Place 1 of 6 Leaves 0 problems"
+  screen.press("j")
+  expect screen.places() == [
+    "Move A to (8, 0) facing south Place 1 of 2 Leaves 1 problem",
+    "Move A to (8, 2) facing north Place 2 of 2 Leaves 1 problem",
+  ]
+}
+
+test "a panel that's out of reach is cured by its door or by a move, but not by a trap" {
+  var screen = small_plan(
+    "{a_introduces}\npanel B faces south\nassumes the murder",
+    "##A###B##\n*...<...#\n#########",
+  )
+  screen.press("pcj")
+  expect screen.says("Out of reach: panel B") and screen.cures().size == 2
+  expect screen.cures()[0] == "Make the door two-way, at (4, 1) Leaves 0 problems"
+  expect screen.places() == [
+    "Move B to (3, 0) facing south Place 1 of 2 Leaves 0 problems",
+    "Move B to (3, 2) facing north Place 2 of 2 Leaves 0 problems",
+  ]
+}
+
+fn hairpin() -> Screen {
+  small_plan(
+    "{a_introduces}\npanel B faces north\nassumes the murder",
+    "#######\n*.....#\n##A#B.#\n=.....#\n#######",
+  )
+}
+
+test "the best place for a panel may be where it hangs, turned round" {
+  var screen = hairpin()
+  screen.press("pc")
+  expect screen.cures() == [
+    "Turn A north, at (2, 2) Place 1 of 8 Leaves 0 problems",
+    "Move B to (1, 2) facing south Place 1 of 4 Leaves 0 problems",
+  ]
+}
+
+// A test's clock stands still, so a search that c begins would end in its first turn.
+fn searching() -> Screen {
+  var screen = Screen.new(sample)
+  screen.press("pj")
+  screen.app.ask_for_cures()
+  screen.press("")
+  screen
+}
+
+test "a long search says so, offers nothing yet, and goes on by itself" {
+  var screen = searching()
+  screen.press("jl\r")
+  expect screen.says("Searching") and not screen.says("Leaves") and not screen.app.can_undo()
+  window = each("", "t", "?")
+  screen.press(window)
+  screen.wait(1)
+  screen.press(window)
+  expect screen.says("Place 1 of") and not screen.says("Searching")
+}
+
+test "Escape abandons a search" {
+  var screen = searching()
+  screen.press(escape)
+  screen.wait(1)
+  expect screen.app.search is none and screen.app.selected == 1 and screen.text.contains("c cures")
+}

@@ -1,0 +1,74 @@
+// Lists the cures for one row of the report.
+import extra/term_ui as ui
+import extra/tui { Style }
+import ./app { App, Choice }
+import ./changes { Change }
+import ./exhibition { Exhibition }
+import ./floor { Cell, Direction }
+import ./problems_view
+import ./search { Cure, Search }
+import ./wording { muted }
+
+// Returns the choice, which the list's own keys may have changed.
+pub fn sidebar(search: Search, choice: Choice) -> Choice {
+  exhibition = search.forecaster.report.exhibition
+  var chosen = choice
+  ui.panel("Cures", height: :fill, gap: 1, () => {
+    (problem, style) = problems_view.row(exhibition, search.problem)
+    ui.column(height: :at_most(3), () => ui.text(problem, style: style))
+    if not search.is_done {
+      ui.text("Searching for cures…")
+    } else if search.rows.is_empty() {
+      ui.text("No single edit cures this without doing harm.")
+    } else {
+      row = ui.list("cures", search.rows.size, choice.row, index => {
+        place = if index == choice.row { choice.place } else { 0 }
+        wording.item("•", describe(exhibition, search.rows[index].value, place), Style {})
+      })
+
+      if row != choice.row { chosen = Choice { row } }
+    }
+  })
+
+  chosen
+}
+
+fn describe(exhibition: Exhibition, row: [Cure], place: Size) -> Text {
+  cure = row[place]
+  which = if cure.change is :hang(_, _) { "\nPlace {place + 1} of {row.size}" } else { "" }
+  left = cure.outcome.left.with_noun("problem", "problems")
+  "{instruction(exhibition, cure.change)}{which}\nLeaves {left}"
+}
+
+fn instruction(exhibition: Exhibition, change: Change) -> Text {
+  match change {
+    :hang(index, place) => {
+      panel = exhibition.panels[index]
+      room = exhibition.rooms.along([place.cell.next(place.facing)]).first()
+      if place.cell == panel.mount.cell {
+        into = if room is some(name) { " into {name}" } else { "" }
+        "Turn {panel.mark} {place.facing.name}{into}, at {position(place.cell)}"
+      } else {
+        inside = if room is some(name) { "{name}, at " } else { "" }
+        "Move {panel.mark} to {inside}{position(place.cell)} facing {place.facing.name}"
+      }
+    }
+    :set_door(door, setting) => {
+      way = if setting is :one_way(arrow) { "one-way {arrow.name}" } else { "two-way" }
+      "Make the door{whereabouts(exhibition, door)} {way}, at {position(door)}"
+    }
+  }
+}
+
+// As in " between Foyer and Shop". It's empty if no room beside the door has a name.
+fn whereabouts(exhibition: Exhibition, door: Cell) -> Text {
+  sides: List<Direction> = [:north, :west, :south, :east]
+  beside = exhibition.floor.doorway(door).0.flat_map(cell => sides.map(side => cell.next(side)))
+  match Set.of(exhibition.rooms.along(beside)).keys() {
+    [] => ""
+    [name] => " in {name}"
+    names => " between {names.join(" and ")}"
+  }
+}
+
+fn position(cell: Cell) -> Text { "({cell.x}, {cell.y})" }
