@@ -1,4 +1,5 @@
 // The state of the program, and what the writer can do to it. It knows nothing about the screen.
+import ./changes
 import ./cursor { Carried, Cursor }
 import ./exhibition { Exhibition, Refusal, is_panel_moved, is_rearranged }
 import ./floor { Cell, Direction, is_door_cycled, lies_toward }
@@ -162,6 +163,19 @@ pub fn App.is_searching(self) -> Bool { @search is some(search) and not search.i
 
 pub fn App.continue_search(edit self) {
   if edit @search is some(search) { search.advance() }
+}
+
+// Returns the row of cures that she has chosen, once the search is done.
+pub fn App.chosen_row(self) -> [Cure]? {
+  search = try @search
+  if search.is_done { (try search.rows.get(@choice.row)).value[..] } else { none }
+}
+
+pub fn App.chosen_cure(self) -> read Cure? { (try @chosen_row()).get(@choice.place) }
+
+// Returns the plan as the chosen cure would leave it.
+pub fn App.preview(self) -> Exhibition? {
+  changes.apply(@exhibition(), (try @chosen_cure()).change)
 }
 
 pub fn App.pick_up(edit self) {

@@ -15,6 +15,13 @@ pub fn Place.holding(self, mount: Mount) -> Mount {
   Mount { cell: @cell, facing: @facing, range: mount.range }
 }
 
+pub fn Change.cell(self) -> Cell {
+  match self {
+    :hang(_, place) => place.cell
+    :set_door(door, _) => door
+  }
+}
+
 pub fn apply(exhibition: Exhibition, change: Change) -> Exhibition {
   var changed = copy exhibition
   match change {

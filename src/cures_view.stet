@@ -1,13 +1,40 @@
-// Lists the cures for one row of the report.
+// Lists the cures for one row of the report, and previews the chosen one.
 import extra/term_ui as ui
 import extra/tui { Style }
 import ./app { App, Choice }
+import ./caption { Caption, Passage }
 import ./changes { Change }
 import ./exhibition { Exhibition }
 import ./floor { Cell, Direction }
+import ./map_view { Highlight, Scene }
 import ./problems_view
 import ./search { Cure, Search }
-import ./wording { muted }
+import ./wording { good, heading }
+
+// Returns what to show on the previewed plan.
+pub fn scene(app: App, preview: Exhibition) -> Scene? {
+  match (try app.chosen_cure()).change {
+    :hang(panel, place) => Scene {
+      focus: place.cell,
+      highlights: [Highlight { panel: preview.panels[panel], color: good.color }],
+      marked: (try app.chosen_row()).map(cure => cure.change.cell()),
+    }
+    :set_door(door, _) => Scene { focus: door, marked: preview.floor.doorway(door).0 }
+  }
+}
+
+// The window also has the cure's own row, which the sidebar may have no room for.
+pub fn caption(app: App) -> Caption? {
+  cure = try app.chosen_cure()
+  var passages = cure.outcome.mended.map(position => {
+    (text, style) = problems_view.row(app.exhibition(), app.report.findings[position])
+    Passage { text, style }
+  })
+
+  text = describe(app.exhibition(), try app.chosen_row(), app.choice.place)
+  passages.push(Passage { text, style: heading, in_box: :left_out })
+  Caption { title: "Preview: this edit would mend", passages }
+}
 
 // Returns the choice, which the list's own keys may have changed.
 pub fn sidebar(search: Search, choice: Choice) -> Choice {

@@ -14,6 +14,7 @@ const gate_style = Style { color: :green, bold: true }
 const room_style = Style { italic: true }
 const trail_style = Style { bold: true }
 const cursor_style = Style { bold: true, reverse: true }
+const marked_style = Style { color: :green, bold: true, reverse: true }
 const visitor_style = Style { bold: true, reverse: true }
 
 table arrowhead(direction: Direction) -> Str {
@@ -33,6 +34,8 @@ pub data Scene {
   walk: List<Cell> = [],
   // If any panels are picked out, only their ranges are shaded. The first to cover a cell wins.
   highlights: List<Highlight> = [],
+  // The walls that a panel could move to, or the cells of a door to pick out.
+  marked: List<Cell> = [],
 }
 
 pub data Highlight { panel: Panel, color: Color }
@@ -125,6 +128,11 @@ pub fn draw(edit frame: Frame, exhibition: Exhibition, scene: Scene) {
     if not name.cells.any(cell => walked.has(cell)) {
       name.draw(edit frame, viewport, exhibition, shaded)
     }
+  }
+
+  for cell in scene.marked {
+    text = if floor.is_door(cell) { look(floor.tile(cell)).0 } else { "◇◇" }
+    viewport.put(edit frame, cell, text, marked_style)
   }
 
   for panel in exhibition.panels { draw_panel(edit frame, viewport, panel, :cyan) }

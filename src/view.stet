@@ -1,6 +1,6 @@
 // The layout of the screen, and what each key does.
 import extra/term_ui as ui
-import extra/tui { Key, Style }
+import extra/tui { Frame, Key, Style }
 import ./app { App, Choice, Mode }
 import ./arrange_view
 import ./caption { Caption, Passage }
@@ -47,7 +47,7 @@ pub fn show(edit app: App) {
 
   ui.row(height: :fill, gap: 1, () => {
     ui.column(width: :fill, () => {
-      ui.canvas((edit frame) => map_view.draw(edit frame, app.exhibition(), scene(app)))
+      ui.canvas((edit frame) => draw_plan(edit frame, app))
       ui.column(height: :fixed(caption_rows), () => {
         if caption(app) is some(shown) { shown.show_box() }
       })
@@ -101,6 +101,14 @@ fn title_bar(app: App) {
   })
 }
 
+fn draw_plan(edit frame: Frame, app: App) {
+  if app.preview() is some(preview) and cures_view.scene(app, preview) is some(shown) {
+    map_view.draw(edit frame, preview, shown)
+  } else {
+    map_view.draw(edit frame, app.exhibition(), scene(app))
+  }
+}
+
 fn scene(app: App) -> Scene {
   match app.mode {
     :walk => Scene { focus: app.position(), walk: app.walk }
@@ -113,7 +121,7 @@ fn scene(app: App) -> Scene {
 fn caption(app: App) -> Caption? {
   match app.mode {
     :walk => visit_view.caption(app)
-    :problems => problems_view.caption(app)
+    :problems => cures_view.caption(app) else problems_view.caption(app)
     :arrange => arrange_view.caption(app)
   }
 }

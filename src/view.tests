@@ -1069,3 +1069,66 @@ test "Escape abandons a search" {
   screen.wait(1)
   expect screen.app.search is none and screen.app.selected == 1 and screen.text.contains("c cures")
 }
+
+// Returns all that's picked out on the plan in green.
+fn Screen.picked_out(self) -> Text {
+  @runs[1..17].join([])
+    .filter(run => run.style.color == :green and run.style.reverse)
+    .map(run => run.text)
+    .join("")
+}
+
+test "a panel is previewed at its new place, with its shading, and its other cells are marked" {
+  var screen = hairpin()
+  screen.press("pcj")
+  expect screen.text.contains("Preview") and screen.picked_out() == "◇◇B▼◇◇◇◇"
+  for at, row in ["IN· · · · · ██", "◇◇B▼A▼████· ██", "EX░░· · · · ██", "◇◇◇◇██████████"] {
+    expect screen.text.lines()[7 + at].contains(row)
+  }
+
+  screen.press(escape)
+  expect screen.text.contains("████A▼██B▲· ██") and not screen.text.contains("Preview")
+}
+
+test "a door is previewed in its new setting, and all of it is picked out" {
+  var screen = Screen.new("map\n*...#\n#vvv#\n#...#\nend")
+  screen.press("pc")
+  expect screen.text.contains("Preview") and screen.picked_out() == "::::::"
+  screen.press("j")
+  expect screen.picked_out() == "▲▲▲▲▲▲" and not screen.text.contains("▼")
+}
+
+test "the plan scrolls to the previewed edit" {
+  var screen = Screen.new(
+    "range 1\npanel A faces west\nassumes x\npanel B faces west\nintroduces x\nmap\n#\n*{".".repeat(99)}A.B\nend"
+  )
+  screen.press("p")
+  expect not screen.text.contains("IN")
+  screen.press("c")
+  expect screen.text.contains("B▼")
+    and screen.text.contains("IN")
+    and not screen.text.contains("◄A")
+}
+
+test "the box and the window name every row that the edit would mend" {
+  var screen = Screen.new(sample)
+  screen.ask_about("Baffled: E assumes the wreck")
+  mended = ["E", "F", "G"].map(mark => "Baffled: {mark} assumes the wreck").join(" ")
+  expect screen.says(mended)
+  screen.press("t")
+  expect screen.window_words().join(" ")
+    == "{mended} Move D to Foyer, at (4, 10) facing west Place 1 of 8 Leaves 4 problems"
+  screen.press("l{escape}")
+  expect screen.says("Place 1 of 8")
+}
+
+test "the window has the mended rows that the box has no room for" {
+  ideas = numbered_words(30)
+  var screen = small_plan(
+    "panel A faces south\n{ideas.map(idea => "assumes {idea}\n").join("")}panel B faces south\n{ideas.map(idea => "introduces {idea}\n").join("")}",
+    "##A#B\n*....",
+  )
+  screen.press("pc")
+  expect screen.read_through()
+    .starts_with(without_spaces(ideas.map(idea => "Baffled: A assumes {idea}").join("")))
+}
