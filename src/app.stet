@@ -47,7 +47,7 @@ pub type App {
   claim every method { is_rearranged(old @report.exhibition, @report.exhibition) }
   claim every earlier in @history { is_rearranged(earlier.exhibition, @report.exhibition) }
   // Nothing else changes the plan, or what undo will bring back.
-  claim every method except [put_down, cycle_door, undo, apply, adopt] {
+  claim every method except [put_down, cycle_door, take_cure, undo, apply, adopt] {
     identical(@report, old @report) and identical(@history, old @history)
   }
 
@@ -177,6 +177,8 @@ pub fn App.chosen_cure(self) -> read Cure? { (try @chosen_row()).get(@choice.pla
 pub fn App.preview(self) -> Exhibition? {
   changes.apply(@exhibition(), (try @chosen_cure()).change)
 }
+
+pub fn App.take_cure(edit self) { @apply(@preview() else return) }
 
 pub fn App.pick_up(edit self) {
   claim if @exhibition().panel_at(@cursor.cell) is some(panel) {

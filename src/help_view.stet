@@ -7,6 +7,7 @@ const legend: List<(Text, Text)> = [
   ("A▼", "panel A, facing south"),
   ("░░", "where a panel can be read from"),
   (":: ►►", "a two-way door, and a one-way door"),
+  ("◇◇", "another wall where the previewed panel would cure it"),
   ("IN EX", "an entrance, and an exit"),
 ]
 
@@ -14,7 +15,10 @@ const keys: List<(Text, Text)> = [
   ("arrows, hjkl", "move the visitor, the cursor or the selection"),
   ("w", "walk, and see what this visitor knows"),
   ("p", "list the problems; Enter plays one's walk"),
+  ("c", "in the list, show a problem's cures; Enter applies one"),
+  ("Left, Right", "go through a cure's places, as h and l do; Esc leaves"),
   ("a", "arrange; Enter picks up a panel or changes a door"),
+  ("u", "undo an edit, in the list or while arranging"),
   ("t", "read all that the box below the plan has to say"),
   ("PgUp, PgDn", "scroll the sidebar"),
   ("s, q", "save the arrangement, and quit"),
@@ -23,7 +27,7 @@ const keys: List<(Text, Text)> = [
 // Returns false when she closes it.
 pub fn show() -> Bool {
   var stays_open = true
-  ui.dialog("help", "Help", width: :fixed(70), gap: 1, () => {
+  ui.dialog("help", "Help", width: :fixed(74), gap: 1, () => {
     section(legend)
     section(keys)
     ui.text(

@@ -280,3 +280,46 @@ test "whichever saves fail, leaving without discarding puts the plan on the scre
     expect read_file("show.plan") == sample.replace("#...+.......+", "#...{door}.......+")
   })
 }
+
+test "the first cure of the top problem, four times over, mends the sample" with scenarios {
+  scenarios.run(main, autostart: false, () => {
+    story = open_sample()
+    story.type_text("p")
+    for count in ["6 problems", "3 problems", "1 problem", "0 problems"] {
+      press(story, "c\r", "[a]rrange  {count}")
+    }
+
+    press(story, "s", "Saved.")
+    expect read_file("show.plan")
+      == edited_sample()
+        .replace("####B######D####", "######B###D#####")
+        .replace("##+###+##########F", "##+###+#####C####F")
+        .replace("#.1.#..3....C", "#.1.#..3....#")
+        .replace("C faces west", "C faces north")
+  })
+}
+
+test "a preview is no edit, so q doesn't ask about it" with scenarios {
+  leaving_key = each("\x1b", "")
+  scenarios.run(main, autostart: false, () => {
+    story = open_sample()
+    press(story, "pjch", "8 of 8")
+    press(story, leaving_key, "7 problems")
+    story.type_text("q")
+    expect story.wait_for_exit(1s) == 0 and read_file("show.plan") == sample
+  })
+}
+
+test "the bottom line has room for the cures' keys, and s leaves the preview out" with scenarios {
+  scenarios.run(main, autostart: false, () => {
+    story = open_and_edit()
+    press(story, "p", "enter watch this walk  c cures  u undo  t read all  ? help  s save  q quit")
+    press(
+      story,
+      "c",
+      "h prev  l next  enter apply  escape back  t read all  ? help  s save  q quit",
+    )
+    press(story, "s", "Saved.")
+    expect read_file("show.plan") == edited_sample()
+  })
+}

@@ -198,6 +198,7 @@ fn cure_keys(edit app: App) {
     app.choice = choosing_keys(search.rows, app.choice)
   }
 
+  if app.chosen_cure() is not none and ui.is_pressed(:enter, help: "apply") { app.take_cure() }
   if ui.is_pressed(:escape, help: "back") { app.switch_to(:problems) }
 }
 

@@ -1132,3 +1132,96 @@ test "the window has the mended rows that the box has no room for" {
   expect screen.read_through()
     .starts_with(without_spaces(ideas.map(idea => "Baffled: A assumes {idea}").join("")))
 }
+
+test "Enter makes the edit and returns to the list, where one u takes it back" {
+  var screen = Screen.new(sample)
+  screen.press("p")
+  before = copy screen.text
+  screen.press("c\r")
+  expect screen.text.contains(" 6 problems") and screen.text.contains("Every route, checked")
+  expect screen.app.exhibition().floor.tile(Cell { x: 4, y: 12 }) == :one_way(:west)
+  screen.press("u")
+  expect screen.text == before and screen.app.exhibition() == plan_file.parse(sample)
+}
+
+test "his flag outlasts a look at the cures, but not taking one" {
+  var screen = hairpin()
+  screen.press("llll")
+  expect screen.flags() == "• Baffled: B assumes the murder"
+  screen.press("pcw")
+  expect screen.flags() == "• Baffled: B assumes the murder"
+  screen.press("pc\rw")
+  expect screen.flags() == no_flags and screen.app.position() == Cell { x: 4, y: 1 }
+}
+
+test "w, p and a go to their modes without editing, and the cures don't come back" {
+  (key, mode) = each(("w", Mode.walk), ("p", Mode.problems), ("a", Mode.arrange))
+  var screen = Screen.new(sample)
+  screen.press("pcjl{key}")
+  expect screen.app.mode == mode and not screen.app.can_undo()
+  expect not screen.text.contains("Preview") and not screen.text.contains("Cures")
+  screen.press("p")
+  expect screen.text.contains("Every route, checked")
+}
+
+test "u does nothing while she looks at cures" {
+  var screen = Screen.new(sample)
+  screen.press("pc\rc")
+  before = copy screen.text
+  screen.press("u")
+  expect screen.text == before and before.contains(" 6 problems") and before.contains("Preview")
+}
+
+// Returns the walls, doors and panels on the screen, which don't depend on what's selected.
+fn Screen.fittings(self) -> List<Text> {
+  @text.lines()[1..17].map(line => {
+    plan = line.char_list().first_items(46).map(symbol => match symbol {
+      '◇' => "█"
+      '·' | '░' | '•' | '@' => " "
+      else => "{symbol}"
+    })
+
+    plan.join("").replace("IN", "  ")
+  })
+}
+
+const looking_keys = ["h", "j", "k", "l", "l", "u", "c", "r", "\t", "tjt", "\x1b[B", "\x1b[D", "pc"]
+
+test "looking changes nothing, and Enter leaves the previewed plan with the promised count" (
+  seed: u64,
+  row: u8,
+  choices: [u8; 8],
+) {
+  set_time_limit(120s)
+  var screen = Screen { app: App.new(sketch(seed)), session: ui.Session.new((80, 24)) }
+  screen.press("ljla\t\r{escape}p{"j".repeat(row % 3)}")
+  before = copy screen.app
+  screen.press("c")
+  if screen.app.search is none { return }
+  for choice in choices { screen.press(looking_keys[choice % looking_keys.size]) }
+
+  expect screen.app.exhibition() == before.exhibition() and screen.app.walk == before.walk
+  expect screen.app.can_undo() == before.can_undo() and screen.app.selected == before.selected
+  if screen.says(no_cures) { return }
+
+  (promise, previewed) = (screen.cures()[screen.app.choice.row], screen.fittings())
+  screen.press("\r")
+  count = screen.app.report.problem_count().with_noun("problem", "problems")
+  expect promise.ends_with("Leaves {count}") and screen.text.lines()[0].contains(" {count}")
+
+  // A new visitor hides only an entrance, where a problem's walk might hide a door.
+  screen.press("wn")
+  expect screen.fittings() == previewed
+  screen.press("pu")
+  expect screen.app.exhibition() == before.exhibition()
+}
+
+test "the legend gives the keys for cures, and all of it fits" {
+  var screen = Screen.new(corridor)
+  screen.press("?")
+  for start in ["◇◇", "c   ", "Left, Right", "u   ", "s, q", "escape close"] {
+    expect screen.text.contains("│ {start}")
+  }
+
+  expect screen.text.contains("are green.")
+}
