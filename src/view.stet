@@ -17,8 +17,10 @@ const sidebar_columns = 33
 const caption_rows = 6
 const demonstration_pace = 120ms
 
-// A search for cures takes turns with the keys, and this is the longest that one of those waits.
-const search_turn = 200ms
+// A search for cures takes turns with the keys. Most end within the first, so any keys that she has
+// typed ahead find the cures there.
+const first_search_turn = 300ms
+const search_turn = 50ms
 const empty_list = Caption { title: "Problems", passages: [Passage { text: "The list is empty." }] }
 
 table direction_keys(direction: Direction) -> (Key, Key) {
@@ -43,7 +45,7 @@ pub fn show(edit app: App) {
 
   // A mode's keys come before its sidebar, which would otherwise scroll at an arrow key.
   if not app.is_reading { mode_keys(edit app) }
-  if app.is_searching() and ui.every("search", 1ms) { search_for_a_turn(edit app) }
+  if app.is_searching() and ui.every("search", 1ms) { search_for(search_turn, edit app) }
 
   ui.row(height: :fill, gap: 1, () => {
     ui.column(width: :fill, () => {
@@ -180,16 +182,14 @@ fn problem_keys(edit app: App) {
   if app.selected + 1 < app.report.findings.size and ui.is_pressed(:char('j')) { app.selected += 1 }
   if app.selected_finding()?.needs_cure() == true and ui.is_pressed(:char('c'), help: "cures") {
     app.ask_for_cures()
-
-    // Most searches end within this, so keys that she has typed ahead find the cures there.
-    search_for_a_turn(edit app)
+    search_for(first_search_turn, edit app)
   }
 
   undo_key(edit app)
 }
 
-fn search_for_a_turn(edit app: App) {
-  end = Clock.monotonic() + search_turn
+fn search_for(turn: Duration, edit app: App) {
+  end = Clock.monotonic() + turn
   while app.is_searching() and Clock.monotonic() < end { app.continue_search() }
 }
 
@@ -199,7 +199,8 @@ fn cure_keys(edit app: App) {
   }
 
   if app.chosen_cure() is not none and ui.is_pressed(:enter, help: "apply") { app.take_cure() }
-  if ui.is_pressed(:escape, help: "back") { app.switch_to(:problems) }
+  hint = if app.is_searching() { "stop searching" } else { "back" }
+  if ui.is_pressed(:escape, help: hint) { app.switch_to(:problems) }
 }
 
 // The list itself takes Up and Down.

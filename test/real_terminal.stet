@@ -14,8 +14,8 @@ fn wait_for(terminal: net.Conn, edit screen: tui.Pane, text: Str) {
   }
 }
 
-// Some keys, and a text that the screen has to show after them.
-data Turn { keys: Text, expected: Text }
+// Some keys, and a text that the screen has to show after them, and how soon.
+data Turn { keys: Text, expected: Text, limit: Duration = 60s }
 
 // Opens the plan, takes the turns, and checks that the program then quits cleanly.
 fn play(plan: Str, turns: [Turn]) {
@@ -34,8 +34,11 @@ fn play(plan: Str, turns: [Turn]) {
   var screen = tui.Pane.new(80, 24, 0)
   wait_for(terminal, edit screen, "quit")
   for turn in turns {
+    start = Clock.monotonic()
     terminal.add(turn.keys.bytes)
     wait_for(terminal, edit screen, turn.expected)
+    taken = Clock.monotonic() - start
+    if taken > turn.limit { panic("it took {taken} to show {turn.expected}") }
   }
 
   // Read to the end, since it can't end while the terminal's buffer is full.
@@ -75,7 +78,87 @@ fn huge_plan() -> Text {
   "{plan}map\n{rows.join("\n")}\nend\n"
 }
 
+// Returns rooms of 9 by 9 cells with doors between them, and this many panels along the top of
+// each. A panel introduces an idea of its own, and assumes those of the two before it.
+fn rooms_plan(rooms_across: Int, rooms_down: Int, panels_each: Int) -> Text {
+  var plan = "range 4\n", rows = List<Text>(), number = 0
+  for y in 0..=rooms_down * 10 {
+    var row = ""
+    for x in 0..=rooms_across * 10 {
+      (across, down) = (x % 10, y % 10)
+      is_inside = 0 < x < rooms_across * 10 and 0 < y < rooms_down * 10
+      if down == 0 and y < rooms_down * 10 and 1 <= across <= panels_each {
+        mark = Char.of(u32(0x1400 + number)) else panic("these are Canadian syllabics")
+        plan.add("panel {mark} faces south\nintroduces {number}\n")
+        for earlier in max(number - 2, 0)..number { plan.add("assumes {earlier}\n") }
+        row.push_char(mark)
+        number += 1
+      } else if (x, y) == (0, 5) {
+        row.push('*')
+      } else if across != 0 and down != 0 {
+        row.push('.')
+      } else {
+        row.push(if is_inside and (across == 5 or down == 5) { '+' } else { '#' })
+      }
+    }
+
+    rows.push(row)
+  }
+
+  "{plan}map\n{rows.join("\n")}\nend\n"
+}
+
+// Returns a corridor that winds through 40 by 30 cells. Panel A, near its end, assumes an idea that
+// 49 panels beyond it introduce, so each of those has about a thousand places that cure it.
+fn winding_plan() -> Text {
+  var plan = "range 1\npanel A faces north\nassumes x\n", rows = List<Text>(), number = 0
+  for y in 0..30 {
+    var row = ""
+    for x in 0..40 {
+      is_bend = 0 < y < 28 and x == if y % 4 == 2 { 38 } else { 1 }
+      if (x, y) == (0, 1) {
+        row.push('*')
+      } else if y % 2 == 1 and y < 29 and 0 < x < 39 or is_bend {
+        row.push('.')
+      } else if (x, y) == (20, 24) {
+        row.push('A')
+      } else if y >= 26 and y % 2 == 0 and 1 < x < 38 and number < 49 {
+        mark = Char.of(u32(0x1400 + number)) else panic("these are Canadian syllabics")
+        plan.add("panel {mark} faces north\nintroduces x\n")
+        row.push_char(mark)
+        number += 1
+      } else {
+        row.push('#')
+      }
+    }
+
+    rows.push(row)
+  }
+
+  "{plan}map\n{rows.join("\n")}\nend\n"
+}
+
+fn time_the_cures() {
+  list = "Every route, checked"
+  var turns: List<Turn> = [Turn { keys: "p", expected: list }]
+  for _ in 0..90 {
+    // Only a search that's over offers Escape as the way back.
+    turns.push(Turn { keys: "c", expected: "escape back", limit: 2s })
+    turns.push(Turn { keys: "pj", expected: list })
+  }
+
+  play(rooms_plan(4, 3, panels_each: 4), turns)
+  play(winding_plan(), [Turn { keys: "pc", expected: "Leaves 0 problems", limit: 2s }])
+  play(rooms_plan(20, 20, panels_each: 1), [
+    Turn { keys: "pc", expected: "╭ Cures", limit: 2s },
+    Turn { keys: "\x1b", expected: list, limit: 1s },
+    Turn { keys: "c", expected: "escape back" },
+  ])
+}
+
 fn main() {
+  time_the_cures()
+
   plan = """
     range 1
     panel A faces south
