@@ -60,9 +60,21 @@ pub fn Floor.entrances(self) -> List<Cell> {
 
 // Returns the cells that a visitor could stand in, in reading order.
 pub fn Floor.open_cells(self) -> List<Cell> {
+  claim every cell: Cell { result.has(cell) == @is_open(cell) }
+  claim is_in_reading_order(result)
+
   var found = List<Cell>()
   for y, row in @rows {
+    invariant every cell: Cell { found.has(cell) == (cell.y < y and @is_open(cell)) }
+    invariant is_in_reading_order(found)
+
     for x in 0..row.size {
+      invariant every cell: Cell {
+        found.has(cell) == ((cell.y < y or cell.y == y and cell.x < x) and @is_open(cell))
+      }
+
+      invariant is_in_reading_order(found)
+
       if @is_open(Cell { x, y }) { found.push(Cell { x, y }) }
     }
   }
@@ -127,6 +139,12 @@ pub fn Floor.cycle_door(edit self, door: Cell) {
 
 pub fn Floor.set_door(edit self, door: Cell, setting: Tile) {
   require @is_door(door)
+  claim identical(self, (old self).with_door(door, setting))
+  claim has_same_outline(old self, self) and every cell: Cell {
+    @tile(cell) == if (old self).is_same_door(door, cell) { setting } else { (old self).tile(cell) }
+  }
+
+  claim if setting is :door | :one_way(_) { differs_only_in_doors(old self, self) }
 
   (cells, _) = @doorway(door)
   for at, cell in cells {
@@ -136,6 +154,8 @@ pub fn Floor.set_door(edit self, door: Cell, setting: Tile) {
 
     @rows[cell.y][cell.x] = setting
   }
+
+  proof tiles_make_the_floor(self, (old self).with_door(door, setting))
 }
 
 // Returns the cells of a door, which may be several wide, and the ways through it. A door that
@@ -322,4 +342,63 @@ pub spec fn is_door_cycled(before: Floor, after: Floor, door: Cell) -> Bool {
     after.tile(cell)
       == if before.is_same_door(door, cell) { before.next_setting(door) } else { before.tile(cell) }
   }
+}
+
+pub spec fn is_in_reading_order(cells: [Cell]) -> Bool {
+  every later, cell in cells {
+    every earlier in 0..later {
+      cells[earlier].y < cell.y or cells[earlier].y == cell.y and cells[earlier].x < cell.x
+    }
+  }
+}
+
+pub spec fn differs_only_in_doors(before: Floor, after: Floor) -> Bool {
+  has_same_outline(before, after) and every cell: Cell {
+    if before.is_door(cell) { after.is_door(cell) } else { after.tile(cell) == before.tile(cell) }
+  }
+}
+
+// Any door can be two-way. One in a wall can point across it, and any other can point any way.
+pub spec fn Floor.can_set(self, door: Cell, setting: Tile) -> Bool {
+  :one_way(arrow) = setting else return setting is :door
+  if @fills_gap(door, :east) { return arrow is :north | :south }
+  if @fills_gap(door, :south) { arrow is :east | :west } else { true }
+}
+
+pub spec fn Floor.with_door(self, door: Cell, setting: Tile) -> Floor {
+  opaque
+
+  claim has_same_outline(self, result)
+  claim if @is_door(door) {
+    every cell: Cell {
+      result.tile(cell) == if @is_same_door(door, cell) { setting } else { @tile(cell) }
+    }
+  }
+
+  Floor {
+    rows: range_list(0, @rows.size).map(y => range_list(0, @rows[y].size).map(x => {
+      if @is_same_door(door, Cell { x, y }) { setting } else { @rows[y][x] }
+    })),
+  }
+}
+
+pub proof fn tiles_make_the_floor(one: Floor, other: Floor) {
+  require has_same_outline(one, other) and every cell: Cell { one.tile(cell) == other.tile(cell) }
+  claim identical(one, other)
+
+  prove every y, row in one.rows { row == other.rows[y] } by {
+    prove every x in 0..row.size { row[x] == other.rows[y][x] } by {
+      same_tile(one, other, Cell { x, y })
+    }
+  }
+}
+
+proof fn same_tile(one: Floor, other: Floor, at: Cell) {
+  require every cell: Cell { one.tile(cell) == other.tile(cell) }
+  claim one.tile(at) == other.tile(at)
+}
+
+pub proof fn stays_open(before: Floor, after: Floor, cell: Cell) {
+  require differs_only_in_doors(before, after)
+  claim after.is_open(cell) == before.is_open(cell)
 }

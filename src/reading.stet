@@ -1,5 +1,5 @@
 // Where a panel can be read from.
-import ./floor { Cell, Direction, Floor }
+import ./floor { Cell, Direction, Floor, differs_only_in_doors }
 
 // The limit is far beyond any building, and only keeps the squares of distances within an Int.
 pub type ReadingRange = Int where 1 <= it <= 1_000_000
@@ -145,5 +145,49 @@ pub proof fn reading_is_exact(floor: Floor, mount: Mount, cell: Cell) {
         and is_within_range(mount, cell)
         and has_clear_view(floor, mount, cell)) by {
     cases mount.facing
+  }
+}
+
+pub proof fn doors_hide_nothing(before: Floor, after: Floor) {
+  require differs_only_in_doors(before, after)
+  claim every mount: Mount {
+    every cell: Cell {
+      can_read(after, mount, cell) == can_read(before, mount, cell)
+    }
+  } by {
+    same_view(before, after, mount, cell)
+  }
+}
+
+proof fn same_view(before: Floor, after: Floor, mount: Mount, cell: Cell) {
+  require differs_only_in_doors(before, after)
+  claim can_read(after, mount, cell) == can_read(before, mount, cell)
+
+  prove every ahead: Int {
+    every aside: Int {
+      is_open_at(after, mount, ahead, aside) == is_open_at(before, mount, ahead, aside)
+    }
+  } by {
+    same_opening(before, after, mount, ahead, aside)
+  }
+
+  prove has_clear_view(after, mount, cell) == has_clear_view(before, mount, cell) by {
+    cases mount.facing
+  }
+
+  if before.tile(mount.cell) is :wall and before.is_open(cell) {
+    reading_is_exact(before, mount, cell)
+    reading_is_exact(after, mount, cell)
+  }
+}
+
+proof fn same_opening(before: Floor, after: Floor, mount: Mount, ahead: Int, aside: Int) {
+  require differs_only_in_doors(before, after)
+  claim is_open_at(after, mount, ahead, aside) == is_open_at(before, mount, ahead, aside)
+
+  x = mount.cell.x + ahead * mount.facing.dx - aside * mount.facing.dy
+  y = mount.cell.y + ahead * mount.facing.dy + aside * mount.facing.dx
+  if 0 <= y < before.rows.size and 0 <= x < before.rows[y].size {
+    floor.stays_open(before, after, Cell { x, y })
   }
 }
