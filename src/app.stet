@@ -4,7 +4,7 @@ import ./cursor { Carried, Cursor }
 import ./exhibition { Exhibition, Refusal, is_panel_moved, is_rearranged }
 import ./floor { Cell, Direction, is_door_cycled, lies_toward }
 import ./report { Finding, Report }
-import ./search { Cure, Search }
+import ./search { Cure, Search, is_true }
 
 pub type Mode = walk | problems | arrange
 
@@ -43,6 +43,8 @@ pub type App {
   }
   claim @report.exhibition.is_well_hung()
   claim every earlier in @history { earlier.exhibition.is_well_hung() }
+  // Cures are always for the plan as it stands.
+  claim if @search is some(search) { identical(search.forecaster.report, @report) }
   // Whatever she does, she loses nothing that she wrote.
   claim every method { is_rearranged(old @report.exhibition, @report.exhibition) }
   claim every earlier in @history { is_rearranged(earlier.exhibition, @report.exhibition) }
@@ -153,6 +155,14 @@ pub fn App.skip_to_end(edit self) {
 }
 
 pub fn App.ask_for_cures(edit self) {
+  claim is_undisturbed(old self, self)
+  claim if (old @report).findings.get(old @selected) is some(row)
+      and row is :unmet(_, _) | :trap(_) | :out_of_reach(_) {
+    @search is some(search) and search.problem == row
+  } else {
+    identical(self, old self)
+  }
+
   problem = @selected_finding() else return
   if problem.needs_cure() {
     (@search, @choice) = (Search.new(@report, problem), Choice {})
@@ -162,6 +172,8 @@ pub fn App.ask_for_cures(edit self) {
 pub fn App.is_searching(self) -> Bool { @search is some(search) and not search.is_done }
 
 pub fn App.continue_search(edit self) {
+  claim identical(self, App { ..old self, search: @search })
+
   if edit @search is some(search) { search.advance() }
 }
 
@@ -171,14 +183,35 @@ pub fn App.chosen_row(self) -> [Cure]? {
   if search.is_done { (try search.rows.get(@choice.row)).value[..] } else { none }
 }
 
-pub fn App.chosen_cure(self) -> read Cure? { (try @chosen_row()).get(@choice.place) }
+pub fn App.chosen_cure(self) -> read Cure? {
+  claim if result is some(cure) {
+    @search is some(search) and is_true(@report.value, search.problem, cure)
+  }
+
+  (try @chosen_row()).get(@choice.place)
+}
 
 // Returns the plan as the chosen cure would leave it.
 pub fn App.preview(self) -> Exhibition? {
+  claim match @chosen_cure() {
+    some(cure) =>
+      result is some(plan) and identical(plan, changes.after(@report.exhibition, cure.change))
+    none => result is none
+  }
+
   changes.apply(@exhibition(), (try @chosen_cure()).change)
 }
 
-pub fn App.take_cure(edit self) { @apply(@preview() else return) }
+pub fn App.take_cure(edit self) {
+  claim is_cure_taken(old self, self)
+
+  changed = @preview() else return
+  proof if @chosen_cure() is some(cure) {
+    changes.a_change_rearranges(@report.exhibition, cure.change)
+  }
+
+  @apply(changed)
+}
 
 pub fn App.pick_up(edit self) {
   claim if @exhibition().panel_at(@cursor.cell) is some(panel) {
@@ -271,6 +304,23 @@ pub spec fn is_door_changed(before: App, after: App) -> Bool {
     and is_edited(before, after)
 }
 
+// The plan is the one that was previewed, and she's back at its list.
+pub spec fn is_cure_taken(before: App, after: App) -> Bool {
+  cure = before.chosen_cure() else return identical(after, before)
+  identical(after.report.exhibition, changes.after(before.report.exhibition, cure.change))
+    and after.search is none
+    and after.mode == before.mode
+    and is_edited(before, after)
+}
+
+// The plan, which is what gets saved, the visitor and all that undo would bring back are as they
+// were.
+pub spec fn is_undisturbed(before: App, after: App) -> Bool {
+  identical(after.report, before.report)
+    and identical(after.history, before.history)
+    and after.walk == before.walk
+}
+
 // An edit that changes the plan adds the plan before it to the history, and one that doesn't adds
 // nothing. Either way, the visitor keeps as much of his walk as he can.
 spec fn is_edited(before: App, after: App) -> Bool {
@@ -289,7 +339,9 @@ pub spec fn is_undone(before: App, after: App) -> Bool {
 // Undo brings back the plan and the list from before the edit, and leaves earlier edits to be
 // undone.
 pub proof fn undo_reverses_an_edit(before: App, edited: App, undone: App) {
-  require is_put_down(before, edited) or is_door_changed(before, edited)
+  require is_put_down(before, edited)
+    or is_door_changed(before, edited)
+    or is_cure_taken(before, edited)
   require edited.report.exhibition != before.report.exhibition and is_undone(edited, undone)
   claim edited.can_undo()
   claim identical(undone.report, before.report) and identical(undone.history, before.history)

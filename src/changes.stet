@@ -44,18 +44,22 @@ pub fn of_doors(floor: Floor) -> List<Change> {
     change is :set_door(door, setting) and is_other_setting(floor, door, setting)
   }
 
-  claim every door: Cell {
-    every setting: Tile {
-      if is_other_setting(floor, door, setting) {
-        any listed: Cell {
-          is_one_door(floor, listed, door) and result.has(:set_door(listed, setting))
-        }
-      }
+  claim has_every_setting(floor, result)
+
+  var found = List<Change>()
+  firsts = doors(floor)
+  for done, door in firsts {
+    invariant every change: Change {
+      found.has(change)
+        == (change is :set_door(listed, setting)
+          and firsts[..done].has(listed)
+          and is_other_setting(floor, listed, setting))
     }
+
+    found.extend(other_settings(floor, door).map(setting => Change.set_door(door, setting)))
   }
 
-  doors(floor)
-    .flat_map(door => other_settings(floor, door).map(setting => Change.set_door(door, setting)))
+  found
 }
 
 // Returns the first cell of each door.
@@ -159,6 +163,18 @@ pub spec fn is_allowed(exhibition: Exhibition, change: Change) -> Bool {
 pub spec fn is_other_setting(floor: Floor, door: Cell, setting: Tile) -> Bool {
   floor.is_door(door) and floor.can_set(door, setting) and any cell: Cell {
     floor.is_same_door(door, cell) and floor.tile(cell) != setting
+  }
+}
+
+pub spec fn has_every_setting(floor: Floor, found: [Change]) -> Bool {
+  every door: Cell {
+    every setting: Tile {
+      if is_other_setting(floor, door, setting) {
+        any listed: Cell {
+          is_one_door(floor, listed, door) and found.has(:set_door(listed, setting))
+        }
+      }
+    }
   }
 }
 

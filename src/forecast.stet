@@ -1,99 +1,162 @@
 // Tells whether an edit would cure a row of the list, without making the edit or a new report.
-import ./changes { Change }
-import ./exhibition { Exhibition, Panel }
+part proofs/forecast
+
+import ./changes { Change, after, is_allowed }
+import ./exhibition { Exhibition, Idea, Panel, is_rearranged }
 import ./floor { Cell, Floor }
-import ./reach { Group, Reach }
-import ./report { Finding, Report }
+import ./reach { Group, Reach, goes_around, reads_any }
+import ./reading { can_read }
+import ./report { Finding, Report, is_right, lists_trap }
 import ./routes
-import ./story { Need }
-import ./traps
+import ./story {
+  Need, Risk, bypasses_introduction, can_bypass_introduction, can_go_wrong, is_in_reach,
+  is_introduced_at, is_need, prepares_at, reaches_panel, shows_problem,
+}
+import ./traps { ends_in_door, is_trapping, shows_trap }
 
 // How many problems an edit would leave, and the positions in the list of the rows that it mends.
 pub data Outcome { left: Size, mended: List<Size> }
 
-// The groups of panels that introduce a need's idea and that would meet it, by their positions.
-data Groups { introducers: Size, preparers: Size }
+// What all the forecasts for one report share.
+pub type Forecaster {
+  pub readonly report: Frozen<Report>,
+  listed: Frozen<Listed>,
+  dependencies: Frozen<Dependencies>,
+  current: Draft,
+}
+  claim @report.exhibition.is_well_hung()
+  claim is_listing(@report.value, @listed.value)
+  claim are_dependencies(@report.exhibition, @dependencies.value)
+  claim identical(@current.plan, @report.exhibition)
+    and @current.reach.groups.value == @dependencies.groups
+  claim every method { identical(@report, old @report) }
 
-// Every cell of a door that would shut him in, and how many rows the list would have for those.
-data Traps { cells: Set<Cell>, count: Size }
+// What the list already has against the plan. A problem is known by its need or its door.
+data Listed { unmet: Set<Need>, trap_doors: Set<Cell>, unread: List<Size> }
+
+// Which panels introduce each need's idea, and which would meet the need, as positions in `groups`.
+// Needs that depend on the same panels share a group, and so a search, even if their ideas differ.
+data Dependencies {
+  groups: List<Group>,
+  introducers: Map<Need, Size>,
+  preparers: List<(Need, Size)>,
+}
 
 // The position of the group that has no panels, which any walk bypasses.
 const nobody = 0
 
-// What all the forecasts for one report share.
-pub type Forecaster {
-  pub readonly report: Frozen<Report>,
-  groups: Frozen<Map<Need, Groups>>,
-  // What the list already has against the plan. A problem is known by its need or its door.
-  unmet: Frozen<Set<Need>>,
-  trap_doors: Frozen<Set<Cell>>,
-  unread: List<Size>,
-  plan: Draft,
-}
-
 // A plan, as it is or as an edit would leave it. Its traps are only found once they're needed.
-type Draft { reach: Reach, traps: Frozen<Traps>? }
+type Draft { plan: ProofOnly<Exhibition>, reach: Reach, traps: Frozen<Traps>? }
+  claim is_laid_out(@plan, @reach)
+  claim if @traps is some(known) { are_traps(@plan.floor, known.value) }
+  claim every method {
+    identical(@plan, old @plan) and identical(@reach.groups, old @reach.groups)
+  }
+
+// Every cell of a door that would shut him in, and how many rows the list would have for those.
+data Traps { cells: Set<Cell>, count: Size }
 
 pub fn Forecaster.new(report: Frozen<Report>) -> Forecaster {
+  proved require report.exhibition.is_well_hung()
+  claim identical(result.report, report)
+
   exhibition = report.exhibition
-  (members, groups) = group_panels(exhibition)
-  reach = Reach.new(exhibition.floor, exhibition.panels.map(panel => panel.mount), members)
+  dependencies = Frozen.of(dependencies_in(exhibition))
+  mounts = exhibition.panels.map(panel => panel.mount)
+  current = Draft {
+    plan: proof_only(exhibition),
+    reach: Reach.new(exhibition.floor, mounts, dependencies.groups),
+    traps: Frozen.of(traps_on(exhibition.floor)),
+  }
+
+  Forecaster { report, listed: Frozen.of(listed_in(report.value)), dependencies, current }
+}
+
+fn listed_in(report: Report) -> Listed {
+  claim is_listing(report, result)
+
   var unmet = Set<Need>(), trap_doors = Set<Cell>(), unread = List<Size>()
-  for finding in report.findings {
+  for done, finding in report.findings {
+    invariant every need: Need { unmet.has(need) == lists_need(report.findings[..done], need) }
+    invariant every cell: Cell {
+      trap_doors.has(cell) == lists_trap(report.exhibition.floor, report.findings[..done], cell)
+    }
+
+    invariant every panel: Size {
+      unread.has(panel) == report.findings[..done].has(:out_of_reach(panel))
+    }
+
     match finding {
       :unmet(need, _) => _ = unmet.add(need)
-      :trap(walk) => trap_doors.extend(door_of(exhibition.floor, walk))
+      :trap(walk) => trap_doors.extend(door_of(report.exhibition.floor, walk))
       :out_of_reach(panel) => unread.push(panel)
       :given_away_first(_) | :unavoidable(_) => {}
     }
   }
 
-  Forecaster {
-    report,
-    groups: Frozen.of(groups),
-    unmet: Frozen.of(unmet),
-    trap_doors: Frozen.of(trap_doors),
-    unread,
-    plan: Draft { reach, traps: Frozen.of(traps_on(exhibition.floor)) },
-  }
+  Listed { unmet, trap_doors, unread }
 }
 
-// Needs that depend on the same panels share a group, and so a search, even if their ideas differ.
-fn group_panels(exhibition: Exhibition) -> (List<Group>, Map<Need, Groups>) {
-  var members: List<Group> = [[]], groups = Map<Need, Groups>()
-  for need in story.needs(exhibition) {
-    introducers = panels_where(exhibition, panel => panel.introduces.has(need.idea))
-    preparers = panels_where(exhibition, panel => {
-      panel.introduces.has(need.idea) or need.risk is :baffles and panel.gives_away.has(need.idea)
-    })
+fn dependencies_in(exhibition: Exhibition) -> Dependencies {
+  claim are_dependencies(exhibition, result)
 
-    groups[need] = Groups {
-      introducers: position_of(edit members, introducers),
-      preparers: position_of(edit members, preparers),
+  var groups: List<Group> = [[]], introducers = Map<Need, Size>(), preparers = List<(Need, Size)>()
+  needs = story.needs(exhibition)
+  for done, need in needs {
+    invariant groups.size > 0 and groups[0].is_empty()
+    invariant preparers.size == done
+      and every at in 0..done { preparers[at].0 == needs[at] and introducers.has(needs[at]) }
+    invariant every other, at in introducers {
+      at < groups.size and is_group(exhibition, other.idea, :spoils, groups[at])
     }
+
+    invariant every pair in preparers {
+      pair.1 < groups.size and is_group(exhibition, pair.0.idea, pair.0.risk, groups[pair.1])
+    }
+
+    // Only an introduction prepares him for a give-away.
+    introducers[need] = position_of(edit groups, group_for(exhibition, need.idea, :spoils))
+    preparers.push((need, position_of(edit groups, group_for(exhibition, need.idea, need.risk))))
   }
 
-  (members, groups)
+  Dependencies { groups, introducers, preparers }
 }
 
-fn panels_where(exhibition: Exhibition, belongs: fn(Panel) -> Bool) -> Group {
+// Returns the panels that would spare him this risk, if he read any of them first.
+fn group_for(exhibition: Exhibition, idea: Idea, risk: Risk) -> Group {
+  claim is_group(exhibition, idea, risk, result)
+
   var found = List<Size>()
   for index, panel in exhibition.panels {
-    if belongs(panel) { found.push(index) }
+    invariant every other: Size {
+      found.has(other) == (other < index and prepares(exhibition.panels[other], idea, risk))
+    }
+
+    if panel.introduces.has(idea) or risk is :baffles and panel.gives_away.has(idea) {
+      found.push(index)
+    }
   }
 
   found
 }
 
 fn position_of(edit groups: List<Group>, group: Group) -> Size {
+  claim result < groups.size and groups[result] == group and (old groups).is_prefix_of(groups)
+
   if groups.find(group) is some(position) { return position }
   groups.push(group)
   groups.size - 1
 }
 
-fn door_of(floor: Floor, walk: [Cell]) -> List<Cell> { floor.doorway(walk[walk.size - 1]).0 }
+fn door_of(floor: Floor, walk: [Cell]) -> List<Cell> {
+  claim every cell: Cell { result.has(cell) == ends_in_door(floor, walk, cell) }
+
+  floor.doorway(walk[walk.size - 1]).0
+}
 
 fn traps_on(floor: Floor) -> Traps {
+  claim are_traps(floor, result)
+
   everywhere = routes.explore(floor, [])
   stuck = traps.dead_ends(everywhere)
   Traps {
@@ -103,68 +166,178 @@ fn traps_on(floor: Floor) -> Traps {
 }
 
 // Does a little of the work that forecasts share. Returns false if there's none left.
-pub fn Forecaster.prepare(edit self) -> Bool { @plan.reach.prepare() }
+pub fn Forecaster.prepare(edit self) -> Bool { @current.prepare() }
+
+fn Draft.prepare(edit self) -> Bool { @reach.prepare() }
 
 // Returns what the change would do, if it cures the row.
 pub fn Forecaster.outcome(self, change: Change, row: Finding) -> Outcome? {
+  proved require is_allowed(@report.exhibition, change) and @report.findings.has(row)
+  claim (result is not none) == is_cure(@report.value, row, after(@report.exhibition, change))
+  claim if result is some(outcome) {
+    is_outcome(@report.value, after(@report.exhibition, change), outcome)
+  }
+
   var draft = @draft_after(change)
-  if not @is_mended(edit draft, row) { return none }
+  if not @mends(edit draft, row) { return none }
   left = try @problems_left(edit draft)
 
   var mended = List<Size>()
   for position, finding in @report.findings {
-    if @is_mended(edit draft, finding) { mended.push(position) }
+    invariant @can_judge(draft) and identical(draft.plan, after(@report.exhibition, change))
+    invariant every at: Size {
+      mended.has(at)
+        == (at < position and is_mended(@report.value, @report.findings[at], draft.plan))
+    }
+
+    if @mends(edit draft, finding) { mended.push(position) }
   }
 
   Outcome { left, mended }
 }
 
 fn Forecaster.draft_after(self, change: Change) -> Draft {
+  proved require is_allowed(@report.exhibition, change)
+  claim @can_judge(result) and identical(result.plan, after(@report.exhibition, change))
+
+  proof changes.a_change_rearranges(@report.exhibition, change)
+  spec plan = after(@report.exhibition, change)
   match change {
     :hang(panel, place) => Draft {
-      reach: @plan.reach.with_mount(panel, place.holding(@plan.reach.mounts[panel])),
-      traps: @plan.traps,
+      plan: proof_only(plan),
+      reach: @current.reach.with_mount(panel, place.holding(@current.reach.mounts[panel])),
+      traps: @current.traps,
     }
     :set_door(door, setting) => {
       var floor = copy @report.exhibition.floor
       floor.set_door(door, setting)
-      Draft { reach: @plan.reach.with_floor(floor), traps: none }
+      Draft { plan: proof_only(plan), reach: @current.reach.with_floor(floor), traps: none }
     }
   }
 }
 
 fn Draft.find_traps(edit self) -> Frozen<Traps> {
+  claim are_traps(@plan.floor, result.value)
+
   found = copy (@traps else Frozen.of(traps_on(@reach.network.floor)))
   @traps = found
   found
 }
 
-fn Forecaster.is_mended(self, edit draft: Draft, row: Finding) -> Bool {
+fn Draft.can_reach(edit self, panel: Size) -> Bool {
+  proved require panel < @plan.panels.size
+    and @reach.groups.size > 0
+    and @reach.groups.value[nobody].is_empty()
+  claim result == is_in_reach(@plan, panel)
+
+  proof around_nobody(@plan, @reach, panel)
+  @reach.can_bypass(nobody, panel)
+}
+
+// Whether he can come to the need's panel without reading the group that would have met it.
+fn Draft.can_miss(edit self, need: Need, group: Size) -> Bool {
+  proved require need.panel < @plan.panels.size and group < @reach.groups.size
+  proved require is_group(@plan, need.idea, need.risk, @reach.groups.value[group])
+  claim result == can_arrive_unprepared(@plan, need)
+
+  proof around_a_group(@plan, @reach, need, @reach.groups.value[group])
+  @reach.can_bypass(group, need.panel)
+}
+
+fn Forecaster.mends(self, edit draft: Draft, row: Finding) -> Bool {
+  proved require @can_judge(draft) and @report.findings.has(row)
+  claim @can_judge(draft) and identical(draft.plan, old draft.plan)
+  claim result == is_mended(@report.value, row, draft.plan)
+
   match row {
-    :unmet(need, _) => not draft.reach.can_bypass(@groups.value[need].introducers, need.panel)
-      and draft.reach.can_bypass(nobody, need.panel)
+    :unmet(need, _) => {
+      proof bypassing(draft.plan, need)
+      not draft.can_miss(Need { ..need, risk: :spoils }, @dependencies.introducers[need])
+        and draft.can_reach(need.panel)
+    }
     :trap(walk) => {
       found = draft.find_traps()
       not door_of(@report.exhibition.floor, walk).any(cell => found.cells.has(cell))
     }
-    :out_of_reach(panel) => draft.reach.can_bypass(nobody, panel)
+    :out_of_reach(panel) => draft.can_reach(panel)
     :given_away_first(_) | :unavoidable(_) => false
   }
 }
 
 // Returns none if the draft does harm, by adding a problem or putting a panel out of reach.
 fn Forecaster.problems_left(self, edit draft: Draft) -> Size? {
+  proved require @can_judge(draft)
+  claim @can_judge(draft) and identical(draft.plan, old draft.plan)
+  claim (result is not none) == is_harmless(@report.value, draft.plan)
+
   for panel in 0..@report.exhibition.panels.size {
-    if not draft.reach.can_bypass(nobody, panel) and not @unread.has(panel) { return none }
+    invariant @can_judge(draft) and identical(draft.plan, old draft.plan)
+    invariant every done in 0..panel { is_in_reach(draft.plan, done) or @listed.unread.has(done) }
+
+    if not draft.can_reach(panel) and not @listed.unread.has(panel) { return none }
   }
 
   var left = 0
-  for need, groups in @groups.value {
-    if not draft.reach.can_bypass(groups.preparers, need.panel) { continue }
-    if not @unmet.has(need) { return none }
+  for done, (need, group) in @dependencies.preparers {
+    invariant @can_judge(draft) and identical(draft.plan, old draft.plan)
+    invariant every pair in @dependencies.preparers[..done] {
+      if can_go_wrong(draft.plan, pair.0) { @listed.unmet.has(pair.0) }
+    }
+
+    proof going_wrong(draft.plan, need)
+    if not draft.can_miss(need, group) { continue }
+    if not @listed.unmet.has(need) { return none }
     left += 1
   }
 
   found = draft.find_traps()
-  if @trap_doors.has_all(found.cells) { left + found.count } else { none }
+  if @listed.trap_doors.has_all(found.cells) { left + found.count } else { none }
+}
+
+// The rest of this file is the vocabulary of the claims.
+
+pub spec fn is_cure(before: Report, row: Finding, plan: Exhibition) -> Bool {
+  opaque
+  is_mended(before, row, plan) and is_harmless(before, plan)
+}
+
+// The row has become Safe, or its door traps nobody, or its panel can be read.
+pub spec fn is_mended(before: Report, row: Finding, plan: Exhibition) -> Bool {
+  opaque
+  match row {
+    :unmet(need, _) => is_in_reach(plan, need.panel) and not can_bypass_introduction(plan, need)
+    :trap(walk) => every cell: Cell {
+      if ends_in_door(before.exhibition.floor, walk, cell) { not is_trapping(plan.floor, cell) }
+    }
+    :out_of_reach(panel) => is_in_reach(plan, panel)
+    :given_away_first(_) | :unavoidable(_) => false
+  }
+}
+
+// Whatever can go wrong in the plan was listed before, and so was any panel that's out of reach.
+pub spec fn is_harmless(before: Report, plan: Exhibition) -> Bool {
+  opaque
+  (every need: Need {
+    if can_go_wrong(plan, need) { lists_need(before.findings, need) }
+  })
+    and (every cell: Cell {
+      if is_trapping(plan.floor, cell) {
+        lists_trap(before.exhibition.floor, before.findings, cell)
+      }
+    })
+    and every panel in 0..plan.panels.size {
+      is_in_reach(plan, panel) or before.findings.has(:out_of_reach(panel))
+    }
+}
+
+pub spec fn lists_need(findings: [Finding], need: Need) -> Bool {
+  any finding in findings { finding is :unmet(listed, _) and listed == need }
+}
+
+pub spec fn is_outcome(before: Report, plan: Exhibition, outcome: Outcome) -> Bool {
+  opaque
+  every position: Size {
+    outcome.mended.has(position)
+      == (position < before.findings.size and is_mended(before, before.findings[position], plan))
+  }
 }

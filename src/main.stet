@@ -27,6 +27,7 @@ claim never uses Document.write except [Document.show]
 claim never uses ui.quit except [Document.show]
 claim never uses App.put_down except [view.arranging_keys]
 claim never uses App.cycle_door except [view.arranging_keys]
+claim never uses App.take_cure except [view.cure_keys]
 claim never uses App.undo except [view.undo_key]
 
 // How long the program has to finish after a signal such as SIGTERM.

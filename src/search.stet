@@ -1,7 +1,12 @@
 // Finds every cure for one row of the list. It goes in small steps, so that it can be abandoned.
-import ./changes { Change }
+part proofs/search
+
+import ./changes { Change, Place, after, is_allowed, is_one_door }
 import ./exhibition { Exhibition }
-import ./forecast { Forecaster, Outcome }
+import ./forecast { Forecaster, Outcome, is_cure, is_mended, is_outcome }
+import ./floor { Cell }
+import ./story { bypasses_introduction, reaches_panel }
+import ./traps { is_trapping }
 import ./report { Finding, Report }
 
 pub data Cure { change: Change, outcome: Outcome }
@@ -22,9 +27,42 @@ pub type Search {
   // The cures so far that move the panel whose turn it is.
   places: List<Cure> = [],
 }
+  claim @forecaster.report.findings.has(@problem)
+  // Every cure that's offered is one, and mends the rows that it's said to.
+  claim every row in @rows {
+    row.size > 0 and every cure in row.value { is_true(@forecaster.report.value, @problem, cure) }
+  }
+  // No single edit that would cure the problem is left out.
+  claim if @is_done {
+    every change: Change {
+      if cures(@forecaster.report.value, @problem, change) {
+        any row in @rows { has_cure(@forecaster.report.exhibition, row.value, change) }
+      }
+    }
+  }
+  claim every cure in @places { is_true(@forecaster.report.value, @problem, cure) }
+  claim @tried <= @batch.size
+    and every change in @batch.value { is_allowed(@forecaster.report.exhibition, change) }
+  claim every change: Change {
+    if cures(@forecaster.report.value, @problem, change) {
+      (any row in @rows { has_cure(@forecaster.report.exhibition, row.value, change) })
+        or has_cure(@forecaster.report.exhibition, @places, change)
+        or (any at in @tried..@batch.size {
+          is_same_edit(@forecaster.report.exhibition, @batch.value[at], change)
+        })
+        or change is :hang(panel, _) and panel >= @next_panel
+    }
+  }
+  claim every method {
+    identical(@forecaster.report, old @forecaster.report) and @problem == old @problem
+  }
 
 pub fn Search.new(report: Frozen<Report>, problem: Finding) -> Search {
+  proved require report.exhibition.is_well_hung() and report.findings.has(problem)
+  claim identical(result.forecaster.report, report) and result.problem == problem
+
   batch = Frozen.of(changes.of_doors(report.exhibition.floor))
+  proof every_door_is_tried(report.exhibition, batch.value)
   Search { forecaster: Forecaster.new(report), problem, batch }
 }
 
@@ -45,6 +83,7 @@ pub fn Search.advance(edit self) {
     @rows.push(Frozen.of(@places.sorted_by(cure => cure.outcome.left)))
     @places.clear()
   } else if @next_panel < exhibition.panels.size {
+    proof other_moves_mend_nothing(@forecaster.report.value, @next_panel, @problem)
     if could_mend(exhibition, @next_panel, @problem) {
       (@batch, @tried) = (Frozen.of(changes.of_panel(exhibition, @next_panel)), 0)
     }
@@ -58,9 +97,32 @@ pub fn Search.advance(edit self) {
 
 // Whether it matters to the problem where this panel hangs. A give-away never makes a panel safe.
 fn could_mend(exhibition: Exhibition, panel: Size, problem: Finding) -> Bool {
+  require panel < exhibition.panels.size
+
   match problem {
     :unmet(need, _) => panel == need.panel or exhibition.panels[panel].introduces.has(need.idea)
     :out_of_reach(unread) => panel == unread
     :trap(_) | :given_away_first(_) | :unavoidable(_) => false
   }
+}
+
+// The rest of this file is the vocabulary of the claims.
+
+pub spec fn cures(report: Report, problem: Finding, change: Change) -> Bool {
+  is_allowed(report.exhibition, change)
+    and is_cure(report, problem, after(report.exhibition, change))
+}
+
+pub spec fn is_true(report: Report, problem: Finding, cure: Cure) -> Bool {
+  cures(report, problem, cure.change)
+    and is_outcome(report, after(report.exhibition, cure.change), cure.outcome)
+}
+
+// A wide door can be changed at any of its cells.
+pub spec fn is_same_edit(exhibition: Exhibition, one: Change, other: Change) -> Bool {
+  identical(after(exhibition, one), after(exhibition, other))
+}
+
+pub spec fn has_cure(exhibition: Exhibition, offered: [Cure], change: Change) -> Bool {
+  any cure in offered { is_same_edit(exhibition, cure.change, change) }
 }

@@ -133,3 +133,7 @@ pub spec fn is_in_reach(exhibition: Exhibition, panel: Size) -> Bool {
 pub spec fn can_bypass_introduction(exhibition: Exhibition, need: Need) -> Bool {
   any walk: List<Cell> { bypasses_introduction(exhibition, need, walk) }
 }
+
+pub spec fn can_go_wrong(exhibition: Exhibition, need: Need) -> Bool {
+  any walk: List<Cell> { shows_problem(exhibition, need, walk) }
+}

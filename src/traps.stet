@@ -54,9 +54,31 @@ pub fn find(routes: Routes, stuck: Set<Cell>) -> List<List<Cell>> {
 
 // Returns every cell that a walk into a trap could end in. `stuck` is from `dead_ends`.
 pub fn trapping_cells(routes: Routes, stuck: Set<Cell>) -> Set<Cell> {
+  proved require routes.avoided.is_empty() and are_dead_ends(routes, stuck)
+  claim every cell: Cell { result.has(cell) == is_trapping(routes.floor, cell) }
+
   var found = Set<Cell>()
   for cell, previous in routes.came_from {
-    if previous is some(from) and not stuck.has(from) and stuck.has(cell) { _ = found.add(cell) }
+    invariant every door in found { is_trapping(routes.floor, door) }
+    invariant every door, before in routes.came_from {
+      if not _rest.has(door) and before is some(from) and not stuck.has(from) and stuck.has(door) {
+        found.has(door)
+      }
+    }
+
+    if previous is some(from) and not stuck.has(from) and stuck.has(cell) {
+      proof only_a_one_way_door_traps(routes.floor, from, cell)
+      walk = routes.walk_to(cell)
+      prove shows_trap(routes.floor, walk)
+      _ = found.add(walk[walk.size - 1])
+    }
+  }
+
+  prove every walk: List<Cell> {
+    if shows_trap(routes.floor, walk) { found.has(walk[walk.size - 1]) }
+  } by {
+    routes.misses_no_walk(walk, walk.size - 2)
+    prove routes.came_from[walk[walk.size - 1]] == walk[walk.size - 2]
   }
 
   found
@@ -147,6 +169,10 @@ pub spec fn shows_trap(floor: Floor, walk: [Cell]) -> Bool {
     and floor.tile(walk[walk.size - 1]) is :one_way(_)
     and has_way_out(floor, walk[walk.size - 2])
     and not has_way_out(floor, walk[walk.size - 1])
+}
+
+pub spec fn is_trapping(floor: Floor, door: Cell) -> Bool {
+  any walk: List<Cell> { shows_trap(floor, walk) and walk[walk.size - 1] == door }
 }
 
 // The walk ends in this cell, or in another cell of the same wide door.

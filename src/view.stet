@@ -1,7 +1,7 @@
 // The layout of the screen, and what each key does.
 import extra/term_ui as ui
 import extra/tui { Frame, Key, Style }
-import ./app { App, Choice, Mode }
+import ./app { App, Choice, Mode, is_undisturbed }
 import ./arrange_view
 import ./caption { Caption, Passage }
 import ./cures_view
@@ -41,6 +41,11 @@ pub fn show(edit app: App) {
       and app.mode == old app.mode
   }
 
+  // Until Enter, looking at cures changes nothing.
+  claim if (old app).search is not none and not ui.is_pressed(:enter) returned true {
+    is_undisturbed(old app, app)
+  }
+
   title_bar(app)
 
   // A mode's keys come before its sidebar, which would otherwise scroll at an arrow key.
@@ -69,8 +74,8 @@ pub fn show(edit app: App) {
 
 fn mode_keys(edit app: App) {
   match app.mode {
+    _ if app.search is not none => cure_keys(edit app)
     :walk => walking_keys(edit app)
-    :problems if app.search is not none => cure_keys(edit app)
     :problems => problem_keys(edit app)
     :arrange => arranging_keys(edit app)
   }
@@ -194,6 +199,13 @@ fn search_for(turn: Duration, edit app: App) {
 }
 
 fn cure_keys(edit app: App) {
+  claim before App.take_cure(_) { last ui.is_pressed(:enter) returned true }
+  claim after ui.is_pressed(key, _, _) returned true {
+    if key == :enter { App.take_cure called }
+  }
+
+  claim ui.is_pressed(:enter) returned true or is_undisturbed(old app, app)
+
   if app.search is some(search) and search.is_done and not search.rows.is_empty() {
     app.choice = choosing_keys(search.rows, app.choice)
   }

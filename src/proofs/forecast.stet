@@ -1,0 +1,123 @@
+// What a forecaster's tables hold, and why asking them about a group answers a question about a
+// need.
+part of forecast
+
+spec fn is_listing(report: Report, listed: Listed) -> Bool {
+  (every need: Need { listed.unmet.has(need) == lists_need(report.findings, need) })
+    and (every cell: Cell {
+      listed.trap_doors.has(cell) == lists_trap(report.exhibition.floor, report.findings, cell)
+    })
+    and every panel: Size {
+      listed.unread.has(panel) == report.findings.has(:out_of_reach(panel))
+    }
+}
+
+spec fn prepares(panel: Panel, idea: Idea, risk: Risk) -> Bool {
+  panel.introduces.has(idea) or risk is :baffles and panel.gives_away.has(idea)
+}
+
+spec fn is_group(plan: Exhibition, idea: Idea, risk: Risk, group: [Size]) -> Bool {
+  opaque
+  every index: Size {
+    group.has(index) == (index < plan.panels.size and prepares(plan.panels[index], idea, risk))
+  }
+}
+
+spec fn are_dependencies(plan: Exhibition, found: Dependencies) -> Bool {
+  found.groups.size > 0
+    and found.groups[0].is_empty()
+    and (every need: Need {
+      if is_need(plan, need) {
+        found.introducers.has(need) and any pair in found.preparers { pair.0 == need }
+      }
+    })
+    and (every need, at in found.introducers {
+      at < found.groups.size and is_group(plan, need.idea, :spoils, found.groups[at])
+    })
+    and every pair in found.preparers {
+      is_need(plan, pair.0)
+        and pair.1 < found.groups.size
+        and is_group(plan, pair.0.idea, pair.0.risk, found.groups[pair.1])
+    }
+}
+
+spec fn is_laid_out(plan: Exhibition, reach: Reach) -> Bool {
+  identical(reach.network.floor, plan.floor)
+    and reach.mounts.size == plan.panels.size
+    and every index, panel in plan.panels { reach.mounts[index] == panel.mount }
+}
+
+spec fn are_traps(floor: Floor, found: Traps) -> Bool {
+  every cell: Cell { found.cells.has(cell) == is_trapping(floor, cell) }
+}
+
+// The draft has the same panels, with the same tags, and so the same groups.
+spec fn Forecaster.can_judge(self, draft: Draft) -> Bool {
+  has_same_tags(@report.exhibition, draft.plan)
+    and are_dependencies(draft.plan, @dependencies.value)
+    and draft.reach.groups.value == @dependencies.groups
+}
+
+spec fn has_same_tags(one: Exhibition, other: Exhibition) -> Bool {
+  other.panels.size == one.panels.size and every index, panel in one.panels {
+    other.panels[index].introduces == panel.introduces
+      and other.panels[index].assumes == panel.assumes
+      and other.panels[index].gives_away == panel.gives_away
+  }
+}
+
+spec fn arrives_unprepared(plan: Exhibition, need: Need, walk: [Cell]) -> Bool {
+  reaches_panel(plan, need.panel, walk)
+    and every at in 0..walk.size - 1 { not prepares_at(plan, need, walk[at]) }
+}
+
+spec fn can_arrive_unprepared(plan: Exhibition, need: Need) -> Bool {
+  opaque
+  any walk: List<Cell> { arrives_unprepared(plan, need, walk) }
+}
+
+proof fn around_nobody(plan: Exhibition, reach: Reach, panel: Size) {
+  require is_laid_out(plan, reach)
+    and panel < plan.panels.size
+    and reach.groups.size > 0
+    and reach.groups.value[0].is_empty()
+  claim every walk: List<Cell> {
+    reaches_panel(plan, panel, walk)
+      == (goes_around(plan.floor, reach.mounts, reach.groups.value[0], walk)
+        and can_read(plan.floor, reach.mounts[panel], walk[walk.size - 1]))
+  }
+}
+
+proof fn around_a_group(plan: Exhibition, reach: Reach, need: Need, group: [Size]) {
+  require is_laid_out(plan, reach)
+    and need.panel < plan.panels.size
+    and is_group(plan, need.idea, need.risk, group)
+  claim every walk: List<Cell> {
+    arrives_unprepared(plan, need, walk)
+      == (goes_around(plan.floor, reach.mounts, group, walk)
+        and can_read(plan.floor, reach.mounts[need.panel], walk[walk.size - 1]))
+  }
+
+  prove every cell: Cell {
+    reads_any(plan.floor, reach.mounts, group, cell) == prepares_at(plan, need, cell)
+  }
+}
+
+proof fn bypassing(plan: Exhibition, need: Need) {
+  claim can_bypass_introduction(plan, need)
+    == can_arrive_unprepared(plan, Need { ..need, risk: :spoils })
+
+  prove every walk: List<Cell> {
+    bypasses_introduction(plan, need, walk)
+      == arrives_unprepared(plan, Need { ..need, risk: :spoils }, walk)
+  }
+}
+
+proof fn going_wrong(plan: Exhibition, need: Need) {
+  require is_need(plan, need)
+  claim can_go_wrong(plan, need) == can_arrive_unprepared(plan, need)
+
+  prove every walk: List<Cell> {
+    shows_problem(plan, need, walk) == arrives_unprepared(plan, need, walk)
+  }
+}
