@@ -3,7 +3,7 @@ import ./changes
 import ./cursor { Carried, Cursor }
 import ./exhibition { Exhibition, Refusal, is_panel_moved, is_rearranged }
 import ./floor { Cell, Direction, is_door_cycled, lies_toward }
-import ./report { Finding, Report }
+import ./report { Finding, Report, unmet_rows }
 import ./search { Cure, Search, is_true }
 
 pub type Mode = walk | problems | arrange
@@ -308,6 +308,7 @@ pub spec fn is_door_changed(before: App, after: App) -> Bool {
 pub spec fn is_cure_taken(before: App, after: App) -> Bool {
   cure = before.chosen_cure() else return identical(after, before)
   identical(after.report.exhibition, changes.after(before.report.exhibition, cure.change))
+    and unmet_rows(after.report.findings) == cure.outcome.unmet
     and after.search is none
     and after.mode == before.mode
     and is_edited(before, after)

@@ -63,7 +63,7 @@ pub fn sidebar(search: Search, choice: Choice) -> Choice {
 fn describe(exhibition: Exhibition, row: [Cure], place: Size) -> Text {
   cure = row[place]
   which = if cure.change is :hang(_, _) { "\nPlace {place + 1} of {row.size}" } else { "" }
-  left = cure.outcome.left.with_noun("problem", "problems")
+  left = cure.outcome.left().with_noun("problem", "problems")
   "{instruction(exhibition, cure.change)}{which}\nLeaves {left}"
 }
 

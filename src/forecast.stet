@@ -14,8 +14,11 @@ import ./story {
 }
 import ./traps { ends_in_door, is_trapping, shows_trap }
 
-// How many problems an edit would leave, and the positions in the list of the rows that it mends.
-pub data Outcome { left: Size, mended: List<Size> }
+// How many unmet needs and traps an edit would leave, and the positions in the list of the rows
+// that it mends.
+pub data Outcome { unmet: Size, traps: Size, mended: List<Size> }
+
+pub fn Outcome.left(self) -> Int { @unmet + @traps }
 
 // What all the forecasts for one report share.
 pub type Forecaster {
@@ -180,7 +183,7 @@ pub fn Forecaster.outcome(self, change: Change, row: Finding) -> Outcome? {
 
   var draft = @draft_after(change)
   if not @mends(edit draft, row) { return none }
-  left = try @problems_left(edit draft)
+  unmet = try @unmet_if_harmless(edit draft)
 
   var mended = List<Size>()
   for position, finding in @report.findings {
@@ -193,7 +196,7 @@ pub fn Forecaster.outcome(self, change: Change, row: Finding) -> Outcome? {
     if @mends(edit draft, finding) { mended.push(position) }
   }
 
-  Outcome { left, mended }
+  Outcome { unmet, traps: draft.find_traps().count, mended }
 }
 
 fn Forecaster.draft_after(self, change: Change) -> Draft {
@@ -201,6 +204,11 @@ fn Forecaster.draft_after(self, change: Change) -> Draft {
   claim @can_judge(result) and identical(result.plan, after(@report.exhibition, change))
 
   proof changes.a_change_rearranges(@report.exhibition, change)
+  proof same_needs(
+    @report.exhibition,
+    after(@report.exhibition, change),
+    @report.exhibition.panels.size,
+  )
   spec plan = after(@report.exhibition, change)
   match change {
     :hang(panel, place) => Draft {
@@ -264,11 +272,13 @@ fn Forecaster.mends(self, edit draft: Draft, row: Finding) -> Bool {
   }
 }
 
-// Returns none if the draft does harm, by adding a problem or putting a panel out of reach.
-fn Forecaster.problems_left(self, edit draft: Draft) -> Size? {
+// Counts the needs that can go unmet. Returns none if the draft does harm, by adding a problem or
+// putting a panel out of reach.
+fn Forecaster.unmet_if_harmless(self, edit draft: Draft) -> Size? {
   proved require @can_judge(draft)
   claim @can_judge(draft) and identical(draft.plan, old draft.plan)
   claim (result is not none) == is_harmless(@report.value, draft.plan)
+  claim if result is some(unmet) { unmet == story.unmet_count(draft.plan) }
 
   for panel in 0..@report.exhibition.panels.size {
     invariant @can_judge(draft) and identical(draft.plan, old draft.plan)
@@ -277,21 +287,25 @@ fn Forecaster.problems_left(self, edit draft: Draft) -> Size? {
     if not draft.can_reach(panel) and not @listed.unread.has(panel) { return none }
   }
 
-  var left = 0
+  spec plan = draft.plan
+  spec needs = story.needs_before(plan, plan.panels.size)
+  var unmet = 0
   for done, (need, group) in @dependencies.preparers {
     invariant @can_judge(draft) and identical(draft.plan, old draft.plan)
     invariant every pair in @dependencies.preparers[..done] {
       if can_go_wrong(draft.plan, pair.0) { @listed.unmet.has(pair.0) }
     }
 
+    invariant unmet == needs[..done].count(other => can_go_wrong(plan, other))
+
     proof going_wrong(draft.plan, need)
     if not draft.can_miss(need, group) { continue }
     if not @listed.unmet.has(need) { return none }
-    left += 1
+    unmet += 1
   }
 
   found = draft.find_traps()
-  if @listed.trap_doors.has_all(found.cells) { left + found.count } else { none }
+  if @listed.trap_doors.has_all(found.cells) { unmet } else { none }
 }
 
 // The rest of this file is the vocabulary of the claims.
@@ -336,7 +350,7 @@ pub spec fn lists_need(findings: [Finding], need: Need) -> Bool {
 
 pub spec fn is_outcome(before: Report, plan: Exhibition, outcome: Outcome) -> Bool {
   opaque
-  every position: Size {
+  outcome.unmet == story.unmet_count(plan) and every position: Size {
     outcome.mended.has(position)
       == (position < before.findings.size and is_mended(before, before.findings[position], plan))
   }

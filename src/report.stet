@@ -1,11 +1,13 @@
 // Judges every need in an exhibition against every walk that a visitor could take.
+part proofs/report
+
 import ./exhibition { Exhibition, Idea }
 import ./floor { Cell, Floor }
 import ./reading { can_read_any }
 import ./routes { Routes }
 import ./story {
-  Need, bypasses_introduction, can_bypass_introduction, is_in_reach, is_introduced_at, is_need,
-  prepares_at, reaches_panel, shows_problem,
+  Need, bypasses_introduction, can_bypass_introduction, can_go_wrong, is_in_reach, is_introduced_at,
+  is_need, prepares_at, reaches_panel, shows_problem,
 }
 import ./traps { ends_in_door, has_way_out, shows_trap }
 import ./visit
@@ -51,6 +53,11 @@ pub type Report {
       }
     }
   }
+  claim unmet_rows(@findings) == story.unmet_count(@exhibition)
+
+pub spec fn unmet_rows(findings: [Finding]) -> Int {
+  findings.count(finding => finding is :unmet(_, _))
+}
 
 // These rule each other out, so there's only one right verdict on a need.
 pub spec fn is_right(exhibition: Exhibition, finding: Finding) -> Bool {
@@ -182,6 +189,7 @@ fn judge_panels(exhibition: Exhibition, everywhere: Routes) -> List<Finding> {
     is_in_reach(exhibition, panel) or result.has(:out_of_reach(panel))
   }
 
+  claim unmet_rows(result) == story.unmet_count(exhibition)
   claim routes.explore.calls.size <= 2 * story.needed_ideas(exhibition).size
 
   unread = unread_panels(exhibition, everywhere)
@@ -193,7 +201,13 @@ fn judge_panels(exhibition: Exhibition, everywhere: Routes) -> List<Finding> {
     judge_idea(exhibition, idea, needs.filter(need => need.idea == idea), edit verdicts)
   }
 
-  unread.map(panel => Finding.out_of_reach(panel)) + needs.map(need => verdicts[need])
+  judged = needs.map(need => verdicts[need])
+  prove every at, need in needs {
+    covers(judged[at], need) and is_right(exhibition, judged[at])
+  }
+
+  proof counting_verdicts(exhibition, unread, needs, judged)
+  unread.map(panel => Finding.out_of_reach(panel)) + judged
 }
 
 fn unread_panels(exhibition: Exhibition, everywhere: Routes) -> List<Size> {

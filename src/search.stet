@@ -80,7 +80,7 @@ pub fn Search.advance(edit self) {
       :hang(_, _) => @places.push(cure)
     }
   } else if not @places.is_empty() {
-    @rows.push(Frozen.of(@places.sorted_by(cure => cure.outcome.left)))
+    @rows.push(Frozen.of(@places.sorted_by(cure => cure.outcome.left())))
     @places.clear()
   } else if @next_panel < exhibition.panels.size {
     proof other_moves_mend_nothing(@forecaster.report.value, @next_panel, @problem)
@@ -90,7 +90,7 @@ pub fn Search.advance(edit self) {
 
     @next_panel += 1
   } else {
-    @rows.sort_by(row => row.value[0].outcome.left)
+    @rows.sort_by(row => row.value[0].outcome.left())
     @is_done = true
   }
 }

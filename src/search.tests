@@ -21,7 +21,7 @@ fn harmless_edits(listed: Report) -> List<Cure> {
 fn model_rows(harmless: [Cure], position: Size) -> List<List<Cure>> {
   cures = harmless.filter(cure => cure.outcome.mended.has(position))
   var rows = Map<Change, List<Cure>>()
-  for cure in cures.sorted_by(cure => cure.outcome.left) {
+  for cure in cures.sorted_by(cure => cure.outcome.left()) {
     owner = if cure.change is :hang(panel, _) {
       Change.hang(panel, changes.Place { cell: floor.Cell { x: 0, y: 0 }, facing: :north })
     } else {

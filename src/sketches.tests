@@ -137,7 +137,8 @@ pub fn model_outcome(before: Report, edited: Exhibition) -> Outcome? {
     if is_mended { mended.push(position) }
   }
 
-  Outcome { left: after.problem_count(), mended }
+  traps = after.findings.count(finding => finding is :trap(_))
+  Outcome { unmet: after.problem_count() - traps, traps, mended }
 }
 
 fn door_in(listed: Report, finding: Finding) -> List<Cell> {

@@ -11,9 +11,15 @@ pub data Need { panel: Size, idea: Idea, risk: Risk }
 
 pub fn needs(exhibition: Exhibition) -> List<Need> {
   claim every need: Need { result.has(need) == is_need(exhibition, need) }
+  claim result == needs_before(exhibition, exhibition.panels.size)
 
   var found = List<Need>()
   for index, panel in exhibition.panels {
+    invariant found == needs_before(exhibition, index)
+    invariant every need: Need {
+      found.has(need) == (need.panel < index and is_need(exhibition, need))
+    }
+
     found.extend(needs_for(index, panel.assumes, :baffles))
     found.extend(needs_for(index, panel.gives_away, :spoils))
   }
@@ -80,6 +86,15 @@ pub spec fn is_need(exhibition: Exhibition, need: Need) -> Bool {
   }
 }
 
+// The needs of this many panels, in the file's order.
+pub spec fn needs_before(exhibition: Exhibition, count: Int) -> [Need] {
+  if not 0 < count <= exhibition.panels.size { return [] }
+  panel = exhibition.panels[count - 1]
+  needs_before(exhibition, count - 1)
+    + panel.assumes.map(idea => Need { panel: count - 1, idea, risk: :baffles })
+    + panel.gives_away.map(idea => Need { panel: count - 1, idea, risk: :spoils })
+}
+
 pub spec fn is_introduced_at(exhibition: Exhibition, idea: Idea, cell: Cell) -> Bool {
   any panel in exhibition.panels {
     panel.introduces.has(idea) and can_read(exhibition.floor, panel.mount, cell)
@@ -136,4 +151,8 @@ pub spec fn can_bypass_introduction(exhibition: Exhibition, need: Need) -> Bool 
 
 pub spec fn can_go_wrong(exhibition: Exhibition, need: Need) -> Bool {
   any walk: List<Cell> { shows_problem(exhibition, need, walk) }
+}
+
+pub spec fn unmet_count(exhibition: Exhibition) -> Int {
+  needs_before(exhibition, exhibition.panels.size).count(need => can_go_wrong(exhibition, need))
 }

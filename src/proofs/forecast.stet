@@ -24,7 +24,10 @@ spec fn is_group(plan: Exhibition, idea: Idea, risk: Risk, group: [Size]) -> Boo
 }
 
 spec fn are_dependencies(plan: Exhibition, found: Dependencies) -> Bool {
-  found.groups.size > 0
+  needs = story.needs_before(plan, plan.panels.size)
+  found.preparers.size == needs.size
+    and (every at, need in needs { found.preparers[at].0 == need })
+    and found.groups.size > 0
     and found.groups[0].is_empty()
     and (every need: Need {
       if is_need(plan, need) {
@@ -120,4 +123,11 @@ proof fn going_wrong(plan: Exhibition, need: Need) {
   prove every walk: List<Cell> {
     shows_problem(plan, need, walk) == arrives_unprepared(plan, need, walk)
   }
+}
+
+proof fn same_needs(one: Exhibition, other: Exhibition, count: Int) {
+  require has_same_tags(one, other)
+  claim story.needs_before(one, count) == story.needs_before(other, count)
+
+  if count > 0 { same_needs(one, other, count - 1) }
 }
