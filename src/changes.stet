@@ -215,6 +215,4 @@ pub proof fn a_change_rearranges(exhibition: Exhibition, change: Change) {
 pub proof fn either_cell_will_do(floor: Floor, one: Cell, other: Cell, setting: Tile) {
   require floor.is_door(one) and floor.is_door(other) and is_one_door(floor, one, other)
   claim identical(floor.with_door(one, setting), floor.with_door(other, setting))
-
-  tiles_make_the_floor(floor.with_door(one, setting), floor.with_door(other, setting))
 }

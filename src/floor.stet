@@ -133,7 +133,6 @@ pub fn Floor.cycle_door(edit self, door: Cell) {
   (_, arrows) = @doorway(door)
   next = if @tile(door) is :one_way(arrow) and arrows.find(arrow) is some(at) { at + 1 } else { 0 }
   tile = if arrows.get(next) is some(arrow) { Tile.one_way(arrow) } else { Tile.door }
-  prove tile == @next_setting(door)
   @set_door(door, tile)
 }
 

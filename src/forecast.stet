@@ -131,10 +131,6 @@ fn group_for(exhibition: Exhibition, idea: Idea, risk: Risk) -> Group {
 
   var found = List<Size>()
   for index, panel in exhibition.panels {
-    invariant every other: Size {
-      found.has(other) == (other < index and prepares(exhibition.panels[other], idea, risk))
-    }
-
     if panel.introduces.has(idea) or risk is :baffles and panel.gives_away.has(idea) {
       found.push(index)
     }
@@ -187,12 +183,6 @@ pub fn Forecaster.outcome(self, change: Change, row: Finding) -> Outcome? {
 
   var mended = List<Size>()
   for position, finding in @report.findings {
-    invariant @can_judge(draft) and identical(draft.plan, after(@report.exhibition, change))
-    invariant every at: Size {
-      mended.has(at)
-        == (at < position and is_mended(@report.value, @report.findings[at], draft.plan))
-    }
-
     if @mends(edit draft, finding) { mended.push(position) }
   }
 
@@ -238,7 +228,6 @@ fn Draft.can_reach(edit self, panel: Size) -> Bool {
     and @reach.groups.value[nobody].is_empty()
   claim result == is_in_reach(@plan, panel)
 
-  proof around_nobody(@plan, @reach, panel)
   @reach.can_bypass(nobody, panel)
 }
 

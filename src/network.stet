@@ -99,7 +99,6 @@ pub fn Network.flood(self, stops: [Bool]) -> List<Bool> {
 
   var reached = List.filled(@cells.size, false), queue = copy @entrances, next = 0
   for at, entrance in @entrances {
-    invariant reached.size == @cells.size
     invariant every number in 0..@cells.size { reached[number] == @entrances[..at].has(number) }
 
     reached[entrance] = true
@@ -110,8 +109,6 @@ pub fn Network.flood(self, stops: [Bool]) -> List<Bool> {
   }
 
   while next < queue.size {
-    invariant 0 <= next <= queue.size and reached.size == @cells.size
-    invariant every number in queue { number < @cells.size }
     invariant every number in 0..@cells.size { reached[number] == queue.has(number) }
     invariant every number in @entrances { reached[number] }
     invariant every at, number in queue { is_within(self, stops, @cells[number], at + 1) }
@@ -123,15 +120,6 @@ pub fn Network.flood(self, stops: [Bool]) -> List<Bool> {
     next += 1
     if stops[from] { continue }
     for way, to in @steps[from] {
-      invariant 1 <= next <= queue.size and reached.size == @cells.size and queue[next - 1] == from
-      invariant every number in queue { number < @cells.size }
-      invariant every number in 0..@cells.size { reached[number] == queue.has(number) }
-      invariant every number in @entrances { reached[number] }
-      invariant every at, number in queue { is_within(self, stops, @cells[number], at + 1) }
-      invariant every at in 0..next - 1 {
-        stops[queue[at]] or every other in @steps[queue[at]] { reached[other] }
-      }
-
       invariant every done in 0..way { reached[@steps[from][done]] }
 
       if not reached[to] {

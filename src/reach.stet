@@ -67,12 +67,6 @@ pub fn Reach.with_mount(self, panel: Size, mount: Mount) -> Reach {
   var mounts = copy @mounts, sights = copy @sights, floods = copy @floods
   (mounts[panel], sights[panel]) = (mount, none)
   for group, members in @groups.value {
-    invariant floods.size == @floods.size
-    invariant every at, kept in floods {
-      kept is none
-        or identical(kept, @floods[at]) and (at >= group or not @groups.value[at].has(panel))
-    }
-
     if members.has(panel) { floods[group] = none }
   }
 
@@ -144,17 +138,7 @@ fn Reach.flood(edit self, group: Size) -> Frozen<List<Bool>> {
   if @floods[group] is some(known) { return known }
   var stops = List.filled(@network.cells.size, false)
   groups = copy @groups
-  for done, panel in groups.value[group] {
-    invariant identical(@network, old @network)
-      and @mounts == old @mounts
-      and identical(@groups, old @groups)
-    invariant stops.size == @network.cells.size
-    invariant every number, cell in @network.cells {
-      stops[number] == reads_any(@network.floor, @mounts, groups.value[group][..done], cell)
-    }
-
-    mark(edit stops, @sight(panel).value)
-  }
+  for panel in groups.value[group] { mark(edit stops, @sight(panel).value) }
 
   proof stops_are_the_group(@network.value, @mounts, groups.value[group], stops)
 

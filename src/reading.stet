@@ -170,15 +170,6 @@ proof fn same_view(before: Floor, after: Floor, mount: Mount, cell: Cell) {
   } by {
     same_opening(before, after, mount, ahead, aside)
   }
-
-  prove has_clear_view(after, mount, cell) == has_clear_view(before, mount, cell) by {
-    cases mount.facing
-  }
-
-  if before.tile(mount.cell) is :wall and before.is_open(cell) {
-    reading_is_exact(before, mount, cell)
-    reading_is_exact(after, mount, cell)
-  }
 }
 
 proof fn same_opening(before: Floor, after: Floor, mount: Mount, ahead: Int, aside: Int) {

@@ -202,9 +202,6 @@ fn judge_panels(exhibition: Exhibition, everywhere: Routes) -> List<Finding> {
   }
 
   judged = needs.map(need => verdicts[need])
-  prove every at, need in needs {
-    covers(judged[at], need) and is_right(exhibition, judged[at])
-  }
 
   proof counting_verdicts(exhibition, unread, needs, judged)
   unread.map(panel => Finding.out_of_reach(panel)) + judged

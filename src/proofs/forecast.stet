@@ -79,18 +79,6 @@ spec fn can_arrive_unprepared(plan: Exhibition, need: Need) -> Bool {
   any walk: List<Cell> { arrives_unprepared(plan, need, walk) }
 }
 
-proof fn around_nobody(plan: Exhibition, reach: Reach, panel: Size) {
-  require is_laid_out(plan, reach)
-    and panel < plan.panels.size
-    and reach.groups.size > 0
-    and reach.groups.value[0].is_empty()
-  claim every walk: List<Cell> {
-    reaches_panel(plan, panel, walk)
-      == (goes_around(plan.floor, reach.mounts, reach.groups.value[0], walk)
-        and can_read(plan.floor, reach.mounts[panel], walk[walk.size - 1]))
-  }
-}
-
 proof fn around_a_group(plan: Exhibition, reach: Reach, need: Need, group: [Size]) {
   require is_laid_out(plan, reach)
     and need.panel < plan.panels.size
@@ -109,20 +97,11 @@ proof fn around_a_group(plan: Exhibition, reach: Reach, need: Need, group: [Size
 proof fn bypassing(plan: Exhibition, need: Need) {
   claim can_bypass_introduction(plan, need)
     == can_arrive_unprepared(plan, Need { ..need, risk: :spoils })
-
-  prove every walk: List<Cell> {
-    bypasses_introduction(plan, need, walk)
-      == arrives_unprepared(plan, Need { ..need, risk: :spoils }, walk)
-  }
 }
 
 proof fn going_wrong(plan: Exhibition, need: Need) {
   require is_need(plan, need)
   claim can_go_wrong(plan, need) == can_arrive_unprepared(plan, need)
-
-  prove every walk: List<Cell> {
-    shows_problem(plan, need, walk) == arrives_unprepared(plan, need, walk)
-  }
 }
 
 proof fn same_needs(one: Exhibition, other: Exhibition, count: Int) {

@@ -10,10 +10,6 @@ proof fn stops_are_the_group(network: Network, mounts: [Mount], group: [Size], s
   claim every walk: List<Cell> {
     network.avoids(stops, walk) == goes_around(network.floor, mounts, group, walk)
   }
-
-  prove every cell: Cell {
-    network.is_stop(stops, cell) == reads_any(network.floor, mounts, group, cell)
-  }
 }
 
 proof fn other_panels_play_no_part(
@@ -28,12 +24,4 @@ proof fn other_panels_play_no_part(
     and every panel in group { after.get(panel) == before.get(panel) }
   require is_flood(floor, cells, before, group, reached)
   claim is_flood(floor, cells, after, group, reached)
-
-  prove every cell: Cell {
-    reads_any(floor, before, group, cell) == reads_any(floor, after, group, cell)
-  }
-
-  prove every walk: List<Cell> {
-    goes_around(floor, before, group, walk) == goes_around(floor, after, group, walk)
-  }
 }

@@ -29,14 +29,9 @@ proof fn counting_verdicts(
 
   prove needs.count(need => can_go_wrong(exhibition, need)) == story.unmet_count(exhibition)
   prove unmet_rows(judged) == needs.count(need => can_go_wrong(exhibition, need))
-  prove unmet_rows(unread.map(panel => Finding.out_of_reach(panel))) == 0
 }
 
 proof fn a_problem_is_what_can_go_wrong(exhibition: Exhibition, need: Need, verdict: Finding) {
   require covers(verdict, need) and is_right(exhibition, verdict)
   claim (verdict is :unmet(_, _)) == can_go_wrong(exhibition, need)
-
-  prove every walk: List<Cell> {
-    if shows_problem(exhibition, need, walk) { bypasses_introduction(exhibition, need, walk) }
-  }
 }

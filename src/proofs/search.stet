@@ -41,19 +41,9 @@ proof fn the_problem_stays(report: Report, panel: Size, problem: Finding, place:
   claim not is_mended(report, problem, after(report.exhibition, :hang(panel, place)))
 
   plan = after(report.exhibition, :hang(panel, place))
-  if problem is :unmet(need, walk) {
-    prove bypasses_introduction(report.exhibition, need, walk)
-    prove bypasses_introduction(plan, need, walk)
-  }
+  if problem is :unmet(need, walk) { prove bypasses_introduction(report.exhibition, need, walk) }
 
   if problem is :trap(walk) {
-    prove is_trapping(plan.floor, walk[walk.size - 1])
     prove traps.ends_in_door(plan.floor, walk, walk[walk.size - 1])
-  }
-
-  if problem is :out_of_reach(unread) {
-    prove every walk: List<Cell> {
-      reaches_panel(plan, unread, walk) == reaches_panel(report.exhibition, unread, walk)
-    }
   }
 }
