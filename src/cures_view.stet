@@ -33,7 +33,10 @@ pub fn caption(app: App) -> Caption? {
 
   text = describe(app.exhibition(), try app.chosen_row(), app.choice.place)
   passages.push(Passage { text, style: heading, in_box: :left_out })
-  Caption { title: "Preview: this edit would mend", passages }
+
+  // Without the count, nothing would show that the box has left some out.
+  count = cure.outcome.mended.size.with_noun("row", "rows")
+  Caption { title: "Preview: this edit would mend {count}", passages }
 }
 
 // Returns the choice, which the list's own keys may have changed.

@@ -1225,3 +1225,36 @@ test "the legend gives the keys for cures, and all of it fits" {
 
   expect screen.text.contains("are green.")
 }
+
+test "the arrows choose a cure however soon or late the list of them appears" {
+  var typed_ahead = Screen.new(sample)
+  typed_ahead.press("pc\x1b[B")
+  expect typed_ahead.app.choice.row == 1
+  typed_ahead.press("\r\x1b[B")
+  expect typed_ahead.app.selected == 1 and typed_ahead.app.search is none
+
+  var waited = Screen.new(sample)
+  waited.press("p")
+  waited.app.ask_for_cures()
+  window = each("", "t", "?")
+  waited.press(window)
+  waited.wait(1)
+  waited.press("{window}\x1b[B")
+  expect waited.app.choice.row == 1
+}
+
+test "a long list of cures scrolls to the chosen one, on a screen of any size" {
+  size = each((80, 24), (40, 8), (1, 1), (0, 0))
+  doors = "#...>...#\n#...#...#\n".repeat(9)
+  var screen = Screen.new("map\n*...#####\n{doors}end", size)
+  screen.press("pc{each("j", "\x1b[B").repeat(30)}")
+  if size.0 == 80 {
+    expect screen.sidebar_words().replace(" ┃", "").ends_with("west, at (4, 17) Leaves 0 problems")
+
+    // The box only has room for four of them.
+    expect screen.text.contains("would mend 9 rows")
+  }
+
+  screen.press("\r")
+  expect screen.app.exhibition().floor.tile(Cell { x: 4, y: 17 }) == :one_way(:west)
+}
