@@ -37,11 +37,12 @@ pub type Forecaster {
 // What the list already has against the plan. A problem is known by its need or its door.
 data Listed { unmet: Set<Need>, trap_doors: Set<Cell>, unread: List<Size> }
 
-// Which panels introduce each need's idea, and which would meet the need, as positions in `groups`.
-// Needs that depend on the same panels share a group, and so a search, even if their ideas differ.
+// The groups of panels that spare a visitor a risk with an idea. Ideas that depend on the same
+// panels share a group, and so a search.
 data Dependencies {
   groups: List<Group>,
-  introducers: Map<Need, Size>,
+  positions: Map<(Idea, Risk), Size>,
+  // Each need, and the position of the group that would meet it.
   preparers: List<(Need, Size)>,
 }
 
@@ -103,26 +104,24 @@ fn listed_in(report: Report) -> Listed {
 fn dependencies_in(exhibition: Exhibition) -> Dependencies {
   claim are_dependencies(exhibition, result)
 
-  var groups: List<Group> = [[]], introducers = Map<Need, Size>(), preparers = List<(Need, Size)>()
-  needs = story.needs(exhibition)
-  for done, need in needs {
+  var groups: List<Group> = [[]], positions = Map<(Idea, Risk), Size>()
+  ideas = story.needed_ideas(exhibition).keys()
+  for done, idea in ideas {
     invariant groups.size > 0 and groups[0].is_empty()
-    invariant preparers.size == done
-      and every at in 0..done { preparers[at].0 == needs[at] and introducers.has(needs[at]) }
-    invariant every other, at in introducers {
-      at < groups.size and is_group(exhibition, other.idea, :spoils, groups[at])
+    invariant every other in ideas[..done] {
+      positions.has((other, :baffles)) and positions.has((other, :spoils))
     }
 
-    invariant every pair in preparers {
-      pair.1 < groups.size and is_group(exhibition, pair.0.idea, pair.0.risk, groups[pair.1])
+    invariant every key, at in positions {
+      at < groups.size and is_group(exhibition, key.0, key.1, groups[at])
     }
 
-    // Only an introduction prepares him for a give-away.
-    introducers[need] = position_of(edit groups, group_for(exhibition, need.idea, :spoils))
-    preparers.push((need, position_of(edit groups, group_for(exhibition, need.idea, need.risk))))
+    positions[(idea, :baffles)] = position_of(edit groups, group_for(exhibition, idea, :baffles))
+    positions[(idea, :spoils)] = position_of(edit groups, group_for(exhibition, idea, :spoils))
   }
 
-  Dependencies { groups, introducers, preparers }
+  preparers = story.needs(exhibition).map(need => (need, positions[(need.idea, need.risk)]))
+  Dependencies { groups, positions, preparers }
 }
 
 // Returns the panels that would spare him this risk, if he read any of them first.
@@ -249,7 +248,10 @@ fn Forecaster.mends(self, edit draft: Draft, row: Finding) -> Bool {
   match row {
     :unmet(need, _) => {
       proof bypassing(draft.plan, need)
-      not draft.can_miss(Need { ..need, risk: :spoils }, @dependencies.introducers[need])
+
+      // The introductions are just what would spare him a give-away.
+      introducers = @dependencies.positions[(need.idea, :spoils)]
+      not draft.can_miss(Need { ..need, risk: :spoils }, introducers)
         and draft.can_reach(need.panel)
     }
     :trap(walk) => {

@@ -3,11 +3,11 @@ part proofs/search
 
 import ./changes { Change, Place, after, is_allowed, is_one_door }
 import ./exhibition { Exhibition }
-import ./forecast { Forecaster, Outcome, is_cure, is_mended, is_outcome }
 import ./floor { Cell }
+import ./forecast { Forecaster, Outcome, is_cure, is_mended, is_outcome }
+import ./report { Finding, Report }
 import ./story { bypasses_introduction, reaches_panel }
 import ./traps { is_trapping }
-import ./report { Finding, Report }
 
 pub data Cure { change: Change, outcome: Outcome }
 
@@ -40,6 +40,7 @@ pub type Search {
       }
     }
   }
+  // Until then, each is either found already or still to be tried.
   claim every cure in @places { is_true(@forecaster.report.value, @problem, cure) }
   claim @tried <= @batch.size
     and every change in @batch.value { is_allowed(@forecaster.report.exhibition, change) }

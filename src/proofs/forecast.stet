@@ -31,11 +31,11 @@ spec fn are_dependencies(plan: Exhibition, found: Dependencies) -> Bool {
     and found.groups[0].is_empty()
     and (every need: Need {
       if is_need(plan, need) {
-        found.introducers.has(need) and any pair in found.preparers { pair.0 == need }
+        found.positions.has((need.idea, :spoils)) and any pair in found.preparers { pair.0 == need }
       }
     })
-    and (every need, at in found.introducers {
-      at < found.groups.size and is_group(plan, need.idea, :spoils, found.groups[at])
+    and (every key, at in found.positions {
+      at < found.groups.size and is_group(plan, key.0, key.1, found.groups[at])
     })
     and every pair in found.preparers {
       is_need(plan, pair.0)
