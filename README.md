@@ -6,18 +6,21 @@ You know your exhibition's story in order, but visitors wander backward and skip
     cp plans/marigold.plan tmp/
     tmp/story tmp/marigold.plan
 
-The sample has seven problems, and four changes can mend them all. Press `p` and Enter to watch a visitor find the ending on a tea towel. It fits a terminal of 80 by 24, and larger plans scroll.
+The sample has seven problems, and four changes can mend them all. Press `p` and Enter to watch a visitor find the ending on a tea towel, or `p` and `c` to see how to stop him. It fits a terminal of 80 by 24, and larger plans scroll.
 
 | Key | What it does |
 |-|-|
 | `w` | **Walk.** The arrows or `hjkl` move the visitor. The sidebar shows what he knows, and flags what goes wrong. Backspace takes back a step, and `n` starts a new visitor at the next entrance. |
-| `p` | **Problems.** Each has a shortest walk that shows it, drawn on the plan, which Enter plays. Below them are the panels that are safe, because their introduction is unavoidable. |
+| `p` | **Problems.** Each has a shortest walk that shows it, drawn on the plan, which Enter plays. Below them are the panels that are safe, because their introduction is unavoidable. `u` undoes an edit. |
+| `c` | **Cures,** for the selected Baffled, Spoiled, Trapped or Out of reach row. Up, Down, `j` and `k` choose one, and Left, Right, `h` and `l` go through a panel's places. The plan previews it, with `◇◇` on the panel's other curing walls, and the box names the rows that it would mend. Enter makes the edit. Escape goes back, or abandons a long search. |
 | `a` | **Arrange.** Tab jumps between panels and doors. Enter picks a panel up and hangs it again, and `r` turns it. On a door, Enter goes through one-way, the other way and two-way. `u` undoes. The list keeps up with every change. |
-| `t` | Opens a window with all that the box below the plan has to say: the whole of every panel in range, a problem's explanation and route, or every tag at the cursor. Up, Down, `j`, `k`, PgUp and PgDn scroll it, and Escape or `t` closes it. |
+| `t` | Opens a window with all that the box below the plan has to say: the whole of every panel in range, a problem's explanation and route, every row that a cure would mend, or every tag at the cursor. Up, Down, `j`, `k`, PgUp and PgDn scroll it, and Escape or `t` closes it. |
 | `s` | Saves the arrangement into the plan's file, and leaves your comments and layout alone. |
 | `?`, `q` | Shows the legend, and quits. |
 
 The list also has one-way doors that trap a visitor, and panels that nobody can get to, since shutting people in or out is no cure.
+
+A cure is a single edit: one panel moved or turned, or one door in another setting. It makes the row Safe, or its door trap nobody, or its panel readable. It adds no problem, and puts no panel out of reach. Those that leave the fewest problems come first. Cells are given as (across, down), from (0, 0) at the top left.
 
 ## Writing a plan
 
@@ -79,6 +82,14 @@ These hold for every plan that loads.
 - Undo brings back the plan and the list from before the last edit, one edit at a time.
 - Nothing that you do changes a title, a text, a tag, a range, a room or any cell that isn't a door.
 
+**Cures**
+
+- Every cure that's offered is an edit that's allowed, and that cures the row in the plan as it stands.
+- Once a search has ended, every single edit that would cure the row is among those that it found.
+- The rows that a cure is said to mend are exactly those that it does mend.
+- Taking a cure leaves exactly the previewed plan, with as many Baffled and Spoiled rows as were counted for it. The count of the traps that it leaves is only tested. One undo takes it back.
+- Until Enter, looking at cures leaves the plan, the visitor's walk and all that undo would bring back as they are.
+
 **Reading**
 
 - While the window that `t` opens is up, the plan, the visitor and the cursor stay as they are, and a walk that's being played waits.
@@ -92,7 +103,7 @@ These hold for every plan that loads.
 
 - They start from the plan as it was read. That this is what your file meant is only tested.
 - They end at the program's state. Drawing it is only tested, and that includes the words above, the counts, and which row of the list is lit.
-- Of the keys, they cover Enter on a problem, `u`, the keys under Saving, and that no edit is made without Enter. They take the terminal library's word for which key was pressed. That `q`, `s` and `t` do anything at all, which keys each mode listens to, which edit Enter chooses, the cursor's movements, the timer that plays a walk and Ctrl-C are only tested.
+- Of the keys, they cover Enter on a problem, `u`, the keys under Saving, and that no edit is made without Enter. They take the terminal library's word for which key was pressed. That `q`, `s`, `t` and `c` do anything at all, which keys each mode listens to, which edit Enter chooses, the cursor's movements, choosing among cures, the timers that play a walk and drive a search, and Ctrl-C are only tested.
 - They don't say that the program never crashes or hangs. Indexes and sums that aren't proved safe are checked as it runs.
 
 ### Checked as it runs
@@ -104,13 +115,17 @@ Each save is checked to read back as the same exhibition before it's written.
 - Reading the file, and that a save keeps your comments and layout. Both are compared with generated plans that are written out independently.
 - That the file gets the checked text of the plan on the screen, and isn't overwritten unasked if it was changed elsewhere, even with a full or failing disk, a power cut or a second copy running.
 - That the walks are the shortest, and that nothing is listed twice. The findings are compared with a model that follows every possible visitor through small random plans.
-- The names of rooms along a walk and at a trap.
+- The order of the cures, that none comes twice, and that the edits they're drawn from are just those that Arrange can make. They're compared with making every edit in small random plans and in the sample, and checking the whole plan again each time.
+- That a search ends, and how soon.
+- The names of rooms along a walk, at a trap and in a cure.
 - That a visitor's flags come latest first, and that none comes twice.
 - The screen. The sidebar and the list are compared with models too, and the window with generated texts, letter for letter. The footprints, and the tint of rooms' names, are read back from random plans.
 
 ## Speed
 
 Every change checks the whole plan again, with one search of the building and at most two more for each idea. That takes under 0.1 s for a map of 100 by 100 cells with 100 panels and 100 ideas, and about 0.7 s for 200 by 200 with 400 of each.
+
+A search for cures tries every door setting, and every place for the panels that could matter, repeating only the searches of the building that the edit could change. On a map of 40 by 30 with 50 panels that usually takes under 0.05 s. The slowest found, where 49 panels of unlimited range each have a thousand curing places, takes about 1 s. On 201 by 201 with 400 panels it takes 3 to 11 s, and Escape abandons it within about 0.2 s.
 
 ## The code
 
@@ -119,7 +134,9 @@ Every change checks the whole plan again, with one search of the building and at
 | floor, reading, rooms, exhibition | The building, legal steps, lines of sight, and the two edits |
 | story, visit | What panels need of a visitor, and what one walk makes of them |
 | routes, traps, report | The search of all walks, and its findings |
-| proofs/ | Lemmas for the proof about traps |
+| changes, forecast, search | The single edits, whether one cures a row, and the search for all that do |
+| network, reach | Quick searches of the building, and the ones that forecasts share |
+| proofs/ | Lemmas for the longer proofs |
 | plan_file, document | The plan's text, and saving it |
 | app, cursor | The state of the interface |
 | view, the other views, caption, wording | The screen and its keys |
