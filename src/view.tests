@@ -1204,10 +1204,13 @@ test "looking changes nothing, and Enter leaves the previewed plan with the prom
   expect screen.app.can_undo() == before.can_undo() and screen.app.selected == before.selected
   if screen.says(no_cures) { return }
 
-  (promise, previewed) = (screen.cures()[screen.app.choice.row], screen.fittings())
-  screen.press("\r")
+  // The sidebar may have scrolled, but the window always ends with the chosen row.
+  previewed = screen.fittings()
+  promise = screen.read_through()
+  screen.press("t\r")
   count = screen.app.report.problem_count().with_noun("problem", "problems")
-  expect promise.ends_with("Leaves {count}") and screen.text.lines()[0].contains(" {count}")
+  expect promise.ends_with(without_spaces("Leaves {count}"))
+    and screen.text.lines()[0].contains(" {count}")
 
   // A new visitor hides only an entrance, where a problem's walk might hide a door.
   screen.press("wn")
