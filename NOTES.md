@@ -11,12 +11,14 @@ None.
 5. If the list has no problems, no walk can baffle a visitor, spoil a surprise or shut him in.
 6. The list is always about the plan as it stands now.
 7. Rearranging and saving never lose anything that I wrote.
-8. An edit changes only the panel or door that I chose, and undo brings back the plan before it.
+8. An edit changes only the panel or door that I chose, and undo brings back the plan before the last edit or reload.
 9. The sidebar says that he's trapped exactly when he can't get to any exit or entrance from where he stands.
 10. Every word of a panel in range can be read at 80 by 24, and reading changes neither his walk nor the plan.
 11. Every cure that's offered is one, and Enter leaves exactly the plan that was previewed, with the number of problems that was promised.
 12. No single edit that would cure the row is left out.
 13. Until Enter, looking at cures changes nothing: not the plan, the visitor, what undo brings back or what gets saved.
+14. After a reload, the plan and the list are just those that a fresh start on that file would give.
+15. Reloading never writes to the file, and a reload that fails changes nothing.
 
 ## Other rules
 - A panel spoils an idea if it gives it away before the visitor has read an introduction, which is where the writer means it to be found out.
@@ -36,7 +38,12 @@ None.
 - A panel can tag an idea in only one way. An idea is shown as it was first spelled.
 - "Safe" is only said of a panel that somebody can reach. "Already spoiled" is for one that he can reach with no introduction, but only after a give-away, and isn't counted as a problem.
 - A panel that's out of reach isn't counted as a problem, since no walk shows it. The title bar counts those separately.
-- After an edit, the visitor keeps as much of his walk as is still legal.
+- After an edit, a reload or an undo, the visitor keeps as much of his walk as is still legal. If his entrance has gone, a new visitor stands at the first one.
+- After a reload or an undo, the cursor stays in its cell, or goes to the visitor if that's off the map. The map is as wide as its longest row.
+- A reload keeps the mode. It closes the cures, stops a walk that's being played, lets go of a carried panel and selects the list's top row.
+- A reload that leaves the plan as it was adds nothing to undo. Any other is undone where edits are, in Problems and Arrange.
+- With unsaved edits, `f` asks first and reads the file at `d`. If that fails, she still has them. A walk that's being played waits for the question, and for the message about a failure.
+- Undoing a reload leaves the file alone, so the plan counts as unsaved. If the file differs in more than its comments, its layout, its doors' settings and its panels' places, saving would lose what she wrote, so it asks first. Overwriting then brings back the comments and layout that the file last had with the older words.
 - A cure is one panel moved or turned, or one door in another setting. It mends the row, adds no problem and puts no panel out of reach. Only "Safe" mends a Baffled or Spoiled row. A problem is known by its kind, panel and idea, or by its door, and never by its walk.
 - A cure may turn another row from "Safe" to "Already spoiled", since that isn't a problem. A problem that becomes "Already spoiled" isn't among those left, but the box doesn't name it as mended.
 - There's a row for each door setting that cures, and for each panel with a place that does. Those that leave the fewest problems come first, a panel counting by its best place. Then doors come before panels: doors in reading order, with two-way before north, east, south and west, and panels in the file's order.
@@ -44,9 +51,9 @@ None.
 - A cure gives its cell as (across, down), from (0, 0), and a wide door's is its first. It names the room that the panel would face into, or the rooms beside the door.
 - While cures are shown or sought, `u` does nothing, and `s` saves the plan without the preview. A search goes on behind the help and the window, and shows no rows until it has them all.
 - Nothing is saved until she asks. Quitting or Ctrl-C asks about unsaved edits, but a second Ctrl-C, a signal or a closed terminal drops them.
-- If the file was changed elsewhere after it was opened, saving asks before it overwrites that. If it was removed, saving makes it again.
-- A save that the disk fails may still have replaced the file. So until another succeeds, the plan counts as unsaved even if she undoes everything.
+- If the file was changed elsewhere after it was last opened, reloaded or saved, saving asks before it overwrites that. If it was removed, saving makes it again.
+- A save that the disk fails may still have replaced the file. So until a save or a reload succeeds, the plan counts as unsaved even if she undoes everything.
 - The box below the plan shows what fits in four lines, and only the titles if several panels are in range. `t` is always on offer, and its window has the rest, including the tags of a carried panel that can't hang at the cursor.
 - The window fills the screen, and opens at the top. Until it's closed, no key but its own and Ctrl-C does anything.
 - Every floor cell that he has left shows its footprint, so a room's name is left out while the walk on the plan touches it. The part of a name that covers shading takes its color, and is underlined.
-- A mistake in the plan stops the program with exit code 1, and names the line. A range can be at most a million.
+- At the start, a mistake in the plan stops the program with exit code 1, and names the line. A range can be at most a million.
