@@ -2,7 +2,7 @@
 import ./changes
 import ./cursor { Carried, Cursor }
 import ./exhibition { Exhibition, Refusal, is_panel_moved, is_rearranged }
-import ./floor { Cell, Direction, is_door_cycled, lies_toward }
+import ./floor { Cell, Direction, Floor, is_door_cycled, lies_toward }
 import ./report { Finding, Report, unmet_rows }
 import ./search { Cure, Search, is_true }
 
@@ -28,7 +28,7 @@ pub type App {
   pub is_showing_help: Bool = false,
   // Whether the window with the whole caption is open.
   pub is_reading: Bool = false,
-  // What the report was before each edit.
+  // What the report was before each edit, and each reload that changed the plan.
   history: List<Frozen<Report>> = [],
 }
   claim @report.exhibition.floor.is_legal(@walk)
@@ -45,11 +45,12 @@ pub type App {
   claim every earlier in @history { earlier.exhibition.is_well_hung() }
   // Cures are always for the plan as it stands.
   claim if @search is some(search) { identical(search.forecaster.report, @report) }
-  // Whatever she does, she loses nothing that she wrote.
-  claim every method { is_rearranged(old @report.exhibition, @report.exhibition) }
-  claim every earlier in @history { is_rearranged(earlier.exhibition, @report.exhibition) }
+  // What she wrote only changes when she reloads it, or goes back to an earlier plan.
+  claim every method except [reload, undo, adopt] {
+    is_rearranged(old @report.exhibition, @report.exhibition)
+  }
   // Nothing else changes the plan, or what undo will bring back.
-  claim every method except [put_down, cycle_door, take_cure, undo, apply, adopt] {
+  claim every method except [put_down, cycle_door, take_cure, reload, undo, apply, adopt] {
     identical(@report, old @report) and identical(@history, old @history)
   }
 
@@ -57,12 +58,16 @@ pub fn App.new(exhibition: Exhibition) -> App {
   proved require exhibition.is_well_hung()
   claim identical(result.report.exhibition, exhibition) and not result.can_undo()
 
-  entrance = exhibition.floor.entrances().first() else panic("a plan has an entrance")
+  entrance = first_entrance(exhibition.floor)
   App {
     report: Frozen.of(report.of(exhibition)),
     walk: [entrance],
     cursor: Cursor { cell: entrance },
   }
+}
+
+fn first_entrance(floor: Floor) -> Cell {
+  floor.entrances().first() else panic("a plan has an entrance")
 }
 
 pub fn App.exhibition(self) -> read Exhibition { @report.exhibition }
@@ -261,6 +266,15 @@ fn App.apply(edit self, changed: Exhibition) {
   @adopt(Frozen.of(report.of(changed)))
 }
 
+// Takes up the plan that the file has now, which may have nothing in common with this one.
+pub fn App.reload(edit self, latest: Exhibition) {
+  proved require latest.is_well_hung()
+
+  if latest != @exhibition() { @history.push(@report) }
+  @adopt(Frozen.of(report.of(latest)))
+  @selected = 0
+}
+
 pub fn App.can_undo(self) -> Bool { not @history.is_empty() }
 
 pub fn App.undo(edit self) {
@@ -271,10 +285,19 @@ pub fn App.undo(edit self) {
 
 // The visitor takes the same walk again, as far as he still can, so she can see if the edit helped.
 fn App.adopt(edit self, take latest: Frozen<Report>) {
-  proved require is_rearranged(@report.exhibition, latest.exhibition)
   proved require latest.exhibition.is_well_hung()
 
-  walk = latest.exhibition.floor.retrace(@walk)
+  floor = latest.exhibition.floor
+  walk: List<Cell> = if floor.tile(@walk[0]) is :entrance {
+    floor.retrace(@walk)
+  } else {
+    [first_entrance(floor)]
+  }
+
+  @cursor = Cursor {
+    cell: if floor.spans(@cursor.cell) { @cursor.cell } else { walk[walk.size - 1] },
+  }
+
   if @selected >= latest.problem_count() { @selected = 0 }
   (@report, @walk, @demonstration, @search) = (latest, walk, none, none)
 }
@@ -334,7 +357,17 @@ pub spec fn is_undone(before: App, after: App) -> Bool {
   earlier = before.history.last() else return identical(after, before)
   identical(after.report, earlier)
     and identical(after.history, before.history[..before.history.size - 1])
-    and after.report.exhibition.floor.is_retraced(before.walk, after.walk)
+    and is_walk_kept(before, after)
+}
+
+// He keeps as much of his walk as he can. Only if his entrance has gone is there a new visitor.
+spec fn is_walk_kept(before: App, after: App) -> Bool {
+  floor = after.report.exhibition.floor
+  if floor.tile(before.walk[0]) is :entrance {
+    floor.is_retraced(before.walk, after.walk)
+  } else {
+    after.walk == floor.entrances().first_items(1)
+  }
 }
 
 // Undo brings back the plan and the list from before the edit, and leaves earlier edits to be

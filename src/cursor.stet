@@ -11,10 +11,7 @@ pub data Cursor { cell: Cell, carried: Carried? = none }
 // Moves over walls too, but not off the plan.
 pub fn Cursor.move(edit self, exhibition: Exhibition, direction: Direction) {
   next = @cell.next(direction)
-  if not (0 <= next.x < exhibition.floor.width() and 0 <= next.y < exhibition.floor.rows.size) {
-    return
-  }
-
+  if not exhibition.floor.spans(next) { return }
   @cell = next
 
   // A panel that's pushed against a wall faces the room that it came from.

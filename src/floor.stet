@@ -27,6 +27,9 @@ pub fn Floor.new(take rows: List<List<Tile>>) -> Floor { Floor { rows } }
 
 pub fn Floor.width(self) -> Size { @rows.map(row => row.size).max() else 0 }
 
+// Whether the cell is on the map, which is as wide as its longest row.
+pub fn Floor.spans(self, cell: Cell) -> Bool { 0 <= cell.x < @width() and 0 <= cell.y < @rows.size }
+
 pub fn Floor.tile(self, cell: Cell) -> Tile {
   if 0 <= cell.y < @rows.size and 0 <= cell.x < @rows[cell.y].size {
     @rows[cell.y][cell.x]
