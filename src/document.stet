@@ -1,4 +1,5 @@
-// The plan's file: saving to it, and not quitting with edits that it doesn't have.
+// The plan's file: saving to it, reading it again, and not quitting with edits that it doesn't
+// have.
 import io
 import extra/term_ui as ui
 import ./exhibition { Exhibition }
@@ -7,7 +8,15 @@ import ./wording
 
 const notice_time = 2s
 
-type Prompt = saved | confirm_quit | confirm_overwrite | failed(Text)
+type Prompt =
+  | saved
+  // Its time tells it from the one before, so that each gets a notice of its own.
+  | reloaded(Duration)
+  | confirm_quit
+  | confirm_overwrite
+  | confirm_reload
+  | not_saved(Text)
+  | not_reloaded(Text)
 
 type ChangedElsewhere {}
 
@@ -29,7 +38,12 @@ pub fn Document.new(path: Path, source: Str, exhibition: Exhibition) -> Document
 }
 
 fn Document.may_differ_from(self, current: Exhibition) -> Bool {
-  current.floor != @saved.floor or current.panels != @saved.panels or not @unconfirmed.is_empty()
+  // The rooms' cells follow from the rest, and would be slow to compare at every key.
+  current.title != @saved.title
+    or current.floor != @saved.floor
+    or current.rooms.named != @saved.rooms.named
+    or current.panels != @saved.panels
+    or not @unconfirmed.is_empty()
 }
 
 // Whether the file could have come to hold this without anybody else's help.
@@ -81,22 +95,31 @@ pub fn Document.show(edit self, current: Exhibition) {
   })
 
   match copy @prompt {
-    none => {}
-    some(:saved) => {
-      ui.overlay(:bottom_right, () => ui.label("Saved. ", style: wording.good))
-      if @may_differ_from(current) or ui.after("saved", notice_time) { @prompt = none }
-    }
+    none | some(:confirm_reload) => {}  // offer_reload asks that.
+    some(:saved) => @show_notice("saved", "Saved.", current)
+    some(:reloaded(time)) => @show_notice("reloaded {time}", "Reloaded.", current)
     some(:confirm_quit) => if @ask_to_quit(current) { ui.quit() }
     some(:confirm_overwrite) => ui.dialog("overwrite", "The file has changed", () => {
       ui.text("It was changed elsewhere after it was opened here. Saving would undo that.\n")
       if ui.is_pressed(:char('o'), help: "overwrite it") { @save(current, overwrites: true) }
       @offer_to_go_back()
     })
-    some(:failed(reason)) => ui.dialog("failed", "Not saved", () => {
-      ui.text("{reason}\n")
-      @offer_to_go_back()
-    })
+    some(:not_saved(reason)) => @show_failure("Not saved", reason)
+    some(:not_reloaded(reason)) => @show_failure("Not reloaded", reason)
   }
+}
+
+// Says that the plan and the file agree, until the next edit or for a little while.
+fn Document.show_notice(edit self, timer: Str, text: Str, current: Exhibition) {
+  ui.overlay(:bottom_right, () => ui.label("{text} ", style: wording.good))
+  if @may_differ_from(current) or ui.after(timer, notice_time) { @prompt = none }
+}
+
+fn Document.show_failure(edit self, title: Str, reason: Str) {
+  ui.dialog("failed", title, () => {
+    ui.text("{reason}\n")
+    @offer_to_go_back()
+  })
 }
 
 // Returns true once she has saved her edits, or chosen to discard them.
@@ -123,6 +146,52 @@ fn Document.ask_to_quit(edit self, current: Exhibition) -> Bool {
   may_quit
 }
 
+// Handles the key that reloads, and its question. Returns the file's plan when it has been read.
+pub fn Document.offer_reload(edit self, current: Exhibition) -> Exhibition? {
+  if ui.is_pressed(:char('f')) {
+    if not @may_differ_from(current) { return @reload() }
+    @prompt = :confirm_reload
+  }
+
+  if @prompt is some(:confirm_reload) and @ask_to_reload() { @reload() } else { none }
+}
+
+// Returns true once she has chosen to discard her edits.
+fn Document.ask_to_reload(edit self) -> Bool {
+  var discards = false
+  ui.dialog("reload", "Your changes aren't saved", () => {
+    ui.text("Reloading would replace them with what the file has now.\n")
+    discards = ui.is_pressed(:char('d'), help: "discard and reload")
+    @offer_to_go_back()
+  })
+
+  discards
+}
+
+fn Document.reload(edit self) -> Exhibition? {
+  latest = @read() catch e {
+    @prompt = :not_reloaded(match e {
+      plan_file.PlanError(error) => {
+        place = if error.line is some(line) { "on line {line}" } else { "in the file" }
+        "There's a mistake {place}:\n{error.message}."
+      }
+      io.Error(error) => "The file can't be read:\n{error}"
+    })
+
+    return none
+  }
+
+  @prompt = :reloaded(ui.elapsed())
+  latest
+}
+
+fn Document.read(edit self) -> Exhibition {
+  text = io.read_text(@path)
+  latest = plan_file.parse(text)
+  (@source, @saved, @unconfirmed) = (Frozen.of(text), Frozen.of(latest), [])
+  latest
+}
+
 fn Document.offer_to_go_back(edit self) {
   if ui.is_pressed(:escape, help: "go back") { @prompt = none }
   ui.key_help()
@@ -132,8 +201,9 @@ fn Document.save(edit self, current: Exhibition, overwrites: Bool) {
   @write(current, overwrites) catch e {
     @prompt = match e {
       ChangedElsewhere(_) => :confirm_overwrite
-      plan_file.PlanError(error) => :failed("This arrangement can't be written: {error.message}.")
-      io.Error(error) => :failed("{error}")
+      plan_file.PlanError(error) =>
+        :not_saved("This arrangement can't be written: {error.message}.")
+      io.Error(error) => :not_saved("{error}")
     }
 
     return

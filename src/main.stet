@@ -33,13 +33,18 @@ claim never uses App.undo except [view.undo_key]
 // How long the program has to finish after a signal such as SIGTERM.
 const time_to_stop = 5s
 
+fn State.show(edit self) {
+  view.show(edit @app)
+  if @document.offer_reload(@app.exhibition()) is some(latest) { @app.reload(latest) }
+  @document.show(@app.exhibition())
+}
+
 // Takes over the terminal, runs the view until it ends, and then puts the terminal back.
 fn run_on_screen(edit state: State) -> ui.Ending {
   options = ui.Options { uses_mouse: false, uses_alt: false }
   (ending, received) = terminal.full_screen(time_to_stop, screen => with ScreenIo = screen.io() {
     ui.run(edit state, options, (edit draft, edit provider) => with ui.View = edit provider {
-      view.show(edit draft.app)
-      draft.document.show(draft.app.exhibition())
+      draft.show()
     })
   })
 

@@ -2,7 +2,7 @@
 import extra/tui
 import server/scenarios {
   CommandResult, DiskFault, HostProcess, becomes_true, run_command, start_command, read_file,
-  set_disk_fault, write_file,
+  remove_file, set_disk_fault, write_file,
 }
 
 const sample: Str = embed "../plans/marigold.plan"
@@ -321,5 +321,147 @@ test "the bottom line has room for the cures' keys, and s leaves the preview out
     )
     press(story, "s", "Saved.")
     expect read_file("show.plan") == edited_sample()
+  })
+}
+
+const escape = "\x1b"
+const walk_to_the_spoiler = "kkkllllll"
+
+fn with_the_wreck(plan: Str) -> Text {
+  plan.replace("  introduces the Marigold\n", "  introduces the Marigold\n  introduces the wreck\n")
+}
+
+// Returns what's drawn for a cell of the sample.
+fn drawn_at(story: HostProcess, x: Int, y: Int) -> Text {
+  symbols = screen(story).lines()[1 + y].char_list()
+  "{symbols[2 * x]}{symbols[2 * x + 1]}"
+}
+
+fn has_problems(story: HostProcess, count: Int) -> Bool {
+  screen(story).contains("[a]rrange  {count} problems")
+}
+
+fn quits_unasked(story: HostProcess) -> Bool {
+  story.type_text("q")
+  story.wait_for_exit(1s) == 0
+}
+
+test "f picks up a rewrite, and the visitor stays where he stood" with scenarios {
+  scenarios.run(main, autostart: false, () => {
+    story = open_sample()
+    press(story, walk_to_the_spoiler, "Spoiled: H")
+    rewritten = sample.replace("  gives away the faked sinking\n", "")
+    write_file("show.plan", rewritten)
+    scenarios.wait(5s)
+    expect has_problems(story, 7)
+    press(story, "f", "Reloaded.")
+    expect has_problems(story, 6) and drawn_at(story, 8, 12) == "@ "
+    shown = screen(story)
+    expect shown.contains("Nothing has gone wrong.") and not shown.contains("given away")
+    expect shown.contains("✓ the Marigold") and shown.count("✓") == 1
+    expect quits_unasked(story) and read_file("show.plan") == rewritten
+  })
+}
+
+test "a door that was changed in the file cuts his walk short" with scenarios {
+  scenarios.run(main, autostart: false, () => {
+    story = open_sample()
+    press(story, walk_to_the_spoiler, "Spoiled: H")
+    write_file("show.plan", edited_sample())
+    press(story, "f", "Reloaded.")
+    expect has_problems(story, 6) and drawn_at(story, 3, 12) == "@ "
+  })
+}
+
+test "f closes the cures, and the next save keeps the rewrite without asking" with scenarios {
+  scenarios.run(main, autostart: false, () => {
+    story = open_sample()
+    press(story, "pjjc", "╭ Cures")
+    write_file("show.plan", with_the_wreck(sample))
+    press(story, "f", "Every route, checked")
+    expect has_problems(story, 4) and screen(story).contains("│H gives away the faked sinking")
+    press(story, "c\r", " 3 problems")
+    press(story, "s", "Saved.")
+    expect read_file("show.plan") == with_the_wreck(edited_sample())
+  })
+}
+
+test "f asks about unsaved edits, and u brings back those that she discarded" with scenarios {
+  scenarios.run(main, autostart: false, () => {
+    story = open_sample()
+    press(story, "pc\r", " 6 problems")
+    write_file("show.plan", with_the_wreck(sample))
+    press(story, "f", "d discard and reload  escape go back")
+    press(story, escape, "s save  q quit")
+    expect has_problems(story, 6) and drawn_at(story, 4, 12) == "◄◄"
+    press(story, "fd", "Reloaded.")
+    expect has_problems(story, 4) and drawn_at(story, 4, 12) == "::"
+    press(story, "u", " 6 problems")
+    expect drawn_at(story, 4, 12) == "◄◄" and not screen(story).contains("Reloaded.")
+    press(story, "u", " 7 problems")
+    expect read_file("show.plan") == with_the_wreck(sample)
+  })
+}
+
+test "a reload that only finds a comment adds nothing to undo, and a save keeps it" with scenarios {
+  scenarios.run(main, autostart: false, () => {
+    story = open_sample()
+    press(story, "pc\rs", "Saved.")
+    write_file("show.plan", "{edited_sample()}// A thought.\n")
+    press(story, "f", "Reloaded.")
+    expect has_problems(story, 6)
+    press(story, "u", " 7 problems")
+    press(story, "s", "Saved.")
+    expect read_file("show.plan") == "{sample}// A thought.\n"
+  })
+}
+
+test "a mistake or a missing file is reported, and she carries on" with scenarios {
+  scenarios.run(main, autostart: false, () => {
+    story = open_sample()
+    press(story, walk_to_the_spoiler, "Spoiled: H")
+    before = screen(story)
+    write_file("show.plan", sample.replace("B faces south", "B faces sideways"))
+    press(story, "f", "line 36")
+    expect screen(story).contains("a panel faces north, east, south or west")
+    press(story, escape, "q quit")
+    expect screen(story) == before and has_problems(story, 7)
+
+    remove_file("show.plan")
+    press(story, "f", "can't be read")
+    expect screen(story).contains("no such file")
+    press(story, escape, "q quit")
+    expect screen(story) == before and read_file("show.plan") is none
+    write_file("show.plan", with_the_wreck(sample))
+    press(story, "f", "Reloaded.")
+    expect has_problems(story, 4)
+  })
+}
+
+const annex = """
+  title Annex
+  range 1
+  map
+  ##A###B##
+  *...<...#
+  #########
+  end
+  panel A faces south: A body is found
+    introduces the murder
+  panel B faces south: The verdict
+    assumes the murder
+  """
+
+test "the file may have become another exhibition, even while she carries a panel" with scenarios {
+  scenarios.run(main, autostart: false, () => {
+    story = open_sample()
+    press(story, "akkkkk{"l".repeat(20)}\r", "G: A grave dated 1902")
+    expect screen(story).contains("Carrying")
+    write_file("show.plan", annex)
+    press(story, "f", "Reloaded.")
+    shown = screen(story)
+    expect shown.starts_with(" Annex ") and shown.contains("0 problems 1 out of reach")
+    expect shown.contains("Arranging") and shown.contains("[]· · · ◄◄")
+    press(story, "w", "@ · ░░· ◄◄")
   })
 }
