@@ -20,35 +20,56 @@ type Prompt =
 
 type ChangedElsewhere {}
 
+// A text of the file, and the exhibition that it describes.
+type Version { text: Text, exhibition: Exhibition }
+
 pub type Document {
   path: Path,
-  // What the file held when it was last read or written, and the exhibition that this describes.
-  source: Frozen<Text>,
-  saved: Frozen<Exhibition>,
-  // The texts of the saves that have failed since. The file may hold any of these instead, because
+  // What the file held when it was last read or written.
+  saved: Frozen<Version>,
+  // What it held before each change to her words or walls, since undo can bring those back.
+  earlier: List<Frozen<Version>> = [],
+  // The saves that have failed since. The file may hold any of these instead, because
   // a disk can fail after the file has been replaced.
-  unconfirmed: List<Frozen<Text>> = [],
+  unconfirmed: List<Frozen<Version>> = [],
   prompt: Prompt? = none,
 }
 
 pub fn Document.new(path: Path, source: Str, exhibition: Exhibition) -> Document {
-  claim identical(result.saved.value, exhibition)
+  claim identical(result.saved.exhibition, exhibition)
 
-  Document { path, source: Frozen.of(Text(source)), saved: Frozen.of(exhibition) }
+  Document { path, saved: Frozen.of(Version { text: source, exhibition }) }
 }
 
 fn Document.may_differ_from(self, current: Exhibition) -> Bool {
+  saved = @saved.exhibition
+
   // The rooms' cells follow from the rest, and would be slow to compare at every key.
-  current.title != @saved.title
-    or current.floor != @saved.floor
-    or current.rooms.named != @saved.rooms.named
-    or current.panels != @saved.panels
+  current.title != saved.title
+    or current.floor != saved.floor
+    or current.rooms.named != saved.rooms.named
+    or current.panels != saved.panels
     or not @unconfirmed.is_empty()
 }
 
-// Whether the file could have come to hold this without anybody else's help.
-fn Document.is_own_text(self, bytes: [u8]) -> Bool {
-  bytes == @source.bytes or @unconfirmed.any(text => bytes == text.bytes)
+// Whether this is a text that the program has read or written, and `current` has all of its words.
+// It may lack some once a reload has been undone.
+fn Document.can_replace(self, bytes: [u8], current: Exhibition) -> Bool {
+  ([@saved] + @unconfirmed).any(
+    known => bytes == known.text.bytes and known.exhibition.can_become(current)
+  )
+}
+
+// Returns the latest text that `current` is an arrangement of.
+fn Document.source_of(self, current: Exhibition) -> Text {
+  versions = @earlier + [@saved]
+  versions.last_where(version => version.exhibition.can_become(current))?.text
+    else panic("every plan began in the file")
+}
+
+fn Document.note_in_file(edit self, take latest: Frozen<Version>) {
+  if not @saved.exhibition.can_become(latest.exhibition) { @earlier.push(@saved) }
+  (@saved, @unconfirmed) = (latest, [])
 }
 
 // Handles the keys that save and quit, and draws any question that they lead to.
@@ -66,8 +87,8 @@ pub fn Document.show(edit self, current: Exhibition) {
   // It only quits with edits if they have been saved, or she has chosen to discard them.
   claim before ui.quit() {
     not (old self).may_differ_from(current)
-        and current.floor == (old @saved).floor
-        and current.panels == (old @saved).panels
+        and current.floor == (old @saved).exhibition.floor
+        and current.panels == (old @saved).exhibition.panels
       or Document.write returned _
       or Document.ask_to_quit returned true and ui.is_pressed(:char('d')) returned true
   }
@@ -188,7 +209,7 @@ fn Document.reload(edit self) -> Exhibition? {
 fn Document.read(edit self) -> Exhibition {
   text = io.read_text(@path)
   latest = plan_file.parse(text)
-  (@source, @saved, @unconfirmed) = (Frozen.of(text), Frozen.of(latest), [])
+  @note_in_file(Frozen.of(Version { text, exhibition: latest }))
   latest
 }
 
@@ -214,9 +235,9 @@ fn Document.save(edit self, current: Exhibition, overwrites: Bool) {
 
 fn Document.write(edit self, current: Exhibition, overwrites: Bool) {
   // The edits only count as saved once the file has them.
-  claim if succeeds { io.update returned _ and @saved.value == current }
+  claim if succeeds { io.update returned _ and @saved.exhibition == current }
   claim if fails {
-    identical(@source, old @source) and identical(@saved, old @saved)
+    identical(@saved, old @saved) and identical(@earlier, old @earlier)
   }
 
   // If the disk fails, there's no telling what the file holds, so no plan counts as saved.
@@ -224,22 +245,23 @@ fn Document.write(edit self, current: Exhibition, overwrites: Bool) {
     every plan: Exhibition { @may_differ_from(plan) }
   }
 
-  claim if succeeds { plan_file.parse(@source.value) == current }
+  claim if succeeds { plan_file.parse(@saved.text) == current }
 
-  text = plan_file.rewrite(@source.value, current)
+  text = plan_file.rewrite(@source_of(current), current)
+  written = Frozen.of(Version { text, exhibition: current })
   io.update(@path, wait: 5s, on_disk => {
     if not overwrites
         and on_disk is some(bytes)
-        and not @is_own_text(bytes)
+        and not @can_replace(bytes, current)
         and bytes != text.bytes {
       fail ChangedElsewhere {}
     }
 
     copy text.bytes
   }) catch io.Error(error) {
-    @unconfirmed.push(Frozen.of(text))
+    @unconfirmed.push(written)
     fail error
   }
 
-  (@source, @saved, @unconfirmed) = (Frozen.of(text), Frozen.of(current), [])
+  @note_in_file(written)
 }

@@ -66,6 +66,19 @@ pub fn Exhibition.move_panel(edit self, index: Size, cell: Cell, facing: Directi
   (mount.cell, mount.facing) = (cell, facing)
 }
 
+// Whether moving panels and setting doors is all that it takes to make this into the other.
+pub fn Exhibition.can_become(self, other: Exhibition) -> Bool {
+  other.title == @title
+    and other.rooms.named == @rooms.named
+    and other.floor.with_two_way_doors() == @floor.with_two_way_doors()
+    and other.panels.map(panel => panel.taken_down()) == @panels.map(panel => panel.taken_down())
+}
+
+// Returns the panel without anything that tells where it hung.
+fn Panel.taken_down(self) -> Panel {
+  Panel { ..self, mount: Mount { ..@mount, cell: Cell { x: 0, y: 0 }, facing: :north } }
+}
+
 // The rest of this file is the vocabulary of the claims.
 
 // It's a wall that no other panel hangs on, with an open cell on that side of it.

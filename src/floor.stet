@@ -122,6 +122,12 @@ pub fn Floor.retrace(self, walk: [Cell]) -> List<Cell> {
 
 pub fn Floor.is_door(self, cell: Cell) -> Bool { @tile(cell) is :door | :one_way(_) }
 
+pub fn Floor.with_two_way_doors(self) -> Floor {
+  Floor {
+    rows: @rows.map(row => row.map(tile => if tile is :one_way(_) { Tile.door } else { tile })),
+  }
+}
+
 // Makes a door one-way, then one-way in the other direction, and then two-way again.
 pub fn Floor.cycle_door(edit self, door: Cell) {
   require @is_door(door)

@@ -465,3 +465,83 @@ test "the file may have become another exhibition, even while she carries a pane
     press(story, "w", "@ · ░░· ◄◄")
   })
 }
+
+test "after u takes back a rewrite of any kind, saving asks before it's lost" with scenarios {
+  (old_words, new_words) = each(
+    ("title The", "title A"),
+    ("room 7: Shop", "room 7: Gifts"),
+    ("#.1.#", "#1..#"),
+    ("Tea towels", "Mugs"),
+    ("range 4", "range 5"),
+    ("  assumes the silver\n", ""),
+    ("#...+.......+", "#...........+"),
+    ("\nend\n", "\n#\nend\n"),
+    (sample, annex),
+  )
+  rewritten = sample.replace(old_words, new_words)
+  scenarios.run(main, autostart: false, () => {
+    story = open_sample()
+    write_file("show.plan", rewritten)
+    press(story, "pf", "Reloaded.")
+    press(story, "uq", "aren't saved")
+    press(story, "s", "The file has changed")
+    expect read_file("show.plan") == rewritten
+    press(story, "o", "Saved.")
+    expect read_file("show.plan") == sample and quits_unasked(story)
+  })
+}
+
+test "a reload that only rearranged the plan is undone and saved like an edit" with scenarios {
+  scenarios.run(main, autostart: false, () => {
+    story = open_sample()
+    moved = edited_sample().replace("####B######D", "#####B#####D")
+    write_file("show.plan", "{moved}// A thought.\n")
+    press(story, "pf", "Reloaded.")
+    press(story, "us", "Saved.")
+    expect read_file("show.plan") == "{sample}// A thought.\n"
+  })
+}
+
+test "each older plan is saved with the comments that it last had" with scenarios {
+  commented = "// First thoughts.\n{sample}"
+  second = "// Second thoughts.\n{with_the_wreck(sample)}"
+  scenarios.run(main, autostart: false, () => {
+    story = open_sample()
+    story.type_text("p")
+    for text in [commented, second, Text(annex)] {
+      write_file("show.plan", text)
+      press(story, "f", "Reloaded.")
+      scenarios.wait(3s)
+    }
+
+    for text in [second, commented] {
+      press(story, "us", "The file has changed")
+      press(story, "o", "Saved.")
+      expect read_file("show.plan") == text
+    }
+  })
+}
+
+test "a rewrite that a failed save left in the file isn't lost unasked either" with scenarios {
+  scenarios.run(main, autostart: false, () => {
+    story = open_sample()
+    write_file("show.plan", with_the_wreck(sample))
+    press(story, "pfc\r", " 3 problems")
+    set_disk_fault(:error_after(1))
+    press(story, "s", "Not saved")
+    set_disk_fault(:ok)
+    press(story, escape, "s save")
+    press(story, "uus", "The file has changed")
+    expect read_file("show.plan") == with_the_wreck(edited_sample())
+  })
+}
+
+test "a reload settles what a failed save left in the file" with scenarios {
+  scenarios.run(main, autostart: false, () => {
+    story = open_and_edit()
+    save_with_a_late_failure(story)
+    press(story, "uuf", "aren't saved")
+    press(story, "d", "Reloaded.")
+    expect has_problems(story, 6) and quits_unasked(story)
+  })
+}
