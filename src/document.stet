@@ -177,6 +177,10 @@ pub fn Document.offer_reload(edit self, current: Exhibition) -> Exhibition? {
   if @prompt is some(:confirm_reload) and @ask_to_reload() { @reload() } else { none }
 }
 
+pub fn Document.has_reload_dialog(self) -> Bool {
+  @prompt is some(:confirm_reload | :not_reloaded(_))
+}
+
 // Returns true once she has chosen to discard her edits.
 fn Document.ask_to_reload(edit self) -> Bool {
   var discards = false

@@ -34,7 +34,7 @@ claim never uses App.undo except [view.undo_key]
 const time_to_stop = 5s
 
 fn State.show(edit self) {
-  view.show(edit @app)
+  view.show(edit @app, is_paused: @document.has_reload_dialog())
   if @document.offer_reload(@app.exhibition()) is some(latest) { @app.reload(latest) }
   @document.show(@app.exhibition())
 }

@@ -545,3 +545,67 @@ test "a reload settles what a failed save left in the file" with scenarios {
     expect has_problems(story, 6) and quits_unasked(story)
   })
 }
+
+test "a walk that's being played waits for the question or the failure, and then goes on"
+    with scenarios {
+  (keys, dialog) = each(("f", "aren't saved"), ("fd", "There's a mistake in the file"))
+  scenarios.run(main, autostart: false, () => {
+    story = open_and_edit()
+    write_file("show.plan", "")
+    press(story, "p\r{keys}", dialog)
+    scenarios.wait(20s)
+    press(story, escape, "skip to the end")
+    expect screen(story).contains("Nothing has gone wrong.")
+    expect becomes_true(20s, () => screen(story).contains("Baffled"))
+  })
+}
+
+test "a reload that fails leaves her edits, and whatever she was in the middle of" with scenarios {
+  doing = each("", "pjjcl", "\t\rk", "wkk")
+  broken: List<u8> = each(copy "map\n".bytes, concat([sample, [u8(0xff)]]))
+  scenarios.run(main, autostart: false, () => {
+    story = open_and_edit()
+    story.type_text(doing)
+    scenarios.wait(1s)
+    before = screen(story)
+    write_file("show.plan", broken)
+    press(story, "fd", "Not reloaded")
+    press(story, escape, "s save  q quit")
+    expect screen(story) == before
+    press(story, "s", "The file has changed")
+    expect scenarios.read_file_bytes("show.plan") == broken
+  })
+}
+
+test "f waits for the help or the window to close" with scenarios {
+  key = each("?", "t")
+  scenarios.run(main, autostart: false, () => {
+    story = open_sample()
+    write_file("show.plan", annex)
+    press(story, "{key}f", "escape close")
+    press(story, key, "q quit")
+    expect has_problems(story, 7)
+  })
+}
+
+test "each reload says so for as long as the first" with scenarios {
+  scenarios.run(main, autostart: false, () => {
+    story = open_sample()
+    for _ in 0..3 {
+      story.type_text("f")
+      scenarios.wait(1.5s)
+      expect screen(story).contains("Reloaded.")
+    }
+
+    expect becomes_true(1s, () => not screen(story).contains("Reloaded."))
+  })
+}
+
+test "the list has the arrow keys again after a reload" with scenarios {
+  keys = each("pjjcf", "pc\rcfd")
+  scenarios.run(main, autostart: false, () => {
+    story = open_sample()
+    press(story, keys, "Reloaded.")
+    press(story, "\x1b[B", "╭ Baffled")
+  })
+}

@@ -31,9 +31,10 @@ table direction_keys(direction: Direction) -> (Key, Key) {
 }
 
 // This runs again after every key or timer, so it changes the state only inside a handler.
-pub fn show(edit app: App) {
-  // While she reads, nothing moves or is edited, and a walk that's being played waits.
-  claim if old app.is_reading {
+pub fn show(edit app: App, is_paused: Bool = false) {
+  // While she reads or it's paused, nothing moves or is edited, and a walk that's being played
+  // waits.
+  claim if old app.is_reading or is_paused {
     identical(app.report, old app.report)
       and app.walk == old app.walk
       and app.demonstration == old app.demonstration
@@ -49,7 +50,7 @@ pub fn show(edit app: App) {
   title_bar(app)
 
   // A mode's keys come before its sidebar, which would otherwise scroll at an arrow key.
-  if not app.is_reading { mode_keys(edit app) }
+  if not (app.is_reading or is_paused) { mode_keys(edit app) }
   if app.is_searching() and ui.every("search", 1ms) { search_for(search_turn, edit app) }
 
   ui.row(height: :fill, gap: 1, () => {
