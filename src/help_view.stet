@@ -18,9 +18,10 @@ const keys: List<(Text, Text)> = [
   ("c", "in the list, show a problem's cures; Enter applies one"),
   ("Left, Right", "go through a cure's places, as h and l do; Esc leaves"),
   ("a", "arrange; Enter picks up a panel or changes a door"),
-  ("u", "undo an edit, in the list or while arranging"),
+  ("u", "undo an edit or reload, in the list or while arranging"),
   ("t", "read all that the box below the plan has to say"),
   ("PgUp, PgDn", "scroll the sidebar"),
+  ("f", "read the plan's file again, to pick up your rewrites"),
   ("s, q", "save the arrangement, and quit"),
 ]
 
@@ -30,11 +31,15 @@ pub fn show() -> Bool {
   ui.dialog("help", "Help", width: :fixed(74), gap: 1, () => {
     section(legend)
     section(keys)
-    ui.text(
-      "A problem's panel is yellow if it baffles him, and red if it spoils a surprise. The panels that he should have read first are green."
-    )
-    if ui.is_pressed(:escape, help: "close") or ui.is_pressed(:char('?')) { stays_open = false }
-    ui.key_help()
+
+    // At 24 rows, there's no room for a gap between these.
+    ui.column(() => {
+      ui.text(
+        "A problem's panel is yellow if it baffles him, and red if it spoils a surprise. The panels that he should have read first are green."
+      )
+      if ui.is_pressed(:escape, help: "close") or ui.is_pressed(:char('?')) { stays_open = false }
+      ui.key_help()
+    })
   })
 
   stays_open

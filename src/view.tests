@@ -1220,10 +1220,10 @@ test "looking changes nothing, and Enter leaves the previewed plan with the prom
   expect screen.app.exhibition() == before.exhibition()
 }
 
-test "the legend gives the keys for cures, and all of it fits" {
+test "the legend gives the keys for cures and reloading, and all of it fits" {
   var screen = Screen.new(corridor)
   screen.press("?")
-  for start in ["◇◇", "c   ", "Left, Right", "u   ", "s, q", "escape close"] {
+  for start in ["◇◇", "c   ", "Left, Right", "u   ", "f   ", "s, q", "escape close"] {
     expect screen.text.contains("│ {start}")
   }
 
