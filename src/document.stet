@@ -211,6 +211,9 @@ fn Document.reload(edit self) -> Exhibition? {
 }
 
 fn Document.read(edit self) -> Exhibition {
+  // Reading a named pipe would wait for a writer, and meanwhile not even Ctrl-C would work.
+  if io.stat(@path) is some(found) and found.kind is not :file { fail io.error(@path, :not_file) }
+
   text = io.read_text(@path)
   latest = plan_file.parse(text)
   @note_in_file(Frozen.of(Version { text, exhibition: latest }))

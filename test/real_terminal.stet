@@ -1,5 +1,6 @@
 // Types into the built program, PROGRAM, on a terminal of its own, and checks what it draws.
 import exec
+import file_details
 import io
 import net
 import settings
@@ -15,7 +16,10 @@ fn wait_for(terminal: net.Conn, edit screen: tui.Pane, text: Str) {
 }
 
 // Some keys, and a text that the screen has to show after them, and how soon.
-data Turn { keys: Text, expected: Text, limit: Duration = 60s }
+data Turn { keys: Text, expected: Text, limit: Duration = 60s, file: File = :unchanged }
+
+// What takes the place of the plan's file before the keys are typed.
+type File = unchanged | text(Text) | named_pipe
 
 // Opens the plan, takes the turns, and checks that the program then quits cleanly.
 fn play(plan: Str, turns: [Turn]) {
@@ -34,6 +38,15 @@ fn play(plan: Str, turns: [Turn]) {
   var screen = tui.Pane.new(80, 24, 0)
   wait_for(terminal, edit screen, "quit")
   for turn in turns {
+    match turn.file {
+      :unchanged => {}
+      :text(text) => io.save("show.plan", text)
+      :named_pipe => {
+        io.remove("show.plan")
+        file_details.make_pipe("show.plan", 0o600)
+      }
+    }
+
     start = Clock.monotonic()
     terminal.add(turn.keys.bytes)
     wait_for(terminal, edit screen, turn.expected)
@@ -156,8 +169,21 @@ fn time_the_cures() {
   ])
 }
 
+fn reload_the_largest_plan() {
+  play("title Before\n{huge_plan()}", [
+    Turn { keys: "l".repeat(199), expected: "✓ 1" },
+    Turn { keys: "f", expected: "After", limit: 10s, file: :text("title After\n{huge_plan()}") },
+    Turn { keys: "pus", expected: "The file has changed" },
+    Turn { keys: "o", expected: "Saved." },
+    Turn { keys: "f", expected: "can't be read", file: :named_pipe },
+    Turn { keys: "\x1b", expected: "q quit" },
+  ])
+  io.remove("show.plan")
+}
+
 fn main() {
   time_the_cures()
+  reload_the_largest_plan()
 
   plan = """
     range 1
