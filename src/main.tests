@@ -609,3 +609,73 @@ test "the list has the arrow keys again after a reload" with scenarios {
     press(story, "\x1b[B", "╭ Baffled")
   })
 }
+
+// One of the texts that the model's file can hold. The comment is no part of the plan.
+data Draft { title: Int = 0, door: Int = 0, comment: Int = 0 }
+
+fn Draft.text(self) -> Text {
+  "// {@comment}\ntitle Draft {@title}\nmap\n#####\n*.{["+", ">", "<"][@door]}.=\n#####\nend\n"
+}
+
+fn Draft.plan(self) -> Draft { Draft { ..self, comment: 0 } }
+
+type Move = retitle | comment | set_door_in_file | change_door | undo | reload | save | overwrite
+
+test "through any rewrites, reloads, edits and saves, the screen and the file follow a model" (
+  moves: [Move; 14],
+) with scenarios {
+  set_time_limit(120s)
+  scenarios.run(main, autostart: false, () => {
+    // `known` is what the file held when the program last read or wrote it.
+    var file = Draft {}, known = Draft {}, shown = Draft {}, history = List<Draft>()
+    var comments = Map.of_pairs([(0, 0)])
+    write_file("show.plan", file.text())
+    story = start_command("show.plan", has_terminal: true)
+    press(story, "", "Draft 0")
+    press(story, "all", "A two-way door")
+    for move in moves {
+      has_edits = shown != known.plan()
+      match move {
+        :retitle => file.title = (file.title + 1) % 3
+        :comment => file.comment += 1
+        :set_door_in_file => file.door = (file.door + 1) % 3
+        :change_door => {
+          story.type_text("\r")
+          history.push(shown)
+          shown.door = (shown.door + 1) % 3
+        }
+        :undo => {
+          story.type_text("u")
+          shown = history.pop() else shown
+        }
+        :reload => {
+          if has_edits { press(story, "f", "aren't saved") }
+          press(story, if has_edits { "d" } else { "f" }, "Reloaded.")
+          if file.plan() != shown { history.push(shown) }
+          (shown, known) = (file.plan(), file)
+          comments[file.title] = file.comment
+        }
+        :save | :overwrite if has_edits => {
+          saved = Draft { ..shown, comment: comments[shown.title] }
+          asks = file != saved and (file != known or file.title != shown.title)
+          press(story, "s", if asks { "The file has changed" } else { "Saved." })
+          if asks {
+            story.type_text(if move is :overwrite { "o" } else { escape })
+          }
+
+          if not asks or move is :overwrite { (file, known) = (saved, saved) }
+        }
+        :save | :overwrite => story.type_text("s")
+      }
+
+      if move is :retitle | :comment | :set_door_in_file { write_file("show.plan", file.text()) }
+      scenarios.wait(1s)
+      drawn = screen(story)
+      expect read_file("show.plan") == file.text()
+      expect drawn.contains("Draft {shown.title}")
+      expect drawn.contains(["A two-way door", "leads east", "leads west"][shown.door])
+      expect drawn.contains("s save") == (shown != known.plan())
+      expect drawn.contains("u undo") == not history.is_empty()
+    }
+  })
+}
