@@ -269,6 +269,8 @@ fn App.apply(edit self, changed: Exhibition) {
 // Takes up the plan that the file has now, which may have nothing in common with this one.
 pub fn App.reload(edit self, latest: Exhibition) {
   proved require latest.is_well_hung()
+  claim is_reloaded(old self, self, latest)
+  claim identical(@report, App.new(latest).report)
 
   if latest != @exhibition() { @history.push(@report) }
   @adopt(Frozen.of(report.of(latest)))
@@ -345,12 +347,27 @@ pub spec fn is_undisturbed(before: App, after: App) -> Bool {
     and after.walk == before.walk
 }
 
-// An edit that changes the plan adds the plan before it to the history, and one that doesn't adds
-// nothing. Either way, the visitor keeps as much of his walk as he can.
+// She's in the same mode with the new plan, and no longer in the middle of anything.
+pub spec fn is_reloaded(before: App, after: App, latest: Exhibition) -> Bool {
+  identical(after.report.exhibition, latest)
+    and after.mode == before.mode
+    and after.search is none
+    and after.demonstration is none
+    and after.selected == 0
+    and is_undoable(before, after)
+    and is_walk_kept(before, after)
+    and is_cursor_kept(before, after)
+}
+
+// The visitor keeps as much of his walk as he can.
 spec fn is_edited(before: App, after: App) -> Bool {
+  is_undoable(before, after) and after.report.exhibition.floor.is_retraced(before.walk, after.walk)
+}
+
+// If the plan has changed, the one before it is added to the history, and otherwise nothing is.
+spec fn is_undoable(before: App, after: App) -> Bool {
   added = if after.report.exhibition == before.report.exhibition { [] } else { [before.report] }
   identical(after.history, before.history + added)
-    and after.report.exhibition.floor.is_retraced(before.walk, after.walk)
 }
 
 pub spec fn is_undone(before: App, after: App) -> Bool {
@@ -358,6 +375,15 @@ pub spec fn is_undone(before: App, after: App) -> Bool {
   identical(after.report, earlier)
     and identical(after.history, before.history[..before.history.size - 1])
     and is_walk_kept(before, after)
+    and is_cursor_kept(before, after)
+}
+
+// It carries nothing, and stays in its cell unless that's below or beyond every row of the map.
+spec fn is_cursor_kept(before: App, after: App) -> Bool {
+  (cell, rows) = (before.cursor.cell, after.report.exhibition.floor.rows)
+  is_on_map = 0 <= cell.y < rows.size and any row in rows { 0 <= cell.x < row.size }
+  after.cursor.carried is none
+    and after.cursor.cell == if is_on_map { cell } else { after.walk[after.walk.size - 1] }
 }
 
 // He keeps as much of his walk as he can. Only if his entrance has gone is there a new visitor.
@@ -370,12 +396,13 @@ spec fn is_walk_kept(before: App, after: App) -> Bool {
   }
 }
 
-// Undo brings back the plan and the list from before the edit, and leaves earlier edits to be
-// undone.
+// Undo brings back the plan and the list from before the edit or reload, and leaves earlier edits
+// to be undone.
 pub proof fn undo_reverses_an_edit(before: App, edited: App, undone: App) {
   require is_put_down(before, edited)
     or is_door_changed(before, edited)
     or is_cure_taken(before, edited)
+    or is_reloaded(before, edited, edited.report.exhibition)
   require edited.report.exhibition != before.report.exhibition and is_undone(edited, undone)
   claim edited.can_undo()
   claim identical(undone.report, before.report) and identical(undone.history, before.history)

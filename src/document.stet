@@ -87,13 +87,15 @@ pub fn Document.show(edit self, current: Exhibition) {
   // It only quits with edits if they have been saved, or she has chosen to discard them.
   claim before ui.quit() {
     not (old self).may_differ_from(current)
+        and current.title == (old @saved).exhibition.title
         and current.floor == (old @saved).exhibition.floor
+        and current.rooms.named == (old @saved).exhibition.rooms.named
         and current.panels == (old @saved).exhibition.panels
       or Document.write returned _
       or Document.ask_to_quit returned true and ui.is_pressed(:char('d')) returned true
   }
 
-  // Nothing but a save makes them count as saved.
+  // Nothing here but a save makes them count as saved.
   claim Document.write returned _ or identical(@saved, old @saved)
   claim Document.write returned _ or every plan: Exhibition {
     if (old self).may_differ_from(plan) or Document.write failed io.Error(_) {
@@ -169,6 +171,23 @@ fn Document.ask_to_quit(edit self, current: Exhibition) -> Bool {
 
 // Handles the key that reloads, and its question. Returns the file's plan when it has been read.
 pub fn Document.offer_reload(edit self, current: Exhibition) -> Exhibition? {
+  claim never uses files except [files.read]
+
+  // It only reads at f, or at d once she has been asked. It doesn't drop her edits without that.
+  claim before Document.read(_) {
+    ui.is_pressed(:char('f')) returned true and not (old self).may_differ_from(current)
+      or Document.ask_to_reload returned true and ui.is_pressed(:char('d')) returned true
+  }
+
+  // It returns what was read, which then counts as saved. Otherwise only the prompt changes.
+  claim match result {
+    some(latest) => latest.is_well_hung()
+      and not @may_differ_from(latest)
+      and last Document.read returned plan
+      and identical(plan, latest)
+    none => identical(self, Document { ..old self, prompt: @prompt })
+  }
+
   if ui.is_pressed(:char('f')) {
     if not @may_differ_from(current) { return @reload() }
     @prompt = :confirm_reload
@@ -211,6 +230,14 @@ fn Document.reload(edit self) -> Exhibition? {
 }
 
 fn Document.read(edit self) -> Exhibition {
+  claim if succeeds { result.is_well_hung() and not @may_differ_from(result) }
+  claim if succeeds { identical(plan_file.parse(@saved.text), result) }
+  claim if succeeds {
+    any io.read_text(from, _) returned text { from == @path and text == @saved.text }
+  }
+
+  claim if fails { identical(self, old self) }
+
   // Reading a named pipe would wait for a writer, and meanwhile not even Ctrl-C would work.
   if io.stat(@path) is some(found) and found.kind is not :file { fail io.error(@path, :not_file) }
 

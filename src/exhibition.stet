@@ -1,5 +1,5 @@
 // A planned exhibition: a building, and the panels that hang in it.
-import ./floor { Cell, Direction, Floor, has_same_outline }
+import ./floor { Cell, Direction, Floor, has_same_outline, tiles_make_the_floor }
 import ./reading { Mount }
 import ./rooms { Rooms }
 
@@ -68,9 +68,19 @@ pub fn Exhibition.move_panel(edit self, index: Size, cell: Cell, facing: Directi
 
 // Whether moving panels and setting doors is all that it takes to make this into the other.
 pub fn Exhibition.can_become(self, other: Exhibition) -> Bool {
+  // The rooms' cells are left out, since they follow from the rest.
+  claim if result {
+    other.rooms.named == @rooms.named and is_rearranged(self, Exhibition { ..other, rooms: @rooms })
+  }
+
+  claim if is_rearranged(self, other) { result }
+
+  (walls, other_walls) = (@floor.with_two_way_doors(), other.floor.with_two_way_doors())
+  proof if is_rearranged(self, other) { tiles_make_the_floor(walls, other_walls) }
+
   other.title == @title
     and other.rooms.named == @rooms.named
-    and other.floor.with_two_way_doors() == @floor.with_two_way_doors()
+    and other_walls == walls
     and other.panels.map(panel => panel.taken_down()) == @panels.map(panel => panel.taken_down())
 }
 

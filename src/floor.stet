@@ -123,6 +123,10 @@ pub fn Floor.retrace(self, walk: [Cell]) -> List<Cell> {
 pub fn Floor.is_door(self, cell: Cell) -> Bool { @tile(cell) is :door | :one_way(_) }
 
 pub fn Floor.with_two_way_doors(self) -> Floor {
+  claim has_same_outline(self, result) and every cell: Cell {
+    result.tile(cell) == if @is_door(cell) { Tile.door } else { @tile(cell) }
+  }
+
   Floor {
     rows: @rows.map(row => row.map(tile => if tile is :one_way(_) { Tile.door } else { tile })),
   }

@@ -29,13 +29,31 @@ claim never uses App.put_down except [view.arranging_keys]
 claim never uses App.cycle_door except [view.arranging_keys]
 claim never uses App.take_cure except [view.cure_keys]
 claim never uses App.undo except [view.undo_key]
+claim never uses App.reload except [State.show]
 
 // How long the program has to finish after a signal such as SIGTERM.
 const time_to_stop = 5s
 
 fn State.show(edit self) {
+  // The plan is only replaced by one that has just been read, and always is by that.
+  claim before App.reload(_, latest) {
+    last Document.offer_reload returned offered
+      and offered is some(plan)
+      and identical(plan, latest)
+  }
+
+  claim every Document.offer_reload(_, _) returned offered {
+    if offered is some(latest) { identical(@app.report.exhibition, latest) }
+  }
+
+  // That never happens behind the window that t opens.
+  claim before App.reload(app, _) { not app.is_reading }
+
   view.show(edit @app, is_paused: @document.has_reload_dialog())
-  if @document.offer_reload(@app.exhibition()) is some(latest) { @app.reload(latest) }
+  if not @app.is_reading and @document.offer_reload(@app.exhibition()) is some(latest) {
+    @app.reload(latest)
+  }
+
   @document.show(@app.exhibition())
 }
 
