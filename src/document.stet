@@ -10,8 +10,10 @@ const notice_time = 2s
 
 type Prompt =
   | saved
-  // Its time tells it from the one before, so that each gets a notice of its own.
-  | reloaded(Duration)
+  // A timer counts from the key that began it, so a slow reload would use up its own notice's time.
+  // This lasts for one frame, and only then does that time start.
+  | just_reloaded
+  | reloaded
   | confirm_quit
   | confirm_overwrite
   | confirm_reload
@@ -29,8 +31,8 @@ pub type Document {
   saved: Frozen<Version>,
   // What it held before each change to her words or walls, since undo can bring those back.
   earlier: List<Frozen<Version>> = [],
-  // The saves that have failed since. The file may hold any of these instead, because
-  // a disk can fail after the file has been replaced.
+  // The saves that have failed since. The file may hold any of these instead, because a disk can
+  // fail after the file has been replaced.
   unconfirmed: List<Frozen<Version>> = [],
   prompt: Prompt? = none,
 }
@@ -119,8 +121,9 @@ pub fn Document.show(edit self, current: Exhibition) {
 
   match copy @prompt {
     none | some(:confirm_reload) => {}  // offer_reload asks that.
-    some(:saved) => @show_notice("saved", "Saved.", current)
-    some(:reloaded(time)) => @show_notice("reloaded {time}", "Reloaded.", current)
+    some(:saved) => @show_notice("Saved.", current)
+    some(:just_reloaded) => @show_notice("Reloaded.", current, time: 1ms, next: :reloaded)
+    some(:reloaded) => @show_notice("Reloaded.", current)
     some(:confirm_quit) => if @ask_to_quit(current) { ui.quit() }
     some(:confirm_overwrite) => ui.dialog("overwrite", "The file has changed", () => {
       ui.text("It was changed elsewhere after it was opened here. Saving would undo that.\n")
@@ -133,9 +136,15 @@ pub fn Document.show(edit self, current: Exhibition) {
 }
 
 // Says that the plan and the file agree, until the next edit or for a little while.
-fn Document.show_notice(edit self, timer: Str, text: Str, current: Exhibition) {
+fn Document.show_notice(
+  edit self,
+  text: Str,
+  current: Exhibition,
+  time: Duration = notice_time,
+  next: Prompt? = none,
+) {
   ui.overlay(:bottom_right, () => ui.label("{text} ", style: wording.good))
-  if @may_differ_from(current) or ui.after(timer, notice_time) { @prompt = none }
+  if @may_differ_from(current) { @prompt = none } else if ui.after(text, time) { @prompt = next }
 }
 
 fn Document.show_failure(edit self, title: Str, reason: Str) {
@@ -225,7 +234,7 @@ fn Document.reload(edit self) -> Exhibition? {
     return none
   }
 
-  @prompt = :reloaded(ui.elapsed())
+  @prompt = :just_reloaded
   latest
 }
 
