@@ -70,6 +70,7 @@ pub fn Reach.with_mount(self, panel: Size, mount: Mount) -> Reach {
     if members.has(panel) { floods[group] = none }
   }
 
+  // The floods that are kept still hold, since this panel is in none of their groups.
   prove every group, kept in floods {
     if kept is some(reached) {
       is_flood(@network.floor, @network.cells, mounts, @groups.value[group], reached.value)
