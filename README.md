@@ -15,6 +15,7 @@ The sample has seven problems, and four changes can mend them all. Press `p` and
 | `c` | **Cures,** for the selected Baffled, Spoiled, Trapped or Out of reach row. Up, Down, `j` and `k` choose one, and Left, Right, `h` and `l` go through a panel's places. The plan previews it, with `◇◇` on the panel's other curing walls, and the box names the rows that it would mend. Enter makes the edit. Escape goes back, or abandons a long search. |
 | `a` | **Arrange.** Tab jumps between panels and doors. Enter picks a panel up and hangs it again, and `r` turns it. On a door, Enter goes through one-way, the other way and two-way. `u` undoes. The list keeps up with every change. |
 | `t` | Opens a window with all that the box below the plan has to say: the whole of every panel in range, a problem's explanation and route, every row that a cure would mend, or every tag at the cursor. Up, Down, `j`, `k`, PgUp and PgDn scroll it, and Escape or `t` closes it. |
+| `f` | Reads the plan's file again, in any mode, so that you can rewrite it in your editor without quitting. With unsaved edits it asks first: `d` discards them, and Escape goes back. If the file can't be read or has a mistake, it says why and changes nothing. `u` takes a reload back like an edit, and `s` then asks before it overwrites your rewrite. |
 | `s` | Saves the arrangement into the plan's file, and leaves your comments and layout alone. |
 | `?`, `q` | Shows the legend, and quits. |
 
@@ -63,7 +64,7 @@ These hold for every plan that loads.
 - A visitor knows exactly the ideas that were introduced or given away by the panels that he has read. He's flagged as baffled or spoiled exactly when a panel assumes or gives away one that he wasn't prepared for.
 - He's flagged as trapped exactly when he can't get to any exit or entrance from where he stands. The flag belongs to the step that took away his last way out, and to the list's row for that door.
 - His walk starts at an entrance, and never goes through a wall or against a one-way door. Any other step is allowed.
-- After an edit or an undo, he keeps all of his walk up to the first step that's no longer legal.
+- After an edit, a reload or an undo, he keeps all of his walk up to the first step that's no longer legal. If his entrance has gone, a new visitor stands at the first one.
 
 **The list**
 
@@ -79,8 +80,8 @@ These hold for every plan that loads.
 - The list is always about the plan as it stands.
 - Hanging a panel moves that panel to the cursor, and changes nothing else in the plan. It's refused exactly when that isn't a free wall with an open cell in front. So every panel always has a wall cell of its own.
 - Changing a door takes all the cells of that door to its next setting, and leaves every other cell alone.
-- Undo brings back the plan and the list from before the last edit, one edit at a time.
-- Nothing that you do changes a title, a text, a tag, a range, a room or any cell that isn't a door.
+- Undo brings back the plan and the list from before the last edit or reload, one at a time.
+- Apart from a reload, and an undo that brings back an earlier plan, nothing that you do changes a title, a text, a tag, a range, a room or any cell that isn't a door.
 
 **Cures**
 
@@ -94,16 +95,24 @@ These hold for every plan that loads.
 
 - While the window that `t` opens is up, the plan, the visitor and the cursor stay as they are, and a walk that's being played waits.
 
+**Reloading**
+
+- After a reload, the plan and the list are just those that a fresh start on the text that was read would give, and nothing counts as unsaved.
+- Reloading never writes to a file. If it fails, it leaves the plan, the visitor, what undo brings back and what counts as saved as they were.
+- The plan is only reloaded after `f` with no unsaved edits, or after `d` when you're asked.
+- The mode stays. The cures close, a played walk stops, a carried panel is let go and the top row is selected. The cursor stays in its cell, or goes to the visitor if that's off the map.
+- A reload adds one step to undo if it changes the plan, and otherwise none.
+
 **Saving**
 
 - A file is only written after `s`, or after `o` when you're asked about overwriting.
-- With unsaved edits, `q` only quits once a save has succeeded or you've been asked, and have chosen to discard them. After a save that the disk fails, every plan counts as unsaved until another save succeeds.
+- With unsaved edits, `q` only quits once a save has succeeded or you've been asked, and have chosen to discard them. After a save that the disk fails, every plan counts as unsaved until a save or a reload succeeds.
 
 ### Where the proofs stop
 
 - They start from the plan as it was read. That this is what your file meant is only tested.
 - They end at the program's state. Drawing it is only tested, and that includes the words above, the counts, and which row of the list is lit.
-- Of the keys, they cover Enter on a problem, `u`, the keys under Saving, and that no edit is made without Enter. They take the terminal library's word for which key was pressed. That `q`, `s`, `t` and `c` do anything at all, which keys each mode listens to, which edit Enter chooses, the cursor's movements, choosing among cures, the timers that play a walk and drive a search, and Ctrl-C are only tested.
+- Of the keys, they cover Enter on a problem, `u`, the keys under Reloading and Saving, and that no edit is made without Enter. They take the terminal library's word for which key was pressed. That `q`, `s`, `f`, `t` and `c` do anything at all, which keys each mode listens to, which edit Enter chooses, the cursor's movements, choosing among cures, the timers that play a walk and drive a search, and Ctrl-C are only tested.
 - They don't say that the program never crashes or hangs. Indexes and sums that aren't proved safe are checked as it runs.
 
 ### Checked as it runs
@@ -114,6 +123,7 @@ Each save is checked to read back as the same exhibition before it's written.
 
 - Reading the file, and that a save keeps your comments and layout. Both are compared with generated plans that are written out independently.
 - That the file gets the checked text of the plan on the screen, and isn't overwritten unasked if it was changed elsewhere, even with a full or failing disk, a power cut or a second copy running.
+- That a plan whose reload was undone is saved with its own words and comments, and only over a rewrite if you say so. Rewrites, reloads, edits, undos and saves in random orders are compared with a model.
 - That the walks are the shortest, and that nothing is listed twice. The findings are compared with a model that follows every possible visitor through small random plans.
 - The order of the cures, that none comes twice, and that the edits they're drawn from are just those that Arrange can make. They're compared with making every edit in small random plans and in the sample, and checking the whole plan again each time.
 - That a search ends, and how soon.
@@ -123,7 +133,7 @@ Each save is checked to read back as the same exhibition before it's written.
 
 ## Speed
 
-Every change checks the whole plan again, with one search of the building and at most two more for each idea. That takes under 0.1 s for a map of 100 by 100 cells with 100 panels and 100 ideas, and about 0.7 s for 200 by 200 with 400 of each.
+Every change checks the whole plan again, with one search of the building and at most two more for each idea. That takes under 0.1 s for a map of 100 by 100 cells with 100 panels and 100 ideas, and about 0.7 s for 200 by 200 with 400 of each. A reload costs the same as starting.
 
 A search for cures tries every door setting, and every place for the panels that could matter, repeating only the searches of the building that the edit could change. On a map of 40 by 30 with 50 panels that usually takes under 0.05 s. The slowest found, where 49 panels of unlimited range each have a thousand curing places, takes about 1 s. On 201 by 201 with 400 panels it takes 3 to 11 s, and Escape abandons it within about 0.2 s.
 
@@ -137,6 +147,6 @@ A search for cures tries every door setting, and every place for the panels that
 | changes, forecast, search | The single edits, whether one cures a row, and the search for all that do |
 | network, reach | Quick searches of the building, and the ones that forecasts share |
 | proofs/ | Lemmas for the longer proofs |
-| plan_file, document | The plan's text, and saving it |
+| plan_file, document | The plan's text, and saving and reloading it |
 | app, cursor | The state of the interface |
 | view, the other views, caption, wording | The screen and its keys |
