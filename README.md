@@ -61,8 +61,8 @@ These hold for every plan that loads.
 **The visitor**
 
 - A panel is read from exactly the cells that are in front of it, in range and in clear view.
-- A visitor knows exactly the ideas that were introduced or given away by the panels that he has read. He's flagged as baffled or spoiled exactly when a panel assumes or gives away one that he wasn't prepared for.
-- He's flagged as trapped exactly when he can't get to any exit or entrance from where he stands. The flag belongs to the step that took away his last way out, and to the list's row for that door.
+- A visitor knows exactly the ideas that were introduced or given away by the panels that he has read. He's flagged as baffled exactly when a panel assumes an idea that he didn't know before that step, and as spoiled exactly when it gives away one that hadn't been introduced before that step.
+- He's flagged as trapped exactly when he can't get to any exit or entrance from where he stands. The flag is raised at the step that took away his last way out, and is for a door that the list has as a trap.
 - His walk starts at an entrance, and never goes through a wall or against a one-way door. Any other step is allowed.
 - After an edit, a reload or an undo, he keeps all of his walk up to the first step that's no longer legal. If his entrance has gone, a new visitor stands at the first one.
 
@@ -70,9 +70,9 @@ These hold for every plan that loads.
 
 - Every problem comes with a legal walk that shows it, and taking that walk raises the flag. For **Trapped**, its last step is into a one-way door: he could have left until then, and now he can't.
 - No problem is missed. Any flag that a legal walk could raise is listed, and anyone who can't get out has gone into a door that's listed as a trap.
-- **Safe** means that the panel can be reached, and that no walk to it bypasses the introduction. **Already spoiled** means that some walk does, but never without a give-away that saves him from being baffled.
-- The panels that are **Out of reach** are exactly those that no walk reads. Every idea that any other panel assumes or gives away gets a verdict, and never two that disagree.
-- The story is found to hold in any order exactly when nobody can be baffled, have a surprise spoiled or be trapped, and every panel can be read.
+- **Safe** means that the panel can be reached, and that no walk to it bypasses the introduction. **Already spoiled** means that a walk can bypass the introduction, but only by reading a give-away first, so he isn't baffled.
+- The panels that are **Out of reach** are exactly those that no walk reads. On every other panel, each `assumes` and `gives away` gets a verdict, and never two that disagree.
+- The verdict is "The story holds in any order" exactly when nobody can be baffled, have a surprise spoiled or be trapped, and every panel can be read.
 - Enter on a problem starts that problem's own walk, which is then played a step at a time.
 
 **Arranging**
@@ -88,7 +88,8 @@ These hold for every plan that loads.
 - Every cure that's offered is an edit that's allowed, and that cures the row in the plan as it stands.
 - Once a search has ended, every single edit that would cure the row is among those that it found.
 - The rows that a cure is said to mend are exactly those that it does mend.
-- Taking a cure leaves exactly the previewed plan, with as many Baffled and Spoiled rows as were counted for it. The count of the traps that it leaves is only tested. One undo takes it back.
+- Taking a cure leaves exactly the previewed plan, and one undo takes it back.
+- In a cure's "Leaves 6 problems", the Baffled and Spoiled rows are counted right. Counting the traps is only tested.
 - Until Enter, looking at cures leaves the plan, the visitor's walk and all that undo would bring back as they are.
 
 **Reading**
@@ -106,13 +107,15 @@ These hold for every plan that loads.
 **Saving**
 
 - A file is only written after `s`, or after `o` when you're asked about overwriting.
-- With unsaved edits, `q` only quits once a save has succeeded or you've been asked, and have chosen to discard them. After a save that the disk fails, every plan counts as unsaved until a save or a reload succeeds.
+- With unsaved edits, `q` only quits once you've saved them, or been asked and chosen to discard them.
+- If the disk fails during a save, the plan counts as unsaved, whatever you undo, until a save or a reload succeeds.
 
 ### Where the proofs stop
 
 - They start from the plan as it was read. That this is what your file meant is only tested.
-- They end at the program's state. Drawing it is only tested, and that includes the words above, the counts, and which row of the list is lit.
-- Of the keys, they cover Enter on a problem, `u`, the keys under Reloading and Saving, and that no edit is made without Enter. They take the terminal library's word for which key was pressed. That `q`, `s`, `f`, `t` and `c` do anything at all, which keys each mode listens to, which edit Enter chooses, the cursor's movements, choosing among cures, the timers that play a walk and drive a search, and Ctrl-C are only tested.
+- They stop short of the screen. That it shows the right labels and counts, and lights the right row, is only tested.
+- "Unsaved" means that the plan differs from what this program last read or saved. It doesn't notice if your editor overwrites a saved edit, or the file is removed. Unless you've edited since, `s` then does nothing, and `q` quits without asking. That `f`, `s` and `q` look at the plan that's on the screen is only tested.
+- They mostly say what an action does, and not which key leads to it. It's proved that only Enter makes an edit, only `u` undoes one, and Enter plays a problem's walk. So are the rules about keys under Reloading and Saving, though not that `f`, `s` and `q` do anything at all. The rest is only tested: the other keys, which edit Enter chooses, Ctrl-C, and the timers that play a walk and drive a search. The terminal library is trusted to say which key was pressed.
 - They don't say that the program never crashes or hangs. Indexes and sums that aren't proved safe are checked as it runs.
 
 ### Checked as it runs
@@ -122,7 +125,7 @@ Each save is checked to read back as the same exhibition before it's written.
 ### Only tested
 
 - Reading the file, and that a save keeps your comments and layout. Both are compared with generated plans that are written out independently.
-- That the file gets the checked text of the plan on the screen, and isn't overwritten unasked if it was changed elsewhere, even with a full or failing disk, a power cut or a second copy running.
+- That a save puts the plan on the screen into the file, and asks first if the file was changed elsewhere. The tests include a full or failing disk, a power cut and a second copy running.
 - That a plan whose reload was undone is saved with its own words and comments, and only over a rewrite if you say so. Rewrites, reloads, edits, undos and saves in random orders are compared with a model.
 - That the walks are the shortest, and that nothing is listed twice. The findings are compared with a model that follows every possible visitor through small random plans.
 - The order of the cures, that none comes twice, and that the edits they're drawn from are just those that Arrange can make. They're compared with making every edit in small random plans and in the sample, and checking the whole plan again each time.
