@@ -56,3 +56,102 @@ I saw each of these. They look deliberate, or could fairly be wanted, but could 
    panel that's in range, it says "The story holds in any order". This is a rule in NOTES.md.
 6. **An in door and an out door side by side, `^v`, are one door.** Enter never comes back round to
    `^v`. Only undo or the editor does.
+
+## 2027-01-09, a second look, at 51267f9
+
+I found two small bugs: two more slow searches on very large plans, and a trap that lacks its room's
+name. I found no panic, and no wrong verdict, walk or cure, except that an unusual line break can
+hide a tag (see the second thing to decide). The program hasn't changed since the review above, so
+its findings still stand.
+
+### What I tried
+
+All of it was on the built program, in a real terminal, and where the review above didn't look.
+
+- **The answers:** I wrote a model from README.md and NOTES.md, and compared the screen with it on
+  135 random plans, with wide and free-standing doors, pillars, holes and several entrances. They
+  agreed on every list, on 209 played walks, on 268 lists of cures with their order and counts, and
+  on 140 files that were saved after a cure.
+- **Text that looks like something else:** a comment after a tag, a tag inside a text, a comma
+  between ideas, the plan twice over, UTF-16, other line breaks, and very long words and ideas.
+- **Saving and starting:** a name of 255 bytes, a newline in the name, a hard link, a limit on the
+  file's size, a folder that was removed and put back, two copies on one file, and pipes in and out.
+- **Keys:** pasted text, Ctrl and Alt keys, PgDn in Arrange, and a closed terminal.
+- **Size, in other shapes:** open halls, one long winding route, long ranges, three ideas to a
+  panel, a panel that gives away 90 ideas, cures for traps and for panels out of reach, and up to
+  300 edits in a row.
+
+### Bugs
+
+**1. A search for cures is also slow with long ranges, or for a trap.** Unlike the bug above, these
+need only one panel to introduce each idea.
+
+- *Input:* the 201 by 201 plan above, without "the ending". Either (a) give every panel a range of
+  200, and press `p` and `c`. Or (b) keep the range of 3, make the door at (190, 195) `>` and the one
+  at (195, 190) `#`, and press `p`, End and `c`, on the Trapped row.
+- *Right answer:* the cures in "3 to 11 s", as README.md says of this size.
+- *What it did:* (a) took 23 to 48 s, and 32 to 80 s with a range of a million. (b) took 21 to 34 s.
+  The machine's speed varied, but neither used under 21 s of processor time when I measured that.
+  A Baffled row took 7 s with a range of 3, and 9 s with 30. At 101 by 101, (a) took 5 s and (b) 2 s.
+
+**2. A trap isn't named after its room if the entrance is right in front of it,** as with stairs
+that come up inside a room. It's only the name that's missing.
+
+- *Input:* this plan, and `p`.
+
+      map
+      #########
+      #.1.#.2.#
+      #..*>...#
+      #########
+      end
+      room 1: Hall
+      room 2: Den
+
+- *Right answer:* "Trapped: a one-way door out of Hall". NOTES.md says that a trap is "named after
+  the room that it leads out of, if that has a name".
+- *What it did:* "Trapped: a one-way door".
+
+### For the owner to decide
+
+I saw each of these. They look deliberate, or could fairly be wanted, but could hurt a user.
+
+1. **One Ctrl-C at the question about quitting drops her edits.** On the sample, press `p`, `c`,
+   Enter, `q` and Ctrl-C. It exits with 130, and the edit is lost. She may well have meant "cancel",
+   and the question doesn't mention that key. NOTES.md says that it takes "a second Ctrl-C", and at
+   `f`'s question, which has the same title, the first one doesn't quit.
+2. **An unusual line break can hide a spoiler.** In the plan below, end the `panel A` line with
+   U+2028, as pasted text may, or with a lone CR. The tag becomes part of A's title, and "Spoiled: A
+   gives away the culprit" turns into "The story holds in any order". The only sign is the title
+   itself, "A: Shop?  gives away the culprit". Should such a line be split, or refused?
+
+       map
+       ##A###B##
+       *.......=
+       #########
+       end
+       panel A faces south: Shop
+         gives away the culprit
+       panel B faces south: The verdict
+         introduces the culprit
+
+3. **The best cure can hang a panel inside a doorway.** In the plan below, `p` and `c` offer only
+   "Move A to (0, 1) facing south" and the place opposite. Those are the two sides of the entrance
+   itself, and the words don't say so. NOTES.md allows it, since a doorway is an open cell.
+
+       range 1
+       map
+       ###A#####
+       #.......#
+       *.......#
+       #.......#
+       #######B#
+       end
+       panel A faces south: The crime
+         introduces the culprit
+       panel B faces north: Shop
+         gives away the culprit
+
+4. **Memory grows with every edit, without a limit.** On 201 by 201, with one winding route and 399
+   problems, 60 changes of a door took it from 33 MB to 635 MB. On 101 by 101, with three `assumes`
+   to a panel, 300 changes took it to 625 MB. Should undo go back only so far?
