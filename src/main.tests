@@ -679,3 +679,60 @@ test "through any rewrites, reloads, edits and saves, the screen and the file fo
     }
   })
 }
+
+const shop = """
+  map
+  ##A###B##
+  *.......=
+  #########
+  end
+  panel A faces south: Shop
+    gives away the culprit
+  panel B faces south: The verdict
+    introduces the culprit
+
+  """
+
+fn open_plan(plan: Str) -> HostProcess {
+  write_file("show.plan", plan)
+  story = start_command("show.plan", has_terminal: true)
+  press(story, "", "q quit")
+  story
+}
+
+test "a line ends in LF or CR LF" with scenarios {
+  ending = each("\n", "\r\n")
+  scenarios.run(main, autostart: false, () => {
+    story = open_plan(shop.replace("\n", ending))
+    press(story, "p", "Spoiled: A gives away the")
+    expect screen(story).contains("[a]rrange  1 problem")
+  })
+}
+
+test "a plan with an unusual line break doesn't open" with scenarios {
+  pasted = each("\u{b}", "\u{c}", "\r", "\u{85}", "\u{2028}", "\u{2029}")
+  scenarios.run(main, autostart: false, () => {
+    for (plan, line) in [
+      (shop.replace("Shop\n", "Shop{pasted}"), 6),
+      (shop.replace("\n", "\r"), 1),
+    ] {
+      write_file("show.plan", plan)
+      refusal = run_command("show.plan")
+      expect refusal.exit_code == 1
+      expect refusal.stderr.starts_with(
+        "story: show.plan:{line}: this line has an unusual line break"
+      )
+    }
+  })
+}
+
+test "a plan with an unusual line break isn't reloaded" with scenarios {
+  scenarios.run(main, autostart: false, () => {
+    story = open_sample()
+    write_file("show.plan", sample.replace("the story home\n", "the story home\u{2028}"))
+    press(story, "f", "line 68")
+    expect screen(story).contains("unusual line break")
+    press(story, escape, "q quit")
+    expect has_problems(story, 7)
+  })
+}
