@@ -296,6 +296,46 @@ test "a plan is read as it was meant, however it's laid out" (seed: u64, style: 
   expect parse(written_by_hand(exhibition, style)) == exhibition
 }
 
+// Unicode's white space is tabs, spaces, and whatever some editor may take for the end of a line.
+fn may_end_a_line(symbol: Char) -> Bool {
+  symbol.is_space() and symbol != '\t' and unicode.category(symbol) is not :space_separator
+}
+
+const characters: List<Char> =
+  List.filled_by(0x10000, code => Char.of(u32(code))).filter_map(c => c)
+
+const other_breaks: List<Char> = characters.filter(c => may_end_a_line(c) and c != '\n')
+
+test "a plan is refused at the first place where editors could disagree about its lines" (
+  seed: u64,
+  style: u64,
+) {
+  var symbols = written_by_hand(wordy_sketch(seed), style).char_list(), dice = random.new(style)
+  for _ in 0..=dice.below(3) {
+    symbols.insert(dice.below(symbols.size + 1), other_breaks[dice.below(other_breaks.size)])
+  }
+
+  var source = "", line = 1, first_break: Int? = none
+  for at, symbol in symbols {
+    source.push_char(symbol)
+    is_usual = symbol == '\n' or symbol == '\r' and symbols.get(at + 1) == '\n'
+    if may_end_a_line(symbol) and not is_usual and first_break is none { first_break = line }
+    if symbol == '\n' { line += 1 }
+  }
+
+  if first_break is some(expected) {
+    expect complaint(source).starts_with("{expected}: this line has an unusual line break")
+  } else {
+    expect parse(source) == wordy_sketch(seed)
+  }
+}
+
+test "a comment can hold any character that can't end a line, even at the end of the file" {
+  ending = each("", "x\n", "\r\n")
+  refused = characters.filter(c => complaint("map\n*\nend\n//{c}{ending}").contains("line break"))
+  expect refused == other_breaks
+}
+
 test "saving gives just what she would have written for the new arrangement" (
   seed: u64,
   style: u64,
