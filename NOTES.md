@@ -57,3 +57,4 @@ None.
 - The window fills the screen, and opens at the top. Until it's closed, no key but its own and Ctrl-C does anything.
 - Every floor cell that he has left shows its footprint, so a room's name is left out while the walk on the plan touches it. The part of a name that covers shading takes its color, and is underlined.
 - At the start, a mistake in the plan stops the program with exit code 1, and names the line. A range can be at most a million.
+- An unusual line break is reported ahead of any other mistake, with its code point.

@@ -53,6 +53,7 @@ A cure is a single edit: one panel moved or turned, or one door in another setti
 - A panel can have any number of `introduces`, `assumes`, `gives away` and `text` lines. Each tag names one idea, in any case.
 - A visitor reads a panel whenever he's in front of it and within `range` cells, with no wall or outside between them. A `range` above the first panel is for all of them, and is 3 if you leave it out.
 - A plan has at most one `title`, which goes above the first panel. It has at most one `range` there, and one for each panel. Any other is refused as a mistake, even if it agrees.
+- A line ends in LF or CR LF. Editors disagree about U+000B, U+000C, U+0085, U+2028, U+2029 and a CR that no LF follows, so a file that has one is refused, even if it's in a comment. The message names the first line with such an "unusual line break", counting by LF.
 
 ## What's proved
 

@@ -57,7 +57,21 @@ type Reader {
 pub fn parse(source: Str) -> Exhibition {
   claim if succeeds { result.is_well_hung() }
 
+  check_line_breaks(source)
   read_lines(source).finish()
+}
+
+// Her editor may show what follows one of these as a line of its own, so we can't tell what she
+// meant. That could be behind any other mistake, so this one is reported first.
+fn check_line_breaks(source: Str) {
+  for index, line in source.lines() {
+    for symbol in line.chars {
+      if symbol is '\u{b}' | '\u{c}' | '\r' | '\u{85}' | '\u{2028}' | '\u{2029}' {
+        name = "U+{Int(symbol).hex(4).upper_ascii()}"
+        fail PlanError { line: index + 1, message: "this line has an unusual line break, {name}" }
+      }
+    }
+  }
 }
 
 spec fn has_distinct_marks(panels: [PanelEntry]) -> Bool {

@@ -27,6 +27,11 @@ test "a mistake in the map is reported with its line" {
   expect complaint("####") == "1: a line can't begin with '####'"
 }
 
+test "an unusual line break is named, ahead of any other mistake" {
+  expect complaint("mop\r\n// \u{2028}\n\u{c}") == "2: this line has an unusual line break, U+2028"
+  expect complaint("map\n*\nend\r\r\n") == "3: this line has an unusual line break, U+000D"
+}
+
 const two_panels = "map\nA#B\n*..\nend\n"
 
 test "a panel hangs where its mark is, with its tags and text" {
@@ -311,7 +316,7 @@ test "a plan is refused at the first place where editors could disagree about it
   style: u64,
 ) {
   var symbols = written_by_hand(wordy_sketch(seed), style).char_list(), dice = random.new(style)
-  for _ in 0..=dice.below(3) {
+  for _ in 0..dice.below(4) {
     symbols.insert(dice.below(symbols.size + 1), other_breaks[dice.below(other_breaks.size)])
   }
 
