@@ -736,3 +736,93 @@ test "a plan with an unusual line break isn't reloaded" with scenarios {
     expect has_problems(story, 7)
   })
 }
+
+// Saves the top problem's cure, and then lets her editor write its older text back.
+fn lose_a_saved_door() -> HostProcess {
+  story = open_sample()
+  press(story, "pc\rs", "Saved.")
+  expect read_file("show.plan") == edited_sample()
+  write_file("show.plan", sample)
+  story
+}
+
+const three_answers = "s save and quit  d discard  escape go back"
+
+test "q notices that the file has lost a saved door, and s puts it back" with scenarios {
+  (quit_key, back_key) = (each("q", "\x03"), each(escape, ""))
+  scenarios.run(main, autostart: false, () => {
+    story = lose_a_saved_door()
+    press(story, quit_key, "The file has changed since you saved")
+    expect screen(story).contains(three_answers)
+    press(story, "{back_key}s", "o overwrite it")
+    expect read_file("show.plan") == sample
+    press(story, "o", "Saved.")
+    expect read_file("show.plan") == edited_sample() and quits_unasked(story)
+  })
+}
+
+test "she can let a lost door go, by discarding it or by reloading" with scenarios {
+  (keys, shown, quit_key) = each(("q", three_answers, "d"), ("f", " 7 problems", "q"))
+  scenarios.run(main, autostart: false, () => {
+    story = lose_a_saved_door()
+    press(story, keys, shown)
+    story.type_text(quit_key)
+    expect story.wait_for_exit(1s) == 0 and read_file("show.plan") == sample
+  })
+}
+
+test "q notices that the file is missing, and s makes it again" with scenarios {
+  (quit_key, keys) = (each("q", "\x03"), each("{escape}sq", "s"))
+  scenarios.run(main, autostart: false, () => {
+    story = open_sample()
+    remove_file("show.plan")
+    press(story, quit_key, "The file is missing")
+    expect screen(story).contains(three_answers) and read_file("show.plan") is none
+    story.type_text(keys)
+    expect story.wait_for_exit(1s) == 0 and read_file("show.plan") == sample
+  })
+}
+
+test "q notices that the file can't be read, and s leaves it alone" with scenarios {
+  (is_denied, answer) = each((true, "Not saved"), (false, "o overwrite it"))
+  contents = if is_denied { copy sample.bytes } else { concat([sample, [u8(0xff)]]) }
+  scenarios.run(main, autostart: false, () => {
+    story = open_sample()
+    write_file("show.plan", contents)
+    if is_denied {
+      scenarios.main_host().edit_disk((edit disk) => disk.denied = ["show.plan"])
+    }
+
+    press(story, "q", "The file can't be read")
+    expect screen(story).contains(three_answers)
+    press(story, "s", answer)
+    scenarios.main_host().edit_disk((edit disk) => disk.denied = [])
+    expect scenarios.read_file_bytes("show.plan") == contents
+  })
+}
+
+test "s asks about a rewrite, but q doesn't if she has saved nothing" with scenarios {
+  (keys, rewritten) = (each("", "s", "pc\rsf"), each("{sample}// A thought.\n", "mop"))
+  scenarios.run(main, autostart: false, () => {
+    story = open_sample()
+    story.type_text(keys)
+    scenarios.wait(1s)
+    write_file("show.plan", rewritten)
+    press(story, "s", "o overwrite it")
+    press(story, escape, "q quit")
+    expect quits_unasked(story) and read_file("show.plan") == rewritten
+  })
+}
+
+test "with nothing to save, s doesn't touch the disk" with scenarios {
+  keys = each("", "pc\rs", "pc\ru")
+  scenarios.run(main, autostart: false, () => {
+    story = open_sample()
+    story.type_text(keys)
+    scenarios.wait(1s)
+    changes = scenarios.main_host().edit_disk((edit disk) => disk.changes_tried)
+    story.type_text("s")
+    expect quits_unasked(story)
+    expect scenarios.main_host().edit_disk((edit disk) => disk.changes_tried) == changes
+  })
+}
