@@ -19,6 +19,7 @@ None.
 13. Until Enter, looking at cures changes nothing: not the plan, the visitor, what undo brings back or what gets saved.
 14. After a reload, the plan and the list are just those that a fresh start on that file would give.
 15. Reloading never writes to the file, and a reload that fails changes nothing.
+16. If the file has lost what I last saved, and I haven't reloaded it, `q` asks before it quits.
 
 ## Other rules
 - A panel spoils an idea if it gives it away before the visitor has read an introduction, which is where the writer means it to be found out.
@@ -52,6 +53,9 @@ None.
 - While cures are shown or sought, `u` does nothing, and `s` saves the plan without the preview. A search goes on behind the help and the window, and shows no rows until it has them all.
 - Nothing is saved until she asks. Quitting or Ctrl-C asks about unsaved edits, but a second Ctrl-C, a signal or a closed terminal drops them.
 - If the file was changed elsewhere after it was last opened, reloaded or saved, saving asks before it overwrites that. If it was removed, saving makes it again.
+- Any difference in the file's bytes is a change, even a comment. The file is only looked at when she presses `f`, `s`, `q` or Ctrl-C.
+- The bottom line only shows `s save` while there are unsaved edits. With nothing to save, `s` says nothing, and doesn't count as a save when `q` decides whether to ask.
+- A file that isn't UTF-8 "can't be read", so `q` asks about it, and `s` offers to overwrite it. For any other that can't be read, `s` says why it wasn't saved. One that only has a mistake can be read.
 - A save that the disk fails may still have replaced the file. So until a save or a reload succeeds, the plan counts as unsaved even if she undoes everything.
 - The box below the plan shows what fits in four lines, and only the titles if several panels are in range. `t` is always on offer, and its window has the rest, including the tags of a carried panel that can't hang at the cursor.
 - The window fills the screen, and opens at the top. Until it's closed, no key but its own and Ctrl-C does anything.

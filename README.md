@@ -16,8 +16,9 @@ The sample has seven problems, and four changes can mend them all. Press `p` and
 | `a` | **Arrange.** Tab jumps between panels and doors. Enter picks a panel up and hangs it again, and `r` turns it. On a door, Enter goes through one-way, the other way and two-way. `u` undoes. The list keeps up with every change. |
 | `t` | Opens a window with all that the box below the plan has to say: the whole of every panel in range, a problem's explanation and route, every row that a cure would mend, or every tag at the cursor. Up, Down, `j`, `k`, PgUp and PgDn scroll it, and Escape or `t` closes it. |
 | `f` | Reads the plan's file again, in any mode, so that you can rewrite it in your editor without quitting. With unsaved edits it asks first: `d` discards them, and Escape goes back. If the file can't be read or has a mistake, it says why and changes nothing. `u` takes a reload back like an edit, and `s` then asks before it overwrites your rewrite. |
-| `s` | Saves the arrangement into the plan's file, and leaves your comments and layout alone. |
-| `?`, `q` | Shows the legend, and quits. |
+| `s` | Saves the arrangement into the plan's file, and leaves your comments and layout alone. Even with no edits, it makes a missing file again, and asks before it overwrites one that was changed elsewhere. Otherwise, with nothing to save, it writes nothing. |
+| `q` | Quits. It asks first if you have unsaved edits, if the file is missing or can't be read, or if it has changed since you saved and you haven't reloaded it. `s` then saves, `d` discards, and Escape goes back. |
+| `?` | Shows the legend. |
 
 The list also has one-way doors that trap a visitor, and panels that nobody can get to, since shutting people in or out is no cure.
 
@@ -109,13 +110,14 @@ These hold for every plan that loads.
 
 - A file is only written after `s`, or after `o` when you're asked about overwriting.
 - With unsaved edits, `q` only quits once you've saved them, or been asked and chosen to discard them.
+- Unless you save or discard at its question, `q` only quits after reading the file. If you've saved and haven't reloaded since, it has to find there exactly what you last saved.
 - If the disk fails during a save, the plan counts as unsaved, whatever you undo, until a save or a reload succeeds.
 
 ### Where the proofs stop
 
 - They start from the plan as it was read. That this is what your file meant is only tested.
 - They stop short of the screen. That it shows the right labels and counts, and lights the right row, is only tested.
-- "Unsaved" means that the plan differs from what this program last read or saved. It doesn't notice if your editor overwrites a saved edit, or the file is removed. Unless you've edited since, `s` then does nothing, and `q` quits without asking. That `f`, `s` and `q` look at the plan that's on the screen is only tested.
+- "Unsaved" means that the plan differs from what this program last read or saved. That `f`, `s` and `q` look at the plan that's on the screen is only tested.
 - They mostly say what an action does, and not which key leads to it. It's proved that only Enter makes an edit, only `u` undoes one, and Enter plays a problem's walk. So are the rules about keys under Reloading and Saving, though not that `f`, `s` and `q` do anything at all. The rest is only tested: the other keys, which edit Enter chooses, Ctrl-C, and the timers that play a walk and drive a search. The terminal library is trusted to say which key was pressed.
 - They don't say that the program never crashes or hangs. Indexes and sums that aren't proved safe are checked as it runs.
 
@@ -127,7 +129,8 @@ Each save is checked to read back as the same exhibition before it's written.
 
 - Reading the file, and that a save keeps your comments and layout. Both are compared with generated plans that are written out independently.
 - That a save puts the plan on the screen into the file, and asks first if the file was changed elsewhere. The tests include a full or failing disk, a power cut and a second copy running.
-- That a plan whose reload was undone is saved with its own words and comments, and only over a rewrite if you say so. Rewrites, reloads, edits, undos and saves in random orders are compared with a model.
+- That `s` makes a missing file again, and writes nothing if there's nothing to save. That `q` gives the right reason for asking, and doesn't ask without one.
+- That a plan whose reload was undone is saved with its own words and comments, and only over a rewrite if you say so. Rewrites, removals, reloads, edits, undos, saves and quitting in random orders are compared with a model.
 - That the walks are the shortest, and that nothing is listed twice. The findings are compared with a model that follows every possible visitor through small random plans.
 - The order of the cures, that none comes twice, and that the edits they're drawn from are just those that Arrange can make. They're compared with making every edit in small random plans and in the sample, and checking the whole plan again each time.
 - That a search ends, and how soon.

@@ -1,4 +1,4 @@
-// The plan's file: saving to it, reading it again, and not quitting with edits that it doesn't
+// The plan's file: saving to it, reading it again, and not quitting with work that it doesn't
 // have.
 import io
 import extra/term_ui as ui
@@ -14,13 +14,16 @@ type Prompt =
   // This lasts for one frame, and only then does that time start.
   | just_reloaded
   | reloaded
-  | confirm_quit
+  | confirm_quit(FileTrouble?)
   | confirm_overwrite
   | confirm_reload
   | not_saved(Text)
   | not_reloaded(Text)
 
 type ChangedElsewhere {}
+
+// What has become of the file since this program last read or wrote it.
+type FileTrouble = missing | unreadable(io.Error) | changed
 
 // A text of the file, and the exhibition that it describes.
 type Version { text: Text, exhibition: Exhibition }
@@ -29,6 +32,8 @@ pub type Document {
   path: Path,
   // What the file held when it was last read or written.
   saved: Frozen<Version>,
+  // Whether that was written, so that a change to the file may have lost her work.
+  has_saved: Bool = false,
   // What it held before each change to her words or walls, since undo can bring those back.
   earlier: List<Frozen<Version>> = [],
   // The saves that have failed since. The file may hold any of these instead, because a disk can
@@ -69,9 +74,33 @@ fn Document.source_of(self, current: Exhibition) -> Text {
     else panic("every plan began in the file")
 }
 
-fn Document.note_in_file(edit self, take latest: Frozen<Version>) {
+fn Document.note_in_file(edit self, take latest: Frozen<Version>, was_written: Bool) {
   if not @saved.exhibition.can_become(latest.exhibition) { @earlier.push(@saved) }
-  (@saved, @unconfirmed) = (latest, [])
+  (@saved, @has_saved, @unconfirmed) = (latest, was_written, [])
+}
+
+fn read_file(path: Path) -> Text {
+  // Reading a named pipe would wait for a writer, and meanwhile not even Ctrl-C would work.
+  if io.stat(path) is some(found) and found.kind is not :file { fail io.error(path, :not_file) }
+  io.read_text(path)
+}
+
+// This reads the whole file, so it's only for a key's handler.
+fn Document.check_file(self) -> FileTrouble? {
+  text = read_file(@path) catch error {
+    return if error.reason is :missing { :missing } else { :unreadable(error) }
+  }
+
+  if text == @saved.text or @unconfirmed.any(tried => text == tried.text) { none } else { :changed }
+}
+
+// Returns what she has to be asked before quitting, if anything.
+fn Document.quit_question(self, current: Exhibition) -> Prompt? {
+  var trouble = @check_file()
+
+  // Until she saves, a change to the file is only a rewrite of her own.
+  if trouble is some(:changed) and not @has_saved { trouble = none }
+  if @may_differ_from(current) or trouble is not none { :confirm_quit(trouble) } else { none }
 }
 
 // Handles the keys that save and quit, and draws any question that they lead to.
@@ -86,37 +115,42 @@ pub fn Document.show(edit self, current: Exhibition) {
       }
   }
 
-  // It only quits with edits if they have been saved, or she has chosen to discard them.
+  // Unless she has just saved or chosen to discard, it only quits if she has no edits, and it has
+  // just read the file and found there whatever she last saved.
   claim before ui.quit() {
     not (old self).may_differ_from(current)
         and current.title == (old @saved).exhibition.title
         and current.floor == (old @saved).exhibition.floor
         and current.rooms.named == (old @saved).exhibition.rooms.named
         and current.panels == (old @saved).exhibition.panels
+        and any io.read_text(from, _) returned text {
+          from == old @path and if old @has_saved { text == (old @saved).text }
+        }
       or Document.write returned _
       or Document.ask_to_quit returned true and ui.is_pressed(:char('d')) returned true
   }
 
-  // Nothing here but a save makes them count as saved.
+  // Nothing here but a save makes them count as saved, and no save is forgotten.
   claim Document.write returned _ or identical(@saved, old @saved)
+  claim @has_saved == (old @has_saved or Document.write returned _)
   claim Document.write returned _ or every plan: Exhibition {
     if (old self).may_differ_from(plan) or Document.write failed io.Error(_) {
       @may_differ_from(plan)
     }
   }
 
-  has_edits = @may_differ_from(current)
-  if has_edits and ui.is_pressed(:char('s'), help: "save") { @save(current, overwrites: false) }
+  // The key always works, but its hint is how she can tell that she has unsaved edits.
+  hint = if @may_differ_from(current) { "save" } else { "" }
+  if ui.is_pressed(:char('s'), help: hint) { _ = @save_if_needed(current) }
   if ui.is_pressed(:char('q'), help: "quit") {
-    if has_edits { @prompt = :confirm_quit } else { ui.quit() }
+    if @quit_question(current) is some(question) { @prompt = question } else { ui.quit() }
   }
 
   // This sees Ctrl-C even while a dialog is open. A second one gets through, and quits.
   ui.intercept_keys(event => {
-    asks_first =
-      event is :key(:char('c'), :ctrl) and has_edits and @prompt is not some(:confirm_quit)
-    if asks_first { @prompt = :confirm_quit }
-    asks_first
+    if event is not :key(:char('c'), :ctrl) or @prompt is some(:confirm_quit(_)) { return false }
+    @prompt = @quit_question(current)
+    @prompt is not none
   })
 
   match copy @prompt {
@@ -124,7 +158,7 @@ pub fn Document.show(edit self, current: Exhibition) {
     some(:saved) => @show_notice("Saved.", current)
     some(:just_reloaded) => @show_notice("Reloaded.", current, time: 1ms, next: :reloaded)
     some(:reloaded) => @show_notice("Reloaded.", current)
-    some(:confirm_quit) => if @ask_to_quit(current) { ui.quit() }
+    some(:confirm_quit(trouble)) => if @ask_to_quit(current, trouble) { ui.quit() }
     some(:confirm_overwrite) => ui.dialog("overwrite", "The file has changed", () => {
       ui.text("It was changed elsewhere after it was opened here. Saving would undo that.\n")
       if ui.is_pressed(:char('o'), help: "overwrite it") { @save(current, overwrites: true) }
@@ -154,23 +188,28 @@ fn Document.show_failure(edit self, title: Str, reason: Str) {
   })
 }
 
-// Returns true once she has saved her edits, or chosen to discard them.
-fn Document.ask_to_quit(edit self, current: Exhibition) -> Bool {
-  proved require @prompt is some(:confirm_quit)
+// Returns true once the file has her work, or she has chosen to discard it.
+fn Document.ask_to_quit(edit self, current: Exhibition, trouble: FileTrouble?) -> Bool {
+  proved require @prompt is some(:confirm_quit(_))
 
   var may_quit = false
-  ui.dialog("quit", "Your changes aren't saved", () => {
+  title = if @may_differ_from(current) { "Your changes aren't saved" } else { "Before you quit" }
+  ui.dialog("quit", title, () => {
+    match trouble {
+      some(:missing) => ui.text("The file is missing. Saving makes it again.\n")
+      some(:unreadable(error)) => ui.text("The file can't be read:\n{error}\n")
+      some(:changed) =>
+        ui.text("The file has changed since you saved, so it may have lost your work.\n")
+      none => {}
+    }
+
     if not @unconfirmed.is_empty() {
       ui.text(
         "A save failed, so the file may hold what you tried to save, or what it held before.\n"
       )
     }
 
-    if ui.is_pressed(:char('s'), help: "save and quit") {
-      @save(current, overwrites: false)
-      may_quit = @prompt is some(:saved)
-    }
-
+    if ui.is_pressed(:char('s'), help: "save and quit") { may_quit = @save_if_needed(current) }
     if ui.is_pressed(:char('d'), help: "discard") { may_quit = true }
     @offer_to_go_back()
   })
@@ -192,6 +231,7 @@ pub fn Document.offer_reload(edit self, current: Exhibition) -> Exhibition? {
   claim match result {
     some(latest) => latest.is_well_hung()
       and not @may_differ_from(latest)
+      and not @has_saved
       and last Document.read returned plan
       and identical(plan, latest)
     none => identical(self, Document { ..old self, prompt: @prompt })
@@ -239,7 +279,10 @@ fn Document.reload(edit self) -> Exhibition? {
 }
 
 fn Document.read(edit self) -> Exhibition {
-  claim if succeeds { result.is_well_hung() and not @may_differ_from(result) }
+  claim if succeeds {
+    result.is_well_hung() and not @may_differ_from(result) and not @has_saved
+  }
+
   claim if succeeds { identical(plan_file.parse(@saved.text), result) }
   claim if succeeds {
     any io.read_text(from, _) returned text { from == @path and text == @saved.text }
@@ -247,18 +290,32 @@ fn Document.read(edit self) -> Exhibition {
 
   claim if fails { identical(self, old self) }
 
-  // Reading a named pipe would wait for a writer, and meanwhile not even Ctrl-C would work.
-  if io.stat(@path) is some(found) and found.kind is not :file { fail io.error(@path, :not_file) }
-
-  text = io.read_text(@path)
+  text = read_file(@path)
   latest = plan_file.parse(text)
-  @note_in_file(Frozen.of(Version { text, exhibition: latest }))
+  @note_in_file(Frozen.of(Version { text, exhibition: latest }), was_written: false)
   latest
 }
 
 fn Document.offer_to_go_back(edit self) {
   if ui.is_pressed(:escape, help: "go back") { @prompt = none }
   ui.key_help()
+}
+
+// Returns true if the file now has the plan.
+fn Document.save_if_needed(edit self, current: Exhibition) -> Bool {
+  if not @may_differ_from(current) {
+    trouble = @check_file() else return true
+
+    // A save would fail too, and leave the plan counting as unsaved. One that's only in the wrong
+    // encoding can be overwritten like any other.
+    if trouble is :unreadable(error) and error.reason is not :not_utf8 {
+      @prompt = :not_saved("{error}")
+      return false
+    }
+  }
+
+  @save(current, overwrites: false)
+  @prompt is some(:saved)
 }
 
 fn Document.save(edit self, current: Exhibition, overwrites: Bool) {
@@ -278,9 +335,14 @@ fn Document.save(edit self, current: Exhibition, overwrites: Bool) {
 
 fn Document.write(edit self, current: Exhibition, overwrites: Bool) {
   // The edits only count as saved once the file has them.
-  claim if succeeds { io.update returned _ and @saved.exhibition == current }
+  claim if succeeds {
+    io.update returned _ and @saved.exhibition == current and @has_saved
+  }
+
   claim if fails {
-    identical(@saved, old @saved) and identical(@earlier, old @earlier)
+    identical(@saved, old @saved)
+      and identical(@earlier, old @earlier)
+      and @has_saved == old @has_saved
   }
 
   // If the disk fails, there's no telling what the file holds, so no plan counts as saved.
@@ -306,5 +368,5 @@ fn Document.write(edit self, current: Exhibition, overwrites: Bool) {
     fail error
   }
 
-  @note_in_file(written)
+  @note_in_file(written, was_written: true)
 }

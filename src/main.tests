@@ -850,6 +850,11 @@ test "q notices that the file can't be read, and s leaves it alone" with scenari
     press(story, "s", answer)
     scenarios.main_host().edit_disk((edit disk) => disk.denied = [])
     expect scenarios.read_file_bytes("show.plan") == contents
+
+    // Nothing was written, so she has nothing to lose once it's readable.
+    write_file("show.plan", annex)
+    press(story, escape, "q quit")
+    expect quits_unasked(story)
   })
 }
 

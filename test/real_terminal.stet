@@ -19,7 +19,7 @@ fn wait_for(terminal: net.Conn, edit screen: tui.Pane, text: Str) {
 data Turn { keys: Text, expected: Text, limit: Duration = 60s, file: File = :unchanged }
 
 // What takes the place of the plan's file before the keys are typed.
-type File = unchanged | text(Text) | named_pipe
+type File = unchanged | text(Text) | named_pipe | missing
 
 // Opens the plan, takes the turns, and checks that the program then quits cleanly.
 fn play(plan: Str, turns: [Turn]) {
@@ -41,6 +41,7 @@ fn play(plan: Str, turns: [Turn]) {
     match turn.file {
       :unchanged => {}
       :text(text) => io.save("show.plan", text)
+      :missing => io.remove("show.plan")
       :named_pipe => {
         io.remove("show.plan")
         file_details.make_pipe("show.plan", 0o600)
@@ -177,8 +178,15 @@ fn reload_the_largest_plan() {
     Turn { keys: "o", expected: "Saved." },
     Turn { keys: "f", expected: "can't be read", file: :named_pipe },
     Turn { keys: "\x1b", expected: "q quit" },
+    Turn { keys: "q", expected: "can't be read" },
+    Turn { keys: "s", expected: "Not saved" },
+    Turn { keys: "\x1bq", expected: "is missing", limit: 2s, file: :missing },
+    Turn { keys: "\x1bs", expected: "Saved.", limit: 10s },
+    Turn { keys: "q", expected: "since you saved", limit: 2s, file: :text(huge_plan()) },
+    Turn { keys: "s", expected: "overwrite it", limit: 10s },
+    Turn { keys: "o", expected: "Saved.", limit: 10s },
   ])
-  io.remove("show.plan")
+  if io.read_text("show.plan") != "title Before\n{huge_plan()}" { panic("the plan wasn't saved") }
 }
 
 fn main() {
