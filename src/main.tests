@@ -883,3 +883,19 @@ test "with nothing to save, s doesn't touch the disk" with scenarios {
     expect scenarios.main_host().edit_disk((edit disk) => disk.changes_tried) == changes
   })
 }
+
+const ctrl_c = "\x03"
+const ctrl_c_warning = "Another Ctrl-C will quit without saving."
+
+test "one Ctrl-C at q's question leaves it up, and says what another will do" with scenarios {
+  scenarios.run(main, autostart: false, () => {
+    story = open_sample()
+    press(story, "pc\rq{ctrl_c}", ctrl_c_warning)
+    expect screen(story).contains(three_answers)
+    press(story, escape, "q quit")
+    expect has_problems(story, 6)
+    press(story, "q{ctrl_c}", ctrl_c_warning)
+    story.type_text(ctrl_c)
+    expect story.wait_for_exit(1s) == 130 and read_file("show.plan") == sample
+  })
+}
