@@ -899,3 +899,52 @@ test "one Ctrl-C at q's question leaves it up, and says what another will do" wi
     expect story.wait_for_exit(1s) == 130 and read_file("show.plan") == sample
   })
 }
+
+type Stake = unsaved_edit | lost_door | missing_file
+
+// None of these saves, discards or undoes anything. The last three are a function key, a paste and
+// Ctrl-L, which the terminal library has a use for.
+const harmless_keys: List<Text> = [
+  "q",
+  escape,
+  "?",
+  "t",
+  "x",
+  "w",
+  "\x1b[B",
+  "\x1b[15~",
+  "\x1b[200~pasted\x1b[201~",
+  "\x0c",
+]
+
+// Each is a Ctrl-C if it's none.
+test "while she has work to lose, nothing but two Ctrl-Cs running quits, and the first warns her" (
+  stake: Stake,
+  choices: [u8?; 10],
+) with scenarios {
+  set_time_limit(120s)
+  scenarios.run(main, autostart: false, () => {
+    story = match stake {
+      :unsaved_edit => open_and_edit()
+      :lost_door => lose_a_saved_door()
+      :missing_file => open_sample()
+    }
+
+    if stake is :missing_file { remove_file("show.plan") }
+    file = read_file("show.plan")
+    for at, choice in choices {
+      story.type_text(choice.map(index => harmless_keys[index % harmless_keys.size]) else ctrl_c)
+      exit_code = story.wait_for_exit(1s)
+      expect read_file("show.plan") == file
+      if choice is none and at > 0 and choices[at - 1] is none {
+        expect exit_code == 130
+        return
+      }
+
+      expect exit_code is none
+      shown = screen(story)
+      expect shown.contains(ctrl_c_warning) == (choice is none)
+      if choice is none { expect shown.contains(three_answers) }
+    }
+  })
+}
