@@ -20,6 +20,7 @@ None.
 14. After a reload, the plan and the list are just those that a fresh start on that file would give.
 15. Reloading never writes to the file, and a reload that fails changes nothing.
 16. If the file has lost what I last saved, and I haven't reloaded it, `q` asks before it quits.
+17. Where quitting would ask, Ctrl-C only quits if the key just before it was Ctrl-C too.
 
 ## Other rules
 - A panel spoils an idea if it gives it away before the visitor has read an introduction, which is where the writer means it to be found out.
@@ -51,7 +52,8 @@ None.
 - A panel's places go by fewest left, shortest move (across plus down), reading order, and north, east, south, west. Its row goes back to the best place when another row is chosen.
 - A cure gives its cell as (across, down), from (0, 0), and a wide door's is its first. It names the room that the panel would face into, or the rooms beside the door.
 - While cures are shown or sought, `u` does nothing, and `s` saves the plan without the preview. A search goes on behind the help and the window, and shows no rows until it has them all.
-- Nothing is saved until she asks. Quitting or Ctrl-C asks about unsaved edits, but a second Ctrl-C, a signal or a closed terminal drops them.
+- Nothing is saved until she asks. A signal or a closed terminal drops unsaved edits.
+- The warning about another Ctrl-C stays until the next key, however long that takes. A key that the terminal library doesn't recognize, such as the keypad's middle one, isn't seen at all.
 - If the file was changed elsewhere after it was last opened, reloaded or saved, saving asks before it overwrites that. If it was removed, saving makes it again.
 - Any difference in the file's bytes is a change, even a comment. The file is only looked at when she presses `f`, `s`, `q` or Ctrl-C.
 - The bottom line only shows `s save` while there are unsaved edits. With nothing to save, `s` says nothing, and doesn't count as a save when `q` decides whether to ask.

@@ -18,6 +18,7 @@ The sample has seven problems, and four changes can mend them all. Press `p` and
 | `f` | Reads the plan's file again, in any mode, so that you can rewrite it in your editor without quitting. With unsaved edits it asks first: `d` discards them, and Escape goes back. If the file can't be read or has a mistake, it says why and changes nothing. `u` takes a reload back like an edit, and `s` then asks before it overwrites your rewrite. |
 | `s` | Saves the arrangement into the plan's file, and leaves your comments and layout alone. Even with no edits, it makes a missing file again, and asks before it overwrites one that was changed elsewhere. Otherwise, with nothing to save, it writes nothing. |
 | `q` | Quits. It asks first if you have unsaved edits, if the file is missing or can't be read, or if it has changed since you saved and you haven't reloaded it. `s` then saves, `d` discards, and Escape goes back. |
+| Ctrl-C | Quits with exit code 130. Where `q` would ask, it asks too, and only a second Ctrl-C straight after it quits without saving. |
 | `?` | Shows the legend. |
 
 The list also has one-way doors that trap a visitor, and panels that nobody can get to, since shutting people in or out is no cure.
@@ -111,6 +112,7 @@ These hold for every plan that loads.
 - A file is only written after `s`, or after `o` when you're asked about overwriting.
 - With unsaved edits, `q` only quits once you've saved them, or been asked and chosen to discard them.
 - Unless you save or discard at its question, `q` only quits after reading the file. If you've saved and haven't reloaded since, it has to find there exactly what you last saved.
+- Ctrl-C is only let through to quit on those terms, with no unsaved edits, or if the key just before it was Ctrl-C too. Otherwise it puts up the question.
 - If the disk fails during a save, the plan counts as unsaved, whatever you undo, until a save or a reload succeeds.
 
 ### Where the proofs stop
@@ -118,7 +120,7 @@ These hold for every plan that loads.
 - They start from the plan as it was read. That this is what your file meant is only tested.
 - They stop short of the screen. That it shows the right labels and counts, and lights the right row, is only tested.
 - "Unsaved" means that the plan differs from what this program last read or saved. That `f`, `s` and `q` look at the plan that's on the screen is only tested.
-- They mostly say what an action does, and not which key leads to it. It's proved that only Enter makes an edit, only `u` undoes one, and Enter plays a problem's walk. So are the rules about keys under Reloading and Saving, though not that `f`, `s` and `q` do anything at all. The rest is only tested: the other keys, which edit Enter chooses, Ctrl-C, and the timers that play a walk and drive a search. The terminal library is trusted to say which key was pressed.
+- They mostly say what an action does, and not which key leads to it. It's proved that only Enter makes an edit, only `u` undoes one, and Enter plays a problem's walk. So are the rules about keys under Reloading and Saving, though not that `f`, `s` and `q` do anything at all. The rest is only tested: the other keys, which edit Enter chooses, that every key is checked for being Ctrl-C, and the timers that play a walk and drive a search. The terminal library is trusted to say which key was pressed.
 - They don't say that the program never crashes or hangs. Indexes and sums that aren't proved safe are checked as it runs.
 
 ### Checked as it runs

@@ -2,6 +2,7 @@
 // have.
 import io
 import extra/term_ui as ui
+import extra/tui
 import ./exhibition { Exhibition }
 import ./plan_file
 import ./wording
@@ -40,6 +41,7 @@ pub type Document {
   // fail after the file has been replaced.
   unconfirmed: List<Frozen<Version>> = [],
   prompt: Prompt? = none,
+  last_key_was_ctrl_c: Bool = false,
 }
 
 pub fn Document.new(path: Path, source: Str, exhibition: Exhibition) -> Document {
@@ -146,12 +148,8 @@ pub fn Document.show(edit self, current: Exhibition) {
     if @quit_question(current) is some(question) { @prompt = question } else { ui.quit() }
   }
 
-  // This sees Ctrl-C even while a dialog is open. A second one gets through, and quits.
-  ui.intercept_keys(event => {
-    if event is not :key(:char('c'), :ctrl) or @prompt is some(:confirm_quit(_)) { return false }
-    @prompt = @quit_question(current)
-    @prompt is not none
-  })
+  // This sees every key, even while a dialog is open.
+  ui.intercept_keys(event => @holds_back_ctrl_c(event, current))
 
   match copy @prompt {
     none | some(:confirm_reload) => {}  // offer_reload asks that.
@@ -167,6 +165,23 @@ pub fn Document.show(edit self, current: Exhibition) {
     some(:not_saved(reason)) => @show_failure("Not saved", reason)
     some(:not_reloaded(reason)) => @show_failure("Not reloaded", reason)
   }
+}
+
+// Returns true if the key is a Ctrl-C that has to ask first. One that gets through quits.
+fn Document.holds_back_ctrl_c(edit self, event: tui.Event, current: Exhibition) -> Bool {
+  claim @last_key_was_ctrl_c == (event is :key(:char('c'), :ctrl))
+  claim if result { @prompt is some(:confirm_quit(_)) }
+  claim if event is :key(:char('c'), :ctrl) and not result {
+    old @last_key_was_ctrl_c
+      or not @may_differ_from(current) and any io.read_text(from, _) returned text {
+        from == @path and if @has_saved { text == @saved.text }
+      }
+  }
+
+  was_warned = replace(edit @last_key_was_ctrl_c, event is :key(:char('c'), :ctrl))
+  if was_warned or not @last_key_was_ctrl_c { return false }
+  @prompt = @quit_question(current)
+  @prompt is not none
 }
 
 // Says that the plan and the file agree, until the next edit or for a little while.
@@ -207,6 +222,10 @@ fn Document.ask_to_quit(edit self, current: Exhibition, trouble: FileTrouble?) -
       ui.text(
         "A save failed, so the file may hold what you tried to save, or what it held before.\n"
       )
+    }
+
+    if @last_key_was_ctrl_c {
+      ui.text("Another Ctrl-C will quit without saving.\n", style: wording.warning)
     }
 
     if ui.is_pressed(:char('s'), help: "save and quit") { may_quit = @save_if_needed(current) }
