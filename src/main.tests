@@ -948,3 +948,14 @@ test "while she has work to lose, nothing but two Ctrl-Cs running quits, and the
     }
   })
 }
+
+test "a pasted no-break space adds no problem, and is saved as she wrote it" with scenarios {
+  pasted = sample.replace("introduces the Marigold", "introduces the\u{a0}Marigold")
+  scenarios.run(main, autostart: false, () => {
+    story = open_plan(pasted)
+    expect has_problems(story, 7)
+    press(story, "pc\rs", "Saved.")
+    expect has_problems(story, 6)
+    expect read_file("show.plan") == pasted.replace("#...+.......+", "#...<.......+")
+  })
+}

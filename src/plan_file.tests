@@ -163,6 +163,13 @@ test "no line replaces another: a plan has all that she wrote, or is refused at 
   }
 }
 
+test "a panel can't tag an idea again by spelling it another way" {
+  panels =
+    "panel A faces south: One\n  introduces Voss’s ship\n  assumes Voss's ship\npanel B faces south"
+  expect complaint("range 1\nmap\n##A###B##\n*.......=\n#########\nend\n{panels}")
+    == "9: panel A is already tagged with 'Voss’s ship'"
+}
+
 test "a tag needs a panel, and a panel hangs in one place" {
   expect complaint("assumes x") == "1: this line belongs below a 'panel' line"
   expect complaint("panel A faces south\nmap\nA\n*A\nend") == "4: 'A' is on the map twice"

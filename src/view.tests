@@ -1350,3 +1350,42 @@ test "whatever she was doing, a reload gives a fresh start's list, and undo the 
   while screen.app.can_undo() { screen.app.undo() }
   expect screen.app.exhibition() == sketch(seeds.0)
 }
+
+// He passes A at his second step, and B at his sixth.
+fn two_stops(a_tags: Str, b_tags: Str) -> Screen {
+  small_plan(
+    "panel A faces south: One\n{a_tags}\npanel B faces south: Two\n{b_tags}",
+    "##A###B##\n*.......=\n#########",
+  )
+}
+
+test "ideas that look alike are one, and are shown as they were first spelled" {
+  (first, second) = each(
+    ("Voss’s ship", "Voss's ship"),
+    ("Voss's ship", "Voss’s ship"),
+    ("the\u{a0}wreck", "the wreck"),
+    ("1871–72", "1871-72"),
+    ("the “Marigold”", "the \"Marigold\""),
+    ("shipwreck", "ship\u{ad}wreck"),
+  )
+  var screen = two_stops("introduces {first}", "assumes {second}")
+  screen.press("llllll")
+  expect screen.sidebar_words() == "Flags {no_flags} Knows ✓ {first}"
+  screen.press("p")
+  expect screen.sidebar_words() == "The story holds in any order. • Safe: B assumes {first}"
+}
+
+test "a missing apostrophe or accent still makes another idea" {
+  (first, second) = each(("Vosss ship", "Voss's ship"), ("résumé", "resume"))
+  var screen = two_stops("introduces {first}", "assumes {second}")
+  screen.press("p")
+  expect screen.sidebar_words() == "• Baffled: B assumes {second}"
+}
+
+test "a cure can bring in an introduction that's spelled another way" {
+  var screen = two_stops("assumes Voss’s ship", "introduces Voss's ship")
+  screen.press("pc")
+  expect screen.says("Baffled: A assumes Voss’s ship") and screen.says("Move B")
+  screen.press("\r")
+  expect screen.says("Safe: A assumes Voss’s ship")
+}
