@@ -367,3 +367,74 @@ test "saving gives just what she would have written for the new arrangement" (
 
   expect rewrite(written_by_hand(original, style), arranged) == written_by_hand(arranged, style)
 }
+
+// Returns the idea that B assumes, which is spelled as A has it if it's one that A introduces.
+fn idea_assumed(introduced: [Text], assumed: Str) -> Idea {
+  tags = introduced.map(idea => "introduces {idea}\n").join("")
+  parse(
+    "{two_panels}panel A faces south\n{tags}panel B faces south\nassumes {assumed}"
+  ).panels[1].assumes[0]
+}
+
+// Each row has the characters that count as its first.
+const spaces = " \t\u{a0}\u{1680}\u{2000}\u{2001}\u{2002}\u{2003}\u{2004}\u{2005}\u{2006}\u{2007}\u{2008}\u{2009}\u{200a}\u{202f}\u{205f}\u{3000}"
+
+const look_alikes: List<Text> = [
+  spaces,
+  "'\u{2018}\u{2019}",
+  "\"\u{201c}\u{201d}",
+  "-\u{2010}\u{2011}\u{2012}\u{2013}\u{2014}\u{2015}",
+]
+
+const ignored = "\u{ad}\u{200b}\u{2060}\u{feff}"
+
+test "just the listed characters count as a space, a quote, a hyphen or nothing" {
+  set_time_limit(120s)
+  plain = look_alikes.map(row => "a{row[..1]}b") + ["ab"]
+  var found = List.filled(plain.size, Text())
+  for symbol in characters.filter(c => not may_end_a_line(c)) {
+    if plain.find(idea_assumed(plain, "a{symbol}b")) is some(row) { found[row].push_char(symbol) }
+  }
+
+  expect found.map(row => Set.of(row.char_list()))
+    == (look_alikes + [ignored]).map(row => Set.of(row.char_list()))
+}
+
+fn one_of(symbols: Str, edit dice: random.Rng) -> Char {
+  choices = symbols.char_list()
+  choices[dice.below(choices.size)]
+}
+
+// Writes the words in any of the ways that mean the same, with spaces before and after them too.
+fn respelled(words: [Text], edit dice: random.Rng) -> Text {
+  var text = ""
+  for symbol in " {words.join(" ")} ".chars {
+    same = (look_alikes + ["eE"]).first_where(row => row.starts_with("{symbol}")) else "{symbol}"
+    for _ in 0..if symbol == ' ' { 1 + dice.below(3) } else { 1 } {
+      if dice.below(3) == 0 { text.push_char(one_of(ignored, edit dice)) }
+      text.push_char(one_of(same, edit dice))
+    }
+  }
+
+  text
+}
+
+// They're short, so that two are often the same. The last is an e with a separate accent.
+fn any_idea(edit dice: random.Rng) -> List<Text> {
+  words: List<Text> = ["e", "e'", "\"e\"", "e-e", "ee", "e\u{301}"]
+  List.filled_by(1 + dice.below(2), _ => words[dice.below(words.size)])
+}
+
+test "two ideas are one exactly when their words are, however each is spelled" (seed: u64) {
+  var dice = random.new(seed)
+  words = any_idea(edit dice)
+  other_words = if dice.below(2) == 0 { words } else { any_idea(edit dice) }
+  (first, second) = (respelled(words, edit dice), respelled(other_words, edit dice))
+  source =
+    "{two_panels}panel A faces south\nintroduces {first}\npanel B faces south\nassumes {second}"
+
+  plan = parse(source)
+  expect (plan.panels[0].introduces == plan.panels[1].assumes) == (words == other_words)
+  expect plan.panels[0].introduces[0].words().list() == unicode.trim(first).words().list()
+  expect rewrite(source, plan) == source
+}
