@@ -21,6 +21,7 @@ None.
 15. Reloading never writes to the file, and a reload that fails changes nothing.
 16. If the file has lost what I last saved, and I haven't reloaded it, `q` asks before it quits.
 17. Where quitting would ask, Ctrl-C only quits if the key just before it was Ctrl-C too.
+18. Spellings that count as one idea are one in the sidebar, the list and the cures, and saving keeps each as I wrote it.
 
 ## Other rules
 - A panel spoils an idea if it gives it away before the visitor has read an introduction, which is where the writer means it to be found out.
@@ -37,7 +38,7 @@ None.
 - The step into a trap raises one flag, which stays until that step is taken back or an edit gives him a way out. It names the door as the list does, whichever way he came to it.
 - He may leave by an entrance as well as an exit.
 - A wall cell holds one panel, which needs an open cell in front of it. To stand a panel in the middle of a room, draw a wall there.
-- A panel can tag an idea in only one way. An idea is shown as it was first spelled.
+- A panel can tag an idea only once, however it's spelled. An idea is shown as it was first spelled. A name that has nothing but spaces and ignored characters is refused as missing.
 - "Safe" is only said of a panel that somebody can reach. "Already spoiled" is for one that he can reach with no introduction, but only after a give-away, and isn't counted as a problem.
 - A panel that's out of reach isn't counted as a problem, since no walk shows it. The title bar counts those separately.
 - After an edit, a reload or an undo, the visitor keeps as much of his walk as is still legal. If his entrance has gone, a new visitor stands at the first one.

@@ -52,7 +52,11 @@ A cure is a single edit: one panel moved or turned, or one door in another setti
 
 - On the map, `#` is a wall, `.` is floor and a space is outside. `*` is an entrance, `=` an exit, `+` a door, and `^ > v <` are one-way doors.
 - Any other character is the mark of a panel, which hangs on the wall there, or of a room, whose name goes there. Naming rooms is optional.
-- A panel can have any number of `introduces`, `assumes`, `gives away` and `text` lines. Each tag names one idea, in any case.
+- A panel can have any number of `introduces`, `assumes`, `gives away` and `text` lines. Each tag names one idea.
+- When ideas are compared, case and repeated spaces are ignored, and so is whether an accent was typed separately from its letter. Apart from that, only these look-alikes count as the same:
+  - Any of Unicode's space separators, such as the no-break space, counts as a space.
+  - U+2018 and U+2019 count as `'`, U+201C and U+201D as `"`, and U+2010 to U+2015 as `-`.
+  - U+00AD, U+200B, U+2060 and U+FEFF are ignored.
 - A visitor reads a panel whenever he's in front of it and within `range` cells, with no wall or outside between them. A `range` above the first panel is for all of them, and is 3 if you leave it out.
 - A plan has at most one `title`, which goes above the first panel. It has at most one `range` there, and one for each panel. Any other is refused as a mistake, even if it agrees.
 - A line ends in LF or CR LF. Editors disagree about U+000B, U+000C, U+0085, U+2028, U+2029 and a CR that no LF follows, so a file that has one is refused, even if it's in a comment. The message names the first line with such an "unusual line break", counting by LF.
@@ -130,6 +134,7 @@ Each save is checked to read back as the same exhibition before it's written.
 ### Only tested
 
 - Reading the file, and that a save keeps your comments and layout. Both are compared with generated plans that are written out independently.
+- Which line breaks are refused, and which spellings are one idea. Both are tried with every character below U+10000, and in generated plans.
 - That a save puts the plan on the screen into the file, and asks first if the file was changed elsewhere. The tests include a full or failing disk, a power cut and a second copy running.
 - That `s` makes a missing file again, and writes nothing if there's nothing to save. That `q` gives the right reason for asking, and doesn't ask without one.
 - That a plan whose reload was undone is saved with its own words and comments, and only over a rewrite if you say so. Rewrites, removals, reloads, edits, undos, saves and quitting in random orders are compared with a model.

@@ -50,7 +50,7 @@ type Reader {
   rows: List<List<Char>> = [],
   rooms: List<RoomEntry> = [],
   panels: List<PanelEntry> = [],
-  // The first spelling of each idea, by a key that ignores case.
+  // The first spelling of each idea, by its `idea_key`.
   spellings: Map<Text, Idea> = Map(),
 }
 
@@ -208,9 +208,9 @@ fn Reader.read_range(edit self, digits: Str) {
 
 // Reads an idea that the last panel is about to be tagged with.
 fn Reader.read_idea(edit self, name: Str) -> Idea {
-  if name.is_empty() { fail @error("the idea's name is missing") }
-  spaced = name.words().list().join(" ")
-  idea = copy @spellings.get_or_insert(unicode.name_key(spaced), spaced)
+  key = idea_key(name)
+  if key.is_empty() { fail @error("the idea's name is missing") }
+  idea = copy @spellings.get_or_insert(key, single_spaced(name))
   panel = @last_panel()
   if panel.introduces.has(idea) or panel.assumes.has(idea) or panel.gives_away.has(idea) {
     fail @error("panel {panel.mark} is already tagged with '{idea}'")
@@ -218,6 +218,25 @@ fn Reader.read_idea(edit self, name: Str) -> Idea {
 
   idea
 }
+
+// Two names are one idea if they have the same key.
+fn idea_key(name: Str) -> Text {
+  var plain = ""
+  for symbol in name.chars {
+    match symbol {
+      '\u{ad}' | '\u{200b}' | '\u{2060}' | '\u{feff}' => {}  // These are invisible.
+      '\u{2018}' | '\u{2019}' => plain.push('\'')
+      '\u{201c}' | '\u{201d}' => plain.push('"')
+      '\u{2010}'..='\u{2015}' => plain.push('-')
+      _ if unicode.category(symbol) is :space_separator => plain.push(' ')
+      else => plain.push_char(symbol)
+    }
+  }
+
+  unicode.name_key(single_spaced(plain))
+}
+
+fn single_spaced(text: Str) -> Text { text.words().list().join(" ") }
 
 fn Reader.finish(self) -> Exhibition {
   proved require has_distinct_marks(@panels)

@@ -83,6 +83,7 @@ test "a mistake in a panel is reported with its line" {
     ("range 0", "6: a range is a whole number of cells, from 1 to a million"),
     ("range far", "6: a range is a whole number of cells, from 1 to a million"),
     ("assumes", "6: the idea's name is missing"),
+    ("assumes \u{200b} \u{ad}", "6: the idea's name is missing"),
     ("gives up", "6: expected 'gives away' and an idea"),
     ("introduces x\nassumes X", "7: panel A is already tagged with 'x'"),
   )
