@@ -1389,3 +1389,40 @@ test "a cure can bring in an introduction that's spelled another way" {
   screen.press("\r")
   expect screen.says("Safe: A assumes Voss’s ship")
 }
+
+fn thirty_ideas() -> Text {
+  List.filled_by(30, at => "introduces idea {at + 1}\n").join("")
+}
+
+fn Screen.shows_the_spoiler(self) -> Bool {
+  @sidebar_words().replace(" ┃", "").starts_with("Flags • Spoiled: B gives away the culprit")
+}
+
+test "a new flag brings the sidebar back to its top, and other steps don't" {
+  var screen = two_stops(thirty_ideas(), "gives away the culprit")
+  for keys in ["ll{page_down}", "lll"] {
+    screen.press(keys)
+    expect screen.text.contains("idea 30")
+  }
+
+  screen.press("l")
+  expect screen.shows_the_spoiler()
+  screen.press("{page_down}lh{backspace.repeat(3)}")
+  expect screen.text.contains("idea 30")
+  screen.press("l")
+  expect screen.shows_the_spoiler()
+}
+
+test "so does one in a played walk, even if it's skipped or behind the help" {
+  (before, after) = each(("", ""), ("\r", ""), ("?", "?"))
+  var screen = two_stops(thirty_ideas(), "gives away the culprit")
+  screen.press("p\r")
+  screen.wait(2)
+  screen.press(page_down)
+  screen.wait(1)
+  expect screen.text.contains("idea 30")
+  screen.press(before)
+  screen.wait(9)
+  screen.press(after)
+  expect screen.shows_the_spoiler()
+}
