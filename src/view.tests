@@ -1426,3 +1426,57 @@ test "so does one in a played walk, even if it's skipped or behind the help" {
   screen.press(after)
   expect screen.shows_the_spoiler()
 }
+
+// Every panel has ideas of its own, so that the sidebar is too long as soon as he has read one.
+fn crowded_sketch(seed: u64) -> Exhibition {
+  var exhibition = sketch(seed)
+  for edit panel in exhibition.panels {
+    panel.introduces.extend(List.filled_by(30, at => "{panel.mark}{at}"))
+  }
+
+  exhibition
+}
+
+fn Screen.flag_notes(self) -> Set<Text> {
+  notes_after(@app.exhibition(), @app.walk).filter(note => note.starts_with("•"))
+}
+
+type Event = step | rewind | new_visitor | retag | play | beat | skip
+
+test "however he gains a flag, the sidebar goes to its top, and otherwise it stays scrolled" {
+  set_time_limit(120s)
+  seed = u64(each(0..30))
+  var screen = Screen { app: App.new(crowded_sketch(seed)), session: ui.Session.new((80, 24)) }
+  var dice = random.new(seed)
+  for _ in 0..30 {
+    event: Event = if dice.below(2) == 0 { :step } else { Event.all[dice.below(Event.all.size)] }
+    if event is :play { screen.press("p\rw") }
+    screen.press(page_down)
+    had = if event is :new_visitor { Set<Text>() } else { screen.flag_notes() }
+    was_scrolled = not screen.text.contains("│Flags")
+    match event {
+      :step => screen.press(["h", "j", "k", "l"][dice.below(4)])
+      :rewind => screen.press(backspace)
+      :new_visitor => screen.press("n")
+      :play | :beat => screen.wait(1)
+      :skip => screen.press("\r")
+      :retag => {
+        // This can take one flag away as it raises another.
+        var latest = copy screen.app.exhibition()
+        for edit panel in latest.panels {
+          if dice.below(2) == 0 { swap(edit panel.assumes, edit panel.gives_away) }
+        }
+
+        screen.app.reload(latest)
+        screen.press("")
+      }
+    }
+
+    is_at_top = screen.text.contains("│Flags")
+    if not had.has_all(screen.flag_notes()) {
+      expect is_at_top
+    } else if was_scrolled and screen.text.contains("┃") {
+      expect not is_at_top
+    }
+  }
+}
