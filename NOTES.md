@@ -62,6 +62,7 @@ None.
 - A save that the disk fails may still have replaced the file. So until a save or a reload succeeds, the plan counts as unsaved even if she undoes everything.
 - The box below the plan shows what fits in four lines, and only the titles if several panels are in range. `t` is always on offer, and its window has the rest, including the tags of a carried panel that can't hang at the cursor.
 - The window fills the screen, and opens at the top. Until it's closed, no key but its own and Ctrl-C does anything.
+- The sidebar goes back to its top whenever he gains a flag: by a step, in a played walk, by a reload, or as a new visitor at his entrance. Losing a flag, or a step that raises none, doesn't send it there.
 - Every floor cell that he has left shows its footprint, so a room's name is left out while the walk on the plan touches it. The part of a name that covers shading takes its color, and is underlined.
 - At the start, a mistake in the plan stops the program with exit code 1, and names the line. A range can be at most a million.
 - An unusual line break is reported ahead of any other mistake, with its code point.

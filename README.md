@@ -10,7 +10,7 @@ The sample has seven problems, and four changes can mend them all. Press `p` and
 
 | Key | What it does |
 |-|-|
-| `w` | **Walk.** The arrows or `hjkl` move the visitor. The sidebar shows what he knows, and flags what goes wrong. Backspace takes back a step, and `n` starts a new visitor at the next entrance. |
+| `w` | **Walk.** The arrows or `hjkl` move the visitor. The sidebar shows what he knows, and flags what goes wrong. PgUp and PgDn scroll it, and a new flag brings it back to its top. Backspace takes back a step, and `n` starts a new visitor at the next entrance. |
 | `p` | **Problems.** Each has a shortest walk that shows it, drawn on the plan, which Enter plays. Below them are the panels that are safe, because their introduction is unavoidable. `u` undoes an edit. |
 | `c` | **Cures,** for the selected Baffled, Spoiled, Trapped or Out of reach row. Up, Down, `j` and `k` choose one, and Left, Right, `h` and `l` go through a panel's places. The plan previews it, with `◇◇` on the panel's other curing walls, and the box names the rows that it would mend. Enter makes the edit. Escape goes back, or abandons a long search. |
 | `a` | **Arrange.** Tab jumps between panels and doors. Enter picks a panel up and hangs it again, and `r` turns it. On a door, Enter goes through one-way, the other way and two-way. `u` undoes. The list keeps up with every change. |
@@ -142,7 +142,7 @@ Each save is checked to read back as the same exhibition before it's written.
 - The order of the cures, that none comes twice, and that the edits they're drawn from are just those that Arrange can make. They're compared with making every edit in small random plans and in the sample, and checking the whole plan again each time.
 - That a search ends, and how soon.
 - The names of rooms along a walk, at a trap and in a cure.
-- That a visitor's flags come latest first, and that none comes twice.
+- That a visitor's flags come latest first, that none comes twice, and that a new one brings the sidebar back to its top.
 - The screen. The sidebar and the list are compared with models too, and the window with generated texts, letter for letter. The footprints, and the tint of rooms' names, are read back from random plans.
 
 ## Speed

@@ -28,6 +28,9 @@ pub type App {
   pub is_showing_help: Bool = false,
   // Whether the window with the whole caption is open.
   pub is_reading: Bool = false,
+  // This visitor's flags when the sidebar last had them, so that it can tell when he gains one.
+  // Each is known by its cell and its words, which outlast a reload that renumbers the panels.
+  pub flags_shown: Set<(Cell, Text)> = Set(),
   // What the report was before each edit, and each reload that changed the plan.
   history: List<Frozen<Report>> = [],
 }
@@ -124,6 +127,7 @@ pub fn App.new_visitor(edit self) {
   entrances = @exhibition().floor.entrances()
   last_used = entrances.find(@walk[0]) else panic("a walk starts at an entrance")
   (@walk, @demonstration) = ([entrances[(last_used + 1) % entrances.size]], none)
+  @flags_shown.clear()
 }
 
 pub fn App.selected_finding(self) -> read Finding? { @report.findings.get(@selected) }
@@ -138,6 +142,7 @@ pub fn App.demonstrate(edit self) {
 
   whole = copy (@selected_finding()?.walk() else return)
   (@mode, @walk, @demonstration) = (:walk, [whole[0]], whole)
+  @flags_shown.clear()
 }
 
 pub fn App.continue_demonstration(edit self) {

@@ -141,7 +141,7 @@ fn sidebar(edit app: App) {
   }
 
   match app.mode {
-    :walk => visit_view.sidebar(app)
+    :walk => visit_view.sidebar(edit app)
     :problems | :arrange => problems_view.sidebar(edit app)
   }
 }

@@ -1480,3 +1480,30 @@ test "however he gains a flag, the sidebar goes to its top, and otherwise it sta
     }
   }
 }
+
+test "a new visitor's flag is new, even if the last one had it too" {
+  var screen = small_plan("{a_assumes}\n{thirty_ideas()}", "A\n*")
+  screen.press(page_down)
+  expect screen.text.contains("idea 30")
+  screen.press(each("n", "p\r"))
+  expect screen.text.contains("Baffled")
+}
+
+test "a reload only sends the sidebar to its top if he has a flag that he didn't have" {
+  plan = "range 1\nmap\nA#B\n*..\nend\n{a_assumes}\n{thirty_ideas()}"
+  b_first = "range 1\nmap\nA#B\n*..\nend\npanel B faces south\n{a_assumes}\n{thirty_ideas()}"
+  var screen = Screen.new("{plan}panel B faces south")
+  screen.press(page_down)
+  screen.reload(b_first)
+  expect screen.text.contains("idea 30")
+  screen.reload(b_first.replace("assumes", "gives away"))
+  expect screen.text.contains("Spoiled")
+}
+
+test "stepping into a trap sends the sidebar to its top" {
+  var screen = small_plan("panel A faces south\n{thirty_ideas()}", "A\n*>.")
+  screen.press(page_down)
+  expect screen.text.contains("idea 30")
+  screen.press("l")
+  expect screen.text.contains("Trapped")
+}

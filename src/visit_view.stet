@@ -3,8 +3,11 @@ import extra/term_ui as ui
 import extra/tui { Style }
 import ./app { App }
 import ./caption { Caption, Passage }
-import ./visit
+import ./visit { Flag }
 import ./wording { good, heading, muted, risk_name, risk_style, trapped, warning }
+
+// A `scroll` can only be moved by a number of rows, and stops at its top.
+const to_the_top = -1_000_000_000
 
 pub fn caption(app: App) -> Caption {
   in_range = app.exhibition().panels_in_range(app.position())
@@ -27,27 +30,37 @@ pub fn caption(app: App) -> Caption {
   Caption { title: "Reading", passages }
 }
 
-pub fn sidebar(app: App) {
-  ui.panel("This visitor", () => ui.scroll("visitor", takes_focus: false, () => {
-    flags(app)
-    ui.label("")
-    ideas_known(app)
-  }))
+pub fn sidebar(edit app: App) {
+  raised = visit.flags(app.report, app.walk)
+  shown = Set.of(raised.map(flag => (app.walk[flag.step], describe(app, flag).0)))
+  has_new_flag = not app.flags_shown.has_all(shown)
+  app.flags_shown = shown
+
+  ui.panel("This visitor", () => {
+    if has_new_flag { ui.scroll_by("visitor", to_the_top) }
+    ui.scroll("visitor", takes_focus: false, () => {
+      flags(app, raised)
+      ui.label("")
+      ideas_known(app)
+    })
+  })
 }
 
 // The latest flag is at the top, and stands out while he's still where it was raised.
-fn flags(app: App) {
-  raised = visit.flags(app.report, app.walk)
+fn flags(app: App, raised: [Flag]) {
   ui.label("Flags", style: heading)
   if raised.is_empty() { ui.text("Nothing has gone wrong.", style: muted) }
   for flag in raised.reversed() {
-    (text, style) = match flag.trouble {
-      :unmet(need) =>
-        ("{risk_name(need.risk)}: {wording.need(app.exhibition(), need)}", risk_style(need.risk))
-      :trapped(listed) => ("{trapped}: {wording.trap(app.exhibition(), listed)}", warning)
-    }
-
+    (text, style) = describe(app, flag)
     wording.item("•", text, Style { ..style, reverse: flag.step == app.walk.size - 1 })
+  }
+}
+
+fn describe(app: App, flag: Flag) -> (Text, Style) {
+  match flag.trouble {
+    :unmet(need) =>
+      ("{risk_name(need.risk)}: {wording.need(app.exhibition(), need)}", risk_style(need.risk))
+    :trapped(listed) => ("{trapped}: {wording.trap(app.exhibition(), listed)}", warning)
   }
 }
 
