@@ -116,7 +116,7 @@ These hold for every plan that loads.
 - A file is only written after `s`, or after `o` when you're asked about overwriting.
 - With unsaved edits, `q` only quits once you've saved them, or been asked and chosen to discard them.
 - Unless you save or discard at its question, `q` only quits after reading the file. If you've saved and haven't reloaded since, it has to find there exactly what you last saved.
-- Ctrl-C is only let through to quit on those terms, with no unsaved edits, or if the key just before it was Ctrl-C too. Otherwise it puts up the question.
+- Unless the key just before it was Ctrl-C too, Ctrl-C only quits if you have no unsaved edits and the file passes that same check. Otherwise it puts up the question.
 - If the disk fails during a save, the plan counts as unsaved, whatever you undo, until a save or a reload succeeds.
 
 ### Where the proofs stop
