@@ -959,3 +959,55 @@ test "a pasted no-break space adds no problem, and is saved as she wrote it" wit
     expect read_file("show.plan") == pasted.replace("#...+.......+", "#...<.......+")
   })
 }
+
+test "Ctrl-C's question takes the place of f's, and one Escape leaves neither" with scenarios {
+  scenarios.run(main, autostart: false, () => {
+    story = open_sample()
+    press(story, "pc\rf", "discard and reload")
+    press(story, ctrl_c, ctrl_c_warning)
+    expect screen(story).contains(three_answers) and not screen(story).contains("Reloading")
+    press(story, escape, "s save  q quit")
+    expect not screen(story).contains("go back") and has_problems(story, 6)
+  })
+}
+
+test "a panel that's still being carried is no edit, for s or for q" with scenarios {
+  scenarios.run(main, autostart: false, () => {
+    story = open_sample()
+    press(story, "a\x1b[Z\rk", "Carrying")
+    expect drawn_at(story, 0, 12) == "A►"
+    story.type_text("s")
+    scenarios.wait(1s)
+    expect read_file("show.plan") == sample and screen(story).contains("Carrying")
+    expect quits_unasked(story)
+  })
+}
+
+test "a wide door whose cells disagree is saved as one, until undo parts them again"
+    with scenarios {
+  plan = "map\n*...\n#^v#\n...=\nend\n"
+  scenarios.run(main, autostart: false, () => {
+    story = open_plan(plan)
+    story.type_text("a\t")
+    for (keys, row) in [("\r", "#vv#"), ("\r", "#++#"), ("\r", "#^^#"), ("uuu", "#^v#")] {
+      press(story, keys, "s save")
+      press(story, "s", "Saved.")
+      expect read_file("show.plan") == plan.replace("#^v#", row)
+    }
+  })
+}
+
+test "a range can be a million, and no more" with scenarios {
+  rest = "map\nA{".".repeat(60)}*\nend\npanel A faces east\nassumes x\n"
+  scenarios.run(main, autostart: false, () => {
+    story = open_plan("range 1000000\n{rest}")
+    press(story, "p", "gets there in 0 steps.")
+    expect screen(story).contains("[a]rrange  1 problem") and quits_unasked(story)
+
+    write_file("show.plan", "range 1000001\n{rest}")
+    expect run_command("show.plan") == CommandResult {
+      exit_code: 1,
+      stderr: "story: show.plan:1: a range is a whole number of cells, from 1 to a million\n",
+    }
+  })
+}

@@ -1507,3 +1507,53 @@ test "stepping into a trap sends the sidebar to its top" {
   screen.press("l")
   expect screen.text.contains("Trapped")
 }
+
+fn hairpin_in_a_hall(a_faces: Str, a_introduces_idea: Str, b_assumes_idea: Str) -> Screen {
+  small_plan(
+    "room 1: Hall\npanel A faces {a_faces}\nintroduces {a_introduces_idea}\npanel B faces north\nassumes {b_assumes_idea}",
+    "#######\n*.1...#\n##A#B.#\n=.....#\n#######",
+  )
+}
+
+test "a cure names the room that a panel is turned or moved into" {
+  var screen = hairpin_in_a_hall("south", "the murder", "the murder")
+  screen.press("pc")
+  expect screen.cures() == [
+    "Turn A north into Hall, at (2, 2) Place 1 of 8 Leaves 0 problems",
+    "Move B to Hall, at (1, 2) facing south Place 1 of 4 Leaves 0 problems",
+  ]
+}
+
+test "an accent that was typed separately makes no other idea, and the first spelling is shown" {
+  var screen = hairpin_in_a_hall("north", "Caf\u{e9}", "cafe\u{301}")
+  screen.press("p")
+  expect screen.sidebar_words() == "The story holds in any order. • Safe: B assumes Caf\u{e9}"
+}
+
+test "with two panels in range, the box has only their titles, and the window their texts too" {
+  var screen = Screen.new("""
+    map
+    AB
+    *.
+    end
+    panel A faces south: Body
+      text It was cold.
+    panel B faces south: Verdict
+      text The butler did it.
+    """)
+  expect screen.says("A: Body B: Verdict")
+  expect not screen.text.contains("cold") and not screen.text.contains("butler")
+  screen.press("t")
+  expect screen.window_words().join(" ") == "A: Body It was cold. B: Verdict The butler did it."
+}
+
+test "with no panel or door, Tab and Enter do nothing" {
+  var screen = Screen.new("map\n*..=\nend")
+  screen.press("al")
+  before = copy screen.text
+  expect screen.says("Put the cursor on a panel or a door.")
+  for key in ["\t", "\x1b[Z", "\r"] {
+    screen.press(key)
+    expect screen.text == before
+  }
+}
