@@ -1,84 +1,77 @@
-// The plan's file: saving to it, reading it again, and not quitting with work that it doesn't
-// have.
+// The plan's file: what it's known to hold, whether her work is safe there, and how it's saved and
+// read again. file_view.stet has the keys and the questions.
 import io
-import extra/term_ui as ui
-import extra/tui
 import ./exhibition { Exhibition }
 import ./plan_file
-import ./wording
-
-const notice_time = 2s
-
-type Prompt =
-  | saved
-  // A timer counts from the key that began it, so a slow reload would use up its own notice's time.
-  // This lasts for one frame, and only then does that time start.
-  | just_reloaded
-  | reloaded
-  | confirm_quit(FileTrouble?)
-  | confirm_overwrite
-  | confirm_reload
-  | not_saved(Text)
-  | not_reloaded(Text)
-
-type ChangedElsewhere {}
-
-// What has become of the file since this program last read or wrote it.
-type FileTrouble = missing | unreadable(io.Error) | changed
 
 // A text of the file, and the exhibition that it describes.
-type Version { text: Text, exhibition: Exhibition }
+pub data Version { text: Text, exhibition: Exhibition }
 
 pub type Document {
-  path: Path,
+  pub readonly path: Path,
   // What the file held when it was last read or written.
-  saved: Frozen<Version>,
+  pub readonly last_known: Frozen<Version>,
   // Whether that was written, so that a change to the file may have lost her work.
-  has_saved: Bool = false,
+  pub readonly was_written: Bool = false,
   // What it held before each change to her words or walls, since undo can bring those back.
   earlier: List<Frozen<Version>> = [],
   // The saves that have failed since. The file may hold any of these instead, because a disk can
   // fail after the file has been replaced.
-  unconfirmed: List<Frozen<Version>> = [],
-  prompt: Prompt? = none,
-  last_key_was_ctrl_c: Bool = false,
+  failed_saves: List<Frozen<Version>> = [],
 }
+
+// What has become of the file since this program last read or wrote it.
+pub type FileTrouble = missing | unreadable(io.Error) | changed
+
+// Why quitting now could lose her work.
+pub data Danger { is_unsaved: Bool, has_failed_save: Bool, trouble: FileTrouble? }
+
+// A save was refused, since it would have lost something that only the file has.
+pub type ChangedElsewhere {}
 
 pub fn Document.new(path: Path, source: Str, exhibition: Exhibition) -> Document {
-  claim identical(result.saved.exhibition, exhibition)
+  claim identical(result.last_known.exhibition, exhibition)
 
-  Document { path, saved: Frozen.of(Version { text: source, exhibition }) }
+  Document { path, last_known: Frozen.of(Version { text: source, exhibition }) }
 }
 
-fn Document.may_differ_from(self, current: Exhibition) -> Bool {
-  saved = @saved.exhibition
+// Whether the file may lack this plan, even if nothing else has touched it.
+pub fn Document.is_unsaved(self, current: Exhibition) -> Bool {
+  known = @last_known.exhibition
 
   // The rooms' cells follow from the rest, and would be slow to compare at every key.
-  current.title != saved.title
-    or current.floor != saved.floor
-    or current.rooms.named != saved.rooms.named
-    or current.panels != saved.panels
-    or not @unconfirmed.is_empty()
+  current.title != known.title
+    or current.floor != known.floor
+    or current.rooms.named != known.rooms.named
+    or current.panels != known.panels
+    or not @failed_saves.is_empty()
 }
 
-// Whether this is a text that the program has read or written, and `current` has all of its words.
-// It may lack some once a reload has been undone.
-fn Document.can_replace(self, bytes: [u8], current: Exhibition) -> Bool {
-  ([@saved] + @unconfirmed).any(
-    known => bytes == known.text.bytes and known.exhibition.can_become(current)
-  )
+// Returns none if her work is safe. This reads the whole file, so it's only for a key's handler.
+pub fn Document.danger_in_quitting(self, current: Exhibition) -> Danger? {
+  claim if result is none { @is_found_safe(current) }
+
+  var trouble = @check_file()
+
+  // Until she saves, a change to the file is only a rewrite of her own.
+  if trouble is some(:changed) and not @was_written { trouble = none }
+  is_unsaved = @is_unsaved(current)
+  if not is_unsaved and trouble is none { return none }
+  Danger { is_unsaved, has_failed_save: not @failed_saves.is_empty(), trouble }
 }
 
-// Returns the latest text that `current` is an arrangement of.
-fn Document.source_of(self, current: Exhibition) -> Text {
-  versions = @earlier + [@saved]
-  versions.last_where(version => version.exhibition.can_become(current))?.text
-    else panic("every plan began in the file")
+fn Document.check_file(self) -> FileTrouble? {
+  text = read_file(@path) catch error {
+    return if error.reason is :missing { :missing } else { :unreadable(error) }
+  }
+
+  if @recognize(text.bytes) is none { :changed } else { none }
 }
 
-fn Document.note_in_file(edit self, take latest: Frozen<Version>, was_written: Bool) {
-  if not @saved.exhibition.can_become(latest.exhibition) { @earlier.push(@saved) }
-  (@saved, @has_saved, @unconfirmed) = (latest, was_written, [])
+// Returns the version that the file holds, or none if it has been changed elsewhere.
+fn Document.recognize(self, contents: [u8]) -> Frozen<Version>? {
+  if contents == @last_known.text.bytes { return @last_known }
+  @failed_saves.first_where(tried => contents == tried.text.bytes)
 }
 
 fn read_file(path: Path) -> Text {
@@ -87,224 +80,75 @@ fn read_file(path: Path) -> Text {
   io.read_text(path)
 }
 
-// This reads the whole file, so it's only for a key's handler.
-fn Document.check_file(self) -> FileTrouble? {
-  text = read_file(@path) catch error {
-    return if error.reason is :missing { :missing } else { :unreadable(error) }
-  }
+// Whether there's anything to write. Even with no edits, the file may have lost the plan.
+pub fn Document.needs_writing(self, current: Exhibition) -> Bool {
+  if @is_unsaved(current) { return true }
+  trouble = @check_file() else return false
 
-  if text == @saved.text or @unconfirmed.any(tried => text == tried.text) { none } else { :changed }
+  // Writing would fail too, and leave the plan counting as unsaved. A file that's only in the wrong
+  // encoding can be overwritten like any other.
+  if trouble is :unreadable(error) and error.reason is not :not_utf8 { fail error }
+  true
 }
 
-// Returns what she has to be asked before quitting, if anything.
-fn Document.quit_question(self, current: Exhibition) -> Prompt? {
-  var trouble = @check_file()
-
-  // Until she saves, a change to the file is only a rewrite of her own.
-  if trouble is some(:changed) and not @has_saved { trouble = none }
-  if @may_differ_from(current) or trouble is not none { :confirm_quit(trouble) } else { none }
-}
-
-// Handles the keys that save and quit, and draws any question that they lead to.
-pub fn Document.show(edit self, current: Exhibition) {
-  // It only saves the plan as it stands, when she asks, and only overwrites when she says to.
-  claim before Document.write(document, written, overwrites) {
-    identical(written, current)
-      and if overwrites {
-        document.prompt is some(:confirm_overwrite) and last ui.is_pressed(:char('o')) returned true
-      } else {
-        last ui.is_pressed(:char('s')) returned true
-      }
-  }
-
-  // Unless she has just saved or chosen to discard, it only quits if she has no edits, and it has
-  // just read the file and found there whatever she last saved.
-  claim before ui.quit() {
-    not (old self).may_differ_from(current)
-        and current.title == (old @saved).exhibition.title
-        and current.floor == (old @saved).exhibition.floor
-        and current.rooms.named == (old @saved).exhibition.rooms.named
-        and current.panels == (old @saved).exhibition.panels
-        and any io.read_text(from, _) returned text {
-          from == old @path and if old @has_saved { text == (old @saved).text }
-        }
-      or Document.write returned _
-      or Document.ask_to_quit returned true and ui.is_pressed(:char('d')) returned true
-  }
-
-  // Nothing here but a save makes them count as saved, and no save is forgotten.
-  claim Document.write returned _ or identical(@saved, old @saved)
-  claim @has_saved == (old @has_saved or Document.write returned _)
-  claim Document.write returned _ or every plan: Exhibition {
-    if (old self).may_differ_from(plan) or Document.write failed io.Error(_) {
-      @may_differ_from(plan)
-    }
-  }
-
-  // The key always works, but its hint is how she can tell that she has unsaved edits.
-  hint = if @may_differ_from(current) { "save" } else { "" }
-  if ui.is_pressed(:char('s'), help: hint) { _ = @save_if_needed(current) }
-  if ui.is_pressed(:char('q'), help: "quit") {
-    if @quit_question(current) is some(question) { @prompt = question } else { ui.quit() }
-  }
-
-  // This sees every key, even while a dialog is open.
-  ui.intercept_keys(event => @holds_back_ctrl_c(event, current))
-
-  match copy @prompt {
-    none | some(:confirm_reload) => {}  // offer_reload asks that.
-    some(:saved) => @show_notice("Saved.", current)
-    some(:just_reloaded) => @show_notice("Reloaded.", current, time: 1ms, next: :reloaded)
-    some(:reloaded) => @show_notice("Reloaded.", current)
-    some(:confirm_quit(trouble)) => if @ask_to_quit(current, trouble) { ui.quit() }
-    some(:confirm_overwrite) => ui.dialog("overwrite", "The file has changed", () => {
-      ui.text("It was changed elsewhere after it was opened here. Saving would undo that.\n")
-      if ui.is_pressed(:char('o'), help: "overwrite it") { @save(current, overwrites: true) }
-      @offer_to_go_back()
-    })
-    some(:not_saved(reason)) => @show_failure("Not saved", reason)
-    some(:not_reloaded(reason)) => @show_failure("Not reloaded", reason)
-  }
-}
-
-// Returns true if the key is a Ctrl-C that has to ask first. One that gets through quits.
-fn Document.holds_back_ctrl_c(edit self, event: tui.Event, current: Exhibition) -> Bool {
-  claim @last_key_was_ctrl_c == (event is :key(:char('c'), :ctrl))
-  claim if result { @prompt is some(:confirm_quit(_)) }
-  claim if event is :key(:char('c'), :ctrl) and not result {
-    old @last_key_was_ctrl_c
-      or not @may_differ_from(current) and any io.read_text(from, _) returned text {
-        from == @path and if @has_saved { text == @saved.text }
-      }
-  }
-
-  was_warned = replace(edit @last_key_was_ctrl_c, event is :key(:char('c'), :ctrl))
-  if was_warned or not @last_key_was_ctrl_c { return false }
-  @prompt = @quit_question(current)
-  @prompt is not none
-}
-
-// Says that the plan and the file agree, until the next edit or for a little while.
-fn Document.show_notice(
-  edit self,
-  text: Str,
-  current: Exhibition,
-  time: Duration = notice_time,
-  next: Prompt? = none,
-) {
-  ui.overlay(:bottom_right, () => ui.label("{text} ", style: wording.good))
-  if @may_differ_from(current) { @prompt = none } else if ui.after(text, time) { @prompt = next }
-}
-
-fn Document.show_failure(edit self, title: Str, reason: Str) {
-  ui.dialog("failed", title, () => {
-    ui.text("{reason}\n")
-    @offer_to_go_back()
-  })
-}
-
-// Returns true once the file has her work, or she has chosen to discard it.
-fn Document.ask_to_quit(edit self, current: Exhibition, trouble: FileTrouble?) -> Bool {
-  proved require @prompt is some(:confirm_quit(_))
-
-  var may_quit = false
-  title = if @may_differ_from(current) { "Your changes aren't saved" } else { "Before you quit" }
-  ui.dialog("quit", title, () => {
-    match trouble {
-      some(:missing) => ui.text("The file is missing. Saving makes it again.\n")
-      some(:unreadable(error)) => ui.text("The file can't be read:\n{error}\n")
-      some(:changed) =>
-        ui.text("The file has changed since you saved, so it may have lost your work.\n")
-      none => {}
-    }
-
-    if not @unconfirmed.is_empty() {
-      ui.text(
-        "A save failed, so the file may hold what you tried to save, or what it held before.\n"
-      )
-    }
-
-    if @last_key_was_ctrl_c {
-      ui.text("Another Ctrl-C will quit without saving.\n", style: wording.warning)
-    }
-
-    if ui.is_pressed(:char('s'), help: "save and quit") { may_quit = @save_if_needed(current) }
-    if ui.is_pressed(:char('d'), help: "discard") { may_quit = true }
-    @offer_to_go_back()
-  })
-
-  may_quit
-}
-
-// Handles the key that reloads, and its question. Returns the file's plan when it has been read.
-pub fn Document.offer_reload(edit self, current: Exhibition) -> Exhibition? {
-  claim never uses files except [files.read]
-
-  // It only reads at f, or at d once she has been asked. It doesn't drop her edits without that.
-  claim before Document.read(_) {
-    ui.is_pressed(:char('f')) returned true and not (old self).may_differ_from(current)
-      or Document.ask_to_reload returned true and ui.is_pressed(:char('d')) returned true
-  }
-
-  // It returns what was read, which then counts as saved. Otherwise only the prompt changes.
-  claim match result {
-    some(latest) => latest.is_well_hung()
-      and not @may_differ_from(latest)
-      and not @has_saved
-      and last Document.read returned plan
-      and identical(plan, latest)
-    none => identical(self, Document { ..old self, prompt: @prompt })
-  }
-
-  if ui.is_pressed(:char('f')) {
-    if not @may_differ_from(current) { return @reload() }
-    @prompt = :confirm_reload
-  }
-
-  if @prompt is some(:confirm_reload) and @ask_to_reload() { @reload() } else { none }
-}
-
-pub fn Document.has_reload_dialog(self) -> Bool {
-  @prompt is some(:confirm_reload | :not_reloaded(_))
-}
-
-// Returns true once she has chosen to discard her edits.
-fn Document.ask_to_reload(edit self) -> Bool {
-  var discards = false
-  ui.dialog("reload", "Your changes aren't saved", () => {
-    ui.text("Reloading would replace them with what the file has now.\n")
-    discards = ui.is_pressed(:char('d'), help: "discard and reload")
-    @offer_to_go_back()
-  })
-
-  discards
-}
-
-fn Document.reload(edit self) -> Exhibition? {
-  latest = @read() catch e {
-    @prompt = :not_reloaded(match e {
-      plan_file.PlanError(error) => {
-        place = if error.line is some(line) { "on line {line}" } else { "in the file" }
-        "There's a mistake {place}:\n{error.message}."
-      }
-      io.Error(error) => "The file can't be read:\n{error}"
-    })
-
-    return none
-  }
-
-  @prompt = :just_reloaded
-  latest
-}
-
-fn Document.read(edit self) -> Exhibition {
+pub fn Document.write(edit self, current: Exhibition, overwrites: Bool) {
+  // The edits only count as saved once the file has them.
   claim if succeeds {
-    result.is_well_hung() and not @may_differ_from(result) and not @has_saved
+    io.update returned _ and @last_known.exhibition == current and @was_written
   }
 
-  claim if succeeds { identical(plan_file.parse(@saved.text), result) }
+  claim if fails {
+    identical(@last_known, old @last_known)
+      and identical(@earlier, old @earlier)
+      and @was_written == old @was_written
+  }
+
+  // If the disk fails, there's no telling what the file holds, so no plan counts as saved.
+  claim if fails io.Error(_) {
+    every plan: Exhibition { @is_unsaved(plan) }
+  }
+
+  claim if succeeds { plan_file.parse(@last_known.text) == current }
+
+  text = plan_file.rewrite(@source_of(current), current)
+  written = Frozen.of(Version { text, exhibition: current })
+  io.update(@path, wait: 5s, on_disk => {
+    if not overwrites and on_disk is some(contents) and not @can_replace(contents, written.value) {
+      fail ChangedElsewhere {}
+    }
+
+    copy text.bytes
+  }) catch io.Error(error) {
+    @failed_saves.push(written)
+    fail error
+  }
+
+  @note_in_file(written, was_written: true)
+}
+
+// Whether writing over these contents loses nothing of hers. It isn't enough that they're
+// unchanged, which is all that `check_file` asks: once she has undone a reload, only the file has
+// her rewrite.
+fn Document.can_replace(self, contents: [u8], replacement: Version) -> Bool {
+  contents == replacement.text.bytes
+    or @recognize(contents) is some(known) and known.exhibition.can_become(replacement.exhibition)
+}
+
+// Returns the latest text that `current` is an arrangement of.
+fn Document.source_of(self, current: Exhibition) -> Text {
+  versions = @earlier + [@last_known]
+  versions.last_where(version => version.exhibition.can_become(current))?.text
+    else panic("every plan began in the file")
+}
+
+pub fn Document.read(edit self) -> Exhibition {
   claim if succeeds {
-    any io.read_text(from, _) returned text { from == @path and text == @saved.text }
+    result.is_well_hung() and not @is_unsaved(result) and not @was_written
+  }
+
+  claim if succeeds { identical(plan_file.parse(@last_known.text), result) }
+  claim if succeeds {
+    any io.read_text(from, _) returned text { from == @path and text == @last_known.text }
   }
 
   claim if fails { identical(self, old self) }
@@ -315,77 +159,21 @@ fn Document.read(edit self) -> Exhibition {
   latest
 }
 
-fn Document.offer_to_go_back(edit self) {
-  if ui.is_pressed(:escape, help: "go back") { @prompt = none }
-  ui.key_help()
+fn Document.note_in_file(edit self, take latest: Frozen<Version>, was_written: Bool) {
+  if not @last_known.exhibition.can_become(latest.exhibition) { @earlier.push(@last_known) }
+  (@last_known, @was_written, @failed_saves) = (latest, was_written, [])
 }
 
-// Returns true if the file now has the plan.
-fn Document.save_if_needed(edit self, current: Exhibition) -> Bool {
-  if not @may_differ_from(current) {
-    trouble = @check_file() else return true
+// The rest of this file is the vocabulary of the claims.
 
-    // A save would fail too, and leave the plan counting as unsaved. One that's only in the wrong
-    // encoding can be overwritten like any other.
-    if trouble is :unreadable(error) and error.reason is not :not_utf8 {
-      @prompt = :not_saved("{error}")
-      return false
+// She has no edits, and the file has just been read and had whatever she last saved.
+pub spec fn Document.is_found_safe(self, current: Exhibition) -> Bool {
+  not @is_unsaved(current)
+    and current.title == @last_known.exhibition.title
+    and current.floor == @last_known.exhibition.floor
+    and current.rooms.named == @last_known.exhibition.rooms.named
+    and current.panels == @last_known.exhibition.panels
+    and any io.read_text(from, _) returned text {
+      from == @path and if @was_written { text == @last_known.text }
     }
-  }
-
-  @save(current, overwrites: false)
-  @prompt is some(:saved)
-}
-
-fn Document.save(edit self, current: Exhibition, overwrites: Bool) {
-  @write(current, overwrites) catch e {
-    @prompt = match e {
-      ChangedElsewhere(_) => :confirm_overwrite
-      plan_file.PlanError(error) =>
-        :not_saved("This arrangement can't be written: {error.message}.")
-      io.Error(error) => :not_saved("{error}")
-    }
-
-    return
-  }
-
-  @prompt = :saved
-}
-
-fn Document.write(edit self, current: Exhibition, overwrites: Bool) {
-  // The edits only count as saved once the file has them.
-  claim if succeeds {
-    io.update returned _ and @saved.exhibition == current and @has_saved
-  }
-
-  claim if fails {
-    identical(@saved, old @saved)
-      and identical(@earlier, old @earlier)
-      and @has_saved == old @has_saved
-  }
-
-  // If the disk fails, there's no telling what the file holds, so no plan counts as saved.
-  claim if fails io.Error(_) {
-    every plan: Exhibition { @may_differ_from(plan) }
-  }
-
-  claim if succeeds { plan_file.parse(@saved.text) == current }
-
-  text = plan_file.rewrite(@source_of(current), current)
-  written = Frozen.of(Version { text, exhibition: current })
-  io.update(@path, wait: 5s, on_disk => {
-    if not overwrites
-        and on_disk is some(bytes)
-        and not @can_replace(bytes, current)
-        and bytes != text.bytes {
-      fail ChangedElsewhere {}
-    }
-
-    copy text.bytes
-  }) catch io.Error(error) {
-    @unconfirmed.push(written)
-    fail error
-  }
-
-  @note_in_file(written, was_written: true)
 }

@@ -9,6 +9,7 @@ import terminal
 import extra/term_ui as ui
 import ./app { App }
 import ./document { Document }
+import ./file_view { FileView }
 import ./plan_file { PlanError }
 import ./view
 
@@ -17,44 +18,44 @@ data Options { plan: cli.File }
 
 Options is cli.Cli { plan as "PLAN" }
 
-type State { app: App, document: Document }
+type State { app: App, document: Document, file_view: FileView = FileView.new() }
 
 // The only way to change a file is a save that she asked for.
 claim never uses files except [files.read, Document.write]
-claim never uses Document.write except [Document.show]
+claim never uses Document.write except [FileView.show]
 
 // There's no way to quit or to edit that goes around the claims about their keys.
-claim never uses ui.quit except [Document.show]
+claim never uses ui.quit except [FileView.show]
 claim never uses App.put_down except [view.arranging_keys]
 claim never uses App.cycle_door except [view.arranging_keys]
 claim never uses App.take_cure except [view.cure_keys]
 claim never uses App.undo except [view.undo_key]
 claim never uses App.reload except [State.show]
+claim never uses Document.read except [FileView.reload]
+claim never uses FileView.reload except [State.show]
 
 // How long the program has to finish after a signal such as SIGTERM.
 const time_to_stop = 5s
 
 fn State.show(edit self) {
+  // The file is only read again when she asks, and never behind the window that t opens.
+  claim before Document.read(_) { last FileView.show returned true }
+  claim before App.reload(app, _) { not app.is_reading }
+
   // The plan is only replaced by one that has just been read, and always is by that.
   claim before App.reload(_, latest) {
-    last Document.offer_reload returned offered
-      and offered is some(plan)
-      and identical(plan, latest)
+    last FileView.reload returned offered and offered is some(plan) and identical(plan, latest)
   }
 
-  claim every Document.offer_reload(_, _) returned offered {
+  claim every FileView.reload(_, _) returned offered {
     if offered is some(latest) { identical(@app.report.exhibition, latest) }
   }
 
-  // That never happens behind the window that t opens.
-  claim before App.reload(app, _) { not app.is_reading }
-
-  view.show(edit @app, is_paused: @document.has_reload_dialog())
-  if not @app.is_reading and @document.offer_reload(@app.exhibition()) is some(latest) {
+  view.show(edit @app, is_paused: @file_view.has_reload_dialog())
+  reloads = @file_view.show(edit @document, @app.exhibition())
+  if reloads and not @app.is_reading and @file_view.reload(edit @document) is some(latest) {
     @app.reload(latest)
   }
-
-  @document.show(@app.exhibition())
 }
 
 // Takes over the terminal, runs the view until it ends, and then puts the terminal back.
