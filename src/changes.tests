@@ -1,7 +1,6 @@
 import ./plan_file
+import ./samples { sample }
 import ./sketches { every_edit, sketch }
-
-const sample: Str = embed "../plans/marigold.plan"
 
 fn all_changes(exhibition: Exhibition) -> List<Change> {
   var found = of_doors(exhibition.floor)

@@ -1,7 +1,6 @@
 import ./plan_file
+import ./samples { sample }
 import ./sketches { every_edit, model_outcome, sketch }
-
-const sample: Str = embed "../plans/marigold.plan"
 
 // Returns how many times an edit cures a row.
 fn expect_right_forecasts(exhibition: Exhibition) -> Int {

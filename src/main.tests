@@ -4,8 +4,8 @@ import server/scenarios {
   CommandResult, DiskFault, HostProcess, becomes_true, run_command, start_command, read_file,
   remove_file, set_disk_fault, write_file,
 }
-
-const sample: Str = embed "../plans/marigold.plan"
+import ./keys { ctrl_c, ctrl_l, down_arrow, escape, f5, paste, shift_tab }
+import ./samples { sample }
 
 fn screen(story: HostProcess) -> Text {
   var pane = tui.Pane.new(80, 24, 0)
@@ -27,7 +27,7 @@ fn open_sample() -> HostProcess {
 }
 
 test "q quits, and Ctrl-C isn't a success" with scenarios {
-  (key, exit_code) = each(("q", 0), ("\x03", 130))
+  (key, exit_code) = each(("q", 0), (ctrl_c, 130))
   scenarios.run(main, autostart: false, () => {
     story = open_sample()
     story.type_text(key)
@@ -83,12 +83,12 @@ test "s saves the edits into the plan, again and again" with scenarios {
 }
 
 test "quitting with unsaved edits asks first" with scenarios {
-  quit_key = each("q", "\x03")
+  quit_key = each("q", ctrl_c)
   (answer, expected) = each(("s", edited_sample()), ("d", Text(sample)))
   scenarios.run(main, autostart: false, () => {
     story = open_and_edit()
     press(story, quit_key, "aren't saved")
-    press(story, "\x1b", "s save  q quit")
+    press(story, escape, "s save  q quit")
     story.type_text(quit_key + answer)
     expect story.wait_for_exit(1s) == 0 and read_file("show.plan") == expected
   })
@@ -98,8 +98,8 @@ test "Ctrl-C asks even over the help or the window, but not twice" with scenario
   opening_key = each("?", "t")
   scenarios.run(main, autostart: false, () => {
     story = open_and_edit()
-    press(story, "{opening_key}\x03", "aren't saved")
-    story.type_text("\x03")
+    press(story, "{opening_key}{ctrl_c}", "aren't saved")
+    story.type_text(ctrl_c)
     expect story.wait_for_exit(1s) == 130 and read_file("show.plan") == sample
   })
 }
@@ -157,7 +157,7 @@ test "a full disk leaves the file whole and the edits in hand" with scenarios {
     press(story, "qs", "Not saved")
     expect read_file("show.plan") == sample
     set_disk_fault(:ok)
-    press(story, "\x1bs", "Saved.")
+    press(story, "{escape}s", "Saved.")
     expect read_file("show.plan") == edited_sample()
   })
 }
@@ -170,7 +170,7 @@ test "an arrangement that can't be written leaves the file alone, and doesn't qu
     story = start_command("show.plan", has_terminal: true)
     press(story, "", "0 problems")
     press(story, "a\t\rkk\rqs", "can't be written")
-    press(story, "\x1b", "s save  q quit")
+    press(story, escape, "s save  q quit")
     expect read_file("show.plan") == plan
   })
 }
@@ -178,7 +178,7 @@ test "an arrangement that can't be written leaves the file alone, and doesn't qu
 test "a panel that has only been moved counts as an edit, and is saved" with scenarios {
   scenarios.run(main, autostart: false, () => {
     story = open_sample()
-    press(story, "a\x1b[Z\rk\rq", "aren't saved")
+    press(story, "a{shift_tab}\rk\rq", "aren't saved")
     story.type_text("s")
     expect story.wait_for_exit(1s) == 0
     expect read_file("show.plan")
@@ -204,7 +204,7 @@ fn save_with_a_late_failure(story: HostProcess) {
   press(story, "s", "Not saved")
   expect read_file("show.plan") == edited_sample()
   set_disk_fault(:ok)
-  press(story, "\x1b", "s save  q quit")
+  press(story, escape, "s save  q quit")
 }
 
 test "undoing an edit that a failed save left in the file is an edit too" with scenarios {
@@ -270,7 +270,7 @@ test "whichever saves fail, leaving without discarding puts the plan on the scre
 
       scenarios.wait(1s)
       expect not screen(story).contains("has changed")
-      press(story, "\x1b", "q quit")
+      press(story, escape, "q quit")
     }
 
     set_disk_fault(:ok, optional: true)
@@ -300,7 +300,7 @@ test "the first cure of the top problem, four times over, mends the sample" with
 }
 
 test "a preview is no edit, so q doesn't ask about it" with scenarios {
-  leaving_key = each("\x1b", "")
+  leaving_key = each(escape, "")
   scenarios.run(main, autostart: false, () => {
     story = open_sample()
     press(story, "pjch", "8 of 8")
@@ -324,7 +324,6 @@ test "the bottom line has room for the cures' keys, and s leaves the preview out
   })
 }
 
-const escape = "\x1b"
 const walk_to_the_spoiler = "kkkllllll"
 
 fn with_the_wreck(plan: Str) -> Text {
@@ -606,7 +605,7 @@ test "the list has the arrow keys again after a reload" with scenarios {
   scenarios.run(main, autostart: false, () => {
     story = open_sample()
     press(story, keys, "Reloaded.")
-    press(story, "\x1b[B", "╭ Baffled")
+    press(story, down_arrow, "╭ Baffled")
   })
 }
 
@@ -720,7 +719,7 @@ test "through any rewrites, reloads, edits and saves, the screen, the file and q
       if reasons.is_empty() {
         if at == moves.size - 1 { expect quits_unasked(story) }
       } else {
-        press(story, if at % 2 == 0 { "q" } else { "\x03" }, three_answers)
+        press(story, if at % 2 == 0 { "q" } else { ctrl_c }, three_answers)
         question = screen(story)
         for words in ["aren't saved", "is missing", "has changed"] {
           expect question.contains(words) == reasons.has(words)
@@ -801,7 +800,7 @@ fn lose_a_saved_door() -> HostProcess {
 const three_answers = "s save and quit  d discard  escape go back"
 
 test "q notices that the file has lost a saved door, and s puts it back" with scenarios {
-  (quit_key, back_key) = (each("q", "\x03"), each(escape, ""))
+  (quit_key, back_key) = (each("q", ctrl_c), each(escape, ""))
   scenarios.run(main, autostart: false, () => {
     story = lose_a_saved_door()
     press(story, quit_key, "The file has changed since you saved")
@@ -824,7 +823,7 @@ test "she can let a lost door go, by discarding it or by reloading" with scenari
 }
 
 test "q notices that the file is missing, and s makes it again" with scenarios {
-  (quit_key, keys) = (each("q", "\x03"), each("{escape}sq", "s"))
+  (quit_key, keys) = (each("q", ctrl_c), each("{escape}sq", "s"))
   scenarios.run(main, autostart: false, () => {
     story = open_sample()
     remove_file("show.plan")
@@ -884,7 +883,6 @@ test "with nothing to save, s doesn't touch the disk" with scenarios {
   })
 }
 
-const ctrl_c = "\x03"
 const ctrl_c_warning = "Another Ctrl-C will quit without saving."
 
 test "one Ctrl-C at q's question leaves it up, and says what another will do" with scenarios {
@@ -902,20 +900,8 @@ test "one Ctrl-C at q's question leaves it up, and says what another will do" wi
 
 type Stake = unsaved_edit | lost_door | missing_file
 
-// None of these saves, discards or undoes anything. The last three are a function key, a paste and
-// Ctrl-L, which the terminal library has a use for.
-const harmless_keys: List<Text> = [
-  "q",
-  escape,
-  "?",
-  "t",
-  "x",
-  "w",
-  "\x1b[B",
-  "\x1b[15~",
-  "\x1b[200~pasted\x1b[201~",
-  "\x0c",
-]
+// None of these saves, discards or undoes anything. The terminal library has a use for Ctrl-L.
+const harmless_keys: List<Text> = ["q", escape, "?", "t", "x", "w", down_arrow, f5, paste, ctrl_l]
 
 // Each is a Ctrl-C if it's none.
 test "while she has work to lose, nothing but two Ctrl-Cs running quits, and the first warns her" (
@@ -974,7 +960,7 @@ test "Ctrl-C's question takes the place of f's, and one Escape leaves neither" w
 test "a panel that's still being carried is no edit, for s or for q" with scenarios {
   scenarios.run(main, autostart: false, () => {
     story = open_sample()
-    press(story, "a\x1b[Z\rk", "Carrying")
+    press(story, "a{shift_tab}\rk", "Carrying")
     expect drawn_at(story, 0, 12) == "A►"
     story.type_text("s")
     scenarios.wait(1s)

@@ -1,4 +1,5 @@
 import random
+import ./samples { sample }
 import ./sketches { sketch }
 
 fn complaint(source: Str) -> Text {
@@ -204,8 +205,6 @@ test "rewriting changes only the map and the way that a panel faces" {
   ending = each("\n", "\r\n")
   expect rewrite(before.replace("\n", ending), arranged) == after.replace("\n", ending)
 }
-
-const sample: Str = embed "../plans/marigold.plan"
 
 type Column = Int where 0 <= it < 23
 type Row = Int where 0 <= it < 16

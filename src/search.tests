@@ -1,8 +1,7 @@
 import ./floor
 import ./plan_file
+import ./samples { sample }
 import ./sketches { every_edit, model_outcome, sketch }
-
-const sample: Str = embed "../plans/marigold.plan"
 
 fn rows_for(listed: Frozen<Report>, problem: Finding) -> List<List<Cure>> {
   var search = Search.new(listed, problem)

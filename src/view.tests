@@ -3,13 +3,15 @@ import random
 import ./cursor { Cursor }
 import ./exhibition { Exhibition, Panel }
 import ./floor { Cell }
+import ./keys {
+  backspace, down_arrow, escape, left_arrow, page_down, page_up, right_arrow, shift_tab, up_arrow,
+}
 import ./plan_file
 import ./report { Report }
+import ./samples { sample }
 import ./sketches { can_leave_from, sketch }
 import ./story { Need }
 import ./visit
-
-const backspace = "\x7f"
 
 type Screen { app: App, session: ui.Session, text: Text = "", runs: List<List<tui.Run>> = [] }
 
@@ -54,7 +56,7 @@ const corridor = "title Corridor\nmap\n#######\n*..>..*\n#######\nend"
 test "the visitor walks by arrows or letters, and leaves a trail" {
   var screen = Screen.new(corridor)
   expect screen.text.contains("Corridor") and screen.text.contains("@ · · ►►· · IN")
-  screen.press("\x1b[Cl")
+  screen.press("{right_arrow}l")
   expect screen.text.contains("IN• @ ►►· · IN")
 }
 
@@ -214,9 +216,9 @@ test "arrows still walk when the sidebar is long, and Page Down scrolls it" {
   var tags = ""
   for number in 1..=30 { tags.add("introduces idea {number}\n") }
   var screen = Screen.new("panel A faces south\n{tags}map\nA\n*\n.\nend")
-  screen.press("\x1b[B")
+  screen.press(down_arrow)
   expect screen.app.walk.size == 2 and not screen.text.contains("idea 30")
-  screen.press("\x1b[6~")
+  screen.press(page_down)
   expect screen.text.contains("idea 30")
 }
 
@@ -226,7 +228,7 @@ test "the list explains each problem, and draws its walk" {
   screen.press("p")
   expect screen.says("the butler, which no panel introduces.")
     and screen.text.contains("IN• • • • @")
-  screen.press(each("j", "\x1b[B"))
+  screen.press(each("j", down_arrow))
   expect screen.says("He gets there in 1 step, without first reading B.")
   expect screen.text.contains("IN@ · ░░· · ·")
 }
@@ -243,7 +245,7 @@ test "a problem's walk plays by itself, and ends on its flag" {
 test "Enter plays whichever problem she has moved to" {
   var screen = Screen.new(sample)
   selected = each(0..7)
-  screen.press("p{each("j", "\x1b[B").repeat(selected)}\r\r")
+  screen.press("p{each("j", down_arrow).repeat(selected)}\r\r")
   :unmet(need, walk) = screen.app.report.findings[selected] else panic("the sample has no traps")
   expect screen.app.mode is :walk and screen.app.walk == walk
   expect visit.flags(screen.app.report, walk)
@@ -531,7 +533,7 @@ test "a panel is carried to another wall, and turns to face the room" {
 
 test "a panel that's put back, or hung where it was, is no edit" {
   var screen = Screen.new(two_ended)
-  screen.press("pa\r" + each("l\x1b", "lh\r", "lwa"))
+  screen.press("pa\r" + each("l{escape}", "lh\r", "lwa"))
   screen.session.advance(1s)
   screen.press("")
   expect screen.app.cursor.carried is none and not screen.app.can_undo()
@@ -549,9 +551,9 @@ test "Tab goes around the panels and doors, and the cursor stays on the plan" {
   var screen = Screen.new(two_ended)
   screen.press("a\t\t")
   expect screen.app.cursor.cell == Cell { x: 2, y: 0 } and screen.says("introduces the murder")
-  screen.press("\x1b[Z")
+  screen.press(shift_tab)
   expect screen.app.cursor.cell == Cell { x: 6, y: 1 }
-  screen.press("llll\x1b[B\x1b[B")
+  screen.press("llll{down_arrow}{down_arrow}")
   expect screen.app.cursor.cell == Cell { x: 8, y: 2 }
 }
 
@@ -571,8 +573,6 @@ test "? opens the help, which takes the keys until it's closed" {
   expect not screen.text.contains("facing south") and screen.app.walk.size == 2
 }
 
-const sample: Str = embed "../plans/marigold.plan"
-
 test "the sample's seven problems can all be mended" {
   var screen = Screen.new(sample)
   expect screen.text.contains("7 problems")
@@ -584,7 +584,22 @@ test "the sample's seven problems can all be mended" {
 }
 
 const every_key = [
-  "h", "j", "k", "l", "\r", "\r", "\t", "\t", "r", "u", "n", "w", "p", "a", "a", "\x7f",
+  "h",
+  "j",
+  "k",
+  "l",
+  "\r",
+  "\r",
+  "\t",
+  "\t",
+  "r",
+  "u",
+  "n",
+  "w",
+  "p",
+  "a",
+  "a",
+  backspace,
 ]
 
 test "whatever she types, the list foresees her visitor's flags, and no tag is lost" (
@@ -663,9 +678,6 @@ test "no room's name covers its walls" (letters: List<u8>, width: RoomWidth, pla
   expect screen.text.contains("@ ██") and screen.text.contains("██EX")
 }
 
-const page_up = "\x1b[5~"
-const page_down = "\x1b[6~"
-
 // Returns the rows of the window that t opens, without its border, its scroll bar and its keys.
 fn Screen.window_lines(self) -> List<Text> {
   @text.lines()
@@ -713,12 +725,12 @@ test "t shows the whole of every panel in range, and he stays where he is" {
 
   expect seen.keys().join(" ")
     == "A: Body {numbered_words(400).join(" ")} B: Verdict The butler did it."
-  screen.press("l{each("\x1b", "t")}")
+  screen.press("l{each(escape, "t")}")
   expect screen.text.contains("This visitor") and screen.app.walk.size == 4
 }
 
 test "the window scrolls both ways, and opens at the top each time" {
-  (down, up) = each(("j", "k"), ("\x1b[B", "\x1b[A"), (page_down, page_up))
+  (down, up) = each(("j", "k"), (down_arrow, up_arrow), (page_down, page_up))
   var screen = Screen.new(two_panels_in_range())
   screen.press("lllt")
   top = screen.text
@@ -769,7 +781,7 @@ test "t shows the tags of a panel that can't hang here, and closing it doesn't p
   var screen = Screen.new(three_clues)
   screen.press("a\t\rjt")
   expect screen.window_says("A: Clues A panel has to hang on a wall. introduces the murder weapon")
-  screen.press("\x1b")
+  screen.press(escape)
   expect screen.says("has to hang") and screen.app.cursor.carried is not none
 }
 
@@ -787,9 +799,9 @@ test "a walk that's being played waits for the window to close" {
 
 test "the list has the arrow keys again once the window has closed" {
   var screen = Screen.new(mystery)
-  screen.press("pt\x1b[Bjt")
+  screen.press("pt{down_arrow}jt")
   expect screen.app.selected == 0
-  screen.press("\x1b[B")
+  screen.press(down_arrow)
   expect screen.app.selected == 1
 }
 
@@ -875,7 +887,9 @@ test "whatever she was doing, nothing moves or is edited while the window is ope
   var screen = Screen { app: App.new(sketch(seed)), session: ui.Session.new((80, 24)) }
   screen.press(before.map(choice => every_key[choice % every_key.size]).join(""))
   (app, text) = (copy screen.app, copy screen.text)
-  screen.press("t{during.map(choice => every_key[choice % every_key.size]).join("")}\x1b[C\x1b[B")
+  screen.press(
+    "t{during.map(choice => every_key[choice % every_key.size]).join("")}{right_arrow}{down_arrow}"
+  )
   screen.wait(2)
   screen.press("t")
   expect screen.app.walk == app.walk and screen.app.demonstration == app.demonstration
@@ -883,7 +897,6 @@ test "whatever she was doing, nothing moves or is edited while the window is ope
   expect screen.text == text
 }
 
-const escape = "\x1b"
 const no_cures = "No single edit cures this without doing harm."
 
 // Returns the rows that the sidebar has below the problem that she asked about.
@@ -915,14 +928,14 @@ test "the sample's spoiler is cured by a door, or by moving G" {
     "Make the door between Foyer and Shop one-way west, at (4, 12) Leaves 6 problems",
     "Move G to Shop, at (8, 10) facing south Place 1 of 18 Leaves 6 problems",
   ]
-  screen.press(each("jl", "\x1b[B\x1b[C"))
+  screen.press(each("jl", "{down_arrow}{right_arrow}"))
   expect screen.cures()[1]
     == "Move G to Foyer, at (4, 10) facing west Place 2 of 18 Leaves 6 problems"
 
   // A key that leads nowhere keeps the place, and another row forgets it.
-  screen.press(each("j", "\x1b[B"))
+  screen.press(each("j", down_arrow))
   expect screen.says("2 of 18")
-  screen.press(each("kj", "\x1b[A\x1b[B"))
+  screen.press(each("kj", "{up_arrow}{down_arrow}"))
   expect screen.says("1 of 18") and screen.app.choice.row == 1
 }
 
@@ -937,7 +950,7 @@ test "a panel's places go round, and leave out one that would add a problem" {
   }
 
   expect not places.any(place => place.contains("(4, 13) facing west"))
-  screen.press(each("h", "\x1b[D"))
+  screen.press(each("h", left_arrow))
   expect screen.says("8 of 8")
 }
 
@@ -947,7 +960,7 @@ test "Escape and p return to the row that she asked about, whose list has the ar
   before = copy screen.text
   screen.press("cl{each(escape, "p")}")
   expect screen.text == before and screen.app.selected == 2
-  screen.press("\x1b[B")
+  screen.press(down_arrow)
   expect screen.app.selected == 3
 }
 
@@ -1186,7 +1199,21 @@ fn Screen.fittings(self) -> List<Text> {
   })
 }
 
-const looking_keys = ["h", "j", "k", "l", "l", "u", "c", "r", "\t", "tjt", "\x1b[B", "\x1b[D", "pc"]
+const looking_keys = [
+  "h",
+  "j",
+  "k",
+  "l",
+  "l",
+  "u",
+  "c",
+  "r",
+  "\t",
+  "tjt",
+  down_arrow,
+  left_arrow,
+  "pc",
+]
 
 test "looking changes nothing, and Enter leaves the previewed plan with the promised count" (
   seed: u64,
@@ -1232,9 +1259,9 @@ test "the legend gives the keys for cures and reloading, and all of it fits" {
 
 test "the arrows choose a cure however soon or late the list of them appears" {
   var typed_ahead = Screen.new(sample)
-  typed_ahead.press("pc\x1b[B")
+  typed_ahead.press("pc{down_arrow}")
   expect typed_ahead.app.choice.row == 1
-  typed_ahead.press("\r\x1b[B")
+  typed_ahead.press("\r{down_arrow}")
   expect typed_ahead.app.selected == 1 and typed_ahead.app.search is none
 
   var waited = Screen.new(sample)
@@ -1243,7 +1270,7 @@ test "the arrows choose a cure however soon or late the list of them appears" {
   window = each("", "t", "?")
   waited.press(window)
   waited.wait(1)
-  waited.press("{window}\x1b[B")
+  waited.press("{window}{down_arrow}")
   expect waited.app.choice.row == 1
 }
 
@@ -1251,7 +1278,7 @@ test "a long list of cures scrolls to the chosen one, on a screen of any size" {
   size = each((80, 24), (40, 8), (1, 1), (0, 0))
   doors = "#...>...#\n#...#...#\n".repeat(9)
   var screen = Screen.new("map\n*...#####\n{doors}end", size)
-  screen.press("pc{each("j", "\x1b[B").repeat(30)}")
+  screen.press("pc{each("j", down_arrow).repeat(30)}")
   if size.0 == 80 {
     expect screen.sidebar_words().replace(" ┃", "").ends_with("west, at (4, 17) Leaves 0 problems")
 
@@ -1552,7 +1579,7 @@ test "with no panel or door, Tab and Enter do nothing" {
   screen.press("al")
   before = copy screen.text
   expect screen.says("Put the cursor on a panel or a door.")
-  for key in ["\t", "\x1b[Z", "\r"] {
+  for key in ["\t", shift_tab, "\r"] {
     screen.press(key)
     expect screen.text == before
   }
