@@ -19,10 +19,16 @@ fn press(story: HostProcess, keys: Str, expected: Str) {
   expect becomes_true(1s, () => screen(story).contains(expected))
 }
 
-fn open_sample() -> HostProcess {
-  write_file("show.plan", sample)
+fn open_plan(plan: Str) -> HostProcess {
+  write_file("show.plan", plan)
   story = start_command("show.plan", has_terminal: true)
-  press(story, "", "The Vanishing of the Marigold")
+  press(story, "", "q quit")
+  story
+}
+
+fn open_sample() -> HostProcess {
+  story = open_plan(sample)
+  expect screen(story).contains("The Vanishing of the Marigold")
   story
 }
 
@@ -166,9 +172,8 @@ test "an arrangement that can't be written leaves the file alone, and doesn't qu
   plan =
     "panel e faces south\npanel n faces south\npanel d faces south\nmap\nen#\n*..\n..d\n...\nend"
   scenarios.run(main, autostart: false, () => {
-    write_file("show.plan", plan)
-    story = start_command("show.plan", has_terminal: true)
-    press(story, "", "0 problems")
+    story = open_plan(plan)
+    expect has_problems(story, 0)
     press(story, "a\t\rkk\rqs", "can't be written")
     press(story, escape, "s save  q quit")
     expect read_file("show.plan") == plan
@@ -651,9 +656,8 @@ test "through any rewrites, reloads, edits and saves, the screen, the file and q
     // `known` is what the file held when the program last read or wrote it.
     var file = Draft {}, known = Draft {}, shown = Draft {}, history = List<Draft>()
     var comments = Map.of_pairs([(0, 0)]), is_missing = false, last_saved: Draft? = none
-    write_file("show.plan", file.text())
-    story = start_command("show.plan", has_terminal: true)
-    press(story, "", "Draft 0")
+    story = open_plan(file.text())
+    expect screen(story).contains("Draft 0")
     press(story, "all", "A two-way door")
     for at, move in moves {
       has_edits = shown != known.plan()
@@ -743,13 +747,6 @@ const shop = """
     introduces the culprit
 
   """
-
-fn open_plan(plan: Str) -> HostProcess {
-  write_file("show.plan", plan)
-  story = start_command("show.plan", has_terminal: true)
-  press(story, "", "q quit")
-  story
-}
 
 test "a line ends in LF or CR LF" with scenarios {
   ending = each("\n", "\r\n")

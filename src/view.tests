@@ -16,7 +16,11 @@ import ./visit
 type Screen { app: App, session: ui.Session, text: Text = "", runs: List<List<tui.Run>> = [] }
 
 fn Screen.new(plan: Str, size: (Int, Int) = (80, 24)) -> Screen {
-  var screen = Screen { app: App.new(plan_file.parse(plan)), session: ui.Session.new(size) }
+  Screen.of(plan_file.parse(plan), size)
+}
+
+fn Screen.of(exhibition: Exhibition, size: (Int, Int) = (80, 24)) -> Screen {
+  var screen = Screen { app: App.new(exhibition), session: ui.Session.new(size) }
   screen.press("")
   screen
 }
@@ -27,28 +31,30 @@ fn Screen.press(edit self, keys: Str) {
   (@text, @runs) = (frame.text(), frame.runs())
 }
 
-// Whether a box on the screen has these words in it, however they're wrapped.
-fn Screen.says(self, words: Str) -> Bool {
-  var left = "", right = ""
+// Returns the words in the leftmost box of each row, and those in the rightmost, however they're
+// wrapped.
+fn Screen.boxed_words(self) -> (Text, Text) {
+  var left = List<Str>(), right = List<Str>()
   for line in @text.lines() {
     boxed = line.split_text("│").list()
     if boxed.size >= 3 {
-      (left, right) = ("{left} {boxed[1]}", "{right} {boxed[boxed.size - 2]}")
+      left.extend(boxed[1].words().list())
+      right.extend(boxed[boxed.size - 2].words().list())
     }
   }
 
-  "{left} {right}".words().list().join(" ").contains(words)
+  (left.join(" "), right.join(" "))
 }
 
-// Returns the words inside the sidebar, however they're wrapped.
-fn Screen.sidebar_words(self) -> Text {
-  var inside = ""
-  for line in @text.lines() {
-    boxed = line.split_text("│").list()
-    if boxed.size >= 3 { inside.add(" {boxed[boxed.size - 2]}") }
-  }
+// Whether a box on the screen has these words in it.
+fn Screen.says(self, words: Str) -> Bool {
+  (left, right) = @boxed_words()
+  "{left} {right}".contains(words)
+}
 
-  inside.words().list().join(" ")
+fn Screen.sidebar_words(self) -> Text {
+  (_, right) = @boxed_words()
+  right
 }
 
 const corridor = "title Corridor\nmap\n#######\n*..>..*\n#######\nend"
@@ -159,11 +165,7 @@ fn notes_after(exhibition: Exhibition, walk: [Cell]) -> Set<Text> {
 }
 
 // It's tall enough that nothing in the sidebar scrolls.
-fn tall_screen(exhibition: Exhibition) -> Screen {
-  var screen = Screen { app: App.new(exhibition), session: ui.Session.new((80, 80)) }
-  screen.press("")
-  screen
-}
+fn tall_screen(exhibition: Exhibition) -> Screen { Screen.of(exhibition, (80, 80)) }
 
 test "the sidebar has all of a wandering visitor's flags and ideas, and no others" {
   seed = u64(each(0..25))
@@ -607,7 +609,7 @@ test "whatever she types, the list foresees her visitor's flags, and no tag is l
   choices: List<u8>,
 ) {
   original = sketch(seed)
-  var screen = Screen { app: App.new(original), session: ui.Session.new((80, 24)) }
+  var screen = Screen.of(original)
   for choice in choices {
     screen.press(every_key[choice % every_key.size])
     exhibition = screen.app.exhibition()
@@ -884,7 +886,7 @@ test "whatever she was doing, nothing moves or is edited while the window is ope
   during: [u8; 8],
 ) {
   set_time_limit(120s)
-  var screen = Screen { app: App.new(sketch(seed)), session: ui.Session.new((80, 24)) }
+  var screen = Screen.of(sketch(seed))
   screen.press(before.map(choice => every_key[choice % every_key.size]).join(""))
   (app, text) = (copy screen.app, copy screen.text)
   screen.press(
@@ -1221,7 +1223,7 @@ test "looking changes nothing, and Enter leaves the previewed plan with the prom
   choices: [u8; 8],
 ) {
   set_time_limit(120s)
-  var screen = Screen { app: App.new(sketch(seed)), session: ui.Session.new((80, 24)) }
+  var screen = Screen.of(sketch(seed))
   screen.press("ljla\t\r{escape}p{"j".repeat(row % 3)}")
   before = copy screen.app
   screen.press("c")
@@ -1473,7 +1475,7 @@ type Event = step | rewind | new_visitor | retag | play | beat | skip
 test "however he gains a flag, the sidebar goes to its top, and otherwise it stays scrolled" {
   set_time_limit(120s)
   seed = u64(each(0..30))
-  var screen = Screen { app: App.new(crowded_sketch(seed)), session: ui.Session.new((80, 24)) }
+  var screen = Screen.of(crowded_sketch(seed))
   var dice = random.new(seed)
   for _ in 0..30 {
     event: Event = if dice.below(2) == 0 { :step } else { Event.all[dice.below(Event.all.size)] }
@@ -1535,15 +1537,24 @@ test "stepping into a trap sends the sidebar to its top" {
   expect screen.text.contains("Trapped")
 }
 
-fn hairpin_in_a_hall(a_faces: Str, a_introduces_idea: Str, b_assumes_idea: Str) -> Screen {
-  small_plan(
-    "room 1: Hall\npanel A faces {a_faces}\nintroduces {a_introduces_idea}\npanel B faces north\nassumes {b_assumes_idea}",
-    "#######\n*.1...#\n##A#B.#\n=.....#\n#######",
-  )
-}
+const hairpin_in_a_hall = """
+  range 1
+  room 1: Hall
+  map
+  #######
+  *.1...#
+  ##A#B.#
+  =.....#
+  #######
+  end
+  panel A faces south
+    introduces the murder
+  panel B faces north
+    assumes the murder
+  """
 
 test "a cure names the room that a panel is turned or moved into" {
-  var screen = hairpin_in_a_hall("south", "the murder", "the murder")
+  var screen = Screen.new(hairpin_in_a_hall)
   screen.press("pc")
   expect screen.cures() == [
     "Turn A north into Hall, at (2, 2) Place 1 of 8 Leaves 0 problems",
@@ -1552,7 +1563,12 @@ test "a cure names the room that a panel is turned or moved into" {
 }
 
 test "an accent that was typed separately makes no other idea, and the first spelling is shown" {
-  var screen = hairpin_in_a_hall("north", "Caf\u{e9}", "cafe\u{301}")
+  var screen = Screen.new(
+    hairpin_in_a_hall
+      .replace("A faces south", "A faces north")
+      .replace("introduces the murder", "introduces Caf\u{e9}")
+      .replace("assumes the murder", "assumes cafe\u{301}")
+  )
   screen.press("p")
   expect screen.sidebar_words() == "The story holds in any order. • Safe: B assumes Caf\u{e9}"
 }
