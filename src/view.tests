@@ -1,4 +1,4 @@
-// These tests type at the view, with no terminal.
+// A Screen types at the view, with no terminal. The tests of each part of the screen share it.
 import random
 import ./cursor { Cursor }
 import ./exhibition { Exhibition, Panel }
@@ -8,24 +8,31 @@ import ./keys {
 }
 import ./plan_file
 import ./report { Report }
-import ./samples { sample }
-import ./sketches { can_leave_from, sketch }
+import ./samples {
+  a_assumes, corridor, hairpin_in_a_hall, mystery, numbered_words, sample, two_traps_deep,
+}
+import ./sketches { sketch }
 import ./story { Need }
 import ./visit
 
-type Screen { app: App, session: ui.Session, text: Text = "", runs: List<List<tui.Run>> = [] }
+pub type Screen {
+  pub app: App,
+  pub session: ui.Session,
+  pub text: Text = "",
+  pub runs: List<List<tui.Run>> = [],
+}
 
-fn Screen.new(plan: Str, size: (Int, Int) = (80, 24)) -> Screen {
+pub fn Screen.new(plan: Str, size: (Int, Int) = (80, 24)) -> Screen {
   Screen.of(plan_file.parse(plan), size)
 }
 
-fn Screen.of(exhibition: Exhibition, size: (Int, Int) = (80, 24)) -> Screen {
+pub fn Screen.of(exhibition: Exhibition, size: (Int, Int) = (80, 24)) -> Screen {
   var screen = Screen { app: App.new(exhibition), session: ui.Session.new(size) }
   screen.press("")
   screen
 }
 
-fn Screen.press(edit self, keys: Str) {
+pub fn Screen.press(edit self, keys: Str) {
   @session.send_keys(keys, uses_alt: false)
   frame = @session.render((edit provider) => with ui.View = edit provider { show(edit @app) })
   (@text, @runs) = (frame.text(), frame.runs())
@@ -47,17 +54,15 @@ fn Screen.boxed_words(self) -> (Text, Text) {
 }
 
 // Whether a box on the screen has these words in it.
-fn Screen.says(self, words: Str) -> Bool {
+pub fn Screen.says(self, words: Str) -> Bool {
   (left, right) = @boxed_words()
   "{left} {right}".contains(words)
 }
 
-fn Screen.sidebar_words(self) -> Text {
+pub fn Screen.sidebar_words(self) -> Text {
   (_, right) = @boxed_words()
   right
 }
-
-const corridor = "title Corridor\nmap\n#######\n*..>..*\n#######\nend"
 
 test "the visitor walks by arrows or letters, and leaves a trail" {
   var screen = Screen.new(corridor)
@@ -100,84 +105,8 @@ test "a panel shows which way it faces, and where it can be read from" {
   expect screen.text.contains("██████A▼██████") and screen.text.contains("@ · ░░░░░░· ·")
 }
 
-const mystery = """
-  range 1
-  panel A faces south: Who did it?
-    assumes the murder
-    text Nobody saw a thing.
-  panel B faces south
-    introduces the murder
-  panel C faces south
-    gives away the butler
-  map
-  #A#B#C#
-  *......
-  end
-  """
-
-test "the sidebar follows what he reads, knows and trips over" {
-  var screen = Screen.new(mystery)
-  expect screen.text.contains("Nothing yet.") and screen.text.contains("Nothing has gone wrong.")
-  screen.press("l")
-  expect screen.text.contains("A: Who did it?") and screen.text.contains("Nobody saw a thing.")
-  expect screen.says("Baffled: A assumes the murder")
-  screen.press("llll")
-  expect screen.text.contains("✓ the murder") and screen.text.contains("! the butler (given away)")
-  expect screen.says("Spoiled: C gives away the butler") and screen.text.contains("Baffled")
-  screen.press(backspace)
-  expect not screen.text.contains("butler")
-}
-
-// Follows the visitor a step at a time, where the code takes one need at a time. It returns the
-// sidebar's bullets, in no particular order.
-fn notes_after(exhibition: Exhibition, walk: [Cell]) -> Set<Text> {
-  var notes = Set<Text>(), introduced = Set<Text>(), given_away = Set<Text>()
-  for cell in walk {
-    in_range = exhibition.panels.filter(panel => exhibition.can_read(panel, cell))
-    for panel in in_range {
-      for idea in panel.assumes {
-        if not introduced.has(idea) and not given_away.has(idea) {
-          notes.add("• Baffled: {panel.mark} assumes {idea}")
-        }
-      }
-
-      for idea in panel.gives_away {
-        if not introduced.has(idea) { notes.add("• Spoiled: {panel.mark} gives away {idea}") }
-      }
-    }
-
-    for panel in in_range {
-      introduced.extend(panel.introduces)
-      given_away.extend(panel.gives_away)
-    }
-  }
-
-  if not can_leave_from(exhibition.floor, walk[walk.size - 1]) {
-    notes.add("• Trapped: a one-way door")
-  }
-
-  for idea in introduced { notes.add("✓ {idea}") }
-  for idea in given_away {
-    if not introduced.has(idea) { notes.add("! {idea} (given away)") }
-  }
-
-  notes
-}
-
 // It's tall enough that nothing in the sidebar scrolls.
-fn tall_screen(exhibition: Exhibition) -> Screen { Screen.of(exhibition, (80, 80)) }
-
-test "the sidebar has all of a wandering visitor's flags and ideas, and no others" {
-  seed = u64(each(0..25))
-  var screen = tall_screen(sketch(seed)), dice = random.new(seed)
-  for _ in 0..80 { screen.app.step(Direction.all[dice.below(4)]) }
-  screen.press("")
-
-  shown = screen.sidebar_words()
-  notes = notes_after(screen.app.exhibition(), screen.app.walk)
-  expect notes.all(note => shown.contains(note))
-  expect shown.char_list().count(symbol => symbol is '•' | '✓' | '!') == notes.size
-}
+pub fn tall_screen(exhibition: Exhibition) -> Screen { Screen.of(exhibition, (80, 80)) }
 
 test "the list has every finding under its own name, and the title bar counts them" {
   // The sample's list is longer than any of the sketches'.
@@ -212,16 +141,6 @@ test "the list has every finding under its own name, and the title bar counts th
 
 fn about(panels: [Panel], need: Need) -> Text {
   "{panels[need.panel].mark} {if need.risk is :spoils { "gives away" } else { "assumes" }} {need.idea}"
-}
-
-test "arrows still walk when the sidebar is long, and Page Down scrolls it" {
-  var tags = ""
-  for number in 1..=30 { tags.add("introduces idea {number}\n") }
-  var screen = Screen.new("panel A faces south\n{tags}map\nA\n*\n.\nend")
-  screen.press(down_arrow)
-  expect screen.app.walk.size == 2 and not screen.text.contains("idea 30")
-  screen.press(page_down)
-  expect screen.text.contains("idea 30")
 }
 
 test "the list explains each problem, and draws its walk" {
@@ -372,7 +291,7 @@ test "a wide door that traps is one problem, as it's one door to change" {
 }
 
 // Lets this many beats of a demonstration go by.
-fn Screen.wait(edit self, beats: Int) {
+pub fn Screen.wait(edit self, beats: Int) {
   for _ in 0..beats {
     @session.advance(demonstration_pace)
     @press("")
@@ -380,56 +299,9 @@ fn Screen.wait(edit self, beats: Int) {
 }
 
 // Returns the words that the sidebar has under "Flags".
-fn Screen.flags(self) -> Text { @sidebar_words().cut_text(" Knows").0.trim_prefix("Flags ") }
+pub fn Screen.flags(self) -> Text { @sidebar_words().cut_text(" Knows").0.trim_prefix("Flags ") }
 
-const no_flags = "Nothing has gone wrong."
-const trapped_out_of_hall = "• Trapped: a one-way door out of Hall"
-const two_traps_deep = "room 1: Hall\nmap\n##########\n*1..>..>.#\n##########\nend"
-
-test "the step that takes away his last way out raises a flag, until it's taken back" {
-  var screen = Screen.new(two_traps_deep)
-  screen.press("lll")
-  expect screen.flags() == no_flags
-  screen.press("l")
-  expect screen.flags() == trapped_out_of_hall
-  screen.press("llll")
-  expect screen.app.position().x == 8 and screen.flags() == trapped_out_of_hall
-  screen.press(backspace.repeat(5))
-  expect screen.flags() == no_flags
-}
-
-test "a trap's walk ends on its flag" {
-  var screen = Screen.new(two_traps_deep)
-  screen.press("p\r")
-  screen.wait(9)
-  expect screen.app.demonstration is none and screen.flags() == trapped_out_of_hall
-}
-
-test "an edit that gives him a way out clears the flag, and undo brings it back" {
-  var screen =
-    Screen.new("room 1: Hall\nmap\n#########\n*1..>...#\n#...#...#\n#...>...#\n#########\nend")
-  screen.press("lllll")
-  expect screen.flags() == trapped_out_of_hall
-  screen.press("ajjh\rw")
-  expect screen.app.position() == Cell { x: 5, y: 1 } and screen.flags() == no_flags
-  screen.press("auw")
-  expect screen.flags() == trapped_out_of_hall
-}
-
-test "a trap takes its place among his other flags, latest first" {
-  var screen = Screen.new(mystery.replace("*......", "*.>...."))
-  screen.press("lllll")
-  expect screen.flags()
-    == "• Spoiled: C gives away the butler • Trapped: a one-way door • Baffled: A assumes the murder"
-}
-
-test "a wide door out of two rooms is flagged by the name that it has in the list" {
-  var screen = Screen.new("room 1: Hall\nroom 2: Shop\nmap\n*1..2#\n#vvvv#\n#....#\nend")
-  screen.press("p")
-  expect screen.sidebar_words() == trapped_out_of_hall
-  screen.press("wllllj")
-  expect screen.flags() == trapped_out_of_hall
-}
+pub const no_flags = "Nothing has gone wrong."
 
 type Naming = named | blank | unmarked
 
@@ -630,23 +502,6 @@ test "whatever she types, the list foresees her visitor's flags, and no tag is l
   expect screen.app.exhibition() == original
 }
 
-// He starts at the end of a trap's walk, since few who wander at random would find one.
-test "through any steps and edits, he's flagged once just while he can't get out" {
-  set_time_limit(120s)
-  seed = u64(each(0..40))
-  var screen = tall_screen(sketch(seed)), dice = random.new(seed)
-  if screen.app.report.findings.find_where(finding => finding is :trap(_)) is some(row) {
-    screen.press("p{"j".repeat(row)}\r\r")
-  }
-
-  moves: List<Text> = ["h", "j", "k", "l", backspace, "a\rw", "a\t\rw", "auw"]
-  for _ in 0..25 {
-    is_stuck = not can_leave_from(screen.app.exhibition().floor, screen.app.position())
-    expect screen.flags().count("Trapped") == if is_stuck { 1 } else { 0 }
-    screen.press(moves[dice.below(moves.size)])
-  }
-}
-
 test "every mode can be drawn on a screen of any size" (columns: u8, rows: u8) {
   set_time_limit(120s)
   var screen = Screen.new(sample, (Int(columns), Int(rows)))
@@ -696,8 +551,6 @@ fn Screen.window_words(self) -> List<Text> {
 fn Screen.window_says(self, words: Str) -> Bool { @window_words().join(" ").contains(words) }
 
 fn Screen.offers_t(self) -> Bool { @text.contains("t read all") }
-
-fn numbered_words(count: Size) -> List<Text> { List.filled_by(count, at => "word{at + 1}") }
 
 fn two_panels_in_range() -> Text {
   """
@@ -1000,9 +853,10 @@ test "opening a trap is no cure if the next door would become one" {
   expect screen.cures() == ["Make the door in Hall one-way west, at (4, 1) Leaves 0 problems"]
 }
 
-fn small_plan(panels: Str, map: Str) -> Screen { Screen.new("range 1\n{panels}\nmap\n{map}\nend") }
+pub fn small_plan(panels: Str, map: Str) -> Screen {
+  Screen.new("range 1\n{panels}\nmap\n{map}\nend")
+}
 
-const a_assumes = "panel A faces south\nassumes the murder"
 const a_introduces = "panel A faces south\nintroduces the murder"
 
 test "shutting a panel away is no cure" {
@@ -1292,8 +1146,7 @@ test "a long list of cures scrolls to the chosen one, on a screen of any size" {
   expect screen.app.exhibition().floor.tile(Cell { x: 4, y: 17 }) == :one_way(:west)
 }
 
-// These tests hand the app a plan as f would. Those in main.tests press the key.
-fn Screen.reload(edit self, plan: Str) {
+pub fn Screen.reload(edit self, plan: Str) {
   @app.reload(plan_file.parse(plan))
   @press("")
 }
@@ -1381,7 +1234,7 @@ test "whatever she was doing, a reload gives a fresh start's list, and undo the 
 }
 
 // He passes A at his second step, and B at his sixth.
-fn two_stops(a_tags: Str, b_tags: Str) -> Screen {
+pub fn two_stops(a_tags: Str, b_tags: Str) -> Screen {
   small_plan(
     "panel A faces south: One\n{a_tags}\npanel B faces south: Two\n{b_tags}",
     "##A###B##\n*.......=\n#########",
@@ -1418,140 +1271,6 @@ test "a cure can bring in an introduction that's spelled another way" {
   screen.press("\r")
   expect screen.says("Safe: A assumes Voss’s ship")
 }
-
-fn thirty_ideas() -> Text {
-  List.filled_by(30, at => "introduces idea {at + 1}\n").join("")
-}
-
-fn Screen.shows_the_spoiler(self) -> Bool {
-  @sidebar_words().replace(" ┃", "").starts_with("Flags • Spoiled: B gives away the culprit")
-}
-
-test "a new flag brings the sidebar back to its top, and other steps don't" {
-  var screen = two_stops(thirty_ideas(), "gives away the culprit")
-  for keys in ["ll{page_down}", "lll"] {
-    screen.press(keys)
-    expect screen.text.contains("idea 30")
-  }
-
-  screen.press("l")
-  expect screen.shows_the_spoiler()
-  screen.press("{page_down}lh{backspace.repeat(3)}")
-  expect screen.text.contains("idea 30")
-  screen.press("l")
-  expect screen.shows_the_spoiler()
-}
-
-test "so does one in a played walk, even if it's skipped or behind the help" {
-  (before, after) = each(("", ""), ("\r", ""), ("?", "?"))
-  var screen = two_stops(thirty_ideas(), "gives away the culprit")
-  screen.press("p\r")
-  screen.wait(2)
-  screen.press(page_down)
-  screen.wait(1)
-  expect screen.text.contains("idea 30")
-  screen.press(before)
-  screen.wait(9)
-  screen.press(after)
-  expect screen.shows_the_spoiler()
-}
-
-// Every panel has ideas of its own, so that the sidebar is too long as soon as he has read one.
-fn crowded_sketch(seed: u64) -> Exhibition {
-  var exhibition = sketch(seed)
-  for edit panel in exhibition.panels {
-    panel.introduces.extend(List.filled_by(30, at => "{panel.mark}{at}"))
-  }
-
-  exhibition
-}
-
-fn Screen.flag_notes(self) -> Set<Text> {
-  notes_after(@app.exhibition(), @app.walk).filter(note => note.starts_with("•"))
-}
-
-type Event = step | rewind | new_visitor | retag | play | beat | skip
-
-test "however he gains a flag, the sidebar goes to its top, and otherwise it stays scrolled" {
-  set_time_limit(120s)
-  seed = u64(each(0..30))
-  var screen = Screen.of(crowded_sketch(seed))
-  var dice = random.new(seed)
-  for _ in 0..30 {
-    event: Event = if dice.below(2) == 0 { :step } else { Event.all[dice.below(Event.all.size)] }
-    if event is :play { screen.press("p\rw") }
-    screen.press(page_down)
-    had = if event is :new_visitor { Set<Text>() } else { screen.flag_notes() }
-    was_scrolled = not screen.text.contains("│Flags")
-    match event {
-      :step => screen.press(["h", "j", "k", "l"][dice.below(4)])
-      :rewind => screen.press(backspace)
-      :new_visitor => screen.press("n")
-      :play | :beat => screen.wait(1)
-      :skip => screen.press("\r")
-      :retag => {
-        // This can take one flag away as it raises another.
-        var latest = copy screen.app.exhibition()
-        for edit panel in latest.panels {
-          if dice.below(2) == 0 { swap(edit panel.assumes, edit panel.gives_away) }
-        }
-
-        screen.app.reload(latest)
-        screen.press("")
-      }
-    }
-
-    is_at_top = screen.text.contains("│Flags")
-    if not had.has_all(screen.flag_notes()) {
-      expect is_at_top
-    } else if was_scrolled and screen.text.contains("┃") {
-      expect not is_at_top
-    }
-  }
-}
-
-test "a new visitor's flag is new, even if the last one had it too" {
-  var screen = small_plan("{a_assumes}\n{thirty_ideas()}", "A\n*")
-  screen.press(page_down)
-  expect screen.text.contains("idea 30")
-  screen.press(each("n", "p\r"))
-  expect screen.text.contains("Baffled")
-}
-
-test "a reload only sends the sidebar to its top if he has a flag that he didn't have" {
-  plan = "range 1\nmap\nA#B\n*..\nend\n{a_assumes}\n{thirty_ideas()}"
-  b_first = "range 1\nmap\nA#B\n*..\nend\npanel B faces south\n{a_assumes}\n{thirty_ideas()}"
-  var screen = Screen.new("{plan}panel B faces south")
-  screen.press(page_down)
-  screen.reload(b_first)
-  expect screen.text.contains("idea 30")
-  screen.reload(b_first.replace("assumes", "gives away"))
-  expect screen.text.contains("Spoiled")
-}
-
-test "stepping into a trap sends the sidebar to its top" {
-  var screen = small_plan("panel A faces south\n{thirty_ideas()}", "A\n*>.")
-  screen.press(page_down)
-  expect screen.text.contains("idea 30")
-  screen.press("l")
-  expect screen.text.contains("Trapped")
-}
-
-const hairpin_in_a_hall = """
-  range 1
-  room 1: Hall
-  map
-  #######
-  *.1...#
-  ##A#B.#
-  =.....#
-  #######
-  end
-  panel A faces south
-    introduces the murder
-  panel B faces north
-    assumes the murder
-  """
 
 test "a cure names the room that a panel is turned or moved into" {
   var screen = Screen.new(hairpin_in_a_hall)
