@@ -1,14 +1,11 @@
 // A Screen types at the view, with no terminal. The tests of each part of the screen share it.
-import random
 import ./cursor { Cursor }
 import ./exhibition { Exhibition, Panel }
 import ./floor { Cell }
-import ./keys {
-  backspace, down_arrow, escape, page_down, page_up, right_arrow, shift_tab, up_arrow,
-}
+import ./keys { backspace, down_arrow, escape, right_arrow, shift_tab }
 import ./plan_file
 import ./report { Report }
-import ./samples { corridor, hairpin_in_a_hall, mystery, numbered_words, sample }
+import ./samples { corridor, hairpin_in_a_hall, sample }
 import ./sketches { sketch }
 import ./visit
 
@@ -275,14 +272,6 @@ test "after an edit the visitor retraces his walk, as far as he still can" {
   expect screen.app.position() == Cell { x: 7, y: 1 } and screen.says("Nothing has gone wrong.")
 }
 
-test "? opens the help, which takes the keys until it's closed" {
-  var screen = Screen.new(corridor)
-  screen.press("?l")
-  expect screen.text.contains("panel A, facing south") and screen.app.walk.size == 1
-  screen.press("?l")
-  expect not screen.text.contains("facing south") and screen.app.walk.size == 2
-}
-
 test "the sample's seven problems can all be mended" {
   var screen = Screen.new(sample)
   expect screen.text.contains("7 problems")
@@ -293,7 +282,7 @@ test "the sample's seven problems can all be mended" {
   expect screen.text.contains("0 problems") and screen.says("The story holds in any order.")
 }
 
-const every_key = [
+pub const every_key = [
   "h",
   "j",
   "k",
@@ -384,130 +373,6 @@ pub fn Screen.window_words(self) -> List<Text> {
   @window_lines().join(" ").words().map(word => Text(word))
 }
 
-fn Screen.window_says(self, words: Str) -> Bool { @window_words().join(" ").contains(words) }
-
-fn Screen.offers_t(self) -> Bool { @text.contains("t read all") }
-
-fn two_panels_in_range() -> Text {
-  """
-    panel A faces south: Body
-      text {numbered_words(400).join(" ")}
-    panel B faces south: Verdict
-      text The butler did it.
-    map
-    ###AB####
-    *.......=
-    #########
-    end
-    """
-}
-
-test "t shows the whole of every panel in range, and he stays where he is" {
-  var screen = Screen.new(two_panels_in_range())
-  screen.press("lll")
-  expect screen.offers_t()
-  screen.press("t")
-  expect screen.window_says("A: Body word1 word2") and not screen.window_says("butler")
-  var seen = Set.of(screen.window_words())
-  for _ in 0..3 {
-    screen.press(page_down)
-    seen.extend(screen.window_words())
-  }
-
-  expect seen.keys().join(" ")
-    == "A: Body {numbered_words(400).join(" ")} B: Verdict The butler did it."
-  screen.press("l{each(escape, "t")}")
-  expect screen.text.contains("This visitor") and screen.app.walk.size == 4
-}
-
-test "the window scrolls both ways, and opens at the top each time" {
-  (down, up) = each(("j", "k"), (down_arrow, up_arrow), (page_down, page_up))
-  var screen = Screen.new(two_panels_in_range())
-  screen.press("lllt")
-  top = screen.text
-  screen.press(down)
-  expect not screen.window_says("A: Body")
-  screen.press(up)
-  expect screen.text == top
-  screen.press("{down}tt")
-  expect screen.text == top
-}
-
-test "t shows a problem's explanation and its whole route" {
-  names: List<Text> = [
-    "Entrance Hall", "Early Settlers", "The Fishing Fleet", "Trade and Empire", "The Great Storm",
-    "Lifeboat Station", "Board of Inquiry", "Memorial Room",
-  ]
-  var plan = "panel A faces south\nrange 1\nassumes the wreck\n"
-  for at, name in names { plan.add("room {at + 1}: {name}\n") }
-  var screen =
-    Screen.new("{plan}map\n{"#".repeat(17)}A#\n*1+2+3+4+5+6+7+8..=\n{"#".repeat(19)}\nend")
-  screen.press("p")
-  expect screen.offers_t()
-  screen.press("t")
-  expect screen.window_says("He gets there in 17 steps. {names.join(" › ")}")
-}
-
-const three_clues = """
-  panel A faces south: Clues
-    introduces the murder weapon
-    introduces the missing will
-    introduces the second footman
-  map
-  #A#
-  *..
-  end
-  """
-
-test "t shows every tag of the panel at the cursor, and Enter doesn't pick it up meanwhile" {
-  var screen = Screen.new(three_clues)
-  screen.press("a\t")
-  expect screen.offers_t()
-  screen.press("t\r")
-  expect screen.window_says("introduces the murder weapon, the missing will, the second footman")
-  expect screen.app.cursor.carried is none
-}
-
-test "t shows the tags of a panel that can't hang here, and closing it doesn't put the panel back" {
-  var screen = Screen.new(three_clues)
-  screen.press("a\t\rjt")
-  expect screen.window_says("A: Clues A panel has to hang on a wall. introduces the murder weapon")
-  screen.press(escape)
-  expect screen.says("has to hang") and screen.app.cursor.carried is not none
-}
-
-test "a walk that's being played waits for the window to close" {
-  var screen = Screen.new(mystery)
-  screen.press("p\r")
-  screen.wait(1)
-  screen.press("t")
-  screen.wait(9)
-  expect screen.app.walk.size == 2
-  screen.press("t")
-  screen.wait(1)
-  expect screen.app.walk.size == 3
-}
-
-test "the list has the arrow keys again once the window has closed" {
-  var screen = Screen.new(mystery)
-  screen.press("pt{down_arrow}jt")
-  expect screen.app.selected == 0
-  screen.press(down_arrow)
-  expect screen.app.selected == 1
-}
-
-test "t opens the window even if the list is empty" {
-  var screen = Screen.new(corridor)
-  screen.press("pt")
-  expect screen.window_says("The list is empty.")
-}
-
-test "the legend lists t" {
-  var screen = Screen.new(corridor)
-  screen.press("?")
-  expect screen.text.contains("│ t   ")
-}
-
 // Opens the window, and returns all that she sees as she scrolls down it, without the spaces.
 pub fn Screen.read_through(edit self) -> Text {
   @press("t")
@@ -520,73 +385,7 @@ pub fn Screen.read_through(edit self) -> Text {
   }
 }
 
-// Some of the words are wider than the screen, and some have wide letters or combining marks.
-fn any_words(edit dice: random.Rng, most: Size) -> Text {
-  letters: List<Text> = ["a", "W", "7", "-", ",", "字", "e\u{301}"]
-  words = List.filled_by(1 + dice.below(most), _ => {
-    size = if dice.below(20) == 0 { 90 } else { 1 + dice.below(9) }
-    List.filled_by(size, _ => letters[dice.below(letters.size)]).join("")
-  })
-
-  words.join([" ", "  ", "\t"][dice.below(3)])
-}
-
 pub fn without_spaces(text: Str) -> Text { text.words().list().join("") }
-
-// Up to three panels are in range of the entrance, and are written from east to west. Z never is.
-test "every letter of every panel in range can be read, in the file's order" {
-  set_time_limit(120s)
-  var dice = random.new(u64(each(0..12))), plan = "", expected = "", wall = ""
-  for mark in "CBA".first_bytes(1 + dice.below(3)).chars {
-    (title, text) = (any_words(edit dice, 20), any_words(edit dice, 150))
-    plan.add("panel {mark} faces south: {title}\nrange 5\ntext {text}\n")
-    expected.add("{mark}: {title} {text}")
-    wall.insert(0, "{mark}")
-  }
-
-  var screen =
-    Screen.new("{plan}panel Z faces north\ntext Unseen\nmap\n{wall}\n...\n*..\n###\n...\nZ\nend")
-  expect screen.offers_t() and screen.read_through() == without_spaces(expected)
-}
-
-test "every letter of a long route and of a long list of tags can be read" {
-  set_time_limit(120s)
-  var dice = random.new(u64(each(0..4))), plan = "", names = List<Text>(), ideas = List<Text>()
-  for number in 1..=8 {
-    names.push(any_words(edit dice, 30))
-    ideas.push("{number} {any_words(edit dice, 30)}")
-    plan.add("room {number}: {names[number - 1]}\nassumes {ideas[number - 1]}\n")
-  }
-
-  var screen = Screen.new("panel A faces west\nrange 1\n{plan}map\n*1+2+3+4+5+6+7+8A\nend")
-  screen.press("p")
-  expect screen.offers_t()
-  expect screen.read_through() == without_spaces(
-    "A assumes {ideas[0]}, which no panel introduces. He gets there in 15 steps. {names.join("›")}"
-  )
-  screen.press("ta")
-  expect screen.offers_t()
-  expect screen.read_through() == without_spaces("Panel A assumes {ideas.join(",")}")
-}
-
-test "whatever she was doing, nothing moves or is edited while the window is open" (
-  seed: u64,
-  before: [u8; 8],
-  during: [u8; 8],
-) {
-  set_time_limit(120s)
-  var screen = Screen.of(sketch(seed))
-  screen.press(before.map(choice => every_key[choice % every_key.size]).join(""))
-  (app, text) = (copy screen.app, copy screen.text)
-  screen.press(
-    "t{during.map(choice => every_key[choice % every_key.size]).join("")}{right_arrow}{down_arrow}"
-  )
-  screen.wait(2)
-  screen.press("t")
-  expect screen.app.walk == app.walk and screen.app.demonstration == app.demonstration
-  expect screen.app.exhibition() == app.exhibition() and screen.app.cursor == app.cursor
-  expect screen.text == text
-}
 
 pub fn small_plan(panels: Str, map: Str) -> Screen {
   Screen.new("range 1\n{panels}\nmap\n{map}\nend")
@@ -599,16 +398,6 @@ pub fn searching() -> Screen {
   screen.app.ask_for_cures()
   screen.press("")
   screen
-}
-
-test "the legend gives the keys for cures and reloading, and all of it fits" {
-  var screen = Screen.new(corridor)
-  screen.press("?")
-  for start in ["◇◇", "c   ", "Left, Right", "u   ", "f   ", "s, q", "escape close"] {
-    expect screen.text.contains("│ {start}")
-  }
-
-  expect screen.text.contains("are green.")
 }
 
 pub fn Screen.reload(edit self, plan: Str) {
@@ -746,23 +535,6 @@ test "an accent that was typed separately makes no other idea, and the first spe
   )
   screen.press("p")
   expect screen.sidebar_words() == "The story holds in any order. • Safe: B assumes Caf\u{e9}"
-}
-
-test "with two panels in range, the box has only their titles, and the window their texts too" {
-  var screen = Screen.new("""
-    map
-    AB
-    *.
-    end
-    panel A faces south: Body
-      text It was cold.
-    panel B faces south: Verdict
-      text The butler did it.
-    """)
-  expect screen.says("A: Body B: Verdict")
-  expect not screen.text.contains("cold") and not screen.text.contains("butler")
-  screen.press("t")
-  expect screen.window_words().join(" ") == "A: Body It was cold. B: Verdict The butler did it."
 }
 
 test "with no panel or door, Tab and Enter do nothing" {
