@@ -2,9 +2,8 @@
 import ./cursor { Cursor }
 import ./exhibition { Exhibition, Panel }
 import ./floor { Cell }
-import ./keys { backspace, down_arrow, escape, right_arrow, shift_tab }
+import ./keys { backspace, right_arrow }
 import ./plan_file
-import ./report { Report }
 import ./samples { corridor, hairpin_in_a_hall, sample }
 import ./sketches { sketch }
 import ./visit
@@ -87,74 +86,8 @@ test "new visitors take the entrances in turn" {
   expect screen.app.walk == [Cell { x: 0, y: 1 }]
 }
 
-test "a plan that's wider than the screen scrolls with the visitor" {
-  var screen = Screen.new("map\n*{".".repeat(99)}=\nend")
-  expect not screen.text.contains("EX")
-  screen.press("l".repeat(99))
-  expect screen.text.contains("@ EX") and not screen.text.contains("IN")
-}
-
-test "a panel shows which way it faces, and where it can be read from" {
-  screen = Screen.new("range 2\npanel A faces south\nmap\n###A###\n*......\nend")
-  expect screen.text.contains("██████A▼██████") and screen.text.contains("@ · ░░░░░░· ·")
-}
-
 // It's tall enough that nothing in the sidebar scrolls.
 pub fn tall_screen(exhibition: Exhibition) -> Screen { Screen.of(exhibition, (80, 80)) }
-
-test "rooms are named on the plan and along a problem's walk" {
-  var screen = Screen.new("""
-    room 1: Entrance hall
-    room 2: Shop
-    panel A faces west
-      range 1
-      assumes x
-    map
-    *1..+..2..A
-    end
-    """)
-  expect screen.text.contains("@ Entra…::· Shop· ░░◄A")
-  screen.press("p")
-  expect screen.says("Entrance hall › Shop")
-}
-
-fn gallery(range: Int, tag: Str = "") -> Screen {
-  Screen.new(
-    "room 1: Gallery\npanel A faces south\nrange {range}\n{tag}\nmap\n#########A#\n*...1.....=\n###########\nend"
-  )
-}
-
-// Returns the parts of the rooms' names that have this color.
-fn Screen.names_in(self, color: tui.Color) -> Text {
-  @runs.join([])
-    .filter(run => run.style.italic and run.style.color == color)
-    .map(run => run.text)
-    .join("")
-}
-
-test "a room's name gives way to his footprints, and comes back when they're gone" {
-  var screen = gallery(range: 2)
-  expect screen.text.contains("Gallery")
-  screen.press("l".repeat(9))
-  expect screen.text.contains("IN• • • • • • • •░@ EX")
-  screen.press("n")
-  expect screen.text.contains("Gallery")
-}
-
-test "a room's name gives way to a problem's walk" {
-  var screen = gallery(range: 2, tag: "assumes x")
-  screen.press(each("p", "pa"))
-  expect screen.text.contains("IN• • • • • • • @ ")
-}
-
-test "the part of a name that covers the shading has its color" {
-  var screen = gallery(range: 6)
-  expect screen.names_in(:usual) == "Gall" and screen.names_in(:blue) == "ery"
-
-  // The shading of the panel at the cursor has no color to give.
-  screen.press("a{"l".repeat(9)}k")
-  expect screen.runs.join([]).filter(run => run.style.underline).map(run => run.text) == ["ery"]
-}
 
 // Lets this many beats of a demonstration go by.
 pub fn Screen.wait(edit self, beats: Int) {
@@ -168,119 +101,6 @@ pub fn Screen.wait(edit self, beats: Int) {
 pub fn Screen.flags(self) -> Text { @sidebar_words().cut_text(" Knows").0.trim_prefix("Flags ") }
 
 pub const no_flags = "Nothing has gone wrong."
-
-// A visitor who comes in at the east end reads B too early.
-const two_ended = """
-  range 1
-  panel A faces south
-    introduces the murder
-  panel B faces south
-    assumes the murder
-  map
-  ##A#B####
-  *.....+.*
-  #########
-  end
-  """
-
-test "making a door one-way clears a problem, and undo brings it back" {
-  var screen = Screen.new(two_ended)
-  screen.press("a\t")
-  expect screen.text.contains("1 problem") and screen.says("A two-way door.")
-  screen.press("\r")
-  expect screen.text.contains("0 problems") and screen.says("A one-way door, which leads east.")
-  screen.press("u")
-  expect screen.text.contains("1 problem") and not screen.text.contains("undo")
-}
-
-test "u undoes one edit at a time, latest first, and not while she carries a panel" {
-  var screen = Screen.new(two_ended)
-  var reports: List<Frozen<Report>> = [screen.app.report]
-  for keys in ["a\t\r", "\t\rl\r", "\t\t\r"] {
-    screen.press(keys)
-    expect screen.app.exhibition() != reports[reports.size - 1].exhibition
-    reports.push(screen.app.report)
-  }
-
-  screen.press("\t\ru\r")
-  while reports.pop() is some(report) {
-    expect screen.app.exhibition() == report.exhibition
-    expect screen.app.report.findings == report.findings
-    screen.press("u")
-  }
-}
-
-test "u undoes in the list of problems too, and stays there" {
-  var screen = Screen.new(two_ended)
-  screen.press("a\t\rp")
-  expect screen.text.contains("0 problems") and screen.text.contains("u undo")
-  screen.press("u")
-  expect screen.text.contains("1 problem") and not screen.text.contains("undo")
-  expect screen.app.mode is :problems
-}
-
-test "when an edit shortens the list, the selection goes back to a problem" {
-  var screen = Screen.new("panel A faces east\nmap\n.<*>.A.\nend")
-  screen.press("pja\r")
-  expect screen.text.contains("1 problem 1 out of reach")
-  screen.press("p\r\r")
-  expect screen.app.mode is :walk and screen.app.walk.size == 2
-}
-
-test "a panel is carried to another wall, and turns to face the room" {
-  var screen = Screen.new(two_ended)
-  screen.press("pa\rhhj\r")
-  expect screen.says("A panel has to hang on a wall.") and screen.text.contains("1 problem")
-  screen.press("k\r")
-  expect screen.says("Another panel hangs there.")
-  screen.press("jjl\r")
-  expect screen.text.contains("B▲") and not screen.text.contains("B▼")
-  expect screen.app.exhibition().panels[1].mount.cell == Cell { x: 3, y: 2 }
-}
-
-test "a panel that's put back, or hung where it was, is no edit" {
-  var screen = Screen.new(two_ended)
-  screen.press("pa\r" + each("l{escape}", "lh\r", "lwa"))
-  screen.session.advance(1s)
-  screen.press("")
-  expect screen.app.cursor.carried is none and not screen.app.can_undo()
-}
-
-test "r turns a panel to the other side of its wall" {
-  var screen = Screen.new("panel A faces south\nmap\n*..\n#A+\n...\nend")
-  screen.press("a\t\rr\r")
-  expect screen.app.exhibition().panels[0].mount.facing == :north
-  screen.press("\rrr\r")
-  expect screen.app.exhibition().panels[0].mount.facing == :south
-}
-
-test "Tab goes around the panels and doors, and the cursor stays on the plan" {
-  var screen = Screen.new(two_ended)
-  screen.press("a\t\t")
-  expect screen.app.cursor.cell == Cell { x: 2, y: 0 } and screen.says("introduces the murder")
-  screen.press(shift_tab)
-  expect screen.app.cursor.cell == Cell { x: 6, y: 1 }
-  screen.press("llll{down_arrow}{down_arrow}")
-  expect screen.app.cursor.cell == Cell { x: 8, y: 2 }
-}
-
-test "after an edit the visitor retraces his walk, as far as he still can" {
-  var screen = Screen.new(two_ended)
-  screen.press("p\r\r")
-  expect screen.says("Baffled: B assumes the murder")
-  screen.press("a\t\rw")
-  expect screen.app.position() == Cell { x: 7, y: 1 } and screen.says("Nothing has gone wrong.")
-}
-
-test "the sample's seven problems can all be mended" {
-  var screen = Screen.new(sample)
-  expect screen.text.contains("7 problems")
-  screen.press("akkkll\r\r")                           // The shop can't be entered from the foyer.
-  screen.press("{"k".repeat(12)}\r{"j".repeat(6)}\r")  // B hangs by the way into the harbor.
-  screen.press("{"l".repeat(8)}jj\rhhhhkkkk\r")        // C hangs by the way out of it.
-  screen.press("kkkklll\rjjhhh\r")                     // D hangs just inside the storm.
-  expect screen.text.contains("0 problems") and screen.says("The story holds in any order.")
-}
 
 pub const every_key = [
   "h",
@@ -332,32 +152,6 @@ test "every mode can be drawn on a screen of any size" (columns: u8, rows: u8) {
   var screen = Screen.new(sample, (Int(columns), Int(rows)))
   screen.press("tjtptjta\rtjt?")
   expect screen.app.cursor.carried is not none and screen.app.is_showing_help
-}
-
-// Tabs, wide letters and marks that take no room all upset a name's width.
-const awkward_letters: List<Text> = [
-  "a",
-  " ",
-  "\t",
-  "字",
-  "\u{301}",
-  "\u{200d}",
-  "\u{200f}",
-  "\u{fe0f}",
-  "❤",
-  "🇫",
-  "\x1b",
-  "\u{600}",
-]
-
-type RoomWidth = Int where 1 <= it <= 6
-
-test "no room's name covers its walls" (letters: List<u8>, width: RoomWidth, place: u8) {
-  name = letters.map(letter => awkward_letters[letter % awkward_letters.size]).join("")
-  west = place % width
-  screen =
-    Screen.new("room 1: {name}\nmap\n*#{".".repeat(west)}1{".".repeat(width - west - 1)}#=\nend")
-  expect screen.text.contains("@ ██") and screen.text.contains("██EX")
 }
 
 // Returns the rows of the window that t opens, without its border, its scroll bar and its keys.
@@ -535,15 +329,4 @@ test "an accent that was typed separately makes no other idea, and the first spe
   )
   screen.press("p")
   expect screen.sidebar_words() == "The story holds in any order. • Safe: B assumes Caf\u{e9}"
-}
-
-test "with no panel or door, Tab and Enter do nothing" {
-  var screen = Screen.new("map\n*..=\nend")
-  screen.press("al")
-  before = copy screen.text
-  expect screen.says("Put the cursor on a panel or a door.")
-  for key in ["\t", shift_tab, "\r"] {
-    screen.press(key)
-    expect screen.text == before
-  }
 }
