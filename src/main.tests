@@ -7,6 +7,9 @@ import server/scenarios {
 import ./keys { ctrl_c, ctrl_l, down_arrow, escape, f5, paste, shift_tab }
 import ./samples { sample }
 
+// The program is installed there, and the scene starts it.
+fn on_a_machine(scene: fn()) { scenarios.run(main, autostart: false, scene) }
+
 fn screen(story: HostProcess) -> Text {
   var pane = tui.Pane.new(80, 24, 0)
   _ = pane.push(story.terminal_output().bytes)
@@ -34,7 +37,7 @@ fn open_sample() -> HostProcess {
 
 test "q quits, and Ctrl-C isn't a success" with scenarios {
   (key, exit_code) = each(("q", 0), (ctrl_c, 130))
-  scenarios.run(main, autostart: false, () => {
+  on_a_machine(() => {
     story = open_sample()
     story.type_text(key)
     expect story.wait_for_exit(1s) == exit_code
@@ -42,7 +45,7 @@ test "q quits, and Ctrl-C isn't a success" with scenarios {
 }
 
 test "it says why it can't start" with scenarios {
-  scenarios.run(main, autostart: false, () => {
+  on_a_machine(() => {
     expect run_command("show.plan")
       == CommandResult { exit_code: 1, stderr: "story: \"show.plan\": no such file or folder\n" }
 
@@ -78,7 +81,7 @@ fn open_and_edit() -> HostProcess {
 }
 
 test "s saves the edits into the plan, again and again" with scenarios {
-  scenarios.run(main, autostart: false, () => {
+  on_a_machine(() => {
     story = open_and_edit()
     expect read_file("show.plan") == sample
     press(story, "s", "Saved.")
@@ -91,7 +94,7 @@ test "s saves the edits into the plan, again and again" with scenarios {
 test "quitting with unsaved edits asks first" with scenarios {
   quit_key = each("q", ctrl_c)
   (answer, expected) = each(("s", edited_sample()), ("d", Text(sample)))
-  scenarios.run(main, autostart: false, () => {
+  on_a_machine(() => {
     story = open_and_edit()
     press(story, quit_key, "aren't saved")
     press(story, escape, "s save  q quit")
@@ -102,7 +105,7 @@ test "quitting with unsaved edits asks first" with scenarios {
 
 test "Ctrl-C asks even over the help or the window, but not twice" with scenarios {
   opening_key = each("?", "t")
-  scenarios.run(main, autostart: false, () => {
+  on_a_machine(() => {
     story = open_and_edit()
     press(story, "{opening_key}{ctrl_c}", "aren't saved")
     story.type_text(ctrl_c)
@@ -112,7 +115,7 @@ test "Ctrl-C asks even over the help or the window, but not twice" with scenario
 
 test "the bottom line has room for t beside s and q, which wait while the window is open"
     with scenarios {
-  scenarios.run(main, autostart: false, () => {
+  on_a_machine(() => {
     story = open_and_edit()
     press(story, "p\r", "rewind  enter skip to the end  t read all  ? help  s save  q quit")
     press(story, "tsq", "escape close")
@@ -122,7 +125,7 @@ test "the bottom line has room for t beside s and q, which wait while the window
 }
 
 test "what was written to the file meanwhile isn't overwritten without asking" with scenarios {
-  scenarios.run(main, autostart: false, () => {
+  on_a_machine(() => {
     story = open_and_edit()
     write_file("show.plan", "{sample}// A thought.\n")
     press(story, each("s", "qs"), "The file has changed")
@@ -133,7 +136,7 @@ test "what was written to the file meanwhile isn't overwritten without asking" w
 }
 
 test "there's nothing to ask if the file already has just what she's saving" with scenarios {
-  scenarios.run(main, autostart: false, () => {
+  on_a_machine(() => {
     story = open_and_edit()
     write_file("show.plan", edited_sample())
     press(story, "s", "Saved.")
@@ -142,7 +145,7 @@ test "there's nothing to ask if the file already has just what she's saving" wit
 }
 
 test "of two copies that save at once, one is told" with scenarios {
-  scenarios.run(main, autostart: false, () => {
+  on_a_machine(() => {
     (first, second) = (open_and_edit(), open_and_edit())
     press(second, "\r\r", "leads east")
     first.type_text("s")
@@ -157,7 +160,7 @@ test "of two copies that save at once, one is told" with scenarios {
 }
 
 test "a full disk leaves the file whole and the edits in hand" with scenarios {
-  scenarios.run(main, autostart: false, () => {
+  on_a_machine(() => {
     story = open_and_edit()
     set_disk_fault(:full)
     press(story, "qs", "Not saved")
@@ -171,7 +174,7 @@ test "a full disk leaves the file whole and the edits in hand" with scenarios {
 test "an arrangement that can't be written leaves the file alone, and doesn't quit" with scenarios {
   plan =
     "panel e faces south\npanel n faces south\npanel d faces south\nmap\nen#\n*..\n..d\n...\nend"
-  scenarios.run(main, autostart: false, () => {
+  on_a_machine(() => {
     story = open_plan(plan)
     expect has_problems(story, 0)
     press(story, "a\t\rkk\rqs", "can't be written")
@@ -181,7 +184,7 @@ test "an arrangement that can't be written leaves the file alone, and doesn't qu
 }
 
 test "a panel that has only been moved counts as an edit, and is saved" with scenarios {
-  scenarios.run(main, autostart: false, () => {
+  on_a_machine(() => {
     story = open_sample()
     press(story, "a{shift_tab}\rk\rq", "aren't saved")
     story.type_text("s")
@@ -192,7 +195,7 @@ test "a panel that has only been moved counts as an edit, and is saved" with sce
 }
 
 test "a power cut during a save leaves the old plan or the new one" with scenarios {
-  scenarios.run(main, autostart: false, () => {
+  on_a_machine(() => {
     story = open_and_edit()
     simulate(() => {
       story.type_text("s")
@@ -213,7 +216,7 @@ fn save_with_a_late_failure(story: HostProcess) {
 }
 
 test "undoing an edit that a failed save left in the file is an edit too" with scenarios {
-  scenarios.run(main, autostart: false, () => {
+  on_a_machine(() => {
     story = open_and_edit()
     save_with_a_late_failure(story)
     press(story, "uuq", "aren't saved")
@@ -224,7 +227,7 @@ test "undoing an edit that a failed save left in the file is an edit too" with s
 }
 
 test "what a failed save left in the file isn't taken for a change made elsewhere" with scenarios {
-  scenarios.run(main, autostart: false, () => {
+  on_a_machine(() => {
     story = open_and_edit()
     save_with_a_late_failure(story)
     press(story, "us", "Saved.")
@@ -233,7 +236,7 @@ test "what a failed save left in the file isn't taken for a change made elsewher
 }
 
 test "a real change made elsewhere is still noticed after a failed save" with scenarios {
-  scenarios.run(main, autostart: false, () => {
+  on_a_machine(() => {
     story = open_and_edit()
     save_with_a_late_failure(story)
     write_file("show.plan", "{edited_sample()}// A thought.\n")
@@ -255,7 +258,7 @@ table fault_during(action: Action) -> DiskFault {
 test "whichever saves fail, leaving without discarding puts the plan on the screen in the file" (
   actions: [Action; 8],
 ) with scenarios {
-  scenarios.run(main, autostart: false, () => {
+  on_a_machine(() => {
     story = open_sample()
     press(story, "akkkll", "A two-way door")
     var changes = 0
@@ -287,7 +290,7 @@ test "whichever saves fail, leaving without discarding puts the plan on the scre
 }
 
 test "the first cure of the top problem, four times over, mends the sample" with scenarios {
-  scenarios.run(main, autostart: false, () => {
+  on_a_machine(() => {
     story = open_sample()
     story.type_text("p")
     for count in ["6 problems", "3 problems", "1 problem", "0 problems"] {
@@ -306,7 +309,7 @@ test "the first cure of the top problem, four times over, mends the sample" with
 
 test "a preview is no edit, so q doesn't ask about it" with scenarios {
   leaving_key = each(escape, "")
-  scenarios.run(main, autostart: false, () => {
+  on_a_machine(() => {
     story = open_sample()
     press(story, "pjch", "8 of 8")
     press(story, leaving_key, "7 problems")
@@ -316,7 +319,7 @@ test "a preview is no edit, so q doesn't ask about it" with scenarios {
 }
 
 test "the bottom line has room for the cures' keys, and s leaves the preview out" with scenarios {
-  scenarios.run(main, autostart: false, () => {
+  on_a_machine(() => {
     story = open_and_edit()
     press(story, "p", "enter watch this walk  c cures  u undo  t read all  ? help  s save  q quit")
     press(
@@ -351,7 +354,7 @@ fn quits_unasked(story: HostProcess) -> Bool {
 }
 
 test "f picks up a rewrite, and the visitor stays where he stood" with scenarios {
-  scenarios.run(main, autostart: false, () => {
+  on_a_machine(() => {
     story = open_sample()
     press(story, walk_to_the_spoiler, "Spoiled: H")
     rewritten = sample.replace("  gives away the faked sinking\n", "")
@@ -368,7 +371,7 @@ test "f picks up a rewrite, and the visitor stays where he stood" with scenarios
 }
 
 test "a door that was changed in the file cuts his walk short" with scenarios {
-  scenarios.run(main, autostart: false, () => {
+  on_a_machine(() => {
     story = open_sample()
     press(story, walk_to_the_spoiler, "Spoiled: H")
     write_file("show.plan", edited_sample())
@@ -378,7 +381,7 @@ test "a door that was changed in the file cuts his walk short" with scenarios {
 }
 
 test "f closes the cures, and the next save keeps the rewrite without asking" with scenarios {
-  scenarios.run(main, autostart: false, () => {
+  on_a_machine(() => {
     story = open_sample()
     press(story, "pjjc", "╭ Cures")
     write_file("show.plan", with_the_wreck(sample))
@@ -391,7 +394,7 @@ test "f closes the cures, and the next save keeps the rewrite without asking" wi
 }
 
 test "f asks about unsaved edits, and u brings back those that she discarded" with scenarios {
-  scenarios.run(main, autostart: false, () => {
+  on_a_machine(() => {
     story = open_sample()
     press(story, "pc\r", " 6 problems")
     write_file("show.plan", with_the_wreck(sample))
@@ -408,7 +411,7 @@ test "f asks about unsaved edits, and u brings back those that she discarded" wi
 }
 
 test "a reload that only finds a comment adds nothing to undo, and a save keeps it" with scenarios {
-  scenarios.run(main, autostart: false, () => {
+  on_a_machine(() => {
     story = open_sample()
     press(story, "pc\rs", "Saved.")
     write_file("show.plan", "{edited_sample()}// A thought.\n")
@@ -421,7 +424,7 @@ test "a reload that only finds a comment adds nothing to undo, and a save keeps 
 }
 
 test "a mistake or a missing file is reported, and she carries on" with scenarios {
-  scenarios.run(main, autostart: false, () => {
+  on_a_machine(() => {
     story = open_sample()
     press(story, walk_to_the_spoiler, "Spoiled: H")
     before = screen(story)
@@ -457,7 +460,7 @@ const annex = """
   """
 
 test "the file may have become another exhibition, even while she carries a panel" with scenarios {
-  scenarios.run(main, autostart: false, () => {
+  on_a_machine(() => {
     story = open_sample()
     press(story, "akkkkk{"l".repeat(20)}\r", "G: A grave dated 1902")
     expect screen(story).contains("Carrying")
@@ -483,7 +486,7 @@ test "after u takes back a rewrite of any kind, saving asks before it's lost" wi
     (sample, annex),
   )
   rewritten = sample.replace(old_words, new_words)
-  scenarios.run(main, autostart: false, () => {
+  on_a_machine(() => {
     story = open_sample()
     write_file("show.plan", rewritten)
     press(story, "pf", "Reloaded.")
@@ -496,7 +499,7 @@ test "after u takes back a rewrite of any kind, saving asks before it's lost" wi
 }
 
 test "a reload that only rearranged the plan is undone and saved like an edit" with scenarios {
-  scenarios.run(main, autostart: false, () => {
+  on_a_machine(() => {
     story = open_sample()
     moved = edited_sample().replace("####B######D", "#####B#####D")
     write_file("show.plan", "{moved}// A thought.\n")
@@ -509,7 +512,7 @@ test "a reload that only rearranged the plan is undone and saved like an edit" w
 test "each older plan is saved with the comments that it last had" with scenarios {
   commented = "// First thoughts.\n{sample}"
   second = "// Second thoughts.\n{with_the_wreck(sample)}"
-  scenarios.run(main, autostart: false, () => {
+  on_a_machine(() => {
     story = open_sample()
     story.type_text("p")
     for text in [commented, second, Text(annex)] {
@@ -527,7 +530,7 @@ test "each older plan is saved with the comments that it last had" with scenario
 }
 
 test "a rewrite that a failed save left in the file isn't lost unasked either" with scenarios {
-  scenarios.run(main, autostart: false, () => {
+  on_a_machine(() => {
     story = open_sample()
     write_file("show.plan", with_the_wreck(sample))
     press(story, "pfc\r", " 3 problems")
@@ -541,7 +544,7 @@ test "a rewrite that a failed save left in the file isn't lost unasked either" w
 }
 
 test "a reload settles what a failed save left in the file" with scenarios {
-  scenarios.run(main, autostart: false, () => {
+  on_a_machine(() => {
     story = open_and_edit()
     save_with_a_late_failure(story)
     press(story, "uuf", "aren't saved")
@@ -553,7 +556,7 @@ test "a reload settles what a failed save left in the file" with scenarios {
 test "a walk that's being played waits for the question or the failure, and then goes on"
     with scenarios {
   (keys, dialog) = each(("f", "aren't saved"), ("fd", "There's a mistake in the file"))
-  scenarios.run(main, autostart: false, () => {
+  on_a_machine(() => {
     story = open_and_edit()
     write_file("show.plan", "")
     press(story, "p\r{keys}", dialog)
@@ -567,7 +570,7 @@ test "a walk that's being played waits for the question or the failure, and then
 test "a reload that fails leaves her edits, and whatever she was in the middle of" with scenarios {
   doing = each("", "pjjcl", "\t\rk", "wkk")
   broken: List<u8> = each(copy "map\n".bytes, concat([sample, [u8(0xff)]]))
-  scenarios.run(main, autostart: false, () => {
+  on_a_machine(() => {
     story = open_and_edit()
     story.type_text(doing)
     scenarios.wait(1s)
@@ -583,7 +586,7 @@ test "a reload that fails leaves her edits, and whatever she was in the middle o
 
 test "f waits for the help or the window to close" with scenarios {
   key = each("?", "t")
-  scenarios.run(main, autostart: false, () => {
+  on_a_machine(() => {
     story = open_sample()
     write_file("show.plan", annex)
     press(story, "{key}f", "escape close")
@@ -593,7 +596,7 @@ test "f waits for the help or the window to close" with scenarios {
 }
 
 test "each reload says so for as long as the first" with scenarios {
-  scenarios.run(main, autostart: false, () => {
+  on_a_machine(() => {
     story = open_sample()
     for _ in 0..3 {
       story.type_text("f")
@@ -607,7 +610,7 @@ test "each reload says so for as long as the first" with scenarios {
 
 test "the list has the arrow keys again after a reload" with scenarios {
   keys = each("pjjcf", "pc\rcfd")
-  scenarios.run(main, autostart: false, () => {
+  on_a_machine(() => {
     story = open_sample()
     press(story, keys, "Reloaded.")
     press(story, down_arrow, "╭ Baffled")
@@ -652,7 +655,7 @@ test "through any rewrites, reloads, edits and saves, the screen, the file and q
   moves: [Move; 14],
 ) with scenarios {
   set_time_limit(120s)
-  scenarios.run(main, autostart: false, () => {
+  on_a_machine(() => {
     // `known` is what the file held when the program last read or wrote it.
     var file = Draft {}, known = Draft {}, shown = Draft {}, history = List<Draft>()
     var comments = Map.of_pairs([(0, 0)]), is_missing = false, last_saved: Draft? = none
@@ -750,7 +753,7 @@ const shop = """
 
 test "a line ends in LF or CR LF" with scenarios {
   ending = each("\n", "\r\n")
-  scenarios.run(main, autostart: false, () => {
+  on_a_machine(() => {
     story = open_plan(shop.replace("\n", ending))
     press(story, "p", "Spoiled: A gives away the")
     expect screen(story).contains("[a]rrange  1 problem")
@@ -759,7 +762,7 @@ test "a line ends in LF or CR LF" with scenarios {
 
 test "a plan with an unusual line break doesn't open" with scenarios {
   pasted = each("\u{b}", "\u{c}", "\r", "\u{85}", "\u{2028}", "\u{2029}")
-  scenarios.run(main, autostart: false, () => {
+  on_a_machine(() => {
     for (plan, line) in [
       (shop.replace("Shop\n", "Shop{pasted}"), 6),
       (shop.replace("\n", "\r"), 1),
@@ -775,7 +778,7 @@ test "a plan with an unusual line break doesn't open" with scenarios {
 }
 
 test "a plan with an unusual line break isn't reloaded" with scenarios {
-  scenarios.run(main, autostart: false, () => {
+  on_a_machine(() => {
     story = open_sample()
     write_file("show.plan", sample.replace("the story home\n", "the story home\u{2028}"))
     press(story, "f", "line 68")
@@ -798,7 +801,7 @@ const three_answers = "s save and quit  d discard  escape go back"
 
 test "q notices that the file has lost a saved door, and s puts it back" with scenarios {
   (quit_key, back_key) = (each("q", ctrl_c), each(escape, ""))
-  scenarios.run(main, autostart: false, () => {
+  on_a_machine(() => {
     story = lose_a_saved_door()
     press(story, quit_key, "The file has changed since you saved")
     expect screen(story).contains(three_answers)
@@ -811,7 +814,7 @@ test "q notices that the file has lost a saved door, and s puts it back" with sc
 
 test "she can let a lost door go, by discarding it or by reloading" with scenarios {
   (keys, shown, quit_key) = each(("q", three_answers, "d"), ("f", " 7 problems", "q"))
-  scenarios.run(main, autostart: false, () => {
+  on_a_machine(() => {
     story = lose_a_saved_door()
     press(story, keys, shown)
     story.type_text(quit_key)
@@ -821,7 +824,7 @@ test "she can let a lost door go, by discarding it or by reloading" with scenari
 
 test "q notices that the file is missing, and s makes it again" with scenarios {
   (quit_key, keys) = (each("q", ctrl_c), each("{escape}sq", "s"))
-  scenarios.run(main, autostart: false, () => {
+  on_a_machine(() => {
     story = open_sample()
     remove_file("show.plan")
     press(story, quit_key, "The file is missing")
@@ -834,7 +837,7 @@ test "q notices that the file is missing, and s makes it again" with scenarios {
 test "q notices that the file can't be read, and s leaves it alone" with scenarios {
   (is_denied, answer) = each((true, "Not saved"), (false, "o overwrite it"))
   contents = if is_denied { copy sample.bytes } else { concat([sample, [u8(0xff)]]) }
-  scenarios.run(main, autostart: false, () => {
+  on_a_machine(() => {
     story = open_sample()
     write_file("show.plan", contents)
     if is_denied {
@@ -856,7 +859,7 @@ test "q notices that the file can't be read, and s leaves it alone" with scenari
 
 test "s asks about a rewrite, but q doesn't if she has saved nothing" with scenarios {
   (keys, rewritten) = (each("", "s", "pc\rsf"), each("{sample}// A thought.\n", "mop"))
-  scenarios.run(main, autostart: false, () => {
+  on_a_machine(() => {
     story = open_sample()
     story.type_text(keys)
     scenarios.wait(1s)
@@ -869,7 +872,7 @@ test "s asks about a rewrite, but q doesn't if she has saved nothing" with scena
 
 test "with nothing to save, s doesn't touch the disk" with scenarios {
   keys = each("", "pc\rs", "pc\ru")
-  scenarios.run(main, autostart: false, () => {
+  on_a_machine(() => {
     story = open_sample()
     story.type_text(keys)
     scenarios.wait(1s)
@@ -883,7 +886,7 @@ test "with nothing to save, s doesn't touch the disk" with scenarios {
 const ctrl_c_warning = "Another Ctrl-C will quit without saving."
 
 test "one Ctrl-C at q's question leaves it up, and says what another will do" with scenarios {
-  scenarios.run(main, autostart: false, () => {
+  on_a_machine(() => {
     story = open_sample()
     press(story, "pc\rq{ctrl_c}", ctrl_c_warning)
     expect screen(story).contains(three_answers)
@@ -906,7 +909,7 @@ test "while she has work to lose, nothing but two Ctrl-Cs running quits, and the
   choices: [u8?; 10],
 ) with scenarios {
   set_time_limit(120s)
-  scenarios.run(main, autostart: false, () => {
+  on_a_machine(() => {
     story = match stake {
       :unsaved_edit => open_and_edit()
       :lost_door => lose_a_saved_door()
@@ -934,7 +937,7 @@ test "while she has work to lose, nothing but two Ctrl-Cs running quits, and the
 
 test "a pasted no-break space adds no problem, and is saved as she wrote it" with scenarios {
   pasted = sample.replace("introduces the Marigold", "introduces the\u{a0}Marigold")
-  scenarios.run(main, autostart: false, () => {
+  on_a_machine(() => {
     story = open_plan(pasted)
     expect has_problems(story, 7)
     press(story, "pc\rs", "Saved.")
@@ -944,7 +947,7 @@ test "a pasted no-break space adds no problem, and is saved as she wrote it" wit
 }
 
 test "Ctrl-C's question takes the place of f's, and one Escape leaves neither" with scenarios {
-  scenarios.run(main, autostart: false, () => {
+  on_a_machine(() => {
     story = open_sample()
     press(story, "pc\rf", "discard and reload")
     press(story, ctrl_c, ctrl_c_warning)
@@ -955,7 +958,7 @@ test "Ctrl-C's question takes the place of f's, and one Escape leaves neither" w
 }
 
 test "a panel that's still being carried is no edit, for s or for q" with scenarios {
-  scenarios.run(main, autostart: false, () => {
+  on_a_machine(() => {
     story = open_sample()
     press(story, "a{shift_tab}\rk", "Carrying")
     expect drawn_at(story, 0, 12) == "A►"
@@ -969,7 +972,7 @@ test "a panel that's still being carried is no edit, for s or for q" with scenar
 test "a wide door whose cells disagree is saved as one, until undo parts them again"
     with scenarios {
   plan = "map\n*...\n#^v#\n...=\nend\n"
-  scenarios.run(main, autostart: false, () => {
+  on_a_machine(() => {
     story = open_plan(plan)
     story.type_text("a\t")
     for (keys, row) in [("\r", "#vv#"), ("\r", "#++#"), ("\r", "#^^#"), ("uuu", "#^v#")] {
@@ -982,7 +985,7 @@ test "a wide door whose cells disagree is saved as one, until undo parts them ag
 
 test "a range can be a million, and no more" with scenarios {
   rest = "map\nA{".".repeat(60)}*\nend\npanel A faces east\nassumes x\n"
-  scenarios.run(main, autostart: false, () => {
+  on_a_machine(() => {
     story = open_plan("range 1000000\n{rest}")
     press(story, "p", "gets there in 0 steps.")
     expect screen(story).contains("[a]rrange  1 problem") and quits_unasked(story)
