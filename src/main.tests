@@ -1,35 +1,36 @@
-// These tests run the real main on a simulated machine.
+// Runs the real main on a simulated machine. The tests of saving, reloading and quitting share
+// these helpers.
 import extra/tui
 import server/scenarios {
-  CommandResult, DiskFault, HostProcess, becomes_true, run_command, start_command, read_file,
-  remove_file, set_disk_fault, write_file,
+  CommandResult, HostProcess, becomes_true, read_file, remove_file, run_command, set_disk_fault,
+  start_command, write_file,
 }
-import ./keys { ctrl_c, ctrl_l, down_arrow, escape, f5, paste, shift_tab }
-import ./samples { sample }
+import ./keys { ctrl_c, ctrl_l, down_arrow, escape, f5, paste }
+import ./samples { annex, edited_sample, sample }
 
 // The program is installed there, and the scene starts it.
-fn on_a_machine(scene: fn()) { scenarios.run(main, autostart: false, scene) }
+pub fn on_a_machine(scene: fn()) { scenarios.run(main, autostart: false, scene) }
 
-fn screen(story: HostProcess) -> Text {
+pub fn screen(story: HostProcess) -> Text {
   var pane = tui.Pane.new(80, 24, 0)
   _ = pane.push(story.terminal_output().bytes)
   pane.frame(0).text()
 }
 
 // Types the keys, and waits for the screen to show the text.
-fn press(story: HostProcess, keys: Str, expected: Str) {
+pub fn press(story: HostProcess, keys: Str, expected: Str) {
   story.type_text(keys)
   expect becomes_true(1s, () => screen(story).contains(expected))
 }
 
-fn open_plan(plan: Str) -> HostProcess {
+pub fn open_plan(plan: Str) -> HostProcess {
   write_file("show.plan", plan)
   story = start_command("show.plan", has_terminal: true)
   press(story, "", "q quit")
   story
 }
 
-fn open_sample() -> HostProcess {
+pub fn open_sample() -> HostProcess {
   story = open_plan(sample)
   expect screen(story).contains("The Vanishing of the Marigold")
   story
@@ -72,23 +73,10 @@ test "it says why it can't start" with scenarios {
 // These keys make the door between the foyer and the shop one-way, out of the shop.
 const edit_keys = "akkkll\r\r"
 
-fn edited_sample() -> Text { sample.replace("#...+.......+", "#...<.......+") }
-
-fn open_and_edit() -> HostProcess {
+pub fn open_and_edit() -> HostProcess {
   story = open_sample()
   press(story, edit_keys, "leads west")
   story
-}
-
-test "s saves the edits into the plan, again and again" with scenarios {
-  on_a_machine(() => {
-    story = open_and_edit()
-    expect read_file("show.plan") == sample
-    press(story, "s", "Saved.")
-    expect read_file("show.plan") == edited_sample()
-    story.type_text("uusq")
-    expect story.wait_for_exit(1s) == 0 and read_file("show.plan") == sample
-  })
 }
 
 test "quitting with unsaved edits asks first" with scenarios {
@@ -124,169 +112,13 @@ test "the bottom line has room for t beside s and q, which wait while the window
   })
 }
 
-test "what was written to the file meanwhile isn't overwritten without asking" with scenarios {
-  on_a_machine(() => {
-    story = open_and_edit()
-    write_file("show.plan", "{sample}// A thought.\n")
-    press(story, each("s", "qs"), "The file has changed")
-    expect read_file("show.plan") == "{sample}// A thought.\n"
-    press(story, "o", "Saved.")
-    expect read_file("show.plan") == edited_sample()
-  })
-}
-
-test "there's nothing to ask if the file already has just what she's saving" with scenarios {
-  on_a_machine(() => {
-    story = open_and_edit()
-    write_file("show.plan", edited_sample())
-    press(story, "s", "Saved.")
-    expect read_file("show.plan") == edited_sample()
-  })
-}
-
-test "of two copies that save at once, one is told" with scenarios {
-  on_a_machine(() => {
-    (first, second) = (open_and_edit(), open_and_edit())
-    press(second, "\r\r", "leads east")
-    first.type_text("s")
-    second.type_text("s")
-    expect becomes_true(
-      1s,
-      () => [first, second].any(story => screen(story).contains("has changed")),
-    )
-    arrow = if screen(first).contains("has changed") { ">" } else { "<" }
-    expect read_file("show.plan") == sample.replace("#...+.......+", "#...{arrow}.......+")
-  })
-}
-
-test "a full disk leaves the file whole and the edits in hand" with scenarios {
-  on_a_machine(() => {
-    story = open_and_edit()
-    set_disk_fault(:full)
-    press(story, "qs", "Not saved")
-    expect read_file("show.plan") == sample
-    set_disk_fault(:ok)
-    press(story, "{escape}s", "Saved.")
-    expect read_file("show.plan") == edited_sample()
-  })
-}
-
-test "an arrangement that can't be written leaves the file alone, and doesn't quit" with scenarios {
-  plan =
-    "panel e faces south\npanel n faces south\npanel d faces south\nmap\nen#\n*..\n..d\n...\nend"
-  on_a_machine(() => {
-    story = open_plan(plan)
-    expect has_problems(story, 0)
-    press(story, "a\t\rkk\rqs", "can't be written")
-    press(story, escape, "s save  q quit")
-    expect read_file("show.plan") == plan
-  })
-}
-
-test "a panel that has only been moved counts as an edit, and is saved" with scenarios {
-  on_a_machine(() => {
-    story = open_sample()
-    press(story, "a{shift_tab}\rk\rq", "aren't saved")
-    story.type_text("s")
-    expect story.wait_for_exit(1s) == 0
-    expect read_file("show.plan")
-      == sample.replace("#...+.......+", "A...+.......+").replace("A...#.......#", "#...#.......#")
-  })
-}
-
-test "a power cut during a save leaves the old plan or the new one" with scenarios {
-  on_a_machine(() => {
-    story = open_and_edit()
-    simulate(() => {
-      story.type_text("s")
-      scenarios.wait(1s)
-    })
-
-    expect read_file("show.plan") == sample or read_file("show.plan") == edited_sample()
-  })
-}
-
 // The new text takes the old one's place, and then its folder can't be synced.
-fn save_with_a_late_failure(story: HostProcess) {
+pub fn save_with_a_late_failure(story: HostProcess) {
   set_disk_fault(:error_after(1))
   press(story, "s", "Not saved")
   expect read_file("show.plan") == edited_sample()
   set_disk_fault(:ok)
   press(story, escape, "s save  q quit")
-}
-
-test "undoing an edit that a failed save left in the file is an edit too" with scenarios {
-  on_a_machine(() => {
-    story = open_and_edit()
-    save_with_a_late_failure(story)
-    press(story, "uuq", "aren't saved")
-    expect screen(story).contains("A save failed")
-    story.type_text("s")
-    expect story.wait_for_exit(1s) == 0 and read_file("show.plan") == sample
-  })
-}
-
-test "what a failed save left in the file isn't taken for a change made elsewhere" with scenarios {
-  on_a_machine(() => {
-    story = open_and_edit()
-    save_with_a_late_failure(story)
-    press(story, "us", "Saved.")
-    expect read_file("show.plan") == sample.replace("#...+.......+", "#...>.......+")
-  })
-}
-
-test "a real change made elsewhere is still noticed after a failed save" with scenarios {
-  on_a_machine(() => {
-    story = open_and_edit()
-    save_with_a_late_failure(story)
-    write_file("show.plan", "{edited_sample()}// A thought.\n")
-    press(story, "s", "The file has changed")
-    expect read_file("show.plan") == "{edited_sample()}// A thought.\n"
-  })
-}
-
-// A failing save goes wrong at its first write, at the file's sync or at the folder's.
-type Action = change_door | undo | save | save_on_full_disk | save_unsynced | save_half_synced
-
-table fault_during(action: Action) -> DiskFault {
-  :save_on_full_disk => :full
-  :save_unsynced     => :error
-  :save_half_synced  => :error_after(1)
-  else               => :ok
-}
-
-test "whichever saves fail, leaving without discarding puts the plan on the screen in the file" (
-  actions: [Action; 8],
-) with scenarios {
-  on_a_machine(() => {
-    story = open_sample()
-    press(story, "akkkll", "A two-way door")
-    var changes = 0
-    for action in actions {
-      set_disk_fault(fault_during(action), optional: true)
-      match action {
-        :change_door => {
-          story.type_text("\r")
-          changes += 1
-        }
-        :undo => {
-          story.type_text("u")
-          changes = max(changes - 1, 0)
-        }
-        else => story.type_text("s")
-      }
-
-      scenarios.wait(1s)
-      expect not screen(story).contains("has changed")
-      press(story, escape, "q quit")
-    }
-
-    set_disk_fault(:ok, optional: true)
-    story.type_text("qs")
-    expect story.wait_for_exit(1s) == 0
-    door = ["+", ">", "<"][changes % 3]
-    expect read_file("show.plan") == sample.replace("#...+.......+", "#...{door}.......+")
-  })
 }
 
 test "the first cure of the top problem, four times over, mends the sample" with scenarios {
@@ -339,16 +171,16 @@ fn with_the_wreck(plan: Str) -> Text {
 }
 
 // Returns what's drawn for a cell of the sample.
-fn drawn_at(story: HostProcess, x: Int, y: Int) -> Text {
+pub fn drawn_at(story: HostProcess, x: Int, y: Int) -> Text {
   symbols = screen(story).lines()[1 + y].char_list()
   "{symbols[2 * x]}{symbols[2 * x + 1]}"
 }
 
-fn has_problems(story: HostProcess, count: Int) -> Bool {
+pub fn has_problems(story: HostProcess, count: Int) -> Bool {
   screen(story).contains("[a]rrange  {count} problems")
 }
 
-fn quits_unasked(story: HostProcess) -> Bool {
+pub fn quits_unasked(story: HostProcess) -> Bool {
   story.type_text("q")
   story.wait_for_exit(1s) == 0
 }
@@ -444,20 +276,6 @@ test "a mistake or a missing file is reported, and she carries on" with scenario
     expect has_problems(story, 4)
   })
 }
-
-const annex = """
-  title Annex
-  range 1
-  map
-  ##A###B##
-  *...<...#
-  #########
-  end
-  panel A faces south: A body is found
-    introduces the murder
-  panel B faces south: The verdict
-    assumes the murder
-  """
 
 test "the file may have become another exhibition, even while she carries a panel" with scenarios {
   on_a_machine(() => {
@@ -870,19 +688,6 @@ test "s asks about a rewrite, but q doesn't if she has saved nothing" with scena
   })
 }
 
-test "with nothing to save, s doesn't touch the disk" with scenarios {
-  keys = each("", "pc\rs", "pc\ru")
-  on_a_machine(() => {
-    story = open_sample()
-    story.type_text(keys)
-    scenarios.wait(1s)
-    changes = scenarios.main_host().edit_disk((edit disk) => disk.changes_tried)
-    story.type_text("s")
-    expect quits_unasked(story)
-    expect scenarios.main_host().edit_disk((edit disk) => disk.changes_tried) == changes
-  })
-}
-
 const ctrl_c_warning = "Another Ctrl-C will quit without saving."
 
 test "one Ctrl-C at q's question leaves it up, and says what another will do" with scenarios {
@@ -935,17 +740,6 @@ test "while she has work to lose, nothing but two Ctrl-Cs running quits, and the
   })
 }
 
-test "a pasted no-break space adds no problem, and is saved as she wrote it" with scenarios {
-  pasted = sample.replace("introduces the Marigold", "introduces the\u{a0}Marigold")
-  on_a_machine(() => {
-    story = open_plan(pasted)
-    expect has_problems(story, 7)
-    press(story, "pc\rs", "Saved.")
-    expect has_problems(story, 6)
-    expect read_file("show.plan") == pasted.replace("#...+.......+", "#...<.......+")
-  })
-}
-
 test "Ctrl-C's question takes the place of f's, and one Escape leaves neither" with scenarios {
   on_a_machine(() => {
     story = open_sample()
@@ -954,32 +748,6 @@ test "Ctrl-C's question takes the place of f's, and one Escape leaves neither" w
     expect screen(story).contains(three_answers) and not screen(story).contains("Reloading")
     press(story, escape, "s save  q quit")
     expect not screen(story).contains("go back") and has_problems(story, 6)
-  })
-}
-
-test "a panel that's still being carried is no edit, for s or for q" with scenarios {
-  on_a_machine(() => {
-    story = open_sample()
-    press(story, "a{shift_tab}\rk", "Carrying")
-    expect drawn_at(story, 0, 12) == "A►"
-    story.type_text("s")
-    scenarios.wait(1s)
-    expect read_file("show.plan") == sample and screen(story).contains("Carrying")
-    expect quits_unasked(story)
-  })
-}
-
-test "a wide door whose cells disagree is saved as one, until undo parts them again"
-    with scenarios {
-  plan = "map\n*...\n#^v#\n...=\nend\n"
-  on_a_machine(() => {
-    story = open_plan(plan)
-    story.type_text("a\t")
-    for (keys, row) in [("\r", "#vv#"), ("\r", "#++#"), ("\r", "#^^#"), ("uuu", "#^v#")] {
-      press(story, keys, "s save")
-      press(story, "s", "Saved.")
-      expect read_file("show.plan") == plan.replace("#^v#", row)
-    }
   })
 }
 

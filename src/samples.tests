@@ -39,4 +39,20 @@ pub const hairpin_in_a_hall = """
     assumes the murder
   """
 
+pub const annex = """
+  title Annex
+  range 1
+  map
+  ##A###B##
+  *...<...#
+  #########
+  end
+  panel A faces south: A body is found
+    introduces the murder
+  panel B faces south: The verdict
+    assumes the murder
+  """
+
 pub fn numbered_words(count: Size) -> List<Text> { List.filled_by(count, at => "word{at + 1}") }
+
+pub fn edited_sample() -> Text { sample.replace("#...+.......+", "#...<.......+") }
