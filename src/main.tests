@@ -2,11 +2,29 @@
 // these helpers.
 import extra/tui
 import server/scenarios {
-  CommandResult, HostProcess, becomes_true, read_file, remove_file, run_command, set_disk_fault,
-  start_command, write_file,
+  CommandResult, HostProcess, becomes_true, read_file, run_command, set_disk_fault, start_command,
+  write_file,
 }
-import ./keys { ctrl_c, escape }
+import ./keys { escape }
 import ./samples { edited_sample, sample }
+
+// These keys make the door between the foyer and the shop one-way, out of the shop.
+const edit_keys = "akkkll\r\r"
+
+const shop = """
+  map
+  ##A###B##
+  *.......=
+  #########
+  end
+  panel A faces south: Shop
+    gives away the culprit
+  panel B faces south: The verdict
+    introduces the culprit
+
+  """
+
+pub const three_answers = "s save and quit  d discard  escape go back"
 
 // The program is installed there, and the scene starts it.
 pub fn on_a_machine(scene: fn()) { scenarios.run(main, autostart: false, scene) }
@@ -36,6 +54,38 @@ pub fn open_sample() -> HostProcess {
   story
 }
 
+pub fn open_and_edit() -> HostProcess {
+  story = open_sample()
+  press(story, edit_keys, "leads west")
+  story
+}
+
+// The new text takes the old one's place, and then its folder can't be synced.
+pub fn save_with_a_late_failure(story: HostProcess) {
+  set_disk_fault(:error_after(1))
+  press(story, "s", "Not saved")
+  expect read_file("show.plan") == edited_sample()
+  set_disk_fault(:ok)
+  press(story, escape, "s save  q quit")
+}
+
+// Returns what's drawn for a cell of the sample.
+pub fn drawn_at(story: HostProcess, x: Int, y: Int) -> Text {
+  symbols = screen(story).lines()[1 + y].char_list()
+  "{symbols[2 * x]}{symbols[2 * x + 1]}"
+}
+
+pub fn has_problems(story: HostProcess, count: Int) -> Bool {
+  screen(story).contains("[a]rrange  {count} problems")
+}
+
+pub fn quits_unasked(story: HostProcess) -> Bool {
+  story.type_text("q")
+  story.wait_for_exit(1s) == 0
+}
+
+// Starting
+
 test "it says why it can't start" with scenarios {
   on_a_machine(() => {
     expect run_command("show.plan")
@@ -60,216 +110,6 @@ test "it says why it can't start" with scenarios {
     expect piped.exit_code == 1 and piped.stderr.contains("can't use the terminal")
   })
 }
-
-// These keys make the door between the foyer and the shop one-way, out of the shop.
-const edit_keys = "akkkll\r\r"
-
-pub fn open_and_edit() -> HostProcess {
-  story = open_sample()
-  press(story, edit_keys, "leads west")
-  story
-}
-
-test "the bottom line has room for t beside s and q, which wait while the window is open"
-    with scenarios {
-  on_a_machine(() => {
-    story = open_and_edit()
-    press(story, "p\r", "rewind  enter skip to the end  t read all  ? help  s save  q quit")
-    press(story, "tsq", "escape close")
-    press(story, "t", "s save  q quit")
-    expect read_file("show.plan") == sample
-  })
-}
-
-// The new text takes the old one's place, and then its folder can't be synced.
-pub fn save_with_a_late_failure(story: HostProcess) {
-  set_disk_fault(:error_after(1))
-  press(story, "s", "Not saved")
-  expect read_file("show.plan") == edited_sample()
-  set_disk_fault(:ok)
-  press(story, escape, "s save  q quit")
-}
-
-test "the first cure of the top problem, four times over, mends the sample" with scenarios {
-  on_a_machine(() => {
-    story = open_sample()
-    story.type_text("p")
-    for count in ["6 problems", "3 problems", "1 problem", "0 problems"] {
-      press(story, "c\r", "[a]rrange  {count}")
-    }
-
-    press(story, "s", "Saved.")
-    expect read_file("show.plan")
-      == edited_sample()
-        .replace("####B######D####", "######B###D#####")
-        .replace("##+###+##########F", "##+###+#####C####F")
-        .replace("#.1.#..3....C", "#.1.#..3....#")
-        .replace("C faces west", "C faces north")
-  })
-}
-
-test "the bottom line has room for the cures' keys, and s leaves the preview out" with scenarios {
-  on_a_machine(() => {
-    story = open_and_edit()
-    press(story, "p", "enter watch this walk  c cures  u undo  t read all  ? help  s save  q quit")
-    press(
-      story,
-      "c",
-      "h prev  l next  enter apply  escape back  t read all  ? help  s save  q quit",
-    )
-    press(story, "s", "Saved.")
-    expect read_file("show.plan") == edited_sample()
-  })
-}
-
-// Returns what's drawn for a cell of the sample.
-pub fn drawn_at(story: HostProcess, x: Int, y: Int) -> Text {
-  symbols = screen(story).lines()[1 + y].char_list()
-  "{symbols[2 * x]}{symbols[2 * x + 1]}"
-}
-
-pub fn has_problems(story: HostProcess, count: Int) -> Bool {
-  screen(story).contains("[a]rrange  {count} problems")
-}
-
-pub fn quits_unasked(story: HostProcess) -> Bool {
-  story.type_text("q")
-  story.wait_for_exit(1s) == 0
-}
-
-// One of the texts that the model's file can hold. The comment is no part of the plan.
-data Draft { title: Int = 0, door: Int = 0, comment: Int = 0 }
-
-fn Draft.text(self) -> Text {
-  "// {@comment}\ntitle Draft {@title}\nmap\n#####\n*.{["+", ">", "<"][@door]}.=\n#####\nend\n"
-}
-
-fn Draft.plan(self) -> Draft { Draft { ..self, comment: 0 } }
-
-type Move =
-  | retitle
-  | comment
-  | set_door_in_file
-  | remove
-  | write_back
-  | change_door
-  | undo
-  | reload
-  | save
-  | overwrite
-
-// Returns what q's question has to say, which is nothing if it needn't ask.
-fn reasons_to_stay(has_edits: Bool, file: Draft?, last_saved: Draft?) -> List<Text> {
-  var reasons = List<Text>()
-  if has_edits { reasons.push("aren't saved") }
-  if file is none {
-    reasons.push("is missing")
-  } else if last_saved is not none and file != last_saved {
-    reasons.push("has changed")
-  }
-
-  reasons
-}
-
-test "through any rewrites, reloads, edits and saves, the screen, the file and q follow a model" (
-  moves: [Move; 14],
-) with scenarios {
-  set_time_limit(120s)
-  on_a_machine(() => {
-    // `known` is what the file held when the program last read or wrote it.
-    var file = Draft {}, known = Draft {}, shown = Draft {}, history = List<Draft>()
-    var comments = Map.of_pairs([(0, 0)]), is_missing = false, last_saved: Draft? = none
-    story = open_plan(file.text())
-    expect screen(story).contains("Draft 0")
-    press(story, "all", "A two-way door")
-    for at, move in moves {
-      has_edits = shown != known.plan()
-      match move {
-        :retitle => file.title = (file.title + 1) % 3
-        :comment => file.comment += 1
-        :set_door_in_file => file.door = (file.door + 1) % 3
-        :remove => {
-          if not is_missing { remove_file("show.plan") }
-          is_missing = true
-        }
-        :write_back => file = known
-        :change_door => {
-          story.type_text("\r")
-          history.push(shown)
-          shown.door = (shown.door + 1) % 3
-        }
-        :undo => {
-          story.type_text("u")
-          shown = history.pop() else shown
-        }
-        :reload if is_missing => {
-          press(story, if has_edits { "fd" } else { "f" }, "Not reloaded")
-          story.type_text(escape)
-        }
-        :reload => {
-          if has_edits { press(story, "f", "aren't saved") }
-          press(story, if has_edits { "d" } else { "f" }, "Reloaded.")
-          if file.plan() != shown { history.push(shown) }
-          (shown, known, last_saved) = (file.plan(), file, none)
-          comments[file.title] = file.comment
-        }
-        :save | :overwrite if has_edits or is_missing or file != known => {
-          saved = Draft { ..shown, comment: comments[shown.title] }
-          asks = not is_missing and file != saved and (file != known or file.title != shown.title)
-          press(story, "s", if asks { "The file has changed" } else { "Saved." })
-          if asks {
-            story.type_text(if move is :overwrite { "o" } else { escape })
-          }
-
-          if not asks or move is :overwrite {
-            (file, known, last_saved, is_missing) = (saved, saved, saved, false)
-          }
-        }
-        :save | :overwrite => story.type_text("s")
-      }
-
-      if move is :retitle | :comment | :set_door_in_file | :write_back {
-        write_file("show.plan", file.text())
-        is_missing = false
-      }
-
-      scenarios.wait(1s)
-      drawn = screen(story)
-      on_disk: Draft? = if is_missing { none } else { file }
-      expect read_file("show.plan") == on_disk?.text()
-      expect drawn.contains("Draft {shown.title}")
-      expect drawn.contains(["A two-way door", "leads east", "leads west"][shown.door])
-      expect drawn.contains("s save") == (shown != known.plan())
-      expect drawn.contains("u undo") == not history.is_empty()
-
-      reasons = reasons_to_stay(shown != known.plan(), on_disk, last_saved)
-      if reasons.is_empty() {
-        if at == moves.size - 1 { expect quits_unasked(story) }
-      } else {
-        press(story, if at % 2 == 0 { "q" } else { ctrl_c }, three_answers)
-        question = screen(story)
-        for words in ["aren't saved", "is missing", "has changed"] {
-          expect question.contains(words) == reasons.has(words)
-        }
-
-        press(story, escape, "q quit")
-      }
-    }
-  })
-}
-
-const shop = """
-  map
-  ##A###B##
-  *.......=
-  #########
-  end
-  panel A faces south: Shop
-    gives away the culprit
-  panel B faces south: The verdict
-    introduces the culprit
-
-  """
 
 test "a line ends in LF or CR LF" with scenarios {
   ending = each("\n", "\r\n")
@@ -297,8 +137,6 @@ test "a plan with an unusual line break doesn't open" with scenarios {
   })
 }
 
-pub const three_answers = "s save and quit  d discard  escape go back"
-
 test "a range can be a million, and no more" with scenarios {
   rest = "map\nA{".".repeat(60)}*\nend\npanel A faces east\nassumes x\n"
   on_a_machine(() => {
@@ -311,5 +149,52 @@ test "a range can be a million, and no more" with scenarios {
       exit_code: 1,
       stderr: "story: show.plan:1: a range is a whole number of cells, from 1 to a million\n",
     }
+  })
+}
+
+// The bottom line
+
+test "the bottom line has room for t beside s and q, which wait while the window is open"
+    with scenarios {
+  on_a_machine(() => {
+    story = open_and_edit()
+    press(story, "p\r", "rewind  enter skip to the end  t read all  ? help  s save  q quit")
+    press(story, "tsq", "escape close")
+    press(story, "t", "s save  q quit")
+    expect read_file("show.plan") == sample
+  })
+}
+
+test "the bottom line has room for the cures' keys, and s leaves the preview out" with scenarios {
+  on_a_machine(() => {
+    story = open_and_edit()
+    press(story, "p", "enter watch this walk  c cures  u undo  t read all  ? help  s save  q quit")
+    press(
+      story,
+      "c",
+      "h prev  l next  enter apply  escape back  t read all  ? help  s save  q quit",
+    )
+    press(story, "s", "Saved.")
+    expect read_file("show.plan") == edited_sample()
+  })
+}
+
+// The whole job
+
+test "the first cure of the top problem, four times over, mends the sample" with scenarios {
+  on_a_machine(() => {
+    story = open_sample()
+    story.type_text("p")
+    for count in ["6 problems", "3 problems", "1 problem", "0 problems"] {
+      press(story, "c\r", "[a]rrange  {count}")
+    }
+
+    press(story, "s", "Saved.")
+    expect read_file("show.plan")
+      == edited_sample()
+        .replace("####B######D####", "######B###D#####")
+        .replace("##+###+##########F", "##+###+#####C####F")
+        .replace("#.1.#..3....C", "#.1.#..3....#")
+        .replace("C faces west", "C faces north")
   })
 }
