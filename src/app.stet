@@ -1,4 +1,5 @@
-// The state of the program, and what the writer can do to it. It knows nothing about the screen.
+// The state of the program, and what the writer can do to it. Drawing it and reading the keys are
+// left to the views.
 import ./changes
 import ./cursor { Carried, Cursor }
 import ./exhibition { Exhibition, Refusal, is_panel_moved, is_rearranged }
@@ -16,6 +17,8 @@ pub type App {
   pub readonly report: Frozen<Report>,
   // Every cell that the visitor has stood in, in order.
   pub readonly walk: List<Cell>,
+  // How many new visitors she has sent in. This tells one from the last, even on the same walk.
+  pub readonly visitors_sent: Size = 0,
   // The whole of a problem's walk, while the visitor is taking it by himself.
   pub readonly demonstration: List<Cell>? = none,
   pub readonly mode: Mode = :walk,
@@ -28,9 +31,6 @@ pub type App {
   pub is_showing_help: Bool = false,
   // Whether the window with the whole caption is open.
   pub is_reading: Bool = false,
-  // This visitor's flags when the sidebar last had them, so that it can tell when he gains one.
-  // Each is known by its cell and its words, which outlast a reload that renumbers the panels.
-  pub flags_shown: Set<(Cell, Text)> = Set(),
   // What the report was before each edit, and each reload that changed the plan.
   history: List<Frozen<Report>> = [],
 }
@@ -126,8 +126,14 @@ pub fn App.new_visitor(edit self) {
 
   entrances = @exhibition().floor.entrances()
   last_used = entrances.find(@walk[0]) else panic("a walk starts at an entrance")
-  (@walk, @demonstration) = ([entrances[(last_used + 1) % entrances.size]], none)
-  @flags_shown.clear()
+  @send_visitor(entrances[(last_used + 1) % entrances.size])
+}
+
+fn App.send_visitor(edit self, entrance: Cell) {
+  proved require @exhibition().floor.tile(entrance) is :entrance
+
+  (@walk, @demonstration) = ([entrance], none)
+  @visitors_sent += 1
 }
 
 pub fn App.selected_finding(self) -> read Finding? { @report.findings.get(@selected) }
@@ -141,8 +147,8 @@ pub fn App.demonstrate(edit self) {
   }
 
   whole = copy (@selected_finding()?.walk() else return)
-  (@mode, @walk, @demonstration) = (:walk, [whole[0]], whole)
-  @flags_shown.clear()
+  @send_visitor(whole[0])
+  (@mode, @demonstration) = (:walk, whole)
 }
 
 pub fn App.continue_demonstration(edit self) {

@@ -1,4 +1,5 @@
-// The layout of the screen, and what each key does.
+// The layout of the screen, and the keys of each mode. file_view.stet has f, s, q and Ctrl-C, and
+// the help and the window each have their own.
 import extra/term_ui as ui
 import extra/tui { Frame, Key, Style }
 import ./app { App, Choice, Mode, is_undisturbed }
@@ -30,7 +31,7 @@ table direction_keys(direction: Direction) -> (Key, Key) {
   :west  => (:left, :char('h'))
 }
 
-// This runs again after every key or timer, so it changes the state only inside a handler.
+// This runs again after every key or timer, so it changes `app` only in answer to one.
 pub fn show(edit app: App, is_paused: Bool = false) {
   // While she reads or it's paused, nothing moves or is edited, and a walk that's being played
   // waits.
@@ -141,7 +142,7 @@ fn sidebar(edit app: App) {
   }
 
   match app.mode {
-    :walk => visit_view.sidebar(edit app)
+    :walk => visit_view.sidebar(app)
     :problems | :arrange => problems_view.sidebar(edit app)
   }
 }

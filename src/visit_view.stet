@@ -1,4 +1,5 @@
 // Shows what the visitor is reading, what he knows, and what has gone wrong for him.
+import bytes
 import extra/term_ui as ui
 import extra/tui { Style }
 import ./app { App }
@@ -30,20 +31,38 @@ pub fn caption(app: App) -> Caption {
   Caption { title: "Reading", passages }
 }
 
-pub fn sidebar(edit app: App) {
+pub fn sidebar(app: App) {
   raised = visit.flags(app.report, app.walk)
-  shown = Set.of(raised.map(flag => (app.walk[flag.step], describe(app, flag).0)))
-  has_new_flag = not app.flags_shown.has_all(shown)
-  app.flags_shown = shown
-
   ui.panel("This visitor", () => {
-    if has_new_flag { ui.scroll_by("visitor", to_the_top) }
+    if has_new_flag(app, raised) { ui.scroll_by("visitor", to_the_top) }
     ui.scroll("visitor", takes_focus: false, () => {
       flags(app, raised)
       ui.label("")
       ideas_known(app)
     })
   })
+}
+
+// Whether he has a flag that the sidebar didn't have when it was last drawn. The terminal library
+// keeps those, as it does the scroll position. They're kept under this visitor's number, so a new
+// visitor's flag is new even if the last one had it too.
+fn has_new_flag(app: App, raised: [Flag]) -> Bool {
+  // A flag is known by its cell and its words, which outlast a reload that renumbers the panels.
+  latest = raised.map(flag => "{app.walk[flag.step]} {describe(app, flag).0}")
+  var has_new = false
+  ui.with_state(
+    "shown flags",
+    "{app.visitors_sent}",
+    List<Text>(),
+    bytes.try_decode<List<Text>>,
+    bytes.encode_to<List<Text>>,
+    (edit shown) => if shown != latest {
+      has_new = not Set.of(shown).has_all(Set.of(latest))
+      shown = latest
+    },
+  )
+
+  has_new
 }
 
 // The latest flag is at the top, and stands out while he's still where it was raised.
