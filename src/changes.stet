@@ -1,6 +1,6 @@
 // The single edits that an exhibition allows.
 import ./exhibition { Exhibition, Panel, is_panel_moved, is_rearranged }
-import ./floor { Cell, Direction, Floor, Tile, lies_toward, tiles_make_the_floor }
+import ./floor { Cell, Direction, Doorway, Floor, Tile, lies_toward, tiles_make_the_floor }
 import ./reading { Mount }
 
 pub data Place { cell: Cell, facing: Direction }
@@ -71,11 +71,11 @@ fn doors(floor: Floor) -> List<Cell> {
     }
   }
 
-  var found = Map<(List<Cell>, List<Direction>), Cell>()
+  var found = Map<Doorway, Cell>()
   cells = floor.open_cells().filter(cell => floor.is_door(cell))
   for done, door in cells {
     invariant every doorway, first in found {
-      floor.is_door(first) and is_doorway(floor, first, doorway.0, doorway.1)
+      floor.is_door(first) and is_doorway(floor, first, doorway.cells, doorway.arrows)
     }
 
     invariant every at in 0..done {
@@ -96,7 +96,7 @@ fn other_settings(floor: Floor, door: Cell) -> List<Tile> {
     result.has(setting) == is_other_setting(floor, door, setting)
   }
 
-  (cells, arrows) = floor.doorway(door)
+  Doorway { cells, arrows } = floor.doorway(door)
   settings = [Tile.door] + arrows.map(arrow => Tile.one_way(arrow))
   settings.filter(setting => cells.any(cell => floor.tile(cell) != setting))
 }

@@ -19,7 +19,7 @@ pub fn scene(app: App, preview: Exhibition) -> Scene? {
       highlights: [Highlight { panel: preview.panels[panel], color: good.color }],
       marked: (try app.chosen_row()).map(cure => cure.change.cell()),
     }
-    :set_door(door, _) => Scene { focus: door, marked: preview.floor.doorway(door).0 }
+    :set_door(door, _) => Scene { focus: door, marked: preview.floor.doorway(door).cells }
   }
 }
 
@@ -93,7 +93,7 @@ fn instruction(exhibition: Exhibition, change: Change) -> Text {
 // As in " between Foyer and Shop". It's empty if no room beside the door has a name.
 fn whereabouts(exhibition: Exhibition, door: Cell) -> Text {
   sides: List<Direction> = [:north, :west, :south, :east]
-  beside = exhibition.floor.doorway(door).0.flat_map(cell => sides.map(side => cell.next(side)))
+  beside = exhibition.floor.doorway(door).cells.flat_map(cell => sides.map(side => cell.next(side)))
   match Set.of(exhibition.rooms.along(beside)).keys() {
     [] => ""
     [name] => " in {name}"

@@ -12,6 +12,9 @@ pub table Direction | dx: Int | dy: Int {
 
 pub type Tile = outside | wall | floor | entrance | exit | door | one_way(Direction)
 
+// The cells of a door, which may be several wide, and the ways that it can be made to point.
+pub data Doorway { cells: List<Cell>, arrows: List<Direction> }
+
 // Rows may differ in length. Whatever lies beyond them is outside.
 pub type Floor { pub readonly rows: List<List<Tile>> }
 
@@ -143,7 +146,7 @@ pub fn Floor.cycle_door(edit self, door: Cell) {
     if (old self).is_door(cell) { @is_door(cell) } else { @tile(cell) == (old self).tile(cell) }
   }
 
-  (_, arrows) = @doorway(door)
+  arrows = @doorway(door).arrows
   next = if @tile(door) is :one_way(arrow) and arrows.find(arrow) is some(at) { at + 1 } else { 0 }
   tile = if arrows.get(next) is some(arrow) { Tile.one_way(arrow) } else { Tile.door }
   @set_door(door, tile)
@@ -158,7 +161,7 @@ pub fn Floor.set_door(edit self, door: Cell, setting: Tile) {
 
   claim if setting is :door | :one_way(_) { differs_only_in_doors(old self, self) }
 
-  (cells, _) = @doorway(door)
+  cells = @doorway(door).cells
   for at, cell in cells {
     invariant every other: Cell {
       @tile(other) == if cells[..at].has(other) { setting } else { (old self).tile(other) }
@@ -170,13 +173,13 @@ pub fn Floor.set_door(edit self, door: Cell, setting: Tile) {
   proof tiles_make_the_floor(self, (old self).with_door(door, setting))
 }
 
-// Returns the cells of a door, which may be several wide, and the ways through it. A door that
-// doesn't span a gap in a wall could point any way.
-pub fn Floor.doorway(self, door: Cell) -> (List<Cell>, List<Direction>) {
+// Returns the door that this cell is a part of. One that doesn't span a gap in a wall could point
+// any way.
+pub fn Floor.doorway(self, door: Cell) -> Doorway {
   require @is_door(door)
-  claim every cell in result.0 { @is_door(cell) }
-  claim every cell: Cell { result.0.has(cell) == @is_same_door(door, cell) }
-  claim result.1
+  claim every cell in result.cells { @is_door(cell) }
+  claim every cell: Cell { result.cells.has(cell) == @is_same_door(door, cell) }
+  claim result.arrows
     == if @fills_gap(door, :east) {
       [Direction.north, :south]
     } else if @fills_gap(door, :south) {
@@ -185,9 +188,9 @@ pub fn Floor.doorway(self, door: Cell) -> (List<Cell>, List<Direction>) {
       [Direction.north, :east, :south, :west]
     }
 
-  if @span(door, :east) is some(cells) { return (cells, [:north, :south]) }
-  if @span(door, :south) is some(cells) { return (cells, [:east, :west]) }
-  ([door], copy Direction.all[..])
+  if @span(door, :east) is some(cells) { return Doorway { cells, arrows: [:north, :south] } }
+  if @span(door, :south) is some(cells) { return Doorway { cells, arrows: [:east, :west] } }
+  Doorway { cells: [door], arrows: copy Direction.all[..] }
 }
 
 // Returns the line of door cells through this one, if it ends at a wall on both sides.

@@ -92,7 +92,7 @@ fn listed_in(report: Report) -> Listed {
 
     match finding {
       :unmet(need, _) => _ = unmet.add(need)
-      :trap(walk) => trap_doors.extend(door_of(report.exhibition.floor, walk))
+      :trap(walk) => trap_doors.extend(traps.last_door(report.exhibition.floor, walk))
       :out_of_reach(panel) => unread.push(panel)
       :given_away_first(_) | :unavoidable(_) => {}
     }
@@ -144,12 +144,6 @@ fn position_of(edit groups: List<Group>, group: Group) -> Size {
   if groups.find(group) is some(position) { return position }
   groups.push(group)
   groups.size - 1
-}
-
-fn door_of(floor: Floor, walk: [Cell]) -> List<Cell> {
-  claim every cell: Cell { result.has(cell) == ends_in_door(floor, walk, cell) }
-
-  floor.doorway(walk[walk.size - 1]).0
 }
 
 fn traps_on(floor: Floor) -> Traps {
@@ -256,7 +250,7 @@ fn Forecaster.mends(self, edit draft: Draft, row: Finding) -> Bool {
     }
     :trap(walk) => {
       found = draft.find_traps()
-      not door_of(@report.exhibition.floor, walk).any(cell => found.cells.has(cell))
+      not traps.last_door(@report.exhibition.floor, walk).any(cell => found.cells.has(cell))
     }
     :out_of_reach(panel) => draft.can_reach(panel)
     :given_away_first(_) | :unavoidable(_) => false

@@ -121,9 +121,7 @@ pub fn Report.trap_at(self, door: Cell) -> List<Cell> {
   claim @findings.has(:trap(result)) and ends_in_door(@exhibition.floor, result, door)
 
   for finding in @findings {
-    if finding is :trap(walk) and @exhibition.floor.doorway(walk[walk.size - 1]).0.has(door) {
-      return walk
-    }
+    if finding is :trap(walk) and traps.last_door(@exhibition.floor, walk).has(door) { return walk }
   }
 
   panic("every trap is listed")

@@ -81,8 +81,8 @@ pub fn every_edit(exhibition: Exhibition) -> List<(Change, Exhibition)> {
   }
 
   for door in cells.filter(cell => exhibition.floor.is_door(cell)) {
-    if doors.has(exhibition.floor.doorway(door).0) { continue }
-    doors.push(exhibition.floor.doorway(door).0)
+    if doors.has(exhibition.floor.doorway(door).cells) { continue }
+    doors.push(exhibition.floor.doorway(door).cells)
     for setting in [Tile.door] + Direction.all.map(arrow => Tile.one_way(arrow)) {
       var edited = copy exhibition
       for _ in 0..5 {
@@ -143,7 +143,7 @@ pub fn model_outcome(before: Report, edited: Exhibition) -> Outcome? {
 
 fn door_in(listed: Report, finding: Finding) -> List<Cell> {
   :trap(walk) = finding else return []
-  listed.exhibition.floor.doorway(walk[walk.size - 1]).0
+  listed.exhibition.floor.doorway(walk[walk.size - 1]).cells
 }
 
 // Returns the cells of the door that he could step into while he can leave, and then not get out.

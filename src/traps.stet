@@ -35,7 +35,7 @@ pub fn find(routes: Routes, stuck: Set<Cell>) -> List<List<Cell>> {
     if previous is some(from) and not stuck.has(from) and stuck.has(cell) {
       proof only_a_one_way_door_traps(routes.floor, from, cell)
       walks.push(routes.walk_to(cell))
-      listed_cells.extend(routes.floor.doorway(cell).0)
+      listed_cells.extend(routes.floor.doorway(cell).cells)
     }
   }
 
@@ -82,6 +82,13 @@ pub fn trapping_cells(routes: Routes, stuck: Set<Cell>) -> Set<Cell> {
   }
 
   found
+}
+
+// Returns all the cells of the door that the walk ends in.
+pub fn last_door(floor: Floor, walk: [Cell]) -> List<Cell> {
+  claim every cell: Cell { result.has(cell) == ends_in_door(floor, walk, cell) }
+
+  floor.doorway(walk[walk.size - 1]).cells
 }
 
 // Returns the cells that a visitor can get to, but can't get out from.
