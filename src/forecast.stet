@@ -12,7 +12,7 @@ import ./story {
   Need, Risk, bypasses_introduction, can_bypass_introduction, can_go_wrong, is_in_reach,
   is_introduced_at, is_need, prepares_at, reaches_panel, shows_problem,
 }
-import ./traps { ends_in_door, is_trapping, shows_trap }
+import ./traps { Traps, ends_in_door, is_trapping, shows_trap }
 
 // How many unmet needs and traps an edit would leave, and the positions in the list of the rows
 // that it mends.
@@ -56,9 +56,6 @@ type Draft { plan: ProofOnly<Exhibition>, reach: Reach, traps: Frozen<Traps>? }
   claim every method {
     identical(@plan, old @plan) and identical(@reach.groups, old @reach.groups)
   }
-
-// Every cell of a door that would shut him in, and how many rows the list would have for those.
-data Traps { cells: Set<Cell>, count: Size }
 
 pub fn Forecaster.new(report: Frozen<Report>) -> Forecaster {
   proved require report.exhibition.is_well_hung()
@@ -150,11 +147,7 @@ fn traps_on(floor: Floor) -> Traps {
   claim are_traps(floor, result)
 
   everywhere = routes.explore(floor, [])
-  stuck = traps.dead_ends(everywhere)
-  Traps {
-    cells: traps.trapping_cells(everywhere, stuck),
-    count: traps.find(everywhere, stuck).size,
-  }
+  traps.find(everywhere, traps.dead_ends(everywhere))
 }
 
 // Does a little of the work that forecasts share. Returns false if there's none left.
@@ -179,7 +172,7 @@ pub fn Forecaster.outcome(self, change: Change, row: Finding) -> Outcome? {
     if @mends(edit draft, finding) { mended.push(position) }
   }
 
-  Outcome { unmet, traps: draft.find_traps().count, mended }
+  Outcome { unmet, traps: draft.find_traps().walks.size, mended }
 }
 
 fn Forecaster.draft_after(self, change: Change) -> Draft {

@@ -170,7 +170,7 @@ pub fn of(exhibition: Exhibition) -> Report {
   }
 
   findings = judge_panels(exhibition, everywhere)
-    + traps.find(everywhere, dead_ends).map(walk => Finding.trap(walk))
+    + traps.find(everywhere, dead_ends).walks.map(walk => Finding.trap(walk))
   Report { exhibition, findings: findings.sorted_by(finding => finding.rank()), dead_ends }
 }
 

@@ -1,5 +1,7 @@
 // Finds everywhere that a visitor can get to without reading certain panels on the way.
-import ./floor { Cell, Direction, Floor }
+part proofs/routes
+
+import ./floor { Cell, Direction, Floor, lies_toward }
 import ./reading { Mount, can_read_any }
 
 // The result of a search from all the entrances at once. It goes into the range of an avoided
@@ -15,6 +17,12 @@ pub type Routes {
     if @floor.tile(cell) is :entrance { @came_from.has(cell) }
   }
   claim every cell, _ in @came_from { is_expanded(@floor, @avoided, @came_from, cell) }
+  claim every cell, _ in @came_from { has_walk_to(@floor, cell) }
+
+pub spec fn has_walk_to(floor: Floor, cell: Cell) -> Bool {
+  opaque
+  any walk: List<Cell> { floor.is_legal(walk) and walk[walk.size - 1] == cell }
+}
 
 // Each cell was reached by a legal step, from a cell where no avoided panel is read.
 spec fn is_traceable(floor: Floor, avoided: [Mount], came_from: Map<Cell, Cell?>) -> Bool {
@@ -50,6 +58,10 @@ pub fn explore(floor: Floor, avoided: [Mount]) -> Routes {
     came_from[entrance] = none
   }
 
+  prove every at, cell in queue { is_within(floor, cell, at + 1) } by {
+    walk_is_witness(floor, [cell], at + 1)
+  }
+
   var next = 0
   while next < queue.size {
     invariant 0 <= next <= queue.size
@@ -60,14 +72,24 @@ pub fn explore(floor: Floor, avoided: [Mount]) -> Routes {
 
     invariant every cell: Cell { came_from.has(cell) == queue.has(cell) }
     invariant every at in 0..next { is_expanded(floor, avoided, came_from, queue[at]) }
+    invariant every at, cell in queue { is_within(floor, cell, at + 1) }
 
     cell = queue[next]
     next += 1
     if can_read_any(floor, avoided, cell) { continue }
-    for direction in Direction.all {
+    for done, direction in Direction.all {
+      invariant every at in 0..next - 1 { is_expanded(floor, avoided, came_from, queue[at]) }
+      invariant every to: Cell {
+        if floor.is_step(cell, to)
+            and any way in 0..done { lies_toward(cell, to, Direction.all[way]) } {
+          came_from.has(to)
+        }
+      }
+
       if floor.step(cell, direction) is some(to) and not came_from.has(to) {
         came_from[to] = cell
         queue.push(to)
+        proof one_step_further(floor, cell, next, to, queue.size)
       }
     }
   }

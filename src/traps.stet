@@ -2,23 +2,32 @@
 part proofs/traps
 
 import ./floor { Cell, Direction, Floor }
-import ./routes { Routes }
+import ./routes { Routes, has_walk_to }
 
-// Returns a walk into each door that takes a visitor from where he could leave to where he can't.
-// A wide door gets one, into the nearest of its cells that does so. `stuck` is from `dead_ends`.
-pub fn find(routes: Routes, stuck: Set<Cell>) -> List<List<Cell>> {
+pub data Traps {
+  // Every cell of a door that takes a visitor from where he could leave to where he can't.
+  cells: Set<Cell>,
+  // A walk into each of those doors. A wide door gets one, into the nearest of its cells that
+  // traps.
+  walks: List<List<Cell>>,
+}
+
+// `stuck` is from `dead_ends`.
+pub fn find(routes: Routes, stuck: Set<Cell>) -> Traps {
   proved require routes.avoided.is_empty() and are_dead_ends(routes, stuck)
-  claim every walk in result { shows_trap(routes.floor, walk) }
+  claim every cell: Cell { result.cells.has(cell) == is_trapping(routes.floor, cell) }
+  claim every walk in result.walks { shows_trap(routes.floor, walk) }
   claim every walk: List<Cell> {
     if shows_trap(routes.floor, walk) {
-      any listed in result { ends_in_door(routes.floor, listed, walk[walk.size - 1]) }
+      any listed in result.walks { ends_in_door(routes.floor, listed, walk[walk.size - 1]) }
     }
   }
 
-  claim has_no_door_twice(routes.floor, result)
+  claim has_no_door_twice(routes.floor, result.walks)
 
-  var walks = List<List<Cell>>(), listed_cells = Set<Cell>()
+  var cells = Set<Cell>(), walks = List<List<Cell>>(), listed_cells = Set<Cell>()
   for cell, previous in routes.came_from {
+    invariant every door in cells { is_trapping(routes.floor, door) and listed_cells.has(door) }
     invariant every walk in walks { shows_trap(routes.floor, walk) }
     invariant has_no_door_twice(routes.floor, walks)
     invariant every door: Cell {
@@ -27,61 +36,28 @@ pub fn find(routes: Routes, stuck: Set<Cell>) -> List<List<Cell>> {
 
     invariant every door, before in routes.came_from {
       if not _rest.has(door) and before is some(from) and not stuck.has(from) and stuck.has(door) {
-        listed_cells.has(door)
+        cells.has(door)
       }
     }
 
-    if listed_cells.has(cell) { continue }
     if previous is some(from) and not stuck.has(from) and stuck.has(cell) {
-      proof only_a_one_way_door_traps(routes.floor, from, cell)
+      proof every_walk_in_shows_the_trap(routes.floor, from, cell)
+      _ = cells.add(cell)
+      if listed_cells.has(cell) { continue }
       walks.push(routes.walk_to(cell))
       listed_cells.extend(routes.floor.doorway(cell).cells)
     }
   }
 
   prove every walk: List<Cell> {
-    if shows_trap(routes.floor, walk) {
-      any listed in walks { ends_in_door(routes.floor, listed, walk[walk.size - 1]) }
-    }
+    if shows_trap(routes.floor, walk) { cells.has(walk[walk.size - 1]) }
   } by {
     // The search reached the cell before the door, and a one-way door has no other way in.
     routes.misses_no_walk(walk, walk.size - 2)
     prove routes.came_from[walk[walk.size - 1]] == walk[walk.size - 2]
   }
 
-  walks
-}
-
-// Returns every cell that a walk into a trap could end in. `stuck` is from `dead_ends`.
-pub fn trapping_cells(routes: Routes, stuck: Set<Cell>) -> Set<Cell> {
-  proved require routes.avoided.is_empty() and are_dead_ends(routes, stuck)
-  claim every cell: Cell { result.has(cell) == is_trapping(routes.floor, cell) }
-
-  var found = Set<Cell>()
-  for cell, previous in routes.came_from {
-    invariant every door in found { is_trapping(routes.floor, door) }
-    invariant every door, before in routes.came_from {
-      if not _rest.has(door) and before is some(from) and not stuck.has(from) and stuck.has(door) {
-        found.has(door)
-      }
-    }
-
-    if previous is some(from) and not stuck.has(from) and stuck.has(cell) {
-      proof only_a_one_way_door_traps(routes.floor, from, cell)
-      walk = routes.walk_to(cell)
-      prove shows_trap(routes.floor, walk)
-      _ = found.add(walk[walk.size - 1])
-    }
-  }
-
-  prove every walk: List<Cell> {
-    if shows_trap(routes.floor, walk) { found.has(walk[walk.size - 1]) }
-  } by {
-    routes.misses_no_walk(walk, walk.size - 2)
-    prove routes.came_from[walk[walk.size - 1]] == walk[walk.size - 2]
-  }
-
-  found
+  Traps { cells, walks }
 }
 
 // Returns all the cells of the door that the walk ends in.

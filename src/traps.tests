@@ -3,7 +3,7 @@ import ./sketches { can_leave_from, sketch }
 
 fn traps_on(floor: Floor) -> List<List<Cell>> {
   everywhere = routes.explore(floor, [])
-  find(everywhere, dead_ends(everywhere))
+  find(everywhere, dead_ends(everywhere)).walks
 }
 
 // Returns the column of each door that's a trap, from west to east.

@@ -58,6 +58,18 @@ pub proof fn only_a_one_way_door_traps(floor: Floor, from: Cell, to: Cell) {
   }
 }
 
+// Such a door has only one way in, so it doesn't matter how he came to it.
+proof fn every_walk_in_shows_the_trap(floor: Floor, from: Cell, door: Cell) {
+  require floor.is_step(from, door) and has_way_out(floor, from) and not has_way_out(floor, door)
+  require has_walk_to(floor, door)
+  claim is_trapping(floor, door)
+  claim every walk: List<Cell> {
+    if floor.is_legal(walk) and walk[walk.size - 1] == door { shows_trap(floor, walk) }
+  }
+
+  only_a_one_way_door_traps(floor, from, door)
+}
+
 // A trail from a cell that was reached ends at a way out that was reached, where the flood began.
 proof fn flood_is_complete(routes: Routes, flooded: Set<Cell>, trail: Trail, at: Int) {
   require routes.avoided.is_empty()
