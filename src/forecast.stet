@@ -2,15 +2,15 @@
 part proofs/forecast
 
 import ./changes { Change, after, is_allowed }
-import ./exhibition { Exhibition, Idea, Panel, is_rearranged }
+import ./exhibition { Exhibition, Idea, is_rearranged }
 import ./floor { Cell, Floor }
 import ./reach { Group, Reach, goes_around, reads_any }
 import ./reading { can_read }
 import ./report { Finding, Report, is_right, lists_trap }
 import ./routes
 import ./story {
-  Need, Risk, bypasses_introduction, can_bypass_introduction, can_go_wrong, is_in_reach,
-  is_introduced_at, is_need, prepares_at, reaches_panel, shows_problem,
+  Need, Role, are_panels_that, bypasses_introduction, can_bypass_introduction, can_go_wrong,
+  is_in_reach, is_introduced_at, is_met_at, is_need, reaches_panel, shows_problem,
 }
 import ./traps { Traps, ends_in_door, is_trapping, shows_trap }
 
@@ -37,11 +37,11 @@ pub type Forecaster {
 // What the list already has against the plan. A problem is known by its need or its door.
 data Listed { unmet: Set<Need>, trap_doors: Set<Cell>, unread: List<Size> }
 
-// The groups of panels that spare a visitor a risk with an idea. Ideas that depend on the same
-// panels share a group, and so a search.
+// The groups of panels that introduce or tell each idea. Ideas that depend on the same panels share
+// a group, and so a search.
 data Dependencies {
   groups: List<Group>,
-  positions: Map<(Idea, Risk), Size>,
+  positions: Map<(Role, Idea), Size>,
   // Each need, and the position of the group that would meet it.
   preparers: List<(Need, Size)>,
 }
@@ -101,38 +101,27 @@ fn listed_in(report: Report) -> Listed {
 fn dependencies_in(exhibition: Exhibition) -> Dependencies {
   claim are_dependencies(exhibition, result)
 
-  var groups: List<Group> = [[]], positions = Map<(Idea, Risk), Size>()
+  var groups: List<Group> = [[]], positions = Map<(Role, Idea), Size>()
   ideas = story.needed_ideas(exhibition).keys()
   for done, idea in ideas {
     invariant groups.size > 0 and groups[0].is_empty()
     invariant every other in ideas[..done] {
-      positions.has((other, :baffles)) and positions.has((other, :spoils))
+      positions.has((:tell, other)) and positions.has((:introduce, other))
     }
 
     invariant every key, at in positions {
-      at < groups.size and is_group(exhibition, key.0, key.1, groups[at])
+      at < groups.size and are_panels_that(exhibition, key.0, key.1, groups[at])
     }
 
-    positions[(idea, :baffles)] = position_of(edit groups, group_for(exhibition, idea, :baffles))
-    positions[(idea, :spoils)] = position_of(edit groups, group_for(exhibition, idea, :spoils))
+    tellers = story.panels_that(exhibition, :tell, idea)
+    positions[(:tell, idea)] = position_of(edit groups, tellers)
+    introducers = story.panels_that(exhibition, :introduce, idea)
+    positions[(:introduce, idea)] = position_of(edit groups, introducers)
   }
 
-  preparers = story.needs(exhibition).map(need => (need, positions[(need.idea, need.risk)]))
+  preparers =
+    story.needs(exhibition).map(need => (need, positions[(need.risk.prevented_by(), need.idea)]))
   Dependencies { groups, positions, preparers }
-}
-
-// Returns the panels that would spare him this risk, if he read any of them first.
-fn group_for(exhibition: Exhibition, idea: Idea, risk: Risk) -> Group {
-  claim is_group(exhibition, idea, risk, result)
-
-  var found = List<Size>()
-  for index, panel in exhibition.panels {
-    if panel.introduces.has(idea) or risk is :baffles and panel.gives_away.has(idea) {
-      found.push(index)
-    }
-  }
-
-  found
 }
 
 fn position_of(edit groups: List<Group>, group: Group) -> Size {
@@ -217,14 +206,22 @@ fn Draft.can_reach(edit self, panel: Size) -> Bool {
   @reach.can_bypass(nobody, panel)
 }
 
-// Whether he can come to the need's panel without reading the group that would have met it.
-fn Draft.can_miss(edit self, need: Need, group: Size) -> Bool {
-  proved require need.panel < @plan.panels.size and group < @reach.groups.size
-  proved require is_group(@plan, need.idea, need.risk, @reach.groups.value[group])
-  claim result == can_arrive_unprepared(@plan, need)
+// Whether he can come to the panel without having read any of the group.
+fn Draft.can_bypass(edit self, group: Size, panel: Size) -> Bool {
+  proved require panel < @plan.panels.size and group < @reach.groups.size
+  claim every role: Role {
+    every idea: Idea {
+      if are_panels_that(@plan, role, idea, @reach.groups.value[group]) {
+        result == can_arrive_without(@plan, panel, role, idea)
+      }
+    }
+  } by {
+    if are_panels_that(@plan, role, idea, @reach.groups.value[group]) {
+      around_a_group(@plan, @reach, panel, role, idea, @reach.groups.value[group])
+    }
+  }
 
-  proof around_a_group(@plan, @reach, need, @reach.groups.value[group])
-  @reach.can_bypass(group, need.panel)
+  @reach.can_bypass(group, panel)
 }
 
 fn Forecaster.mends(self, edit draft: Draft, row: Finding) -> Bool {
@@ -235,11 +232,8 @@ fn Forecaster.mends(self, edit draft: Draft, row: Finding) -> Bool {
   match row {
     :unmet(need, _) => {
       proof bypassing(draft.plan, need)
-
-      // The introductions are just what would spare him a give-away.
-      introducers = @dependencies.positions[(need.idea, :spoils)]
-      not draft.can_miss(Need { ..need, risk: :spoils }, introducers)
-        and draft.can_reach(need.panel)
+      introducers = @dependencies.positions[(:introduce, need.idea)]
+      not draft.can_bypass(introducers, need.panel) and draft.can_reach(need.panel)
     }
     :trap(walk) => {
       found = draft.find_traps()
@@ -277,7 +271,7 @@ fn Forecaster.unmet_if_harmless(self, edit draft: Draft) -> Size? {
     invariant unmet == needs[..done].count(other => can_go_wrong(plan, other))
 
     proof going_wrong(draft.plan, need)
-    if not draft.can_miss(need, group) { continue }
+    if not draft.can_bypass(group, need.panel) { continue }
     if not @listed.unmet.has(need) { return none }
     unmet += 1
   }

@@ -23,7 +23,7 @@ fn expect_same_reach(network: Network, avoided: [Mount]) {
 test "a flood reaches what the search for walks does, before and after a door changes" (seed: u64) {
   exhibition = sketch(seed)
   network = Network.new(exhibition.floor)
-  avoided = story.introductions(exhibition, "crime")
+  avoided = story.mounts_that(exhibition, :introduce, "crime")
   expect_same_reach(network, avoided)
   for change in changes.of_doors(exhibition.floor) {
     expect_same_reach(network.rerouted(changes.apply(exhibition, change).floor), avoided)

@@ -3,7 +3,7 @@ import extra/term_ui as ui
 import extra/tui { Style }
 import ./app { App }
 import ./caption { Caption, Passage }
-import ./exhibition { Exhibition, Idea, Panel }
+import ./exhibition { Exhibition }
 import ./map_view { Highlight, Scene }
 import ./report { Finding }
 import ./story { Need }
@@ -21,16 +21,13 @@ fn highlights_for(exhibition: Exhibition, finding: Finding) -> List<Highlight> {
   match finding {
     :unmet(need, _) | :given_away_first(need) | :unavoidable(need) => {
       needy = Highlight { panel: exhibition.panels[need.panel], color: risk_style(need.risk).color }
+      introducers = story.panels_that(exhibition, :introduce, need.idea)
       [needy]
-        + introducers(exhibition, need.idea).map(panel => Highlight { panel, color: good.color })
+        + introducers.map(index => Highlight { panel: exhibition.panels[index], color: good.color })
     }
     :out_of_reach(index) => [Highlight { panel: exhibition.panels[index], color: warning.color }]
     :trap(_) => []
   }
-}
-
-fn introducers(exhibition: Exhibition, idea: Idea) -> List<Panel> {
-  exhibition.panels.filter(panel => panel.introduces.has(idea))
 }
 
 pub fn caption(app: App) -> Caption? {
@@ -110,5 +107,6 @@ fn explanation(exhibition: Exhibition, finding: Finding) -> Text {
 }
 
 fn introducing_marks(exhibition: Exhibition, need: Need) -> Text {
-  introducers(exhibition, need.idea).map(panel => "{panel.mark}").join(" or ")
+  introducers = story.panels_that(exhibition, :introduce, need.idea)
+  introducers.map(index => "{exhibition.panels[index].mark}").join(" or ")
 }

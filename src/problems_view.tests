@@ -1,4 +1,5 @@
 // The list of problems.
+import ./exhibition { Panel }
 import ./floor { Cell }
 import ./keys { down_arrow }
 import ./plan_file

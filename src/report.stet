@@ -238,8 +238,8 @@ fn judge_idea(
 
   claim routes.explore.calls.size <= 2
 
-  (introductions, tellings) =
-    (story.introductions(exhibition, idea), story.tellings(exhibition, idea))
+  introductions = story.mounts_that(exhibition, :introduce, idea)
+  tellings = story.mounts_that(exhibition, :tell, idea)
   unintroduced = routes.explore(exhibition.floor, introductions)
 
   // A give-away only matters to a panel that it could save from baffling him.

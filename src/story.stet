@@ -1,10 +1,13 @@
 // What panels ask of a visitor, and what it means for a walk to tell the story out of order.
-import ./exhibition { Exhibition, Idea }
+import ./exhibition { Exhibition, Idea, Panel }
 import ./floor { Cell }
 import ./reading { Mount, can_read }
 
 // A panel that assumes an idea may baffle a visitor, and one that gives it away may spoil it.
 pub type Risk = baffles | spoils
+
+// What a panel may do for an idea. It tells one if it either introduces it or gives it away.
+pub type Role = introduce | tell
 
 // A panel, by its index, needs the visitor to have met this idea already.
 pub data Need { panel: Size, idea: Idea, risk: Risk }
@@ -44,37 +47,43 @@ pub fn needed_ideas(exhibition: Exhibition) -> Set<Idea> {
   Set.of(needs(exhibition).map(need => need.idea))
 }
 
-pub fn introductions(exhibition: Exhibition, idea: Idea) -> List<Mount> {
-  claim every cell: Cell {
-    reading.can_read_any(exhibition.floor, result, cell) == is_introduced_at(exhibition, idea, cell)
-  }
-
-  exhibition.panels.filter(panel => panel.introduces.has(idea)).map(panel => panel.mount)
+// A give-away tells him enough not to be baffled, but only an introduction makes another give-away
+// harmless.
+pub table Risk.prevented_by(self) -> Role {
+  :baffles => :tell
+  :spoils  => :introduce
 }
 
-// Returns the panels that a visitor can learn the idea from, as an introduction or as a give-away.
-pub fn tellings(exhibition: Exhibition, idea: Idea) -> List<Mount> {
-  claim every cell: Cell {
-    reading.can_read_any(exhibition.floor, result, cell)
-      == (is_introduced_at(exhibition, idea, cell) or is_given_away_at(exhibition, idea, cell))
+// Returns the indexes of the panels that introduce the idea, or that tell it, in the file's order.
+pub fn panels_that(exhibition: Exhibition, role: Role, idea: Idea) -> List<Size> {
+  claim are_panels_that(exhibition, role, idea, result)
+
+  var found = List<Size>()
+  for index, panel in exhibition.panels {
+    if panel.introduces.has(idea) or role is :tell and panel.gives_away.has(idea) {
+      found.push(index)
+    }
   }
 
-  exhibition.panels
-    .filter(panel => panel.introduces.has(idea) or panel.gives_away.has(idea))
-    .map(panel => panel.mount)
+  found
 }
 
-// Returns the panels that would meet the need, if the visitor read any of them first. A give-away
-// tells him enough not to be baffled, but only an introduction makes another give-away harmless.
+// Returns where those panels hang.
+pub fn mounts_that(exhibition: Exhibition, role: Role, idea: Idea) -> List<Mount> {
+  claim every cell: Cell {
+    reading.can_read_any(exhibition.floor, result, cell) == is_met_at(exhibition, role, idea, cell)
+  }
+
+  panels_that(exhibition, role, idea).map(index => exhibition.panels[index].mount)
+}
+
+// Returns the panels that would meet the need, if the visitor read any of them first.
 pub fn preparations(exhibition: Exhibition, need: Need) -> List<Mount> {
   claim every cell: Cell {
     reading.can_read_any(exhibition.floor, result, cell) == prepares_at(exhibition, need, cell)
   }
 
-  match need.risk {
-    :baffles => tellings(exhibition, need.idea)
-    :spoils => introductions(exhibition, need.idea)
-  }
+  mounts_that(exhibition, need.risk.prevented_by(), need.idea)
 }
 
 // The rest of this file is the vocabulary of the claims.
@@ -95,6 +104,21 @@ pub spec fn needs_before(exhibition: Exhibition, count: Int) -> [Need] {
     + panel.gives_away.map(idea => Need { panel: count - 1, idea, risk: :spoils })
 }
 
+spec fn has_role(panel: Panel, role: Role, idea: Idea) -> Bool {
+  match role {
+    :introduce => panel.introduces.has(idea)
+    :tell => panel.introduces.has(idea) or panel.gives_away.has(idea)
+  }
+}
+
+pub spec fn are_panels_that(exhibition: Exhibition, role: Role, idea: Idea, group: [Size]) -> Bool {
+  opaque
+  every index: Size {
+    group.has(index)
+      == (index < exhibition.panels.size and has_role(exhibition.panels[index], role, idea))
+  }
+}
+
 pub spec fn is_introduced_at(exhibition: Exhibition, idea: Idea, cell: Cell) -> Bool {
   any panel in exhibition.panels {
     panel.introduces.has(idea) and can_read(exhibition.floor, panel.mount, cell)
@@ -105,6 +129,11 @@ pub spec fn is_given_away_at(exhibition: Exhibition, idea: Idea, cell: Cell) -> 
   any panel in exhibition.panels {
     panel.gives_away.has(idea) and can_read(exhibition.floor, panel.mount, cell)
   }
+}
+
+pub spec fn is_met_at(exhibition: Exhibition, role: Role, idea: Idea, cell: Cell) -> Bool {
+  is_introduced_at(exhibition, idea, cell)
+    or role is :tell and is_given_away_at(exhibition, idea, cell)
 }
 
 pub spec fn prepares_at(exhibition: Exhibition, need: Need, cell: Cell) -> Bool {

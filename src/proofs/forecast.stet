@@ -12,17 +12,6 @@ spec fn is_listing(report: Report, listed: Listed) -> Bool {
     }
 }
 
-spec fn prepares(panel: Panel, idea: Idea, risk: Risk) -> Bool {
-  panel.introduces.has(idea) or risk is :baffles and panel.gives_away.has(idea)
-}
-
-spec fn is_group(plan: Exhibition, idea: Idea, risk: Risk, group: [Size]) -> Bool {
-  opaque
-  every index: Size {
-    group.has(index) == (index < plan.panels.size and prepares(plan.panels[index], idea, risk))
-  }
-}
-
 spec fn are_dependencies(plan: Exhibition, found: Dependencies) -> Bool {
   needs = story.needs_before(plan, plan.panels.size)
   found.preparers.size == needs.size
@@ -31,16 +20,17 @@ spec fn are_dependencies(plan: Exhibition, found: Dependencies) -> Bool {
     and found.groups[0].is_empty()
     and (every need: Need {
       if is_need(plan, need) {
-        found.positions.has((need.idea, :spoils)) and any pair in found.preparers { pair.0 == need }
+        found.positions.has((:introduce, need.idea))
+          and any pair in found.preparers { pair.0 == need }
       }
     })
     and (every key, at in found.positions {
-      at < found.groups.size and is_group(plan, key.0, key.1, found.groups[at])
+      at < found.groups.size and are_panels_that(plan, key.0, key.1, found.groups[at])
     })
     and every pair in found.preparers {
       is_need(plan, pair.0)
         and pair.1 < found.groups.size
-        and is_group(plan, pair.0.idea, pair.0.risk, found.groups[pair.1])
+        and are_panels_that(plan, pair.0.risk.prevented_by(), pair.0.idea, found.groups[pair.1])
     }
 }
 
@@ -69,39 +59,54 @@ spec fn has_same_tags(one: Exhibition, other: Exhibition) -> Bool {
   }
 }
 
-spec fn arrives_unprepared(plan: Exhibition, need: Need, walk: [Cell]) -> Bool {
-  reaches_panel(plan, need.panel, walk)
-    and every at in 0..walk.size - 1 { not prepares_at(plan, need, walk[at]) }
+// He comes to the panel without having read any that has this role for the idea.
+spec fn arrives_without(
+  plan: Exhibition,
+  panel: Size,
+  role: Role,
+  idea: Idea,
+  walk: [Cell],
+) -> Bool {
+  reaches_panel(plan, panel, walk)
+    and every at in 0..walk.size - 1 { not is_met_at(plan, role, idea, walk[at]) }
 }
 
-spec fn can_arrive_unprepared(plan: Exhibition, need: Need) -> Bool {
+spec fn can_arrive_without(plan: Exhibition, panel: Size, role: Role, idea: Idea) -> Bool {
   opaque
-  any walk: List<Cell> { arrives_unprepared(plan, need, walk) }
+  any walk: List<Cell> { arrives_without(plan, panel, role, idea, walk) }
 }
 
-proof fn around_a_group(plan: Exhibition, reach: Reach, need: Need, group: [Size]) {
+proof fn around_a_group(
+  plan: Exhibition,
+  reach: Reach,
+  panel: Size,
+  role: Role,
+  idea: Idea,
+  group: [Size],
+) {
   require is_laid_out(plan, reach)
-    and need.panel < plan.panels.size
-    and is_group(plan, need.idea, need.risk, group)
+    and panel < plan.panels.size
+    and are_panels_that(plan, role, idea, group)
   claim every walk: List<Cell> {
-    arrives_unprepared(plan, need, walk)
+    arrives_without(plan, panel, role, idea, walk)
       == (goes_around(plan.floor, reach.mounts, group, walk)
-        and can_read(plan.floor, reach.mounts[need.panel], walk[walk.size - 1]))
+        and can_read(plan.floor, reach.mounts[panel], walk[walk.size - 1]))
   }
 
   prove every cell: Cell {
-    reads_any(plan.floor, reach.mounts, group, cell) == prepares_at(plan, need, cell)
+    reads_any(plan.floor, reach.mounts, group, cell) == is_met_at(plan, role, idea, cell)
   }
 }
 
 proof fn bypassing(plan: Exhibition, need: Need) {
   claim can_bypass_introduction(plan, need)
-    == can_arrive_unprepared(plan, Need { ..need, risk: :spoils })
+    == can_arrive_without(plan, need.panel, :introduce, need.idea)
 }
 
 proof fn going_wrong(plan: Exhibition, need: Need) {
   require is_need(plan, need)
-  claim can_go_wrong(plan, need) == can_arrive_unprepared(plan, need)
+  claim can_go_wrong(plan, need)
+    == can_arrive_without(plan, need.panel, need.risk.prevented_by(), need.idea)
 }
 
 proof fn same_needs(one: Exhibition, other: Exhibition, count: Int) {
