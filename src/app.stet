@@ -5,7 +5,7 @@ import ./cursor { Carried, Cursor }
 import ./exhibition { Exhibition, Refusal, is_panel_moved, is_rearranged }
 import ./floor { Cell, Direction, Floor, is_door_cycled, lies_toward }
 import ./report { Finding, Report, unmet_rows }
-import ./search { Cure, Search, is_true }
+import ./search { Cure, Search, cures_as_promised }
 
 pub type Mode = walk | problems | arrange
 
@@ -201,7 +201,7 @@ pub fn App.chosen_row(self) -> [Cure]? {
 
 pub fn App.chosen_cure(self) -> read Cure? {
   claim if result is some(cure) {
-    @search is some(search) and is_true(@report.value, search.problem, cure)
+    @search is some(search) and cures_as_promised(@report.value, search.problem, cure)
   }
 
   (try @chosen_row()).get(@choice.place)

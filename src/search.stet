@@ -30,7 +30,8 @@ pub type Search {
   claim @forecaster.report.findings.has(@problem)
   // Every cure that's offered is one, and mends the rows that it's said to.
   claim every row in @rows {
-    row.size > 0 and every cure in row.value { is_true(@forecaster.report.value, @problem, cure) }
+    row.size > 0
+      and every cure in row.value { cures_as_promised(@forecaster.report.value, @problem, cure) }
   }
   // No single edit that would cure the problem is left out.
   claim if @is_done {
@@ -41,7 +42,7 @@ pub type Search {
     }
   }
   // Until then, each is either found already or still to be tried.
-  claim every cure in @places { is_true(@forecaster.report.value, @problem, cure) }
+  claim every cure in @places { cures_as_promised(@forecaster.report.value, @problem, cure) }
   claim @tried <= @batch.size
     and every change in @batch.value { is_allowed(@forecaster.report.exhibition, change) }
   claim every change: Change {
@@ -114,7 +115,8 @@ pub spec fn cures(report: Report, problem: Finding, change: Change) -> Bool {
     and is_cure(report, problem, after(report.exhibition, change))
 }
 
-pub spec fn is_true(report: Report, problem: Finding, cure: Cure) -> Bool {
+// Its change cures the problem, and its outcome is what that change would really do.
+pub spec fn cures_as_promised(report: Report, problem: Finding, cure: Cure) -> Bool {
   cures(report, problem, cure.change)
     and is_outcome(report, after(report.exhibition, cure.change), cure.outcome)
 }
