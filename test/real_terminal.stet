@@ -7,6 +7,10 @@ import settings
 import tasks
 import extra/tui
 
+const escape = "\x1b"
+const shift_tab = "\x1b[Z"
+const end_key = "\x1b[F"
+
 // Plays the program's output on `screen`, which is a terminal emulator, until that shows `text`.
 fn wait_for(terminal: net.Conn, edit screen: tui.Pane, text: Str) {
   while not screen.frame(0).text().contains(text) {
@@ -61,51 +65,28 @@ fn play(plan: Str, turns: [Turn]) {
   if not exec.wait_for_end(child) is :exited(0) { panic("it didn't end cleanly") }
 }
 
-// Returns a square of 400 rooms, with doors between all of them. Each has a panel that assumes the
-// idea from the room before, and that can be read from anywhere in it.
-fn huge_plan() -> Text {
-  (rooms_across, room_size) = (20, 10)
-  var plan = "range 15\n"
-  var rows = List<Text>()
-  for y in 0..=rooms_across * room_size {
-    var row = ""
-    for x in 0..=rooms_across * room_size {
-      (across, down) = (x % room_size, y % room_size)
-      is_inside = 0 < x < rooms_across * room_size and 0 < y < rooms_across * room_size
-      if across == 2 and down == 0 and y < rooms_across * room_size {
-        number = y / room_size * rooms_across + x / room_size
-        mark = Char.of(u32(0x1400 + number)) else panic("these are Canadian syllabics")
-        plan.add("panel {mark} faces south\nintroduces {number + 1}\nassumes {number}\n")
-        row.push_char(mark)
-      } else if (x, y) == (0, 5) {
-        row.push('*')
-      } else if across != 0 and down != 0 {
-        row.push('.')
-      } else {
-        row.push(if is_inside and (across == 5 or down == 5) { '+' } else { '#' })
-      }
-    }
-
-    rows.push(row)
-  }
-
-  "{plan}map\n{rows.join("\n")}\nend\n"
+// Returns the mark of the panel that has this number.
+fn mark_of(number: Int) -> Char {
+  Char.of(u32(0x1400 + number)) else panic("these are Canadian syllabics")
 }
 
-// Returns rooms of 9 by 9 cells with doors between them, and this many panels along the top of
-// each. A panel introduces an idea of its own, and assumes those of the two before it.
-fn rooms_plan(rooms_across: Int, rooms_down: Int, panels_each: Int) -> Text {
-  var plan = "range 4\n", rows = List<Text>(), number = 0
+// Returns rooms of 9 by 9 cells with doors between them. Each has a panel at these columns of its
+// north wall, whose tags are given by its number in reading order.
+fn grid_of_rooms(
+  rooms_across: Int,
+  rooms_down: Int,
+  columns: [Int],
+  tags: fn(Int) -> Text,
+) -> Text {
+  var panels = "", rows = List<Text>(), number = 0
   for y in 0..=rooms_down * 10 {
     var row = ""
     for x in 0..=rooms_across * 10 {
       (across, down) = (x % 10, y % 10)
       is_inside = 0 < x < rooms_across * 10 and 0 < y < rooms_down * 10
-      if down == 0 and y < rooms_down * 10 and 1 <= across <= panels_each {
-        mark = Char.of(u32(0x1400 + number)) else panic("these are Canadian syllabics")
-        plan.add("panel {mark} faces south\nintroduces {number}\n")
-        for earlier in max(number - 2, 0)..number { plan.add("assumes {earlier}\n") }
-        row.push_char(mark)
+      if down == 0 and y < rooms_down * 10 and columns.has(across) {
+        panels.add("panel {mark_of(number)} faces south\n{tags(number)}")
+        row.push_char(mark_of(number))
         number += 1
       } else if (x, y) == (0, 5) {
         row.push('*')
@@ -119,7 +100,23 @@ fn rooms_plan(rooms_across: Int, rooms_down: Int, panels_each: Int) -> Text {
     rows.push(row)
   }
 
-  "{plan}map\n{rows.join("\n")}\nend\n"
+  "{panels}map\n{rows.join("\n")}\nend\n"
+}
+
+// Returns a square of 400 rooms. Each has a panel that assumes the idea from the room before, and
+// that can be read from anywhere in it.
+fn huge_plan() -> Text {
+  "range 15\n" + grid_of_rooms(20, 20, [2], number => "introduces {number + 1}\nassumes {number}\n")
+}
+
+// Returns rooms whose panels each introduce an idea, and assume those of the two panels before.
+fn chained_plan(rooms_across: Int, rooms_down: Int, panels_each: Size) -> Text {
+  columns = List.filled_by(panels_each, at => at + 1)
+  "range 4\n" + grid_of_rooms(rooms_across, rooms_down, columns, number => {
+    var tags = "introduces {number}\n"
+    for earlier in max(number - 2, 0)..number { tags.add("assumes {earlier}\n") }
+    tags
+  })
 }
 
 // Returns a corridor that winds through 40 by 30 cells. Panel A, near its end, assumes an idea that
@@ -137,9 +134,8 @@ fn winding_plan() -> Text {
       } else if (x, y) == (20, 24) {
         row.push('A')
       } else if y >= 26 and y % 2 == 0 and 1 < x < 38 and number < 49 {
-        mark = Char.of(u32(0x1400 + number)) else panic("these are Canadian syllabics")
-        plan.add("panel {mark} faces north\nintroduces x\n")
-        row.push_char(mark)
+        plan.add("panel {mark_of(number)} faces north\nintroduces x\n")
+        row.push_char(mark_of(number))
         number += 1
       } else {
         row.push('#')
@@ -161,11 +157,11 @@ fn time_the_cures() {
     turns.push(Turn { keys: "pj", expected: list })
   }
 
-  play(rooms_plan(4, 3, panels_each: 4), turns)
+  play(chained_plan(4, 3, panels_each: 4), turns)
   play(winding_plan(), [Turn { keys: "pc", expected: "Leaves 0 problems", limit: 2s }])
-  play(rooms_plan(20, 20, panels_each: 1), [
+  play(chained_plan(20, 20, panels_each: 1), [
     Turn { keys: "pc", expected: "╭ Cures", limit: 2s },
-    Turn { keys: "\x1b", expected: list, limit: 1s },
+    Turn { keys: escape, expected: list, limit: 1s },
     Turn { keys: "c", expected: "escape back" },
   ])
 }
@@ -177,11 +173,11 @@ fn reload_the_largest_plan() {
     Turn { keys: "pus", expected: "The file has changed" },
     Turn { keys: "o", expected: "Saved." },
     Turn { keys: "f", expected: "can't be read", file: :named_pipe },
-    Turn { keys: "\x1b", expected: "q quit" },
+    Turn { keys: escape, expected: "q quit" },
     Turn { keys: "q", expected: "can't be read" },
     Turn { keys: "s", expected: "Not saved" },
-    Turn { keys: "\x1bq", expected: "is missing", limit: 2s, file: :missing },
-    Turn { keys: "\x1bs", expected: "Saved.", limit: 10s },
+    Turn { keys: "{escape}q", expected: "is missing", limit: 2s, file: :missing },
+    Turn { keys: "{escape}s", expected: "Saved.", limit: 10s },
     Turn { keys: "q", expected: "since you saved", limit: 2s, file: :text(huge_plan()) },
     Turn { keys: "s", expected: "overwrite it", limit: 10s },
     Turn { keys: "o", expected: "Saved.", limit: 10s },
@@ -189,10 +185,7 @@ fn reload_the_largest_plan() {
   if io.read_text("show.plan") != "title Before\n{huge_plan()}" { panic("the plan wasn't saved") }
 }
 
-fn main() {
-  time_the_cures()
-  reload_the_largest_plan()
-
+fn mend_and_save_a_small_plan() {
   plan = """
     range 1
     panel A faces south
@@ -208,20 +201,32 @@ fn main() {
     Turn { keys: "s", expected: "Saved." },
   ])
   if io.read_text("show.plan") != plan.replace("+", "<") { panic("the door wasn't saved") }
+}
 
+fn walk_and_edit_the_largest_plan() {
   play(huge_plan(), [
     Turn { keys: "l".repeat(199), expected: "✓ 1" },
-    Turn { keys: "a\x1b[Z\r", expected: "A one-way door" },
+    Turn { keys: "a{shift_tab}\r", expected: "A one-way door" },
     Turn { keys: "s", expected: "Saved." },
     Turn { keys: "p\r\r", expected: "This visitor" },
   ])
+}
 
-  // He's shut into the whole of it, next to a panel of 100,000 words.
+// He's shut into the whole of the largest plan, next to a panel of 100,000 words.
+fn read_a_long_panel_in_a_trap() {
   shut_in = huge_plan().replace("\n*.", "\n*>")
   play(shut_in.replace("assumes 0\n", "text {"word ".repeat(100_000)}Finis\n"), [
     Turn { keys: "ll", expected: "Trapped: a one-way door" },
     Turn { keys: "t", expected: "escape close" },
-    Turn { keys: "\x1b[F", expected: "word Finis" },
+    Turn { keys: end_key, expected: "word Finis" },
     Turn { keys: "t{"l".repeat(197)}", expected: "✓ 1" },
   ])
+}
+
+fn main() {
+  time_the_cures()
+  reload_the_largest_plan()
+  mend_and_save_a_small_plan()
+  walk_and_edit_the_largest_plan()
+  read_a_long_panel_in_a_trap()
 }
