@@ -2,11 +2,23 @@
 
 You know your exhibition's story in order, but visitors wander backward and skip rooms. This terminal program lets you walk a floor plan as one of them, and checks every other route for you. It finds where a visitor can be **baffled**, by a panel that assumes an idea he hasn't met, or have a surprise **spoiled**, by a panel that gives an idea away before its introduction.
 
+## Trying it
+
+From the project's folder, build the program and open a copy of the sample plan:
+
     stet build -o tmp/story
     cp plans/marigold.plan tmp/
     tmp/story tmp/marigold.plan
 
-The sample has seven problems, and four changes can mend them all. Press `p` and Enter to watch a visitor find the ending on a tea towel, or `p` and `c` to see how to stop him. It fits a terminal of 80 by 24, and larger plans scroll.
+The sample fits a terminal of 80 by 24, and larger plans scroll. It has seven problems, and four edits can mend them all.
+
+1. Press `p` to list the problems. The first is "Spoiled: H gives away the faked sinking".
+2. Press Enter to watch a visitor walk into the shop and find the ending on a tea towel.
+3. Press `p` and `c` to see the cures. The first makes the door between the foyer and the shop one-way.
+4. Press Enter to take that cure, which leaves six problems. Press `c` and Enter three more times, and the list says "The story holds in any order."
+5. Press `s` to save the new arrangement, and `q` to quit.
+
+## The keys
 
 | Key | What it does |
 |-|-|
@@ -21,11 +33,13 @@ The sample has seven problems, and four changes can mend them all. Press `p` and
 | Ctrl-C | Quits with exit code 130. Where `q` would ask, it asks too, and only a second Ctrl-C straight after it quits without saving. |
 | `?` | Shows the legend. |
 
-The list also has one-way doors that trap a visitor, and panels that nobody can get to, since shutting people in or out is no cure.
+Besides the **Baffled** and **Spoiled** rows, the list has a **Trapped** row for each one-way door that shuts a visitor in, and an **Out of reach** row for each panel that nobody can get to. A row is **Safe** if its panel can be reached, and no walk to it bypasses the introduction. It's **Already spoiled** if a walk can bypass the introduction, but only by reading a give-away first, so that he isn't baffled.
 
 A cure is a single edit: one panel moved or turned, or one door in another setting. It makes the row Safe, or its door trap nobody, or its panel readable. It adds no problem, and puts no panel out of reach. Those that leave the fewest problems come first. Cells are given as (across, down), from (0, 0) at the top left.
 
 ## Writing a plan
+
+A plan is a text file like this one:
 
     // Comments take a line of their own.
     title Murder at the Manor
@@ -51,7 +65,7 @@ A cure is a single edit: one panel moved or turned, or one door in another setti
       gives away the culprit
 
 - On the map, `#` is a wall, `.` is floor and a space is outside. `*` is an entrance, `=` an exit, `+` a door, and `^ > v <` are one-way doors.
-- Any other character is the mark of a panel, which hangs on the wall there, or of a room, whose name goes there. Naming rooms is optional.
+- Any other character is the mark of a panel, which hangs on the wall there, or of a room, whose name goes there. Naming rooms is optional. To stand a panel in the middle of a room, draw a wall there.
 - A panel can have any number of `introduces`, `assumes`, `gives away` and `text` lines. Each tag names one idea.
 - When ideas are compared, case and repeated spaces are ignored, and so is whether an accent was typed separately from its letter. Apart from that, only these look-alikes count as the same:
   - Any of Unicode's space separators, such as the no-break space, counts as a space.
@@ -63,93 +77,35 @@ A cure is a single edit: one panel moved or turned, or one door in another setti
 
 ## What's proved
 
-These hold for every plan that loads.
+The compiler proves these for every plan that loads.
 
-**The visitor**
+- **A visitor only learns what he could have read.** He knows exactly the ideas of the panels that he has been in front of, in range and in clear view. He never walks through a wall or against a one-way door.
+- **Every problem is real.** It comes with a legal walk from an entrance, and taking that walk raises its flag.
+- **No problem is missed.** A row is only Safe if no walk bypasses the introduction. The story "holds in any order" exactly when nobody can be baffled, have a surprise spoiled or be trapped, and every panel can be read. The list is always about the plan as it stands.
+- **Every cure works, and none is left out** once the search has ended. Taking one leaves exactly the plan that was previewed.
+- **Arranging changes only the panel or door that you chose.** It never touches your words, and undo brings back the plan from before.
+- **Your file is only written when you ask,** and never by a reload. If you have unsaved edits, or the file has lost your last save, `q` doesn't quit until you save or discard, and Ctrl-C doesn't quit unless you press it twice running.
 
-- A panel is read from exactly the cells that are in front of it, in range and in clear view.
-- A visitor knows exactly the ideas that were introduced or given away by the panels that he has read. He's flagged as baffled exactly when a panel assumes an idea that he didn't know before that step, and as spoiled exactly when it gives away one that hadn't been introduced before that step.
-- He's flagged as trapped exactly when he can't get to any exit or entrance from where he stands. The flag is raised at the step that took away his last way out, and is for a door that the list has as a trap.
-- His walk starts at an entrance, and never goes through a wall or against a one-way door. Any other step is allowed.
-- After an edit, a reload or an undo, he keeps all of his walk up to the first step that's no longer legal. If his entrance has gone, a new visitor stands at the first one.
+There are smaller claims too, about the sidebar's flags, reloading and what waits while a window is open. `stet prove --list-claims` prints them all.
 
-**The list**
+## What's only tested
 
-- Every problem comes with a legal walk that shows it, and taking that walk raises the flag. For **Trapped**, its last step is into a one-way door: he could have left until then, and now he can't.
-- No problem is missed. Any flag that a legal walk could raise is listed, and anyone who can't get out has gone into a door that's listed as a trap.
-- **Safe** means that the panel can be reached, and that no walk to it bypasses the introduction. **Already spoiled** means that a walk can bypass the introduction, but only by reading a give-away first, so he isn't baffled.
-- The panels that are **Out of reach** are exactly those that no walk reads. On every other panel, each `assumes` and `gives away` gets a verdict, and never two that disagree.
-- The verdict is "The story holds in any order" exactly when nobody can be baffled, have a surprise spoiled or be trapped, and every panel can be read.
-- Enter on a problem starts that problem's own walk, which is then played a step at a time.
+The proofs start from the plan as it was read, and stop short of the screen. They trust the terminal library to say which key was pressed, and they don't say that the program never crashes or hangs. These jobs are only tested, most of them against simple models on random plans:
 
-**Arranging**
+- **Reading your file.** That includes which line breaks are refused, and which spellings count as one idea.
+- **What a save writes.** Tests show that it keeps your comments and layout, makes a missing file again, and asks before it overwrites a change from elsewhere. They include a full or failing disk, a power cut and a second copy running. Each save is also checked as it runs, to see that it reads back as the same exhibition.
+- **The screen and the keys.** That covers every label, count and room's name, the order of the flags, and the timers. It also covers which key does what, that every key is checked for being Ctrl-C, and that `f`, `s` and `q` look at the plan that's on the screen.
+- **The order and the size of the answers.** Tests show that the walks are the shortest, that nothing is listed twice, that the cures are in order, and that the traps in "Leaves 6 problems" are counted right. They also show that a search ends, and that it draws on just the edits that Arrange can make.
 
-- The list is always about the plan as it stands.
-- Hanging a panel moves that panel to the cursor, and changes nothing else in the plan. It's refused exactly when that isn't a free wall with an open cell in front. So every panel always has a wall cell of its own.
-- Changing a door takes all the cells of that door to its next setting, and leaves every other cell alone.
-- Undo brings back the plan and the list from before the last edit or reload, one at a time.
-- Apart from a reload, and an undo that brings back an earlier plan, nothing that you do changes a title, a text, a tag, a range, a room or any cell that isn't a door.
+To run the proofs and the tests, use `stet prove --thorough` and `stet test --thorough --scripts`.
 
-**Cures**
+## Limits
 
-- Every cure that's offered is an edit that's allowed, and that cures the row in the plan as it stands.
-- Once a search has ended, every single edit that would cure the row is among those that it found.
-- The rows that a cure is said to mend are exactly those that it does mend.
-- Taking a cure leaves exactly the previewed plan, and one undo takes it back.
-- In a cure's "Leaves 6 problems", the Baffled and Spoiled rows are counted right. Counting the traps is only tested.
-- Until Enter, looking at cures leaves the plan, the visitor's walk and all that undo would bring back as they are.
-
-**Reading**
-
-- While the window that `t` opens is up, the plan, the visitor and the cursor stay as they are, and a walk that's being played waits.
-
-**Reloading**
-
-- After a reload, the plan and the list are just those that a fresh start on the text that was read would give, and nothing counts as unsaved.
-- Reloading never writes to a file. If it fails, it leaves the plan, the visitor, what undo brings back and what counts as saved as they were.
-- The plan is only reloaded after `f` with no unsaved edits, or after `d` when you're asked.
-- The mode stays. The cures close, a played walk stops, a carried panel is let go and the top row is selected. The cursor stays in its cell, or goes to the visitor if that's off the map.
-- A reload adds one step to undo if it changes the plan, and otherwise none.
-
-**Saving**
-
-- A file is only written after `s`, or after `o` when you're asked about overwriting.
-- With unsaved edits, `q` only quits once you've saved them, or been asked and chosen to discard them.
-- Unless you save or discard at its question, `q` only quits after reading the file. If you've saved and haven't reloaded since, it has to find there exactly what you last saved.
-- Unless the key just before it was Ctrl-C too, Ctrl-C only quits if you have no unsaved edits and the file passes that same check. Otherwise it puts up the question.
-- If the disk fails during a save, the plan counts as unsaved, whatever you undo, until a save or a reload succeeds.
-
-### Where the proofs stop
-
-- They start from the plan as it was read. That this is what your file meant is only tested.
-- They stop short of the screen. That it shows the right labels and counts, and lights the right row, is only tested.
-- "Unsaved" means that the plan differs from what this program last read or saved. That `f`, `s` and `q` look at the plan that's on the screen is only tested.
-- They mostly say what an action does, and not which key leads to it. It's proved that only Enter makes an edit, only `u` undoes one, and Enter plays a problem's walk. So are the rules about keys under Reloading and Saving, though not that `f`, `s` and `q` do anything at all. The rest is only tested: the other keys, which edit Enter chooses, that every key is checked for being Ctrl-C, and the timers that play a walk and drive a search. The terminal library is trusted to say which key was pressed.
-- They don't say that the program never crashes or hangs. Indexes and sums that aren't proved safe are checked as it runs.
-
-### Checked as it runs
-
-Each save is checked to read back as the same exhibition before it's written.
-
-### Only tested
-
-- Reading the file, and that a save keeps your comments and layout. Both are compared with generated plans that are written out independently.
-- Which line breaks are refused, and which spellings are one idea. Both are tried with every character below U+10000, and in generated plans.
-- That a save puts the plan on the screen into the file, and asks first if the file was changed elsewhere. The tests include a full or failing disk, a power cut and a second copy running.
-- That `s` makes a missing file again, and writes nothing if there's nothing to save. That `q` gives the right reason for asking, and doesn't ask without one.
-- That a plan whose reload was undone is saved with its own words and comments, and only over a rewrite if you say so. Rewrites, removals, reloads, edits, undos, saves and quitting in random orders are compared with a model.
-- That the walks are the shortest, and that nothing is listed twice. The findings are compared with a model that follows every possible visitor through small random plans.
-- The order of the cures, that none comes twice, and that the edits they're drawn from are just those that Arrange can make. They're compared with making every edit in small random plans and in the sample, and checking the whole plan again each time.
-- That a search ends, and how soon.
-- The names of rooms along a walk, at a trap and in a cure.
-- That a visitor's flags come latest first, that none comes twice, and that a new one brings the sidebar back to its top.
-- The screen. The sidebar and the list are compared with models too, and the window with generated texts, letter for letter. The footprints, and the tint of rooms' names, are read back from random plans.
-
-## Speed
-
-Every change checks the whole plan again, with one search of the building and at most two more for each idea. That takes under 0.1 s for a map of 100 by 100 cells with 100 panels and 100 ideas, and about 0.7 s for 200 by 200 with 400 of each. A reload costs the same as starting.
-
-A search for cures tries every door setting, and every place for the panels that could matter, repeating only the searches of the building that the edit could change. On a map of 40 by 30 with 50 panels that usually takes under 0.05 s. The slowest found, where 49 panels of unlimited range each have a thousand curing places, takes about 1 s. On 201 by 201 with 400 panels it takes 3 to 11 s, and Escape abandons it within about 0.2 s.
+- **Large plans are slower.** Every edit or reload checks the whole plan again. That takes under 0.1 s for a map of 100 by 100 cells with 100 panels and 100 ideas, and about 1 s for 201 by 201 with 400 of each.
+- **A search for cures can take minutes on a very large plan.** On 40 by 30 with 50 panels it usually takes under 0.05 s, and the slowest found takes about 1 s. On 201 by 201 with 400 panels it takes 3 to 11 s in simple cases, but it took 176 s where 60 panels introduce the idea, 31 s with a range of 200, and 15 s for a trap. On 101 by 101 with 100 panels such searches took under 3 s, although one where 60 of the 100 introduce the idea took 9 s. Escape abandons a search.
+- **Undo has no limit, so memory grows with every edit.** On 201 by 201 with one winding route, 60 edits took it from 32 MB to 617 MB.
+- **A trap has no room's name if an entrance is right in front of its door.** It's still listed, as "a one-way door".
+- **A full row of text that has soft hyphens (U+00AD) can lose its last letters on the screen,** even in the window that `t` opens. For example, "never" with one in its middle has been drawn as "n" and "er". The file keeps every letter.
 
 ## The code
 
@@ -161,6 +117,10 @@ A search for cures tries every door setting, and every place for the panels that
 | changes, forecast, search | The single edits, whether one cures a row, and the search for all that do |
 | network, reach | Quick searches of the building, and the ones that forecasts share |
 | proofs/ | Lemmas for the longer proofs |
-| plan_file, document | The plan's text, and saving and reloading it |
+| plan_file, document | The plan's text, saving and reloading it, and whether the file has your work |
 | app, cursor | The state of the interface |
-| view, the other views, caption, wording | The screen and its keys |
+| view, the other views, caption, wording | The screen, and the keys of each mode |
+| file_view | The keys that reload, save and quit, and their questions |
+| main | The start, and the loop that runs the views |
+
+A module's tests are beside it, in a .tests file. Those of the screen share the `Screen` in view.tests. The ones in saving.tests, reloading.tests, quitting.tests and file_model.tests run the whole program on a simulated machine, with the helpers in main.tests. test/real_terminal.stet runs the built program on a real terminal, with the largest plans.
