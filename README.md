@@ -79,12 +79,12 @@ A plan is a text file like this one:
 
 The compiler proves these for every plan that loads.
 
-- **A visitor only learns what he could have read.** He knows exactly the ideas of the panels that he has been in front of, in range and in clear view. He never walks through a wall or against a one-way door.
+- **A visitor only learns what he could have read.** He reads a panel just when he's in front of it, in range and in clear view, and he knows exactly the ideas that those panels introduce or give away. He never walks through a wall or against a one-way door.
 - **Every problem is real.** It comes with a legal walk from an entrance, and taking that walk raises its flag.
 - **No problem is missed.** A row is only Safe if no walk bypasses the introduction. The story "holds in any order" exactly when nobody can be baffled, have a surprise spoiled or be trapped, and every panel can be read. The list is always about the plan as it stands.
 - **Every cure works, and none is left out** once the search has ended. Taking one leaves exactly the plan that was previewed.
 - **Arranging changes only the panel or door that you chose.** It never touches your words, and undo brings back the plan from before.
-- **Your file is only written when you ask,** and never by a reload. If you have unsaved edits, or the file has lost your last save, `q` doesn't quit until you save or discard, and Ctrl-C doesn't quit unless you press it twice running.
+- **Your file is only written when you ask,** and never by a reload. If you have unsaved edits, or the file has lost your last save and you haven't reloaded it, `q` doesn't quit until you save or discard, and Ctrl-C doesn't quit unless you press it twice running.
 
 There are smaller claims too, about the sidebar's flags, reloading and what waits while a window is open. `stet prove --list-claims` prints them all.
 
