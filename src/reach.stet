@@ -75,17 +75,6 @@ pub fn Reach.with_mount(self, panel: Size, mount: Mount) -> Reach {
     if kept is some(reached) {
       is_flood(@network.floor, @network.cells, mounts, @groups.value[group], reached.value)
     }
-  } by {
-    if kept is some(reached) {
-      other_panels_play_no_part(
-        @network.floor,
-        @network.cells,
-        @mounts,
-        mounts,
-        @groups.value[group],
-        reached.value,
-      )
-    }
   }
 
   Reach { network: @network, groups: @groups, mounts, sights, floods }
